@@ -1,0 +1,75 @@
+// The stack of snow at one spot. A unit of snow is a millimeter of depth on one cell.
+
+// Frost is the weak grain. Once a crack has run through it, whatever stays behind is crushed.
+pub table Grain | label: Str {
+  old           | "Old snow"
+  powder        | "Storm snow"
+  slab          | "Wind slab"
+  frost         | "Fragile frost"
+  crushed       | "Crushed frost"
+  crust         | "Ice crust"
+  debris        | "Debris"
+}
+
+// `day` is the day of the winter on which the layer was laid.
+pub data Layer { grain: Grain, day: Int, depth: Int } where depth > 0
+
+pub fn total_depth(layers: [Layer]) -> Int { layers.sum(layer => layer.depth) }
+
+// The layers run from the ground up.
+pub type Column { pub readonly layers: List<Layer> = [], pub readonly depth: Int = 0 }
+  claim @depth == @layers.sum(layer => layer.depth)
+
+pub fn Column.new() -> Column { Column {} }
+
+// Puts snow on top. More of the same day's grain thickens the top layer.
+pub fn Column.lay(edit self, layer: Layer) {
+  claim @depth == old @depth + layer.depth
+  claim @layers.last() is some(top) and top.grain == layer.grain and top.day == layer.day
+
+  // Nothing that's buried is disturbed.
+  claim old @layers.size <= @layers.size <= old @layers.size + 1
+  claim every k in 0..@layers.size - 1 { @layers[k] == (old @layers)[k] }
+
+  var depth = layer.depth
+  if @layers.last() is some(top) and top.grain == layer.grain and top.day == layer.day {
+    depth += top.depth
+    _ = @layers.pop()
+  }
+
+  @layers.push(Layer { ..layer, depth })
+  @depth += layer.depth
+}
+
+// Takes up to `most` from the top layer, and returns how much that was.
+pub fn Column.scrape(edit self, most: Size) -> Int {
+  claim 0 <= result <= most and @depth == old @depth - result
+  claim old @layers.size - 1 <= @layers.size <= old @layers.size
+  claim every k in 0..old @layers.size - 1 { @layers[k] == (old @layers)[k] }
+
+  top = @layers.pop() else return 0
+  taken = min(top.depth, most)
+  if taken < top.depth { @layers.push(Layer { ..top, depth: top.depth - taken }) }
+  @depth -= taken
+  taken
+}
+
+// Takes off the layer at `level` and all that lies on it, and returns how much that was.
+pub fn Column.shear(edit self, level: Size) -> Int {
+  require level < @layers.size
+  claim @layers == (old @layers)[..level]
+  claim result > 0 and @depth == old @depth - result
+
+  taken = total_depth(@layers[level..])
+  @layers.truncate(level)
+  @depth -= taken
+  taken
+}
+
+pub fn Column.crush(edit self, level: Size) {
+  require level < @layers.size
+  claim @depth == old @depth and @layers.size == old @layers.size
+  claim every k in 0..@layers.size { k == level or @layers[k] == (old @layers)[k] }
+
+  @layers[level].grain = :crushed
+}
