@@ -1,0 +1,17 @@
+// The mountainside is a grid of cells. Row 0 is the crest, and the last row is the valley floor.
+
+pub const width = 192
+pub const height = 112
+pub const cell_count = width * height
+
+pub type Cell = Int where 0 <= it < cell_count
+
+pub fn column_of(cell: Cell) -> Int { cell % width }
+
+pub fn row_of(cell: Cell) -> Int { cell / width }
+
+// Past an edge, this is the nearest cell inside.
+pub fn cell_at(x: Int, y: Int) -> Cell { y.clamp(0, height - 1) * width + x.clamp(0, width - 1) }
+
+expect cell_at(3, 2) == 387 and column_of(387) == 3 and row_of(387) == 2
+expect cell_at(-5, -5) == 0 and cell_at(999, 999) == cell_count - 1

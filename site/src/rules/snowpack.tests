@@ -1,0 +1,37 @@
+// Each cell is lower than the one before it. Cell 5 has 300 of old snow under 120 of powder.
+fn staircase() -> Snowpack {
+  var pack = Snowpack(List.filled_by(cell_count, cell => -cell))
+  pack.fall(5, Layer { grain: :old, day: 0, depth: 300 })
+  pack.fall(5, Layer { grain: :powder, day: 1, depth: 120 })
+  pack
+}
+
+fn depths(pack: Snowpack) -> List<Int> { pack.columns[4..9].map(column => column.depth) }
+
+test "the wind can put down only what it picked up" {
+  var pack = staircase()
+  pack.scour(5, 50)
+  pack.drift(7, 999, 2)
+  expect depths(pack) == [0, 370, 0, 50, 0]
+}
+
+test "a released slab settles along its way down" {
+  var pack = staircase()
+  expect pack.release(5, 1, 6) == 0
+  pack.settle(0, 20, 2)
+  pack.forget_settled()
+  pack.carry(0, 8)
+  pack.settle(0, 999, 2)
+  pack.forget_settled()
+  expect depths(pack) == [0, 300, 20, 0, 100]
+  expect pack.sliding.is_empty()
+}
+
+test "snow can't be sent uphill, or back to where it was" {
+  var pack = staircase()
+  expect pack.release(5, 1, 4) is none
+  expect pack.release(5, 1, 6) == 0
+  pack.carry(0, each(4, 5))
+  pack.settle(0, 999, 2)
+  expect depths(pack) == [0, 300, 120, 0, 0]
+}
