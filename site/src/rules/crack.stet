@@ -1,0 +1,87 @@
+// A crack that runs through one buried layer. Each cell that fails throws its load onto the
+// neighbors that still hold, and any of those that's then past its strength fails in turn.
+import ./grid { Cell, are_neighbors, cell_count }
+
+// `cause` is the position, among the breaks, of the one whose load broke this cell.
+pub data Break { cell: Cell, cause: Size }
+
+// A cell has a strength only where the weak layer is. Any other cell bears whatever it's given.
+// The first `thrown` of the breaks have passed their loads on.
+pub type Crack {
+  pub readonly strengths: List<Int?>,
+  pub readonly loads: List<Size>,
+  pub readonly breaks: List<Break>,
+  is_broken: List<Bool>,
+  thrown: Size = 0,
+} where strengths.size == cell_count and loads.size == cell_count and is_broken.size == cell_count
+  // Only weak snow breaks, and only when it's loaded past its strength.
+  claim every broken in @breaks {
+    @strengths[broken.cell] is some(strength) and @loads[broken.cell] > strength
+  }
+  // The crack never jumps: each break but the first is beside an earlier one.
+  claim every k in 1..@breaks.size {
+    @breaks[k].cause < k and are_neighbors(@breaks[@breaks[k].cause].cell, @breaks[k].cell)
+  }
+
+// This is none if the snow at `origin` holds.
+pub fn Crack.start(take strengths: List<Int?>, take loads: List<Size>, origin: Cell) -> Crack? {
+  require strengths.size == cell_count and loads.size == cell_count
+  claim (result is not none) == (strengths[origin] is some(strength) and loads[origin] > strength)
+  claim if result is some(crack) {
+    crack.strengths == strengths
+      and crack.loads == loads
+      and crack.breaks == [Break { cell: origin, cause: 0 }]
+  }
+
+  if holds(strengths[origin], loads[origin]) { return none }
+  var is_broken = List.filled(cell_count, false)
+  is_broken[origin] = true
+  Crack { strengths, loads, is_broken, breaks: [Break { cell: origin, cause: 0 }] }
+}
+
+fn holds(strength: Int?, load: Int) -> Bool { load <= (strength else return true) }
+
+// How many broken cells have yet to throw their loads. At zero, the crack has stopped.
+pub fn Crack.front_size(self) -> Int { @breaks.size - @thrown }
+
+// The oldest break at the front throws its load onto its neighbors.
+pub fn Crack.spread(edit self) {
+  require @front_size() > 0
+  spec source = (old @breaks)[old @thrown].cell
+  claim @strengths == old @strengths
+
+  // It throws no more than it bore, and only onto its neighbors.
+  claim @loads.sum() <= old @loads.sum() + (old @loads)[source]
+  claim every cell in 0..cell_count {
+    are_neighbors(source, cell) or @loads[cell] == (old @loads)[cell]
+  }
+
+  // It doesn't stop short: no neighbor is left whole and past its strength.
+  claim every cell in 0..cell_count {
+    if are_neighbors(source, cell) and @strengths[cell] is some(strength) {
+      @is_broken[cell] or @loads[cell] <= strength
+    }
+  }
+
+  cell = @breaks[@thrown].cell
+  bearers = grid.neighbors(cell).filter(other => not @is_broken[other])
+  var left = @loads[cell]
+  for k, bearer in bearers {
+    invariant every other in 0..cell_count {
+      not are_neighbors(cell, other)
+        or bearers[k..].has(other)
+        or @is_broken[other]
+        or holds(@strengths[other], @loads[other])
+    }
+
+    share = left / (bearers.size - k)
+    left -= share
+    @loads[bearer] += share
+    if not holds(@strengths[bearer], @loads[bearer]) {
+      @is_broken[bearer] = true
+      @breaks.push(Break { cell: bearer, cause: @thrown })
+    }
+  }
+
+  @thrown += 1
+}
