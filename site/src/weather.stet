@@ -1,0 +1,115 @@
+// A winter of made-up weather, and what each day of it does to the snow.
+import random
+import shading { Vec2, noise, smoothstep, vec2 }
+import ./rules/column { Grain, Layer }
+import ./rules/grid { Cell, cell_at, cell_count }
+import ./rules/snowpack { Snowpack }
+import ./terrain { Terrain, spot_of }
+
+// The winter runs through January and February.
+pub const winter_days = 59
+
+pub table Sky | label: Str {
+  calm        | "Calm"
+  storm       | "Snowstorm"
+  wind        | "Strong wind"
+  frost       | "Cold, clear night"
+  sleet       | "Sleet"
+}
+
+// `force` is from 0.5 to 1. `heading` is 1 if the air moves to the right, and -1 if to the left.
+// `pattern` chooses which parts of the mountain get the most.
+pub data Day {
+  number: Int,
+  sky: Sky,
+  force: F32 = 1,
+  heading: F32 = 1,
+  pattern: Vec2 = Vec2.zero(),
+}
+
+pub fn date(day: Int) -> Text {
+  if day < 31 { "{day + 1} Jan" } else { "{day - 30} Feb" }
+}
+
+// Weather comes in cycles: a cold spell, the storm that ends it, and the wind behind the storm.
+pub fn make_winter(seed: Int) -> List<Day> {
+  var rng = random.new(seed), skies: List<Sky> = [:calm, :calm]
+  while skies.size < winter_days {
+    skies.extend([:frost, :storm])
+    if rng.chance(0.25) { skies.push(:storm) }
+    if rng.chance(0.8) { skies.push(:wind) }
+    if rng.chance(0.3) { skies.push(:sleet) }
+    skies.grow_by(if skies.size < 36 { 3 + rng.below(3) } else { 1 }, :calm)
+  }
+
+  List.filled_by(winter_days, number => Day {
+    number,
+    sky: skies[number],
+    force: F32(0.5 + rng.float() / 2.0),
+    heading: if rng.chance(0.65) { 1 } else { -1 },
+    pattern: vec2(F32(rng.float()), F32(rng.float())) * 100,
+  })
+}
+
+// The mountain as the winter begins, under the snow of autumn.
+pub fn first_snow(land: Terrain) -> Snowpack {
+  var pack = Snowpack(land.altitudes())
+  cover(edit pack, :old, 0, cell => 230 - land.exposures[cell] * 110)
+  pack
+}
+
+pub fn Day.act_on(self, edit pack: Snowpack, land: Terrain) {
+  match @sky {
+    :calm => {}
+    :storm => cover(edit pack, :powder, @number, cell => @force * (150 + @patchiness(cell) * 90))
+    :frost => cover(edit pack, :frost, @number, cell => @frost_depth(cell, land))
+    :sleet => cover(edit pack, :crust, @number, _ => @force * 30)
+    :wind => @blow(edit pack, land)
+  }
+}
+
+fn cover(edit pack: Snowpack, grain: Grain, day: Int, depth_at: fn(Cell) -> F32) {
+  for cell in 0..cell_count {
+    depth = depth_at(cell).to_int_clamped()
+    if depth > 0 { pack.fall(cell, Layer { grain, day, depth }) }
+  }
+}
+
+fn Day.patchiness(self, cell: Cell) -> F32 {
+  spot = spot_of(cell)
+  noise(spot * vec2(0.04, 0.05) + @pattern) * 0.85 + noise(spot * 0.2 + @pattern) * 0.15
+}
+
+// Frost grows in pools of still air, and never on a ridge.
+fn Day.frost_depth(self, cell: Cell, land: Terrain) -> F32 {
+  stillness = @patchiness(cell) - smoothstep(0, 0.9, land.exposures[cell]) * 0.55
+  if stillness > 0.5 { 10 + (stillness - 0.5) * @force * 70 } else { 0 }
+}
+
+// The wind crosses each row, lifting powder from the ridges and dropping it in the gullies.
+fn Day.blow(self, edit pack: Snowpack, land: Terrain) {
+  for y in 0..grid.height {
+    row = List.filled_by(
+      grid.width,
+      k => cell_at(if @heading > 0 { k } else { grid.width - 1 - k }, y),
+    )
+    for cell in row {
+      if pack.columns[cell].layers.last()?.grain == :powder {
+        pack.scour(cell, (land.exposures[cell] * @force * 260).to_int_clamped(0, 260))
+      }
+
+      @drop_in_shelter(edit pack, cell, land)
+    }
+
+    // What blows off one side of the mountain is made up by what blows in at the other.
+    for cell in row { @drop_in_shelter(edit pack, cell, land) }
+    for cell in row.sorted_by(cell => land.exposures[cell]) {
+      pack.drift(cell, pack.airborne.ceil_div(8), @number)
+    }
+  }
+}
+
+fn Day.drop_in_shelter(self, edit pack: Snowpack, cell: Cell, land: Terrain) {
+  shelter = -land.exposures[cell]
+  pack.drift(cell, (F32(pack.airborne) * shelter * 0.06).to_int_clamped(), @number)
+}
