@@ -77,13 +77,13 @@ fn cover(edit pack: Snowpack, grain: Grain, day: Int, depth_at: fn(Cell) -> F32)
 
 fn Day.patchiness(self, cell: Cell) -> F32 {
   spot = spot_of(cell)
-  noise(spot * vec2(0.04, 0.05) + @pattern) * 0.85 + noise(spot * 0.2 + @pattern) * 0.15
+  noise(spot * vec2(0.05, 0.065) + @pattern) * 0.85 + noise(spot * 0.2 + @pattern) * 0.15
 }
 
 // Frost grows in pools of still air, and never on a ridge.
 fn Day.frost_depth(self, cell: Cell, land: Terrain) -> F32 {
   stillness = @patchiness(cell) - smoothstep(0, 0.9, land.exposures[cell]) * 0.55
-  if stillness > 0.5 { 10 + (stillness - 0.5) * @force * 70 } else { 0 }
+  if stillness > 0.55 { 13 + (stillness - 0.55) * @force * 70 } else { 0 }
 }
 
 // The wind crosses each row, lifting powder from the ridges and dropping it in the gullies.

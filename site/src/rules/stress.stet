@@ -1,0 +1,48 @@
+// How hard the snow at one spot pulls on its buried frost, and how much that frost can bear. Loads
+// and strengths are measured in units of snow. `steepness` is the slope, in percent.
+import ./column { Column }
+
+// Under less snow than this, frost has no slab to carry a crack.
+pub const thinnest_slab = 120
+
+// A buried layer of frost. `level` is its position in the column, and `cover` the snow on it.
+pub data Weakness { level: Size, day: Int, cover: Int, load: Int, strength: Int }
+
+// How much more load it can bear.
+pub fn Weakness.margin(self) -> Int { @strength - @load }
+
+pub fn weaknesses(column: Column, steepness: Int, today: Int) -> List<Weakness> {
+  // Only frost is ever weak.
+  claim every weak in result {
+    weak.level < column.layers.size
+      and column.layers[weak.level].grain == :frost
+      and column.layers[weak.level].day == weak.day
+  }
+
+  var found = List<Weakness>(), cover = 0, bridging = 0
+  for level, layer in reverse column.layers {
+    if layer.grain == :frost and cover >= thinnest_slab {
+      // Frost bonds slowly with age and pressure, and tall crystals are the weakest.
+      strength = 250 + (today - layer.day) * 4 + cover * 64 / 100 + bridging - layer.depth * 5
+      found.push(Weakness {
+        level,
+        day: layer.day,
+        cover,
+        load: cover * min(steepness, 80) / 100,
+        strength,
+      })
+    }
+
+    cover += layer.depth
+    bridging += stiffness(layer.grain) * layer.depth / 10
+  }
+
+  found
+}
+
+// Hard snow spreads a load, and so shields what's under it.
+table stiffness(grain: column.Grain) -> Int {
+  :crust  => 20
+  :debris => 10
+  else    => 0
+}
