@@ -108,3 +108,10 @@ pub fn Snowpack.forget_settled(edit self) {
 
   if @sliding.sum(parcel => parcel.amount) == 0 { @sliding.clear() }
 }
+
+pub fn Snowpack.crush(edit self, cell: Cell, level: Size) {
+  require level < @columns[cell].layers.size
+  claim @fallen == old @fallen
+
+  @columns[cell].crush(level)
+}

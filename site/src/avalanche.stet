@@ -1,0 +1,128 @@
+// A crack runs, the slab above it lets go, and its blocks slide down and spread into a fan. This
+// only proposes where snow goes. The Snowpack moves it, and keeps the rules.
+import shading { Vec2, noise, random, smoothstep, sqrt, vec2 }
+import ./mountain { Fracture, Mountain }
+import ./rules/grid { Cell }
+import ./terrain { Terrain, cell_under, spot_of }
+
+// These are in cells and seconds.
+const gravity = 19
+const drag = 0.032
+const settling_speed = 4
+
+// A smaller slab is held by its edges, and one on gentler ground stays where it is.
+const smallest_slab = 12
+const gentlest_slide = 0.45
+
+// One cell's worth of slab. `parcel` is its number in the Snowpack, and `swerve` is how hard the
+// blocks around it shoulder it to one side.
+pub data Block {
+  parcel: Size,
+  spot: Vec2,
+  velocity: Vec2 = Vec2.zero(),
+  friction: F32,
+  swerve: F32,
+  age: F32 = 0,
+}
+
+// What came of a crack. `units` of snow slid, which may be none.
+pub data Release { frost_day: Int, cells: List<Cell>, units: Int }
+
+pub type Avalanche {
+  pub readonly fracture: Fracture? = none,
+  pub readonly blocks: List<Block> = [],
+}
+
+pub fn Avalanche.new() -> Avalanche { Avalanche {} }
+
+pub fn Avalanche.is_still(self) -> Bool { @fracture is none and @blocks.is_empty() }
+
+// Only one crack runs at a time, though the blocks of several may be sliding.
+pub fn Avalanche.strike(edit self, mountain: Mountain, spot: Vec2, radius: Int, load: Size) {
+  if @fracture is none { @fracture = mountain.strike(spot, radius, load) }
+}
+
+// This returns a Release on the step in which a crack stops.
+pub fn Avalanche.step(edit self, edit mountain: Mountain, seconds: F32) -> Release? {
+  for edit block in @blocks {
+    block.slide(mountain.land, seconds)
+    mountain.pack.carry(block.parcel, cell_under(block.spot))
+    mountain.pack.settle(
+      block.parcel,
+      block.shedding(mountain.pack.sliding[block.parcel].amount),
+      mountain.today,
+    )
+  }
+
+  @blocks.retain(block => mountain.pack.sliding[block.parcel].amount > 0)
+  if @blocks.is_empty() { mountain.pack.forget_settled() }
+
+  if edit @fracture is some(running) and running.crack.front_size() > 0 {
+    for _ in 0..running.crack.front_size() { running.crack.spread() }
+    return none
+  }
+
+  @let_go(edit mountain, try @fracture.take())
+}
+
+fn Avalanche.let_go(edit self, edit mountain: Mountain, fracture: Fracture) -> Release {
+  cells = fracture.crack.breaks.map(broken => broken.cell)
+  var units = 0
+  for cell in cells {
+    // The wind may have stripped this cell while the crack ran.
+    weak = mountain.frost_of(fracture.frost_day, cell) else continue
+    can_slide = cells.size >= smallest_slab and mountain.land.slopes[cell] > gentlest_slide
+    below = cell_under(spot_of(cell) + vec2(0, 1))
+    if can_slide and mountain.pack.release(cell, weak.level, below) is some(parcel) {
+      units += mountain.pack.sliding[parcel].amount
+      @blocks.push(Block.new(parcel, cell))
+    } else {
+      mountain.pack.crush(cell, weak.level)
+    }
+  }
+
+  Release { frost_day: fracture.frost_day, cells, units }
+}
+
+// Neighbors have nearly the same friction, so the slab tears into rafts before it crumbles.
+fn Block.new(parcel: Size, cell: Cell) -> Block {
+  spot = spot_of(cell)
+  friction = 0.18 + noise(spot * 0.3) * 0.2 + random(cell) * 0.07
+  Block { parcel, spot, friction, swerve: random(cell + 50_000) - random(cell + 90_000) }
+}
+
+fn Block.slide(edit self, land: Terrain, seconds: F32) {
+  downhill = land.downhill(@spot)
+  speed = @velocity.length()
+
+  // A gully's walls hold the flow together, and it fans out where the ground opens.
+  turn = @swerve * (0.3 + smoothstep(0.7, 0.35, downhill.length()) * 0.6)
+  @velocity = @velocity.rotate(shading.direction(turn * seconds))
+  @velocity += downhill * (gravity * seconds / sqrt(1 + downhill.length_squared()))
+
+  braking = (@friction * gravity + drag * speed * speed) * seconds
+  @velocity = @velocity.normalize_or_zero() * max(@velocity.length() - braking, 0)
+  @spot = terrain.keep_inside(@spot + @velocity * seconds)
+  @age += seconds
+}
+
+// A block leaves a thin track while it's fast, and the rest of its snow as it slows.
+fn Block.shedding(self, amount: Int) -> Int {
+  speed = @velocity.length()
+  if @age < 1.2 { return 0 }
+  if speed < 0.5 or @age > 12 { return amount }
+  if speed < settling_speed { return amount / 20 + 1 }
+  if amount > 200 { 1 } else { 0 }
+}
+
+// The mean velocity of the snow that's sliding past a spot, if there's enough of it to push.
+pub fn Avalanche.flow_at(self, spot: Vec2) -> Vec2? {
+  var sum = Vec2.zero(), count = 0
+  for block in @blocks {
+    if (block.spot - spot).length_squared() > 1.6 * 1.6 { continue }
+    sum += block.velocity
+    count += 1
+  }
+
+  if count >= 4 { sum / F32(count) } else { none }
+}
