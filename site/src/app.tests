@@ -1,0 +1,44 @@
+import test_tabs { BrowserTab, TestColor, css, open_blank_tab, open_tab, wait }
+
+with test_tabs
+
+fn open_world() -> BrowserTab {
+  tab = open_blank_tab()
+  tab.add_gpu()
+  tab.resize(764, 480)
+  tab.set_frame_rate(5)
+  tab.visit("/")
+  tab.set_gpu_drawing(false)
+  wait(400ms)
+  tab
+}
+
+// Drawing is slow without a real GPU, so it's only on for the frames that a test looks at.
+fn redraw(tab: BrowserTab) {
+  tab.set_gpu_drawing(true)
+  wait(400ms)
+}
+
+fn pass_time(tab: BrowserTab, time: Duration) {
+  tab.set_gpu_drawing(false)
+  wait(time)
+}
+
+fn brightness(color: TestColor) -> Int { (color.r + color.g + color.b) / 3 }
+
+test "a browser with no GPU is told so" {
+  expect open_tab("/").is_visible("This page needs WebGPU.")
+}
+
+test "the sky is blue in the morning, and dark at night" {
+  set_time_limit(120s)
+  tab = open_world()
+  pass_time(tab, 14s)
+  redraw(tab)
+  morning = tab.color_at(css("canvas"), 300.0, 4.0)
+  expect morning.b > 150 and morning.b > morning.r + 30
+
+  pass_time(tab, 42s)
+  redraw(tab)
+  expect brightness(tab.color_at(css("canvas"), 700.0, 4.0)) < 70
+}

@@ -1,0 +1,39 @@
+// Draws a Game, from far to near. A Scene holds only what's for show.
+import browser
+import graphics { Frame, RenderPass }
+import shading { black, smoothstep, transparent }
+import ../game { Game }
+import ./camera { Camera }
+import ./light { Air, Light }
+import ./sky
+
+pub type Scene { pub camera: Camera = Camera(), air: Air = Air {} }
+
+pub fn Scene.new() -> Scene { Scene {} }
+
+// Catches up with the game, once for each frame.
+pub fn Scene.follow(edit self, game: Game, seconds: F32) {
+  // A lived day's weather builds through the morning, and clears in time for the sunset.
+  hour = game.season.hour
+  intensity = if game.season.is_rushing() {
+    1
+  } else {
+    smoothstep(0.12, 0.24, hour) * smoothstep(0.54, 0.44, hour)
+  }
+
+  @air.follow(game.day(), intensity, seconds)
+}
+
+pub fn Scene.draw(self, game: Game, canvas: HTMLCanvasElement) {
+  var frame = Frame.new(canvas)
+  light = Light(@air, game.season.hour, @camera.view().size.y / F32(frame.height))
+  picture = frame.render_to_texture(frame.width, frame.height, transparent, (edit pass) => {
+    pass.camera = @camera.view()
+    pass.fill(pixel => sky.color_at(pixel.position_2d(), light))
+  })
+
+  frame.render_to_screen(black, (edit pass) => pass.fill(pixel => {
+    vignette = 1.06 - (pixel.uv - 0.5).length_squared() * 0.45
+    (pixel.sample(picture, pixel.uv).rgb() * vignette).map(shading.tanh)
+  }))
+}
