@@ -26,7 +26,8 @@ task find_gpu {
 task play {
   run while @has_gpu == true and @screen is some(canvas)
 
-  var game = Game(1), scene = Scene()
+  var game = Game(1)
+  var scene = Scene(game)
   var last_frame = await Window.next_frame(), unspent = step_seconds / 4.0
   loop {
     now = await Window.next_frame()

@@ -42,3 +42,33 @@ test "the sky is blue in the morning, and dark at night" {
   redraw(tab)
   expect brightness(tab.color_at(css("canvas"), 700.0, 4.0)) < 70
 }
+
+// The colors at evenly spaced points of a rectangle.
+fn colors_in(
+  tab: BrowserTab,
+  left: Int,
+  top: Int,
+  width: Int,
+  height: Int,
+  gap: Int,
+) -> List<TestColor> {
+  var colors = List<TestColor>()
+  for y in top..=top + height by gap {
+    for x in left..=left + width by gap { colors.push(tab.color_at(css("canvas"), F64(x), F64(y))) }
+  }
+
+  colors
+}
+
+test "the face is rock and snow, and the winter buries much of the rock" {
+  set_time_limit(120s)
+  tab = open_world()
+  redraw(tab)
+  early_rocks = colors_in(tab, 20, 240, 720, 0, 8).count(color => color.b < 130)
+  pass_time(tab, 17s)
+  redraw(tab)
+  late = colors_in(tab, 20, 240, 720, 0, 8)
+  expect 0 < late.count(color => color.b < 130) < early_rocks - 8
+  expect late.count(color => brightness(color) > 215) > 15
+  expect late.count(color => color.b > 160 and color.b > color.r + 50) > 8
+}

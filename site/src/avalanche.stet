@@ -28,12 +28,20 @@ pub data Block {
 // What came of a crack. `units` of snow slid, which may be none.
 pub data Release { frost_day: Int, cells: List<Cell>, units: Int }
 
+// What the last crack or slide has left on a cell's surface.
+pub type Mark = whole | cracked | bare
+
 pub type Avalanche {
+  pub readonly marks: List<Mark>,
   pub readonly fracture: Fracture? = none,
   pub readonly blocks: List<Block> = [],
 }
 
-pub fn Avalanche.new() -> Avalanche { Avalanche {} }
+pub fn Avalanche.new() -> Avalanche {
+  Avalanche { marks: List.filled(grid.cell_count, Mark.whole) }
+}
+
+pub fn Avalanche.bury_marks(edit self) { @marks.fill(:whole) }
 
 pub fn Avalanche.is_still(self) -> Bool { @fracture is none and @blocks.is_empty() }
 
@@ -59,6 +67,7 @@ pub fn Avalanche.step(edit self, edit mountain: Mountain, seconds: F32) -> Relea
 
   if edit @fracture is some(running) and running.crack.front_size() > 0 {
     for _ in 0..running.crack.front_size() { running.crack.spread() }
+    for broken in running.crack.breaks { @marks[broken.cell] = :cracked }
     return none
   }
 
@@ -76,6 +85,7 @@ fn Avalanche.let_go(edit self, edit mountain: Mountain, fracture: Fracture) -> R
     if can_slide and mountain.pack.release(cell, weak.level, below) is some(parcel) {
       units += mountain.pack.sliding[parcel].amount
       @blocks.push(Block.new(parcel, cell))
+      @marks[cell] = :bare
     } else {
       mountain.pack.crush(cell, weak.level)
     }

@@ -1,8 +1,7 @@
 // The passing of time. The first weeks of a winter rush by, and then each day is lived in full.
 import shading
-import ./weather { Sky, winter_days }
+import ./weather { Sky, first_lived_day, winter_days }
 
-pub const first_lived_day = 40
 pub const day_seconds = 60
 const rushed_days_per_second = 3
 

@@ -40,9 +40,9 @@ fn raw_height(spot: Vec2, offset: Vec2) -> F32 {
 
   rib_noise = noise(vec2(spot.x * 0.075, (spot.y - from_spur * 26) * 0.07) + offset)
   ribs = 1 - rounded(rib_noise * 2 - 1, 0.1)
-  relief = spur * (8 + noise(vec2(spot.x * 0.03, 5) + offset) * 8) + ribs * 2.6
+  relief = spur * (8 + noise(vec2(spot.x * 0.03, 5) + offset) * 8) + ribs * 3
 
-  massif = 46 + 20 * exp(-((across - 0.5) * 3).powi(2))
+  massif = 39 + 30 * exp(-((across - 0.5) * 3).powi(2))
   face = max(1 - down / 0.84, 0).pow(1.45) * massif
   hummocks = noise(spot * vec2(0.05, 0.07) + offset) * 1.2
   face + relief * smoothstep(0.88, 0.2, down) + (1 - down) * 8 + hummocks

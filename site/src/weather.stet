@@ -9,6 +9,9 @@ import ./terrain { Terrain, spot_of }
 // The winter runs through January and February.
 pub const winter_days = 59
 
+// The yeti sets out on this day, which is always fine.
+pub const first_lived_day = 40
+
 pub table Sky | label: Str {
   calm        | "Calm"
   storm       | "Snowstorm"
@@ -42,6 +45,7 @@ pub fn make_winter(seed: Int) -> List<Day> {
     skies.grow_by(if skies.size < 36 { 3 + rng.below(3) } else { 1 }, :calm)
   }
 
+  skies.insert(first_lived_day, :calm)
   List.filled_by(winter_days, number => Day {
     number,
     sky: skies[number],

@@ -28,8 +28,8 @@ pub fn Air.follow(edit self, day: Day, intensity: F32, seconds: F32) {
 }
 
 table look_of(sky: weather.Sky) -> (F32, F32, F32, F32) {
-  :calm  => (0.15, 0.05, 0, 0.3)
-  :storm => (0.5, 1, 1, 0)
+  :calm  => (0.15, 0, 0, 0.5)
+  :storm => (0.5, 1, 1, 0.15)
   :wind  => (1, 0.15, 0.05, 0.2)
   :frost => (0.03, 0, 0, 1)
   :sleet => (0.25, 0.85, 0.4, 0)
@@ -59,16 +59,16 @@ pub fn Light.new(air: Air, hour: F32, pixel: F32) -> Light {
   // The sun and the moon fade at the horizon, so that shadows don't jump when they change places.
   strength = smoothstep(0, 0.1, climb) * (1 - air.cloud * 0.78)
   sun = if is_day {
-    rgb(2.3, 0.85, 0.36).mix(rgb(1.55, 1.3, 0.88), day)
+    rgb(2.8, 1.15, 0.45).mix(rgb(2.1, 1.8, 1.25), day)
   } else {
-    rgb(0.2, 0.3, 0.42)
+    rgb(0.26, 0.38, 0.52)
   }
 
-  shade = rgb(0.16, 0.17, 0.4)
-    .mix(rgb(0.17, 0.3, 0.62), day)
-    .mix(rgb(0.02, 0.045 + air.chill * 0.02, 0.13), night)
+  shade = rgb(0.17, 0.22, 0.5)
+    .mix(rgb(0.2, 0.37, 0.76), day)
+    .mix(rgb(0.035, 0.07 + air.chill * 0.025, 0.19), night)
   zenith =
-    rgb(0.04, 0.07, 0.28).mix(rgb(0.03, 0.16, 0.62), day).mix(rgb(0.002, 0.004, 0.025), night)
+    rgb(0.04, 0.07, 0.28).mix(rgb(0.04, 0.21, 0.75), day).mix(rgb(0.002, 0.004, 0.025), night)
   horizon = rgb(1.2, 0.5, 0.36).mix(rgb(0.5, 0.75, 1.1), day).mix(rgb(0.02, 0.05, 0.14), night)
   murk = rgb(0.36, 0.42, 0.55) * (0.55 + day * 0.45 - night * 0.45)
   Light {

@@ -6,10 +6,12 @@ import ../game { Game }
 import ./camera { Camera }
 import ./light { Air, Light }
 import ./sky
+import ./slope
+import ./surface { Surface }
 
-pub type Scene { pub camera: Camera = Camera(), air: Air = Air {} }
+pub type Scene { pub camera: Camera = Camera(), air: Air = Air {}, surface: Surface }
 
-pub fn Scene.new() -> Scene { Scene {} }
+pub fn Scene.new(game: Game) -> Scene { Scene { surface: Surface(game.mountain.land) } }
 
 // Catches up with the game, once for each frame.
 pub fn Scene.follow(edit self, game: Game, seconds: F32) {
@@ -22,18 +24,24 @@ pub fn Scene.follow(edit self, game: Game, seconds: F32) {
   }
 
   @air.follow(game.day(), intensity, seconds)
+  @surface.follow(game, seconds)
 }
 
 pub fn Scene.draw(self, game: Game, canvas: HTMLCanvasElement) {
   var frame = Frame.new(canvas)
   light = Light(@air, game.season.hour, @camera.view().size.y / F32(frame.height))
+  @surface.relight(light)
   picture = frame.render_to_texture(frame.width, frame.height, transparent, (edit pass) => {
     pass.camera = @camera.view()
     pass.fill(pixel => sky.color_at(pixel.position_2d(), light))
+    slope.draw(edit pass, @surface, light)
   })
 
   frame.render_to_screen(black, (edit pass) => pass.fill(pixel => {
     vignette = 1.06 - (pixel.uv - 0.5).length_squared() * 0.45
-    (pixel.sample(picture, pixel.uv).rgb() * vignette).map(shading.tanh)
+    (pixel.sample(picture, pixel.uv).rgb() * vignette).map(develop)
   }))
 }
+
+// Lets sunlit snow fade gently to white, and deepens the shadows a little.
+fn develop(amount: F32) -> F32 { shading.tanh(max(amount, 0)).pow(1.2) }

@@ -1,0 +1,102 @@
+// The face of the mountain: snow, rock, cracks, and the scars and debris of slides.
+import graphics { RenderPass }
+import shading {
+  Rgb, Rgba, Vec2, Vec3, abs, floor, mix, noise, rgb, saturate, sin, smoothstep, vec2, white,
+}
+import ../rules/grid
+import ../terrain
+import ./light { Light }
+import ./surface { Surface, uv_of }
+
+pub const snow_color = rgb(0.94, 0.96, 1)
+
+// Each row of cells is one strip of triangles.
+pub fn draw(edit pass: RenderPass, surface: Surface, light: Light) {
+  camera = pass.camera
+  pass.draw(
+    :triangle_strip,
+    grid.width * 2,
+    grid.height - 1,
+    :alpha,
+    (corner, row) => {
+      spot = vec2(F32(corner / 2), F32(row) + F32(corner % 2))
+      (camera.project(terrain.project(spot, surface.ground.sample(uv_of(spot)).r)), spot)
+    },
+    (_, spot, _) => color_at(spot, surface, light),
+  )
+}
+
+fn color_at(spot: Vec2, surface: Surface, light: Light) -> Rgba {
+  (ground, crag) = (surface.ground.sample(uv_of(spot)), surface.crags.sample(uv_of(spot)))
+
+  // Looking a little to one side of the true spot hides the squareness of the cells.
+  ragged = spot + vec2(crag.r - 0.6, crag.a - 0.5) * vec2(2.2, 0.7)
+  (snow, relief) = (surface.snow.sample(uv_of(ragged)), surface.relief.sample(uv_of(spot)))
+  sunlit = smoothstep(0.25, 0.75, surface.sun_at(ragged)) * between_clouds(spot, light)
+
+  // Rocks stand tallest on steep ridges, and show wherever the snow is too thin to hide them.
+  ruggedness = smoothstep(0.3, 1.1, ground.b) * (1 + ground.g * 0.12)
+  jut = (crag.r * crag.r + crag.b * 0.75) * ruggedness - 0.27 - shading.sqrt(max(snow.r, 0)) * 0.26
+  rock = rock_color(relief.rg(), crag, sunlit, light)
+
+  bumps =
+    crag.gb() * (0.04 + smoothstep(-0.45, 0, jut) * ruggedness * 0.9) + snow_texture(spot, snow)
+  var color = light.on(snow_color, facing(relief.rg() + bumps, light) * sunlit)
+  color -= light.shade * saturate(0.16 - ground.g * 0.13 + bumps.y * 0.5)
+  color += (light.sun + light.shade) * glitter(spot, light) * (snow.b * 1.5 + sunlit * 0.15)
+  color = color * white.mix(rgb(0.92, 1.05, 1.12), snow.b) * damage(ragged, surface)
+  color = color.mix(rock, smoothstep(0, 0.025, jut))
+
+  haze = 0.02 + light.air.snowfall * mix(0.5, 0.1, spot.y / terrain.far_corner.y)
+  color.mix(light.horizon, haze).with_alpha(light.coverage((0.95 - crag.r) * 2.4 - spot.y))
+}
+
+// How squarely ground that falls this way faces the sun. Snow scatters some light round the edge.
+fn facing(downhill: Vec2, light: Light) -> F32 {
+  smoothstep(-0.15, 1, Vec3.of(downhill, 1).normalize_or_zero().dot(light.toward_sun))
+}
+
+fn between_clouds(spot: Vec2, light: Light) -> F32 {
+  1 - smoothstep(0.55, 0.85, noise(vec2(spot.x - light.air.blown * 0.35, spot.y) * 0.025)) * 0.45
+}
+
+fn rock_color(downhill: Vec2, crag: Rgba, sunlit: F32, light: Light) -> Rgb {
+  stone = rgb(0.07, 0.07, 0.1).mix(rgb(0.16, 0.14, 0.15), crag.a)
+  light.on(stone * saturate(0.9 - crag.b * 1.5), facing(downhill + crag.gb() * 5, light) * sunlit)
+}
+
+// The small slopes of wind ripples and of lumps of debris.
+fn snow_texture(spot: Vec2, snow: Rgba) -> Vec2 {
+  ripples = sin(spot.x * 3 + spot.y * 1.2 + noise(spot * 0.35) * 9) * (0.006 + snow.a * 0.035)
+  turned = (spot * vec2(1, 0.7)).rotate(vec2(1.3, 0.9))
+  lumps = vec2(
+    noise(turned) - noise(turned + vec2(0.4, 0.3)),
+    noise(turned) - noise(turned + vec2(-0.3, 0.4)),
+  )
+  vec2(ripples, ripples) + lumps * (snow.g * 1.7)
+}
+
+fn glitter(spot: Vec2, light: Light) -> F32 {
+  grain = spot * vec2(2, 1.3)
+  luck = noise(grain.map(floor) * 3)
+  twinkle = max(sin(light.air.time * 2 + luck * 4000), 0)
+  smoothstep(0.95, 1, luck) * twinkle
+    * smoothstep(0.45, 0.1, (grain.map(shading.fract) - 0.5).length())
+}
+
+// The tint of cracks, of the bed that a slab has left, and of the wall that it broke away from.
+fn damage(spot: Vec2, surface: Surface) -> Rgb {
+  marks = surface.marks.sample(uv_of(spot))
+  if marks.r + marks.g < 0.01 { return white }
+
+  bed = smoothstep(0.42, 0.58, marks.g)
+  wall = bed * smoothstep(0.7, 0.5, surface.marks.sample(uv_of(spot - vec2(0, 1))).g)
+  grooves = noise(spot * vec2(1.6, 0.09))
+  seam =
+    min(abs(noise(spot * vec2(0.16, 0.3)) - 0.5), abs(noise(spot * vec2(0.3, 0.14) + 40) - 0.5))
+  outline = smoothstep(0.25, 0.05, abs(marks.r + marks.g - 0.5))
+  crack = max(smoothstep(0.035, 0.01, seam) * marks.r, outline * 0.7)
+  white
+    .mix(rgb(0.55, 0.68, 0.82) * (0.85 + grooves * 0.3), bed)
+    .mix(rgb(0.12, 0.25, 0.48), max(wall, crack) * 0.9)
+}
