@@ -11,7 +11,7 @@ const drag = 0.032
 const settling_speed = 4
 
 // A smaller slab is held by its edges, and one on gentler ground stays where it is.
-const smallest_slab = 12
+pub const smallest_slab = 12
 const gentlest_slide = 0.45
 
 // One cell's worth of slab. `parcel` is its number in the Snowpack, and `swerve` is how hard the

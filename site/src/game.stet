@@ -1,33 +1,109 @@
 // One winter on one mountain. Nothing here draws, so it can all be tested without a GPU.
+import shading { Vec2, vec2 }
 import ./avalanche { Avalanche }
 import ./mountain { Mountain }
+import ./rules/grid
 import ./season { Season }
+import ./terrain
 import ./weather { Day }
+import ./yeti { Yeti }
 
-// `revision` goes up whenever the snow may have changed.
+// Loads are in units of snow, and a reach is in cells.
+pub const footstep_load = 105
+pub const stomp_load = 220
+pub const stomp_reach = 8
+
+// Something that the player should see or be told.
+pub type Event =
+  | footstep(spot: Vec2)
+  | thump(spot: Vec2, reach: Int)
+  | avalanche(frost_day: Int, units: Int)
+  | whumpf(frost_day: Int)
+  | swept_away
+
+// `revision` goes up whenever the snow may have changed. `unrest` is how many more chances the
+// latest snow has to slide under its own weight.
 pub type Game {
   pub readonly seed: Int,
   pub readonly mountain: Mountain,
   pub readonly season: Season = Season(),
   pub readonly avalanche: Avalanche = Avalanche(),
+  pub readonly yeti: Yeti = Yeti(vec2(14, 84)),
   pub readonly revision: Int = 0,
+  unrest: Int = 0,
+  events: List<Event> = [],
 }
 
 pub fn Game.new(seed: Int) -> Game { Game { seed, mountain: Mountain(seed) } }
 
 pub fn Game.day(self) -> Day { @mountain.winter[@season.day] }
 
+pub fn Game.take_events(edit self) -> List<Event> { replace(edit @events, []) }
+
+// What the player can ask for.
+pub type Order = walk_to(spot: Vec2) | halt | stomp | rest
+
+pub fn Game.obey(edit self, order: Order) {
+  @season.skip_rush()
+  @season.wake()
+  match order {
+    :walk_to(spot) => @yeti.lead_to(spot)
+    :halt => @yeti.lead_to(none)
+    :stomp => @yeti.stomp()
+    :rest => @season.rest()
+  }
+}
+
 pub fn Game.step(edit self, seconds: F32) {
   @season.step(seconds)
   @bring_weather()
-  if not @avalanche.is_still() { @revision += 1 }
-  _ = @avalanche.step(edit @mountain, seconds)
+  @slide_by_itself()
+  @move_snow(seconds)
+  @move_yeti(seconds)
 }
 
 fn Game.bring_weather(edit self) {
-  due = @season.weathered_day(@day().sky)
-  if due <= @mountain.today { return }
-  @mountain.weather_until(due)
-  if @day().sky == :storm { @avalanche.bury_marks() }
+  while @mountain.today < @season.weathered_day(@day().sky) {
+    @mountain.weather_until(@mountain.today + 1)
+    sky = @mountain.winter[@mountain.today].sky
+    if sky == :storm { @avalanche.bury_marks() }
+    if sky is :storm | :wind { @unrest = 6 }
+    @revision += 1
+  }
+}
+
+fn Game.slide_by_itself(edit self) {
+  if @unrest == 0 or @season.is_rushing() or not @avalanche.is_still() { return }
+  @avalanche.strike(@mountain, terrain.far_corner / 2, grid.width, 0)
+  @unrest = if @avalanche.is_still() { 0 } else { @unrest - 1 }
+}
+
+fn Game.move_snow(edit self, seconds: F32) {
+  if @avalanche.is_still() { return }
   @revision += 1
+  release = @avalanche.step(edit @mountain, seconds) else return
+  if release.units > 0 {
+    @events.push(:avalanche(release.frost_day, release.units))
+    @unrest = 0
+  } else if release.cells.size >= avalanche.smallest_slab {
+    @events.push(:whumpf(release.frost_day))
+  }
+}
+
+fn Game.move_yeti(edit self, seconds: F32) {
+  deed = @yeti.step(@mountain.land, @avalanche.flow_at(@yeti.spot), seconds) else return
+  match deed {
+    :stepped => {
+      @events.push(:footstep(@yeti.spot))
+      @avalanche.strike(@mountain, @yeti.spot, 0, footstep_load)
+    }
+    :stomped => @thump(@yeti.spot, stomp_reach)
+    :dug => {}
+    :fell => @events.push(:swept_away)
+  }
+}
+
+fn Game.thump(edit self, spot: Vec2, reach: Int) {
+  @events.push(:thump(spot, reach))
+  @avalanche.strike(@mountain, spot, reach, stomp_load)
 }

@@ -105,7 +105,9 @@ pub fn cells_around(spot: Vec2, radius: Int) -> List<Cell> {
   cells
 }
 
-pub fn keep_inside(spot: Vec2) -> Vec2 { spot.max(Vec2.zero()).min(far_corner) }
+pub fn keep_inside(spot: Vec2, margin: F32 = 0) -> Vec2 {
+  spot.max(vec2(margin, margin)).min(far_corner - margin)
+}
 
 // ## The picture
 

@@ -1,0 +1,48 @@
+fn run(edit game: Game, seconds: Int) -> List<Event> {
+  for _ in 0..seconds * 60 { game.step(1.0 / 60.0) }
+  game.take_events()
+}
+
+// The first morning, once whatever was ready to slide has slid.
+fn set_out() -> Game {
+  var game = Game(1)
+  game.obey(:halt)
+  _ = run(edit game, 15)
+  game
+}
+
+// A spot on the steep face where all the snow nearby has a margin in this range.
+fn spot_with_margin(game: Game, least: Int, most: Int) -> Vec2 {
+  cell = terrain.cells_around(vec2(96, 35), 30).first_where(
+    middle => terrain.cells_around(terrain.spot_of(middle), 3)
+      .all(near => least <= (game.mountain.weakest(near)?.margin() else 9999) < most)
+  )
+  terrain.spot_of(cell else panic("there's no such snow"))
+}
+
+test "one footstep on touchy snow releases buried frost, and sweeps the yeti down" {
+  var game = set_out()
+  start = spot_with_margin(game, 0, footstep_load)
+  game.yeti = Yeti(start)
+  game.obey(:walk_to(start + vec2(2, 0)))
+  expect run(edit game, 15) is [:footstep(_), :avalanche(day, _), :swept_away] and day < 40
+  expect game.yeti.spot.y > start.y + 20
+}
+
+test "firmer snow bears a footstep, but not a stomp" {
+  var game = set_out()
+  start = spot_with_margin(game, footstep_load, stomp_load)
+  game.yeti = Yeti(start)
+  game.obey(:walk_to(start + vec2(2, 0)))
+  expect run(edit game, 2) is [:footstep(_)]
+  game.obey(:stomp)
+  expect run(edit game, 4) is [:thump(_, _), :avalanche(_, _), ..]
+}
+
+test "left alone, the mountain slides after storms until the winter ends" {
+  set_time_limit(120s)
+  var game = Game(each(1, 2, 3))
+  expect run(edit game, 20 * season.day_seconds).count(event => event is :avalanche(_, _)) >= 3
+  expect game.season.is_over()
+  expect game.mountain.pack.columns.sum(column => column.depth) == game.mountain.pack.fallen
+}
