@@ -1,56 +1,48 @@
-// The page: it finds the GPU, steps the game 60 times a second, and draws it on each frame.
+// The page, which passes the pointer and the keys to the game.
 import browser
-import gpu
-import graphics
-import ./draw/scene { Scene }
-import ./game { Game }
+import shading { vec2 }
+import extra/gestures
+import ./play
 
-const step_seconds = 1.0 / 60.0
+var pointers = gestures.Pointers()
+var held_keys = Set<Text>()
 
-var screen: HTMLCanvasElement? = none
-var has_gpu: Bool? = none
-
-// A browser may take its GPU away, as after a long sleep, and then have none for a while.
-task find_gpu {
-  loop {
-    @has_gpu = await gpu.start()
-    if @has_gpu == true {
-      await gpu.lost()
-      @has_gpu = none
-    }
-
-    await sleep(2s)
-  }
+fn lift(event: PointerEvent) {
+  if not @pointers.lift(event) { return }
+  play.send(:tap(vec2(F32(event.x / max(event.width, 1.0)), F32(event.y / max(event.height, 1.0)))))
 }
 
-task play {
-  run while @has_gpu == true and @screen is some(canvas)
+fn hold(event: KeyEvent, is_down: Bool) {
+  if not event.key.starts_with("Arrow") { return }
+  if is_down { _ = @held_keys.add(event.key) } else { _ = @held_keys.swap_remove(event.key) }
+  play.steer(vec2(pull("ArrowRight") - pull("ArrowLeft"), pull("ArrowDown") - pull("ArrowUp")))
+}
 
-  var game = Game(1)
-  var scene = Scene(game)
-  var last_frame = await Window.next_frame(), unspent = step_seconds / 4.0
+fn pull(key: Str) -> F32 {
+  if @held_keys.has(key) { 1 } else { 0 }
+}
+
+// A key that's let go in another window is never reported.
+task release_keys {
   loop {
-    now = await Window.next_frame()
-
-    // Steps are all the same length. A hidden tab gets no frames, so the gap is limited.
-    seconds = min((now - last_frame) / 1000.0, 0.25)
-    last_frame = now
-    unspent += seconds
-    while unspent >= step_seconds {
-      game.step(F32(step_seconds))
-      unspent -= step_seconds
-    }
-
-    graphics.resize_to_display(canvas, most_pixels: 3_000_000)
-    scene.camera.aspect = F32(max(canvas.width, 1)) / F32(max(canvas.height, 1))
-    scene.follow(game, F32(seconds))
-    scene.draw(game, canvas)
+    await Window.wait_for(["blur"])
+    @held_keys = Set()
+    play.steer(vec2(0, 0))
   }
 }
 
 view Page() {
-  <main>
-    <canvas role="img" aria-label="A snowy mountain" on.mount={@screen = element}></canvas>
-    if @has_gpu == false { <p class="alert">"This page needs WebGPU."</p> }
+  <main on.keydown={hold(event, true)} on.keyup={hold(event, false)}>
+    <canvas
+      role="img"
+      aria-label="A yeti on a snowy mountain. Tap the snow or hold the arrow keys to lead it."
+      on.mount={play.show_on(element)}
+      on.pointerdown={@pointers.press(event)}
+      on.pointermove={if @pointers.move(event) is some(motion) { play.send(:look(motion)) }}
+      on.pointerup={lift(event)}
+      on.pointercancel={@pointers.cancel(event)}
+      on.wheel.prevent={play.send(:look(gestures.wheel(event, always_zooms: true)))}
+    ></canvas>
+    if play.has_gpu == false { <p class="alert">"This page needs WebGPU."</p> }
   </main>
 }

@@ -1,5 +1,8 @@
 import test_tabs { BrowserTab, TestColor, css, open_blank_tab, open_tab, wait }
 
+import shading { Vec2, vec2 }
+import ./terrain { Terrain }
+
 with test_tabs
 
 fn open_world() -> BrowserTab {
@@ -7,9 +10,9 @@ fn open_world() -> BrowserTab {
   tab.add_gpu()
   tab.resize(764, 480)
   tab.set_frame_rate(5)
-  tab.visit("/")
+  tab.visit("/?winter=1")
   tab.set_gpu_drawing(false)
-  wait(400ms)
+  wait(600ms)
   tab
 }
 
@@ -71,4 +74,56 @@ test "the face is rock and snow, and the winter buries much of the rock" {
   expect 0 < late.count(color => color.b < 130) < early_rocks - 8
   expect late.count(color => brightness(color) > 215) > 15
   expect late.count(color => color.b > 160 and color.b > color.r + 50) > 8
+}
+
+// The window is 4 pixels to a cell, and its top is at -75 in the picture.
+fn pixel_of(spot: Vec2) -> (Int, Int) {
+  place = Terrain(1).place_of(spot)
+  ((place.x * 4).to_int_clamped(), ((place.y + 75) * 4).to_int_clamped())
+}
+
+fn tap(tab: BrowserTab, spot: Vec2) {
+  (x, y) = pixel_of(spot)
+  tab.point_at(css("canvas"), F64(x), F64(y))
+  tab.pointer_down()
+  tab.pointer_up()
+}
+
+fn is_red(color: TestColor) -> Bool { color.r > 170 and color.g < 110 and color.b < 110 }
+
+// This looks for its scarf.
+fn yeti_is_at(tab: BrowserTab, spot: Vec2) -> Bool {
+  (x, y) = pixel_of(spot)
+  colors_in(tab, x, y - 24, 0, 10, 1).any(is_red)
+}
+
+test "the yeti walks to a tap, leaving footprints, and then follows an arrow key" {
+  set_time_limit(120s)
+  tab = open_world()
+  redraw(tab)
+  expect yeti_is_at(tab, vec2(14, 84)) and not yeti_is_at(tab, vec2(34, 84))
+
+  tap(tab, vec2(34, 84))
+  pass_time(tab, 4s)
+  redraw(tab)
+  expect yeti_is_at(tab, vec2(34, 84)) and not yeti_is_at(tab, vec2(14, 84))
+  (x, y) = pixel_of(vec2(20, 84))
+  expect colors_in(tab, x, y - 4, 12, 8, 2).count(color => 60 < color.r < 140) >= 3
+
+  tab.key_down("left")
+  pass_time(tab, 6s)
+  tab.key_up("left")
+  redraw(tab)
+  expect yeti_is_at(tab, vec2(3, 84))
+}
+
+test "the game carries on after the GPU is lost" {
+  set_time_limit(120s)
+  tab = open_world()
+  tap(tab, vec2(34, 84))
+  pass_time(tab, 4s)
+  tab.lose_gpu(missing_for: 1s)
+  pass_time(tab, 4s)
+  redraw(tab)
+  expect yeti_is_at(tab, vec2(34, 84))
 }

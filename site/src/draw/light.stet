@@ -59,7 +59,7 @@ pub fn Light.new(air: Air, hour: F32, pixel: F32) -> Light {
   // The sun and the moon fade at the horizon, so that shadows don't jump when they change places.
   strength = smoothstep(0, 0.1, climb) * (1 - air.cloud * 0.78)
   sun = if is_day {
-    rgb(2.8, 1.15, 0.45).mix(rgb(2.1, 1.8, 1.25), day)
+    rgb(2.8, 1.15, 0.45).mix(rgb(1.75, 1.45, 0.95), day)
   } else {
     rgb(0.26, 0.38, 0.52)
   }

@@ -2,16 +2,25 @@
 import browser
 import graphics { Frame, RenderPass }
 import shading { black, smoothstep, transparent }
-import ../game { Game }
+import ../game { Event, Game }
 import ./camera { Camera }
+import ./figure
 import ./light { Air, Light }
 import ./sky
 import ./slope
 import ./surface { Surface }
+import ./tracks { Tracks }
 
-pub type Scene { pub camera: Camera = Camera(), air: Air = Air {}, surface: Surface }
+pub type Scene {
+  pub camera: Camera = Camera(),
+  air: Air = Air {},
+  surface: Surface,
+  tracks: Tracks = Tracks(),
+}
 
 pub fn Scene.new(game: Game) -> Scene { Scene { surface: Surface(game.mountain.land) } }
+
+pub fn Scene.notice(edit self, event: Event, game: Game) { @tracks.notice(event, game) }
 
 // Catches up with the game, once for each frame.
 pub fn Scene.follow(edit self, game: Game, seconds: F32) {
@@ -25,22 +34,35 @@ pub fn Scene.follow(edit self, game: Game, seconds: F32) {
 
   @air.follow(game.day(), intensity, seconds)
   @surface.follow(game, seconds)
+  @tracks.follow(seconds)
+  if game.yeti.pose != :standing {
+    @camera.keep_in_view(game.mountain.land.place_of(game.yeti.spot), seconds)
+  }
 }
 
 pub fn Scene.draw(self, game: Game, canvas: HTMLCanvasElement) {
   var frame = Frame.new(canvas)
   light = Light(@air, game.season.hour, @camera.view().size.y / F32(frame.height))
   @surface.relight(light)
-  picture = frame.render_to_texture(frame.width, frame.height, transparent, (edit pass) => {
-    pass.camera = @camera.view()
-    pass.fill(pixel => sky.color_at(pixel.position_2d(), light))
-    slope.draw(edit pass, @surface, light)
-  })
+  picture = frame.render_to_texture(
+    frame.width,
+    frame.height,
+    transparent,
+    (edit pass) => @draw_layers(edit pass, game, light),
+  )
 
   frame.render_to_screen(black, (edit pass) => pass.fill(pixel => {
     vignette = 1.06 - (pixel.uv - 0.5).length_squared() * 0.45
     (pixel.sample(picture, pixel.uv).rgb() * vignette).map(develop)
   }))
+}
+
+fn Scene.draw_layers(self, edit pass: RenderPass, game: Game, light: Light) {
+  pass.camera = @camera.view()
+  pass.fill(pixel => sky.color_at(pixel.position_2d(), light))
+  slope.draw(edit pass, @surface, light)
+  @tracks.draw(edit pass, game, light)
+  figure.draw(edit pass, game, light)
 }
 
 // Lets sunlit snow fade gently to white, and deepens the shadows a little.

@@ -1,0 +1,107 @@
+// The running game: this finds the GPU, steps the game 60 times a second, and draws each frame.
+import browser
+import gpu
+import graphics
+import shading { Vec2 }
+import extra/gestures { Motion }
+import ./draw/scene { Scene }
+import ./game { Game, Order }
+
+const step_seconds = 1.0 / 60.0
+
+// What the player has done since the last frame. A tap runs from (0, 0) to (1, 1) across the
+// window.
+pub type Input = tap(at: Vec2) | look(Motion) | order(Order)
+
+pub var has_gpu: Bool? = none
+pub var seed = first_seed()
+var gpus_found = 0
+var screen: HTMLCanvasElement? = none
+var inputs: List<Input> = []
+var steering = Vec2.zero()
+
+// An address such as /?winter=7 always gives the same mountain and weather.
+fn first_seed() -> Int {
+  asked = window.location.search.strip_prefix("?winter=")?.to_int()
+  if asked is some(number) and 0 <= number < 1_000_000_000 { number } else { Random.below(10_000) }
+}
+
+pub fn show_on(canvas: HTMLCanvasElement) { @screen = canvas }
+
+pub fn send(input: Input) {
+  if @has_gpu == true { @inputs.push(input) }
+}
+
+// The yeti keeps walking in this direction until it's zero.
+pub fn steer(direction: Vec2) {
+  if direction != @steering { send(:order(:halt)) }
+  @steering = direction
+}
+
+pub fn next_winter() { @seed += 1 }
+
+// A browser may take its GPU away, as after a long sleep, and then have none for a while.
+task find_gpu {
+  loop {
+    @has_gpu = await gpu.start()
+    if @has_gpu == true {
+      @gpus_found += 1
+      await gpu.lost()
+      @has_gpu = none
+    }
+
+    await sleep(2s)
+  }
+}
+
+// The game outlasts a lost GPU, and only its Scene is made again.
+task play_winter {
+  run while @screen is some(canvas)
+  restart on @seed
+
+  var game = Game(@seed)
+  loop {
+    _ = await Window.next_frame()
+    if @has_gpu == true { await play_on_this_gpu(edit game, canvas) }
+  }
+}
+
+fn play_on_this_gpu(edit game: Game, canvas: HTMLCanvasElement) {
+  this_gpu = @gpus_found
+  var scene = Scene(game), unspent = step_seconds / 4.0
+  var last_frame = await Window.next_frame()
+  loop {
+    now = await Window.next_frame()
+    if @has_gpu != true or @gpus_found != this_gpu { return }
+
+    // Steps are all the same length. A hidden tab gets no frames, so the gap is limited.
+    seconds = min((now - last_frame) / 1000.0, 0.25)
+    last_frame = now
+    unspent += seconds
+    pass_input(edit game, edit scene, canvas)
+    while unspent >= step_seconds {
+      game.step(F32(step_seconds))
+      unspent -= step_seconds
+    }
+
+    for event in game.take_events() { scene.notice(event, game) }
+    scene.follow(game, F32(seconds))
+    scene.draw(game, canvas)
+    if game.season.is_over() { next_winter() }
+  }
+}
+
+fn pass_input(edit game: Game, edit scene: Scene, canvas: HTMLCanvasElement) {
+  graphics.resize_to_display(canvas, most_pixels: 3_000_000)
+  scene.camera.window =
+    shading.vec2(F32(max(canvas.client_width, 1)), F32(max(canvas.client_height, 1)))
+  for input in replace(edit @inputs, []) {
+    match input {
+      :tap(at) => game.obey(:walk_to(game.mountain.land.spot_at(scene.camera.place_at(at))))
+      :look(motion) => scene.camera.look(motion)
+      :order(order) => game.obey(order)
+    }
+  }
+
+  if @steering != Vec2.zero() { game.obey(:walk_to(game.yeti.spot + @steering * 5)) }
+}
