@@ -127,3 +127,28 @@ test "the game carries on after the GPU is lost" {
   redraw(tab)
   expect yeti_is_at(tab, vec2(34, 84))
 }
+
+// How much the brightness varies near a spot.
+fn roughness(tab: BrowserTab, spot: Vec2) -> Int {
+  (x, y) = pixel_of(spot)
+  levels = colors_in(tab, x - 9, y - 3, 18, 6, 3).map(brightness).sorted()
+  levels[levels.size - 1] - levels[0]
+}
+
+// In this winter, the way from the ridge to the head of the middle gully crosses a touchy slab.
+fn walk_onto_slab(tab: BrowserTab) {
+  tap(tab, vec2(70, 28))
+  pass_time(tab, 14s)
+  tap(tab, vec2(92, 19))
+}
+
+test "a slide leaves a fan of rough debris on the smooth snow below" {
+  set_time_limit(120s)
+  tab = open_world()
+  walk_onto_slab(tab)
+  redraw(tab)
+  expect roughness(tab, vec2(87, 76)) < 25
+  pass_time(tab, 15s)
+  redraw(tab)
+  expect roughness(tab, vec2(87, 76)) > 50
+}

@@ -55,11 +55,8 @@ pub fn Avalanche.step(edit self, edit mountain: Mountain, seconds: F32) -> Relea
   for edit block in @blocks {
     block.slide(mountain.land, seconds)
     mountain.pack.carry(block.parcel, cell_under(block.spot))
-    mountain.pack.settle(
-      block.parcel,
-      block.shedding(mountain.pack.sliding[block.parcel].amount),
-      mountain.today,
-    )
+    shed = block.shedding(mountain.pack.sliding[block.parcel].amount, mountain.land)
+    mountain.pack.settle(block.parcel, shed, mountain.today)
   }
 
   @blocks.retain(block => mountain.pack.sliding[block.parcel].amount > 0)
@@ -97,7 +94,7 @@ fn Avalanche.let_go(edit self, edit mountain: Mountain, fracture: Fracture) -> R
 // Neighbors have nearly the same friction, so the slab tears into rafts before it crumbles.
 fn Block.new(parcel: Size, cell: Cell) -> Block {
   spot = spot_of(cell)
-  friction = 0.18 + noise(spot * 0.3) * 0.2 + random(cell) * 0.07
+  friction = 0.19 + noise(spot * 0.3) * 0.16 + random(cell) * 0.06
   Block { parcel, spot, friction, swerve: random(cell + 50_000) - random(cell + 90_000) }
 }
 
@@ -106,22 +103,25 @@ fn Block.slide(edit self, land: Terrain, seconds: F32) {
   speed = @velocity.length()
 
   // A gully's walls hold the flow together, and it fans out where the ground opens.
-  turn = @swerve * (0.3 + smoothstep(0.7, 0.35, downhill.length()) * 0.6)
+  turn = @swerve * (0.45 + smoothstep(0.85, 0.5, downhill.length()) * 0.6)
   @velocity = @velocity.rotate(shading.direction(turn * seconds))
   @velocity += downhill * (gravity * seconds / sqrt(1 + downhill.length_squared()))
 
   braking = (@friction * gravity + drag * speed * speed) * seconds
   @velocity = @velocity.normalize_or_zero() * max(@velocity.length() - braking, 0)
-  @spot = terrain.keep_inside(@spot + @velocity * seconds)
+  moved = @spot + @velocity * seconds
+  @spot = terrain.keep_inside(moved)
+  if @spot.x != moved.x { @velocity.x *= -0.5 }
   @age += seconds
 }
 
-// A block leaves a thin track while it's fast, and the rest of its snow as it slows.
-fn Block.shedding(self, amount: Int) -> Int {
+// A block leaves a thin track on the steeps, and spills the rest as the ground levels out.
+fn Block.shedding(self, amount: Int, land: Terrain) -> Int {
   speed = @velocity.length()
   if @age < 1.2 { return 0 }
   if speed < 0.5 or @age > 12 { return amount }
   if speed < settling_speed { return amount / 20 + 1 }
+  if land.slopes[cell_under(@spot)] < 0.5 { return amount / 110 + 1 }
   if amount > 200 { 1 } else { 0 }
 }
 

@@ -9,7 +9,7 @@ import ./weather { Day }
 import ./yeti { Yeti }
 
 // Loads are in units of snow, and a reach is in cells.
-pub const footstep_load = 105
+pub const footstep_load = 125
 pub const stomp_load = 220
 pub const stomp_reach = 8
 

@@ -42,10 +42,10 @@ fn raw_height(spot: Vec2, offset: Vec2) -> F32 {
   ribs = 1 - rounded(rib_noise * 2 - 1, 0.1)
   relief = spur * (8 + noise(vec2(spot.x * 0.03, 5) + offset) * 8) + ribs * 3
 
-  massif = 39 + 30 * exp(-((across - 0.5) * 3).powi(2))
-  face = max(1 - down / 0.84, 0).pow(1.45) * massif
-  hummocks = noise(spot * vec2(0.05, 0.07) + offset) * 1.2
-  face + relief * smoothstep(0.88, 0.2, down) + (1 - down) * 8 + hummocks
+  massif = 34 + 29 * exp(-((across - 0.5) * 3).powi(2))
+  face = max(1 - down / 0.75, 0).pow(1.45) * massif
+  hummocks = noise(spot * vec2(0.05, 0.07) + offset) * 1.7
+  face + relief * smoothstep(0.78, 0.16, down) + (1 - down) * 8 + hummocks
 }
 
 // This is like abs, with its corner rounded off.
@@ -111,7 +111,7 @@ pub fn keep_inside(spot: Vec2, margin: F32 = 0) -> Vec2 {
 
 // ## The picture
 
-pub fn project(spot: Vec2, height: F32) -> Vec2 { vec2(spot.x, spot.y * 0.42 - height * 0.6) }
+pub fn project(spot: Vec2, height: F32) -> Vec2 { vec2(spot.x, spot.y * 0.53 - height * 0.46 - 12) }
 
 pub fn Terrain.place_of(self, spot: Vec2) -> Vec2 { project(spot, sample(@heights, spot)) }
 

@@ -74,7 +74,7 @@ pub fn Light.new(air: Air, hour: F32, pixel: F32) -> Light {
   Light {
     air,
     night,
-    toward_sun: vec3(-tanh(cos(arc) * 5), 0.22 - climb * 0.3, 0.2 + climb * 0.45)
+    toward_sun: vec3(-tanh(cos(arc) * 7), 0.22 - climb.powi(8) * 0.6, 0.2 + climb * 0.36)
       .normalize_or_zero(),
     orb: vec2(95 - cos(arc) * 88, -42 - climb * 24),
     sun: sun * strength,

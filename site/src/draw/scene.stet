@@ -6,7 +6,10 @@ import ../game { Event, Game }
 import ./camera { Camera }
 import ./figure
 import ./light { Air, Light }
+import ./flakes
+import ./powder { Powder }
 import ./sky
+import ./slabs
 import ./slope
 import ./surface { Surface }
 import ./tracks { Tracks }
@@ -16,11 +19,15 @@ pub type Scene {
   air: Air = Air {},
   surface: Surface,
   tracks: Tracks = Tracks(),
+  powder: Powder = Powder(),
 }
 
 pub fn Scene.new(game: Game) -> Scene { Scene { surface: Surface(game.mountain.land) } }
 
-pub fn Scene.notice(edit self, event: Event, game: Game) { @tracks.notice(event, game) }
+pub fn Scene.notice(edit self, event: Event, game: Game) {
+  @tracks.notice(event, game)
+  @powder.notice(event, game)
+}
 
 // Catches up with the game, once for each frame.
 pub fn Scene.follow(edit self, game: Game, seconds: F32) {
@@ -35,6 +42,7 @@ pub fn Scene.follow(edit self, game: Game, seconds: F32) {
   @air.follow(game.day(), intensity, seconds)
   @surface.follow(game, seconds)
   @tracks.follow(seconds)
+  @powder.follow(game, @air, seconds)
   if game.yeti.pose != :standing {
     @camera.keep_in_view(game.mountain.land.place_of(game.yeti.spot), seconds)
   }
@@ -62,7 +70,10 @@ fn Scene.draw_layers(self, edit pass: RenderPass, game: Game, light: Light) {
   pass.fill(pixel => sky.color_at(pixel.position_2d(), light))
   slope.draw(edit pass, @surface, light)
   @tracks.draw(edit pass, game, light)
+  slabs.draw(edit pass, game, @surface, light)
+  @powder.draw(edit pass, light)
   figure.draw(edit pass, game, light)
+  flakes.draw(edit pass, light)
 }
 
 // Lets sunlit snow fade gently to white, and deepens the shadows a little.

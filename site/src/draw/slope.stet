@@ -8,6 +8,7 @@ import ../terrain
 import ./light { Light }
 import ./surface { Surface, uv_of }
 
+pub const crack_color = rgb(0.06, 0.16, 0.38)
 pub const snow_color = rgb(0.94, 0.96, 1)
 
 // Each row of cells is one strip of triangles.
@@ -36,15 +37,17 @@ fn color_at(spot: Vec2, surface: Surface, light: Light) -> Rgba {
 
   // Rocks stand tallest on steep ridges, and show wherever the snow is too thin to hide them.
   ruggedness = smoothstep(0.3, 1.1, ground.b) * (1 + ground.g * 0.12)
-  jut = (crag.r * crag.r + crag.b * 0.75) * ruggedness - 0.27 - shading.sqrt(max(snow.r, 0)) * 0.26
+  jut = (crag.r * crag.r + crag.b * 0.75) * ruggedness - 0.23 - shading.sqrt(max(snow.r, 0)) * 0.37
   rock = rock_color(relief.rg(), crag, sunlit, light)
 
   bumps =
     crag.gb() * (0.04 + smoothstep(-0.45, 0, jut) * ruggedness * 0.9) + snow_texture(spot, snow)
   var color = light.on(snow_color, facing(relief.rg() + bumps, light) * sunlit)
   color -= light.shade * saturate(0.16 - ground.g * 0.13 + bumps.y * 0.5)
+  color = color * white.mix(rgb(0.64, 0.74, 0.92), snow.g)
   color += (light.sun + light.shade) * glitter(spot, light) * (snow.b * 1.5 + sunlit * 0.15)
-  color = color * white.mix(rgb(0.92, 1.05, 1.12), snow.b) * damage(ragged, surface)
+  color =
+    color * white.mix(rgb(0.92, 1.05, 1.12), snow.b) * damage(ragged, surface).mix(white, snow.g)
   color = color.mix(rock, smoothstep(0, 0.025, jut))
 
   haze = 0.02 + light.air.snowfall * mix(0.5, 0.1, spot.y / terrain.far_corner.y)
@@ -52,7 +55,7 @@ fn color_at(spot: Vec2, surface: Surface, light: Light) -> Rgba {
 }
 
 // How squarely ground that falls this way faces the sun. Snow scatters some light round the edge.
-fn facing(downhill: Vec2, light: Light) -> F32 {
+pub fn facing(downhill: Vec2, light: Light) -> F32 {
   smoothstep(-0.15, 1, Vec3.of(downhill, 1).normalize_or_zero().dot(light.toward_sun))
 }
 
@@ -68,12 +71,17 @@ fn rock_color(downhill: Vec2, crag: Rgba, sunlit: F32, light: Light) -> Rgb {
 // The small slopes of wind ripples and of lumps of debris.
 fn snow_texture(spot: Vec2, snow: Rgba) -> Vec2 {
   ripples = sin(spot.x * 3 + spot.y * 1.2 + noise(spot * 0.35) * 9) * (0.006 + snow.a * 0.035)
-  turned = (spot * vec2(1, 0.7)).rotate(vec2(1.3, 0.9))
-  lumps = vec2(
-    noise(turned) - noise(turned + vec2(0.4, 0.3)),
-    noise(turned) - noise(turned + vec2(-0.3, 0.4)),
-  )
-  vec2(ripples, ripples) + lumps * (snow.g * 1.7)
+  lumps = dome(spot, vec2(0.5, 0.25)) + dome(spot, vec2(0.55, -0.7)) * 0.7
+  vec2(ripples, ripples) + lumps * snow.g
+}
+
+// The slope of one of a field of round lumps, whose rows are turned and scaled by `turn`.
+fn dome(spot: Vec2, turn: Vec2) -> Vec2 {
+  at = spot.rotate(turn)
+  luck = vec2(noise(at.map(floor) * 3), noise(at.map(floor) * 5))
+  offset =
+    (at.map(shading.fract) - 0.3 - luck * 0.4).rotate(vec2(turn.x, -turn.y).normalize_or_zero())
+  offset * (3.5 * smoothstep(0.48, 0.36, offset.length() + luck.x * 0.12))
 }
 
 fn glitter(spot: Vec2, light: Light) -> F32 {
@@ -92,11 +100,16 @@ fn damage(spot: Vec2, surface: Surface) -> Rgb {
   bed = smoothstep(0.42, 0.58, marks.g)
   wall = bed * smoothstep(0.7, 0.5, surface.marks.sample(uv_of(spot - vec2(0, 1))).g)
   grooves = noise(spot * vec2(1.6, 0.09))
-  seam =
-    min(abs(noise(spot * vec2(0.16, 0.3)) - 0.5), abs(noise(spot * vec2(0.3, 0.14) + 40) - 0.5))
+
   outline = smoothstep(0.25, 0.05, abs(marks.r + marks.g - 0.5))
-  crack = max(smoothstep(0.035, 0.01, seam) * marks.r, outline * 0.7)
+  crack = max(seams(spot) * marks.r, outline * 0.7)
   white
-    .mix(rgb(0.55, 0.68, 0.82) * (0.85 + grooves * 0.3), bed)
-    .mix(rgb(0.12, 0.25, 0.48), max(wall, crack) * 0.9)
+    .mix(rgb(0.42, 0.57, 0.78) * (0.85 + grooves * 0.3), bed)
+    .mix(crack_color, max(wall, crack) * 0.9)
+}
+
+// This is 1 along the lines where a cracked slab splits, and 0 between them.
+pub fn seams(spot: Vec2) -> F32 {
+  (across, down) = (noise(spot * vec2(0.16, 0.3)), noise(spot * vec2(0.3, 0.14) + 40))
+  smoothstep(0.035, 0.01, min(abs(across - 0.5), abs(down - 0.5)))
 }

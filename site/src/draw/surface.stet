@@ -43,9 +43,9 @@ fn Patch.of(column: Column, mark: Mark, height: F32) -> Patch {
   top = column.layers.last() else return Patch { top: height }
   depth = F32(column.depth) / 1000
   Patch {
-    top: height + shading.sqrt(depth) * 0.7,
+    top: height + shading.sqrt(depth) * 0.9,
     depth,
-    debris: if top.grain == :debris { saturate(F32(top.depth) / 500) } else { 0 },
+    debris: if top.grain == :debris { saturate(F32(top.depth) / 300) } else { 0 },
     frost: if top.grain == :frost { 1 } else { 0 },
     slab: if top.grain == :slab { saturate(F32(top.depth) / 80) } else { 0 },
     cracked: if mark == :cracked { 1 } else { 0 },
