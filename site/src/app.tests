@@ -152,3 +152,12 @@ test "a slide leaves a fan of rough debris on the smooth snow below" {
   redraw(tab)
   expect roughness(tab, vec2(87, 76)) > 50
 }
+
+test "firs stand in the valley" {
+  set_time_limit(120s)
+  tab = open_world()
+  tap(tab, vec2(14, 84))
+  pass_time(tab, 6s)
+  redraw(tab)
+  expect colors_in(tab, 10, 465, 740, 0, 10).count(color => color.r + 8 < color.g < 120) > 8
+}

@@ -55,7 +55,7 @@ fn Powder.boil_off_blocks(edit self, game: Game, seconds: F32) {
     @add(
       game.mountain.land.place_of(block.spot),
       block.velocity * 0.8,
-      speed * (0.2 + min(mass, 50) * 0.007),
+      speed * (0.25 + min(mass, 50) * 0.009),
       0.75,
     )
   }

@@ -5,6 +5,7 @@ import shading { black, smoothstep, transparent }
 import ../game { Event, Game }
 import ./camera { Camera }
 import ./figure
+import ./forest { Forest }
 import ./light { Air, Light }
 import ./flakes
 import ./powder { Powder }
@@ -18,11 +19,12 @@ pub type Scene {
   pub camera: Camera = Camera(),
   air: Air = Air {},
   surface: Surface,
+  forest: Forest,
   tracks: Tracks = Tracks(),
   powder: Powder = Powder(),
 }
 
-pub fn Scene.new(game: Game) -> Scene { Scene { surface: Surface(game.mountain.land) } }
+pub fn Scene.new(game: Game) -> Scene { Scene { surface: Surface(game.mountain.land), forest: Forest(game.mountain.land, game.seed) } }
 
 pub fn Scene.notice(edit self, event: Event, game: Game) {
   @tracks.notice(event, game)
@@ -41,6 +43,7 @@ pub fn Scene.follow(edit self, game: Game, seconds: F32) {
 
   @air.follow(game.day(), intensity, seconds)
   @surface.follow(game, seconds)
+  @forest.follow(game, seconds)
   @tracks.follow(seconds)
   @powder.follow(game, @air, seconds)
   if game.yeti.pose != :standing {
@@ -70,6 +73,7 @@ fn Scene.draw_layers(self, edit pass: RenderPass, game: Game, light: Light) {
   pass.fill(pixel => sky.color_at(pixel.position_2d(), light))
   slope.draw(edit pass, @surface, light)
   @tracks.draw(edit pass, game, light)
+  @forest.draw(edit pass, @surface, light)
   slabs.draw(edit pass, game, @surface, light)
   @powder.draw(edit pass, light)
   figure.draw(edit pass, game, light)

@@ -71,7 +71,8 @@ fn rock_color(downhill: Vec2, crag: Rgba, sunlit: F32, light: Light) -> Rgb {
 // The small slopes of wind ripples and of lumps of debris.
 fn snow_texture(spot: Vec2, snow: Rgba) -> Vec2 {
   ripples = sin(spot.x * 3 + spot.y * 1.2 + noise(spot * 0.35) * 9) * (0.006 + snow.a * 0.035)
-  lumps = dome(spot, vec2(0.5, 0.25)) + dome(spot, vec2(0.55, -0.7)) * 0.7
+  jumbled = spot + noise(spot * 0.4) * 1.6
+  lumps = dome(jumbled, vec2(0.37, 0.16)) + dome(jumbled, vec2(0.45, -0.62)) * 0.7
   vec2(ripples, ripples) + lumps * snow.g
 }
 
@@ -81,7 +82,7 @@ fn dome(spot: Vec2, turn: Vec2) -> Vec2 {
   luck = vec2(noise(at.map(floor) * 3), noise(at.map(floor) * 5))
   offset =
     (at.map(shading.fract) - 0.3 - luck * 0.4).rotate(vec2(turn.x, -turn.y).normalize_or_zero())
-  offset * (3.5 * smoothstep(0.48, 0.36, offset.length() + luck.x * 0.12))
+  offset * (3.5 * smoothstep(0.48, 0.36, offset.length() + luck.x * 0.3))
 }
 
 fn glitter(spot: Vec2, light: Light) -> F32 {
