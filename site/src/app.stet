@@ -2,10 +2,20 @@
 import browser
 import shading { vec2 }
 import extra/gestures
+import widgets/toasts
+import widgets/tooltips
+import ./page/controls { Controls }
+import ./page/diary { Diary }
 import ./play
 
 var pointers = gestures.Pointers()
 var held_keys = Set<Text>()
+
+live hint: Text = if play.status.is_rushing {
+  "Six weeks of weather are piling up. Watch where the frost glitters, or tap to set out."
+} else {
+  "Tap the snow to lead the yeti."
+}
 
 fn lift(event: PointerEvent) {
   if not @pointers.lift(event) { return }
@@ -32,7 +42,14 @@ task release_keys {
 }
 
 view Page() {
-  <main on.keydown={hold(event, true)} on.keyup={hold(event, false)}>
+  <main
+    class="dark"
+    on.keydown={
+      hold(event, true)
+      controls.press(event)
+    }
+    on.keyup={hold(event, false)}
+  >
     <canvas
       role="img"
       aria-label="A yeti on a snowy mountain. Tap the snow or hold the arrow keys to lead it."
@@ -43,6 +60,14 @@ view Page() {
       on.pointercancel={@pointers.cancel(event)}
       on.wheel.prevent={play.send(:look(gestures.wheel(event, always_zooms: true)))}
     ></canvas>
+    <header>
+      <h1>"The Slope Remembers Winter"</h1>
+      <p>{@hint}</p>
+    </header>
+    <Diary winter={play.winter} today={play.status.day}/>
+    <Controls/>
+    <toasts.ToastList/>
+    <tooltips.Tooltips/>
     if play.has_gpu == false { <p class="alert">"This page needs WebGPU."</p> }
   </main>
 }

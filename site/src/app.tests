@@ -148,7 +148,10 @@ test "a slide leaves a fan of rough debris on the smooth snow below" {
   walk_onto_slab(tab)
   redraw(tab)
   expect roughness(tab, vec2(87, 76)) < 25
-  pass_time(tab, 15s)
+  pass_time(tab, 4s)
+  expect tab.has_text(css(".toasts"), "Avalanche! The frost of 26 Jan let go")
+  expect tab.has_text(css(".toasts"), "The yeti is swept away!")
+  pass_time(tab, 11s)
   redraw(tab)
   expect roughness(tab, vec2(87, 76)) > 50
 }
@@ -160,4 +163,29 @@ test "firs stand in the valley" {
   pass_time(tab, 6s)
   redraw(tab)
   expect colors_in(tab, 10, 465, 740, 0, 10).count(color => color.r + 8 < color.g < 120) > 8
+}
+
+test "the diary follows the winter, through a rest and on to a new one" {
+  set_time_limit(120s)
+  tab = open_world()
+  expect tab.has_text(css("header"), "Six weeks of weather")
+  tab.click("Rest")
+  wait(1s)
+  expect tab.texts(css(".diary strong")) == ["10 Feb: Calm"]
+  expect tab.texts(css(".diary p small")) == ["Next: Snowstorm"]
+  wait(6s)
+  expect tab.texts(css(".diary strong")) == ["11 Feb: Snowstorm"]
+  expect tab.count(css(".days [data-tip]")) == 42
+
+  tab.press("n")
+  wait(1s)
+  expect tab.has_text(css(".diary strong"), "Jan")
+}
+
+test "the help opens from the keyboard, and closes" {
+  tab = open_tab("/")
+  tab.press("?")
+  expect tab.has_text(css("dialog"), "rock is the safest footing")
+  tab.click("Got it")
+  expect tab.count(css("dialog")) == 0
 }

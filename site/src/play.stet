@@ -4,6 +4,9 @@ import gpu
 import graphics
 import shading { Vec2 }
 import extra/gestures { Motion }
+import widgets/toasts
+import ./page/news
+import ./weather { Day }
 import ./draw/scene { Scene }
 import ./game { Game, Order }
 
@@ -13,6 +16,15 @@ const step_seconds = 1.0 / 60.0
 // window.
 pub type Input = tap(at: Vec2) | look(Motion) | order(Order)
 
+// What the page shows of the game.
+pub data Status { day: Int = 0, is_rushing: Bool = true }
+
+fn Status.of(game: Game) -> Status {
+  Status { day: game.season.day, is_rushing: game.season.is_rushing() }
+}
+
+pub var status = Status {}
+pub var winter: List<Day> = []
 pub var has_gpu: Bool? = none
 pub var seed = first_seed()
 var gpus_found = 0
@@ -60,6 +72,7 @@ task play_winter {
   restart on @seed
 
   var game = Game(@seed)
+  @winter = game.mountain.winter
   loop {
     _ = await Window.next_frame()
     if @has_gpu == true { await play_on_this_gpu(edit game, canvas) }
@@ -84,7 +97,7 @@ fn play_on_this_gpu(edit game: Game, canvas: HTMLCanvasElement) {
       unspent -= step_seconds
     }
 
-    for event in game.take_events() { scene.notice(event, game) }
+    report(edit game, edit scene)
     scene.follow(game, F32(seconds))
     scene.draw(game, canvas)
     if game.season.is_over() { next_winter() }
@@ -104,4 +117,12 @@ fn pass_input(edit game: Game, edit scene: Scene, canvas: HTMLCanvasElement) {
   }
 
   if @steering != Vec2.zero() { game.obey(:walk_to(game.yeti.spot + @steering * 5)) }
+}
+
+fn report(edit game: Game, edit scene: Scene) {
+  if @status != Status.of(game) { @status = Status.of(game) }
+  for event in game.take_events() {
+    scene.notice(event, game)
+    if news.headline(event) is some(text) { toasts.show(text) }
+  }
 }

@@ -20,14 +20,14 @@ pub type Forest { trees: List<Tree> }
 pub fn Forest.new(land: Terrain, seed: Int) -> Forest {
   var rng = random.new(seed), trees = List<Tree>()
   pattern = F32(rng.below(100))
-  for _ in 0..2400 {
+  for _ in 0..2000 {
     spot = vec2(F32(rng.float()), F32(0.5 + rng.float() / 2.0)) * far_corner
     luck = F32(rng.float())
     lowness = smoothstep(52, 125, spot.y)
     fertility = noise(spot * vec2(0.07, 0.1) + pattern) * 0.7
-      + lowness * 0.7
+      + lowness * 0.45
       + land.exposures[cell_under(spot)] * 0.8
-    if fertility < 0.8 + luck * 0.25 { continue }
+    if fertility < 0.52 + luck * 0.4 { continue }
     trees.push(Tree {
       spot,
       place: land.place_of(spot),

@@ -24,7 +24,9 @@ pub type Scene {
   powder: Powder = Powder(),
 }
 
-pub fn Scene.new(game: Game) -> Scene { Scene { surface: Surface(game.mountain.land), forest: Forest(game.mountain.land, game.seed) } }
+pub fn Scene.new(game: Game) -> Scene {
+  Scene { surface: Surface(game.mountain.land), forest: Forest(game.mountain.land, game.seed) }
+}
 
 pub fn Scene.notice(edit self, event: Event, game: Game) {
   @tracks.notice(event, game)

@@ -1,0 +1,70 @@
+// The buttons, their keys, and the help that explains them.
+import icons { Icon }
+import widgets/dialog
+import widgets/shortcuts { Command }
+import ../play
+
+table Control | label: Str   | key: shortcuts.Keys | tip: Str {
+  stomp       | "Stomp"      | "s"                 | "Shake loose any touchy snow nearby. Stand on rock first."
+  rest        | "Rest"       | "r"                 | "Wait for the next sunrise."
+  new_winter  | "New winter" | "n"                 | "Start again on another mountain."
+  help        | "Help"       | "?"                 | "Read how to play."
+}
+
+const commands =
+  Control.all.map(control => Command { id: control, label: control.label, keys: control.key })
+
+var listener = shortcuts.Listener()
+var shows_help = false
+
+pub fn press(event: KeyEvent) {
+  if @listener.press(event, commands) is some(control) { use(control) }
+}
+
+fn use(control: Control) {
+  match control {
+    :stomp => play.send(:order(:stomp))
+    :rest => play.send(:order(:rest))
+    :new_winter => play.next_winter()
+    :help => @shows_help = true
+  }
+}
+
+pub view Controls() {
+  <div class="controls glass">
+    <Tool control={:stomp}><Icon name={icons.footprints}/></Tool>
+    <Tool control={:rest}><Icon name={icons.moon}/></Tool>
+    <Tool control={:new_winter}><Icon name={icons.mountain_snow}/></Tool>
+    <Tool control={:help}><Icon name={icons.info}/></Tool>
+  </div>
+  if @shows_help { <Help/> }
+}
+
+view Tool(control: Control, children: view(), ...button) {
+  <button
+    class="ghost"
+    aria-label={control.label}
+    data-tip={control.tip}
+    data-tip-keys={control.key.upper_ascii()}
+    on.click={use(control)}
+    ...
+  >
+    <span class="glyph">children()</span>
+    {control.label}
+  </button>
+}
+
+view Help() {
+  <dialog.Dialog aria-label="How to play" on.close={@shows_help = false}>
+    <h2>"How to play"</h2>
+    <p>
+      "Tap the snow or hold the arrow keys to lead the yeti. Scroll or pinch to zoom, and drag to look around."
+    </p>
+    <p>
+      "Cold, clear nights leave glittering frost, and storms bury it. One footstep can crack it "
+      "weeks later. Wind strips the ridges and loads the gullies, so rock is the safest footing."
+    </p>
+    <shortcuts.Sheet commands={commands}/>
+    <button class="primary" on.click={@shows_help = false}>"Got it"</button>
+  </dialog.Dialog>
+}
