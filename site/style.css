@@ -12,9 +12,9 @@
 
 html, body { margin: 0; height: 100%; overflow: hidden; background: #1a2145; }
 canvas { position: fixed; inset: 0; width: 100%; height: 100%; touch-action: none; cursor: pointer; }
-.glass { position: fixed; color: #f2f6ff; background: rgb(12 20 46 / 0.8); border-radius: 14px; }
+.glass { position: fixed; color: #f2f6ff; background: rgb(12 20 46 / 0.86); border-radius: 14px; }
 .alert { position: fixed; inset: 45% 1rem auto; justify-content: center; }
-.toasts { --toasts-inset: auto 0.75rem 0.75rem auto; }
+.toasts { --toasts-inset: 0.75rem 22rem auto auto; }
 
 header { position: fixed; inset: 0.8rem 22rem auto 1.2rem; pointer-events: none; }
 header { color: white; text-shadow: 0 1px 3px #0a1438, 0 0 16px #0a1438aa; }

@@ -6,6 +6,7 @@ import widgets/toasts
 import widgets/tooltips
 import ./page/controls { Controls }
 import ./page/diary { Diary }
+import ./page/pit_wall { PitWall }
 import ./play
 
 var pointers = gestures.Pointers()
@@ -65,6 +66,9 @@ view Page() {
       <p>{@hint}</p>
     </header>
     <Diary winter={play.winter} today={play.status.day}/>
+    if play.status.pit is some(pit) {
+      <PitWall pit={pit} is_on_left={play.status.is_past_halfway}/>
+    }
     <Controls/>
     <toasts.ToastList/>
     <tooltips.Tooltips/>

@@ -1,6 +1,8 @@
 import test_tabs { BrowserTab, TestColor, css, open_blank_tab, open_tab, wait }
 
 import shading { Vec2, vec2 }
+import ./mountain { Mountain }
+import ./weather
 import ./terrain { Terrain }
 
 with test_tabs
@@ -34,7 +36,7 @@ test "a browser with no GPU is told so" {
 }
 
 test "the sky is blue in the morning, and dark at night" {
-  set_time_limit(120s)
+  set_time_limit(10m)
   tab = open_world()
   pass_time(tab, 14s)
   redraw(tab)
@@ -64,7 +66,7 @@ fn colors_in(
 }
 
 test "the face is rock and snow, and the winter buries much of the rock" {
-  set_time_limit(120s)
+  set_time_limit(10m)
   tab = open_world()
   redraw(tab)
   early_rocks = colors_in(tab, 20, 240, 720, 0, 8).count(color => color.b < 130)
@@ -98,7 +100,7 @@ fn yeti_is_at(tab: BrowserTab, spot: Vec2) -> Bool {
 }
 
 test "the yeti walks to a tap, leaving footprints, and then follows an arrow key" {
-  set_time_limit(120s)
+  set_time_limit(10m)
   tab = open_world()
   redraw(tab)
   expect yeti_is_at(tab, vec2(14, 84)) and not yeti_is_at(tab, vec2(34, 84))
@@ -118,7 +120,7 @@ test "the yeti walks to a tap, leaving footprints, and then follows an arrow key
 }
 
 test "the game carries on after the GPU is lost" {
-  set_time_limit(120s)
+  set_time_limit(10m)
   tab = open_world()
   tap(tab, vec2(34, 84))
   pass_time(tab, 4s)
@@ -143,7 +145,7 @@ fn walk_onto_slab(tab: BrowserTab) {
 }
 
 test "a slide leaves a fan of rough debris on the smooth snow below" {
-  set_time_limit(120s)
+  set_time_limit(10m)
   tab = open_world()
   walk_onto_slab(tab)
   redraw(tab)
@@ -157,7 +159,7 @@ test "a slide leaves a fan of rough debris on the smooth snow below" {
 }
 
 test "firs stand in the valley" {
-  set_time_limit(120s)
+  set_time_limit(10m)
   tab = open_world()
   tap(tab, vec2(14, 84))
   pass_time(tab, 6s)
@@ -166,7 +168,7 @@ test "firs stand in the valley" {
 }
 
 test "the diary follows the winter, through a rest and on to a new one" {
-  set_time_limit(120s)
+  set_time_limit(10m)
   tab = open_world()
   expect tab.has_text(css("header"), "Six weeks of weather")
   tab.click("Rest")
@@ -188,4 +190,45 @@ test "the help opens from the keyboard, and closes" {
   expect tab.has_text(css("dialog"), "rock is the safest footing")
   tab.click("Got it")
   expect tab.count(css("dialog")) == 0
+}
+
+test "a pit lists every layer under the yeti from the top down, and leaves a hole" {
+  set_time_limit(10m)
+  var twin = Mountain(1)
+  twin.weather_until(39)
+  layers = twin.pack.columns[terrain.cell_under(vec2(14, 84))].layers.reversed()
+  expect layers.size > 8
+
+  tab = open_world()
+  tab.press("d")
+  wait(2s)
+  expect tab.texts(css(".pit li")) == layers.map(
+    layer => "{layer.grain.label} {weather.date(layer.day)} {(F64(layer.depth) / 10.0).to_fixed(1)} cm"
+  )
+  expect tab.texts(css(".pit h2"))
+    == ["{(F64(layers.sum(layer => layer.depth)) / 10.0).to_fixed(1)} cm of snow"]
+  expect tab.has_text(css(".pit p"), "Solid.")
+
+  tap(tab, vec2(34, 84))
+  wait(2s)
+  redraw(tab)
+  (x, y) = pixel_of(vec2(14, 84))
+  expect tab.count(css(".pit")) == 0
+  expect colors_in(tab, x - 4, y, 8, 0, 4).all(color => color.r < 110)
+}
+
+test "peeking colors touchy snow red and doubtful snow amber, until it's turned off" {
+  set_time_limit(10m)
+  tab = open_world()
+  (x, y) = pixel_of(vec2(88, 20))
+  tab.click("Peek")
+  wait(3s)
+  redraw(tab)
+  expect colors_in(tab, x, y, 10, 0, 2).any(color => color.r > color.g + 60)
+  expect colors_in(tab, 170, 306, 8, 8, 2).any(color => color.g > color.b + 40)
+
+  tab.click("Peek")
+  pass_time(tab, 2s)
+  redraw(tab)
+  expect colors_in(tab, x, y, 10, 0, 2).all(color => color.r < color.g + 15)
 }

@@ -2,16 +2,27 @@
 import shading { Vec2, vec2 }
 import ./avalanche { Avalanche }
 import ./mountain { Mountain }
-import ./rules/grid
+import ./rules/grid { Cell }
+import ./rules/pit { Band }
 import ./season { Season }
 import ./terrain
 import ./weather { Day }
 import ./yeti { Yeti }
 
+pub const trailhead = vec2(14, 84)
+
 // Loads are in units of snow, and a reach is in cells.
 pub const footstep_load = 125
 pub const stomp_load = 220
 pub const stomp_reach = 8
+
+// A pit tells the yeti about the snow this far around it.
+pub const pit_reach = 26
+
+// The lightest load that would crack a cell: none of them, a stomp or a footstep.
+pub type Danger = solid | doubtful(frost_day: Int) | touchy(frost_day: Int)
+
+pub data Pit { bands: List<Band>, depth: Int, danger: Danger }
 
 // Something that the player should see or be told.
 pub type Event =
@@ -28,8 +39,10 @@ pub type Game {
   pub readonly mountain: Mountain,
   pub readonly season: Season = Season(),
   pub readonly avalanche: Avalanche = Avalanche(),
-  pub readonly yeti: Yeti = Yeti(vec2(14, 84)),
+  pub readonly yeti: Yeti = Yeti(trailhead),
   pub readonly revision: Int = 0,
+  pub readonly pits: List<Vec2> = [],
+  pub readonly is_peeking: Bool = false,
   unrest: Int = 0,
   events: List<Event> = [],
 }
@@ -40,8 +53,22 @@ pub fn Game.day(self) -> Day { @mountain.winter[@season.day] }
 
 pub fn Game.take_events(edit self) -> List<Event> { replace(edit @events, []) }
 
+pub fn Game.danger_at(self, cell: Cell) -> Danger {
+  weak = @mountain.weakest(cell) else return :solid
+  if weak.margin() < footstep_load { return :touchy(weak.day) }
+  if weak.margin() < stomp_load { :doubtful(weak.day) } else { :solid }
+}
+
+// The pit that the yeti is standing in. It's read afresh each time, so it can't be out of date.
+pub fn Game.open_pit(self) -> Pit? {
+  if not @pits.has(@yeti.spot) { return none }
+  cell = terrain.cell_under(@yeti.spot)
+  column = @mountain.pack.columns[cell]
+  Pit { bands: pit.dig(column), depth: column.depth, danger: @danger_at(cell) }
+}
+
 // What the player can ask for.
-pub type Order = walk_to(spot: Vec2) | halt | stomp | rest
+pub type Order = walk_to(spot: Vec2) | halt | dig | peek | stomp | rest
 
 pub fn Game.obey(edit self, order: Order) {
   @season.skip_rush()
@@ -49,6 +76,8 @@ pub fn Game.obey(edit self, order: Order) {
   match order {
     :walk_to(spot) => @yeti.lead_to(spot)
     :halt => @yeti.lead_to(none)
+    :dig => @yeti.dig()
+    :peek => @is_peeking = not @is_peeking
     :stomp => @yeti.stomp()
     :rest => @season.rest()
   }
@@ -66,7 +95,11 @@ fn Game.bring_weather(edit self) {
   while @mountain.today < @season.weathered_day(@day().sky) {
     @mountain.weather_until(@mountain.today + 1)
     sky = @mountain.winter[@mountain.today].sky
-    if sky == :storm { @avalanche.bury_marks() }
+    if sky == :storm {
+      @avalanche.bury_marks()
+      @pits.clear()
+    }
+
     if sky is :storm | :wind { @unrest = 6 }
     @revision += 1
   }
@@ -98,7 +131,7 @@ fn Game.move_yeti(edit self, seconds: F32) {
       @avalanche.strike(@mountain, @yeti.spot, 0, footstep_load)
     }
     :stomped => @thump(@yeti.spot, stomp_reach)
-    :dug => {}
+    :dug => if not @pits.has(@yeti.spot) { @pits.push(@yeti.spot) }
     :fell => @events.push(:swept_away)
   }
 }

@@ -1,3 +1,5 @@
+import ./rules/column
+
 fn run(edit game: Game, seconds: Int) -> List<Event> {
   for _ in 0..seconds * 60 { game.step(1.0 / 60.0) }
   game.take_events()
@@ -45,4 +47,28 @@ test "left alone, the mountain slides after storms until the winter ends" {
   expect run(edit game, 20 * season.day_seconds).count(event => event is :avalanche(_, _)) >= 3
   expect game.season.is_over()
   expect game.mountain.pack.columns.sum(column => column.depth) == game.mountain.pack.fallen
+}
+
+test "an open pit keeps up with the snow, and closes when the yeti leaves" {
+  var game = set_out()
+  game.obey(:dig)
+  expect game.open_pit() is none
+  _ = run(edit game, 2)
+  fresh = column.Layer { grain: :crust, day: 40, depth: 7 }
+  game.mountain.pack.fall(terrain.cell_under(game.yeti.spot), fresh)
+  expect game.open_pit() is some(open) and open.bands[0].layer == fresh
+
+  game.obey(:walk_to(vec2(30, 90)))
+  _ = run(edit game, 1)
+  expect game.open_pit() is none
+}
+
+test "the danger that's shown is what a footstep or a stomp would really do" {
+  game = set_out()
+  for cell in 0..grid.cell_count by 307 {
+    spot = terrain.spot_of(cell)
+    expect (game.danger_at(cell) is :touchy(_))
+      == (game.mountain.strike(spot, 0, footstep_load) is not none)
+    expect (game.danger_at(cell) == :solid) == (game.mountain.strike(spot, 0, stomp_load) is none)
+  }
 }

@@ -6,9 +6,10 @@ import shading { Vec2 }
 import extra/gestures { Motion }
 import widgets/toasts
 import ./page/news
+import ./terrain
 import ./weather { Day }
 import ./draw/scene { Scene }
-import ./game { Game, Order }
+import ./game { Game, Order, Pit }
 
 const step_seconds = 1.0 / 60.0
 
@@ -17,10 +18,22 @@ const step_seconds = 1.0 / 60.0
 pub type Input = tap(at: Vec2) | look(Motion) | order(Order)
 
 // What the page shows of the game.
-pub data Status { day: Int = 0, is_rushing: Bool = true }
+pub data Status {
+  day: Int = 0,
+  is_rushing: Bool = true,
+  is_peeking: Bool = false,
+  is_past_halfway: Bool = false,
+  pit: Pit? = none,
+}
 
 fn Status.of(game: Game) -> Status {
-  Status { day: game.season.day, is_rushing: game.season.is_rushing() }
+  Status {
+    day: game.season.day,
+    is_rushing: game.season.is_rushing(),
+    is_peeking: game.is_peeking,
+    is_past_halfway: game.yeti.spot.x > terrain.far_corner.x / 2,
+    pit: game.open_pit(),
+  }
 }
 
 pub var status = Status {}

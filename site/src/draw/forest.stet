@@ -5,7 +5,7 @@ import random
 import shading {
   Quad, Rgba, Vec2, abs, direction, fract, noise, rgb, saturate, sin, smoothstep, vec2,
 }
-import ../game { Game }
+import ../game { Game, trailhead }
 import ../terrain { Terrain, cell_under, far_corner }
 import ./light { Light }
 import ./slope { snow_color }
@@ -27,7 +27,7 @@ pub fn Forest.new(land: Terrain, seed: Int) -> Forest {
     fertility = noise(spot * vec2(0.07, 0.1) + pattern) * 0.7
       + lowness * 0.45
       + land.exposures[cell_under(spot)] * 0.8
-    if fertility < 0.52 + luck * 0.4 { continue }
+    if fertility < 0.56 + luck * 0.4 or (spot - trailhead).length() < 11 { continue }
     trees.push(Tree {
       spot,
       place: land.place_of(spot),

@@ -4,6 +4,7 @@ import graphics { Frame, RenderPass }
 import shading { black, smoothstep, transparent }
 import ../game { Event, Game }
 import ./camera { Camera }
+import ./danger { DangerMap }
 import ./figure
 import ./forest { Forest }
 import ./light { Air, Light }
@@ -20,12 +21,17 @@ pub type Scene {
   air: Air = Air {},
   surface: Surface,
   forest: Forest,
+  danger: DangerMap,
   tracks: Tracks = Tracks(),
   powder: Powder = Powder(),
 }
 
 pub fn Scene.new(game: Game) -> Scene {
-  Scene { surface: Surface(game.mountain.land), forest: Forest(game.mountain.land, game.seed) }
+  Scene {
+    danger: DangerMap(),
+    surface: Surface(game.mountain.land),
+    forest: Forest(game.mountain.land, game.seed),
+  }
 }
 
 pub fn Scene.notice(edit self, event: Event, game: Game) {
@@ -45,6 +51,7 @@ pub fn Scene.follow(edit self, game: Game, seconds: F32) {
 
   @air.follow(game.day(), intensity, seconds)
   @surface.follow(game, seconds)
+  @danger.follow(game, seconds)
   @forest.follow(game, seconds)
   @tracks.follow(seconds)
   @powder.follow(game, @air, seconds)
@@ -73,7 +80,7 @@ pub fn Scene.draw(self, game: Game, canvas: HTMLCanvasElement) {
 fn Scene.draw_layers(self, edit pass: RenderPass, game: Game, light: Light) {
   pass.camera = @camera.view()
   pass.fill(pixel => sky.color_at(pixel.position_2d(), light))
-  slope.draw(edit pass, @surface, light)
+  slope.draw(edit pass, @surface, @danger.map, light)
   @tracks.draw(edit pass, game, light)
   @forest.draw(edit pass, @surface, light)
   slabs.draw(edit pass, game, @surface, light)

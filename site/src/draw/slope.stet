@@ -1,10 +1,11 @@
 // The face of the mountain: snow, rock, cracks, and the scars and debris of slides.
-import graphics { RenderPass }
+import graphics { RenderPass, Texture }
 import shading {
   Rgb, Rgba, Vec2, Vec3, abs, floor, mix, noise, rgb, saturate, sin, smoothstep, vec2, white,
 }
 import ../rules/grid
 import ../terrain
+import ./danger
 import ./light { Light }
 import ./surface { Surface, uv_of }
 
@@ -12,7 +13,7 @@ pub const crack_color = rgb(0.06, 0.16, 0.38)
 pub const snow_color = rgb(0.94, 0.96, 1)
 
 // Each row of cells is one strip of triangles.
-pub fn draw(edit pass: RenderPass, surface: Surface, light: Light) {
+pub fn draw(edit pass: RenderPass, surface: Surface, danger_map: Texture, light: Light) {
   camera = pass.camera
   pass.draw(
     :triangle_strip,
@@ -23,11 +24,11 @@ pub fn draw(edit pass: RenderPass, surface: Surface, light: Light) {
       spot = vec2(F32(corner / 2), F32(row) + F32(corner % 2))
       (camera.project(terrain.project(spot, surface.ground.sample(uv_of(spot)).r)), spot)
     },
-    (_, spot, _) => color_at(spot, surface, light),
+    (_, spot, _) => color_at(spot, surface, danger_map, light),
   )
 }
 
-fn color_at(spot: Vec2, surface: Surface, light: Light) -> Rgba {
+fn color_at(spot: Vec2, surface: Surface, danger_map: Texture, light: Light) -> Rgba {
   (ground, crag) = (surface.ground.sample(uv_of(spot)), surface.crags.sample(uv_of(spot)))
 
   // Looking a little to one side of the true spot hides the squareness of the cells.
@@ -48,7 +49,7 @@ fn color_at(spot: Vec2, surface: Surface, light: Light) -> Rgba {
   color += (light.sun + light.shade) * glitter(spot, light) * (snow.b * 1.5 + sunlit * 0.15)
   color =
     color * white.mix(rgb(0.92, 1.05, 1.12), snow.b) * damage(ragged, surface).mix(white, snow.g)
-  color = color.mix(rock, smoothstep(0, 0.025, jut))
+  color = danger.tint(color, spot, danger_map, light).mix(rock, smoothstep(0, 0.025, jut))
 
   haze = 0.02 + light.air.snowfall * mix(0.5, 0.1, spot.y / terrain.far_corner.y)
   color.mix(light.horizon, haze).with_alpha(light.coverage((0.95 - crag.r) * 2.4 - spot.y))

@@ -11,6 +11,7 @@ table Kind  | seconds: F32 {
   footprint | 90
   shockwave | 0.7
   goal      | 1
+  pit       | 1
 }
 
 // `wear` goes from 0 when it's made to 1 when it's gone.
@@ -43,6 +44,7 @@ pub fn Tracks.follow(edit self, seconds: F32) {
 
 pub fn Tracks.draw(self, edit pass: RenderPass, game: Game, light: Light) {
   var tracks = copy @all
+  for pit in game.pits { tracks.push(Track(:pit, pit, 3, game)) }
   if game.yeti.goal is some(goal) { tracks.push(Track(:goal, goal, 2, game)) }
   pass.draw_quads(
     gpu.Buffer.of(tracks),
@@ -61,6 +63,14 @@ fn Track.color_at(self, place: Vec2, light: Light) -> Rgba {
     :shockwave => (light.shade * 0.6).with_alpha(
       light.coverage(abs(distance - @radius * @wear.sqrt()) - 0.5) * (1 - @wear)
     )
+    :pit => {
+      // The far wall shows its layers, above a dark floor and inside a rim of spoil.
+      wall = light.shade * (0.75 + sin((place.y - @place.y) * 9) * 0.25)
+        * saturate(0.5 - (place.y - @place.y) * 0.25)
+      light.on(shading.white, 0.9)
+        .mix(wall, light.coverage(distance - @radius + 0.6))
+        .with_alpha(light.coverage(distance - @radius))
+    }
     :goal => rgb(1.4, 0.12, 0.05)
       .with_alpha(light.coverage(abs(distance - @radius + sin(light.air.time * 6) * 0.2) - 0.25))
   }

@@ -5,6 +5,8 @@ import widgets/shortcuts { Command }
 import ../play
 
 table Control | label: Str   | key: shortcuts.Keys | tip: Str {
+  dig         | "Dig"        | "d"                 | "Dig a pit, to see the layers here and the danger around."
+  peek        | "Peek"       | "p"                 | "See the danger on the whole mountain without digging."
   stomp       | "Stomp"      | "s"                 | "Shake loose any touchy snow nearby. Stand on rock first."
   rest        | "Rest"       | "r"                 | "Wait for the next sunrise."
   new_winter  | "New winter" | "n"                 | "Start again on another mountain."
@@ -23,6 +25,8 @@ pub fn press(event: KeyEvent) {
 
 fn use(control: Control) {
   match control {
+    :dig => play.send(:order(:dig))
+    :peek => play.send(:order(:peek))
     :stomp => play.send(:order(:stomp))
     :rest => play.send(:order(:rest))
     :new_winter => play.next_winter()
@@ -32,7 +36,9 @@ fn use(control: Control) {
 
 pub view Controls() {
   <div class="controls glass">
+    <Tool control={:dig}><Icon name={icons.shovel}/></Tool>
     <Tool control={:stomp}><Icon name={icons.footprints}/></Tool>
+    <Tool control={:peek} aria-pressed={play.status.is_peeking}><Icon name={icons.eye}/></Tool>
     <Tool control={:rest}><Icon name={icons.moon}/></Tool>
     <Tool control={:new_winter}><Icon name={icons.mountain_snow}/></Tool>
     <Tool control={:help}><Icon name={icons.info}/></Tool>
@@ -63,6 +69,9 @@ view Help() {
     <p>
       "Cold, clear nights leave glittering frost, and storms bury it. One footstep can crack it "
       "weeks later. Wind strips the ridges and loads the gullies, so rock is the safest footing."
+    </p>
+    <p>
+      "Dig a pit to see the layers. Around it, red stripes mark snow that a footstep would crack, and amber dots mark snow that a stomp would."
     </p>
     <shortcuts.Sheet commands={commands}/>
     <button class="primary" on.click={@shows_help = false}>"Got it"</button>
