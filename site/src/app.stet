@@ -7,6 +7,8 @@ import widgets/tooltips
 import ./page/controls { Controls }
 import ./page/diary { Diary }
 import ./page/pit_wall { PitWall }
+import ./family { cub_count }
+import ./page/homecoming { Homecoming }
 import ./play
 
 var pointers = gestures.Pointers()
@@ -14,8 +16,12 @@ var held_keys = Set<Text>()
 
 live hint: Text = if play.status.is_rushing {
   "Six weeks of weather are piling up. Watch where the frost glitters, or tap to set out."
+} else if play.status.cubs_stranded > 0 {
+  "Tap the snow to lead the yeti to {play.status.cubs_stranded.with_noun("stranded cub", "stranded cubs")}. Dig before you cross a gully."
+} else if play.status.cubs_home < cub_count {
+  "Now lead the cubs home to the cave."
 } else {
-  "Tap the snow to lead the yeti."
+  "The cubs are safe, and the mountain is yours."
 }
 
 fn lift(event: PointerEvent) {
@@ -70,6 +76,7 @@ view Page() {
       <PitWall pit={pit} is_on_left={play.status.is_past_halfway}/>
     }
     <Controls/>
+    if play.status.cubs_home == cub_count { <Homecoming tumbles={play.status.tumbles}/> }
     <toasts.ToastList/>
     <tooltips.Tooltips/>
     if play.has_gpu == false { <p class="alert">"This page needs WebGPU."</p> }

@@ -1,6 +1,7 @@
 import test_tabs { BrowserTab, TestColor, css, open_blank_tab, open_tab, wait }
 
 import shading { Vec2, vec2 }
+import ./family { Family }
 import ./mountain { Mountain }
 import ./weather
 import ./terrain { Terrain }
@@ -231,4 +232,20 @@ test "peeking colors touchy snow red and doubtful snow amber, until it's turned 
   pass_time(tab, 2s)
   redraw(tab)
   expect colors_in(tab, x, y, 10, 0, 2).all(color => color.r < color.g + 15)
+}
+
+test "the cubs wait on the ridges in their scarves, and a fire burns in the cave" {
+  set_time_limit(10m)
+  family = Family(Terrain(1))
+  tab = open_world()
+  redraw(tab)
+  seen = family.cubs.map(
+    cub => colors_in(tab, pixel_of(cub.spot).0, pixel_of(cub.spot).1 - 20, 0, 10, 1)
+  )
+  expect seen[0].any(color => color.g > color.b + 80 and color.r > color.g)
+  expect seen[1].any(color => color.g > color.r + 60)
+  expect seen[2].any(color => color.b > color.g + 80 and color.r > color.g + 60)
+
+  (x, y) = pixel_of(family.cave)
+  expect colors_in(tab, x, y - 4, 0, 0, 1).all(color => color.r > 220 and color.b < 130)
 }

@@ -1,6 +1,7 @@
 // One winter on one mountain. Nothing here draws, so it can all be tested without a GPU.
 import shading { Vec2, vec2 }
 import ./avalanche { Avalanche }
+import ./family { Family }
 import ./mountain { Mountain }
 import ./rules/grid { Cell }
 import ./rules/pit { Band }
@@ -40,6 +41,8 @@ pub type Game {
   pub readonly season: Season = Season(),
   pub readonly avalanche: Avalanche = Avalanche(),
   pub readonly yeti: Yeti = Yeti(trailhead),
+  pub readonly family: Family,
+  pub readonly tumbles: Int = 0,
   pub readonly revision: Int = 0,
   pub readonly pits: List<Vec2> = [],
   pub readonly is_peeking: Bool = false,
@@ -47,7 +50,10 @@ pub type Game {
   events: List<Event> = [],
 }
 
-pub fn Game.new(seed: Int) -> Game { Game { seed, mountain: Mountain(seed) } }
+pub fn Game.new(seed: Int) -> Game {
+  mountain = Mountain(seed)
+  Game { seed, family: Family(mountain.land), mountain }
+}
 
 pub fn Game.day(self) -> Day { @mountain.winter[@season.day] }
 
@@ -89,6 +95,7 @@ pub fn Game.step(edit self, seconds: F32) {
   @slide_by_itself()
   @move_snow(seconds)
   @move_yeti(seconds)
+  @family.step(@yeti, @mountain.land, seconds)
 }
 
 fn Game.bring_weather(edit self) {
@@ -132,7 +139,10 @@ fn Game.move_yeti(edit self, seconds: F32) {
     }
     :stomped => @thump(@yeti.spot, stomp_reach)
     :dug => if not @pits.has(@yeti.spot) { @pits.push(@yeti.spot) }
-    :fell => @events.push(:swept_away)
+    :fell => {
+      @events.push(:swept_away)
+      @tumbles += 1
+    }
   }
 }
 

@@ -9,6 +9,7 @@ import ./page/news
 import ./terrain
 import ./weather { Day }
 import ./draw/scene { Scene }
+import ./family { cub_count }
 import ./game { Game, Order, Pit }
 
 const step_seconds = 1.0 / 60.0
@@ -24,6 +25,9 @@ pub data Status {
   is_peeking: Bool = false,
   is_past_halfway: Bool = false,
   pit: Pit? = none,
+  cubs_stranded: Int = cub_count,
+  cubs_home: Int = 0,
+  tumbles: Int = 0,
 }
 
 fn Status.of(game: Game) -> Status {
@@ -33,6 +37,9 @@ fn Status.of(game: Game) -> Status {
     is_peeking: game.is_peeking,
     is_past_halfway: game.yeti.spot.x > terrain.far_corner.x / 2,
     pit: game.open_pit(),
+    cubs_stranded: game.family.count(:stranded),
+    cubs_home: game.family.count(:home),
+    tumbles: game.tumbles,
   }
 }
 

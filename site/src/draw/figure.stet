@@ -6,6 +6,7 @@ import math { pi }
 import shading {
   Quad, Rgb, Rgba, Vec2, abs, direction, fract, rgb, saturate, sin, smoothstep, transparent, vec2,
 }
+import ../family { Cub }
 import ../game { Game }
 import ../terrain { Terrain }
 import ../yeti { Yeti }
@@ -14,10 +15,12 @@ import ./shapes { disc, limb, oval }
 
 const ink = rgb(0.02, 0.035, 0.1)
 const skin = rgb(0.14, 0.36, 0.72)
+const cub_scarves = [rgb(1.5, 0.8, 0.02), rgb(0.04, 0.9, 0.15), rgb(0.8, 0.08, 1.3)]
 const red_scarf = rgb(1.2, 0.06, 0.04)
 
 // `place` is the ground under it. `swing` moves its limbs as it walks, `reach` raises its arms by
-// that angle, and `lift` is how far it's above the snow, or below it.
+// that angle, and `lift` is how far it's above the snow, or below it. `beacon` rings it with its
+// scarf's color.
 data Figure {
   place: Vec2,
   size: F32,
@@ -27,10 +30,16 @@ data Figure {
   reach: F32 = 0,
   tilt: F32 = 0,
   lift: F32 = 0,
+  beacon: F32 = 0,
 }
 
 pub fn draw(edit pass: RenderPass, game: Game, light: Light) {
-  figures = [of_yeti(game.yeti, game.mountain.land)]
+  var figures: List<Figure> = [of_yeti(game.yeti, game.mountain.land)]
+  for k, cub in game.family.cubs {
+    figures.push(of_cub(cub, cub_scarves[k], game.mountain.land, light.air.time + F32(k)))
+  }
+
+  figures.sort_by(figure => figure.place.y)
   pass.draw_quads(
     gpu.Buffer.of(figures),
     :premultiplied,
@@ -58,9 +67,24 @@ fn of_yeti(yeti: Yeti, land: Terrain) -> Figure {
   }
 }
 
+// A stranded cub hops and waves for help, and one that's home dances.
+fn of_cub(cub: Cub, scarf: Rgb, land: Terrain, time: F32) -> Figure {
+  still = Figure { place: land.place_of(cub.spot), size: 5, scarf, facing: cub.facing }
+  match cub.plight {
+    :stranded => Figure {
+      ..still,
+      reach: 2 + sin(time * 9) * 0.4,
+      lift: max(sin(time * 4.5), 0) * 0.3,
+      beacon: 1,
+    }
+    :following => Figure { ..still, swing: sin(cub.strides * 3) }
+    :home => Figure { ..still, reach: 1.3, swing: sin(time * 5), tilt: sin(time * 5) * 0.2 }
+  }
+}
+
 fn Figure.belly(self) -> Vec2 { @place - vec2(0, (0.44 + @lift) * @size) }
 
-fn Figure.quad(self) -> Quad { Quad.square(@belly(), @size * 1.2) }
+fn Figure.quad(self) -> Quad { Quad.square(@belly(), @size * 1.4) }
 
 // The color is premultiplied.
 fn Figure.color_at(self, place: Vec2, light: Light) -> Rgba {
@@ -73,7 +97,10 @@ fn Figure.color_at(self, place: Vec2, light: Light) -> Rgba {
   glow = light.on(shading.white, 0.4) * 0.7 + shading.gray(0.35)
   body = painted * glow.opaque() * above_snow
   shadow = smoothstep(0.05, -0.06, oval(from_feet, vec2(0, 0.02), vec2(0.42, 0.12))) * 0.5
-  body + (light.shade * 0.4).opaque() * (shadow * (1 - body.a))
+  ripple = fract(light.air.time * 0.6)
+  ring =
+    smoothstep(0.1, 0.04, abs(at.length() - 0.7 - ripple * 0.6)) * (1 - ripple * ripple) * @beacon
+  body + ((light.shade * 0.4).opaque() * shadow).mix(@scarf.opaque(), ring) * (1 - body.a)
 }
 
 // `pixel` is a pixel's size in the figure's units.

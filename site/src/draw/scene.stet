@@ -4,6 +4,7 @@ import graphics { Frame, RenderPass }
 import shading { black, smoothstep, transparent }
 import ../game { Event, Game }
 import ./camera { Camera }
+import ./cave
 import ./danger { DangerMap }
 import ./figure
 import ./forest { Forest }
@@ -82,6 +83,7 @@ fn Scene.draw_layers(self, edit pass: RenderPass, game: Game, light: Light) {
   pass.fill(pixel => sky.color_at(pixel.position_2d(), light))
   slope.draw(edit pass, @surface, @danger.map, light)
   @tracks.draw(edit pass, game, light)
+  cave.draw(edit pass, game.mountain.land.place_of(game.family.cave), light)
   @forest.draw(edit pass, @surface, light)
   slabs.draw(edit pass, game, @surface, light)
   @powder.draw(edit pass, light)

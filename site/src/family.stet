@@ -1,0 +1,73 @@
+// Three cubs who are stranded on the ridges, and the cave that they want to get home to. They're
+// too light to crack the snow, and too timid to cross it alone.
+import shading { Vec2, sign, vec2 }
+import ./terrain { Terrain }
+import ./yeti { Yeti }
+
+pub const cub_count = 3
+
+// These are in cells and seconds.
+const greeting_distance = 7
+const following_gap = 4.5
+const cub_speed = 11
+
+pub type Plight = stranded | following | home
+
+// `perch` is where it goes when it has nobody to follow.
+pub data Cub {
+  spot: Vec2,
+  perch: Vec2,
+  plight: Plight = :stranded,
+  facing: F32 = -1,
+  strides: F32 = 0,
+}
+
+pub type Family { pub readonly cubs: List<Cub>, pub readonly cave: Vec2 }
+
+pub fn Family.new(land: Terrain) -> Family {
+  perches = [vec2(36, 34), vec2(86, 14), vec2(134, 30)].map(spot => ridge_near(spot, land))
+  Family {
+    cubs: perches.map(perch => Cub { spot: perch, perch }),
+    cave: ridge_near(vec2(176, 18), land),
+  }
+}
+
+fn ridge_near(spot: Vec2, land: Terrain) -> Vec2 {
+  row = List.filled_by(33, k => terrain.keep_inside(spot + vec2(F32(k - 16), 0), margin: 10))
+  row.max_by(near => land.exposures[terrain.cell_under(near)] - (near - spot).length() * 0.01)
+    else panic("the row is never empty")
+}
+
+pub fn Family.count(self, plight: Plight) -> Int { @cubs.count(cub => cub.plight == plight) }
+
+pub fn Family.step(edit self, yeti: Yeti, land: Terrain, seconds: F32) {
+  var leader = yeti.spot
+  for k, edit cub in @cubs {
+    match cub.plight {
+      :stranded if yeti.is_free() and is_near(yeti, cub.spot) => cub.plight = :following
+      :following if yeti.is_caught() =>
+        (cub.plight, cub.perch) = (:stranded, ridge_near(cub.spot, land))
+      :following if is_near(yeti, @cave) =>
+        (cub.plight, cub.perch) = (:home, @cave + vec2(F32(k - 1) * 5, 4))
+      else => {}
+    }
+
+    if cub.plight == :following {
+      cub.approach(leader, following_gap, seconds)
+      leader = cub.spot
+    } else {
+      cub.approach(copy cub.perch, 0.1, seconds)
+    }
+  }
+}
+
+fn is_near(yeti: Yeti, spot: Vec2) -> Bool { (yeti.spot - spot).length() < greeting_distance }
+
+fn Cub.approach(edit self, goal: Vec2, gap: F32, seconds: F32) {
+  way = goal - @spot
+  distance = min(way.length() - gap, cub_speed * seconds)
+  if distance <= 0 { return }
+  @spot += way.normalize_or_zero() * distance
+  @strides += distance
+  if way.x.abs() > 0.5 { @facing = sign(way.x) }
+}
