@@ -14,7 +14,9 @@ import ./play
 var pointers = gestures.Pointers()
 var held_keys = Set<Text>()
 
-live hint: Text = if play.status.is_rushing {
+live hint: Text = if play.is_aiming {
+  "Tap the slope that the snowball should hit."
+} else if play.status.is_rushing {
   "Six weeks of weather are piling up. Watch where the frost glitters, or tap to set out."
 } else if play.status.cubs_stranded > 0 {
   "Tap the snow to lead the yeti to {play.status.cubs_stranded.with_noun("stranded cub", "stranded cubs")}. Dig before you cross a gully."
@@ -59,6 +61,7 @@ view Page() {
   >
     <canvas
       role="img"
+      class.aiming={play.is_aiming}
       aria-label="A yeti on a snowy mountain. Tap the snow or hold the arrow keys to lead it."
       on.mount={play.show_on(element)}
       on.pointerdown={@pointers.press(event)}

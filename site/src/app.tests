@@ -249,3 +249,20 @@ test "the cubs wait on the ridges in their scarves, and a fire burns in the cave
   (x, y) = pixel_of(family.cave)
   expect colors_in(tab, x, y - 4, 0, 0, 1).all(color => color.r > 220 and color.b < 130)
 }
+
+test "a snowball flies, and cracks the slope that it hits" {
+  set_time_limit(10m)
+  tab = open_world()
+  tab.click("Stomp")
+  wait(12s)
+  tab.click("Stomp")
+  wait(1s)
+  expect tab.has_text(css(".toasts"), "The snow holds.")
+
+  tab.click("Throw")
+  expect tab.is_visible("Tap the slope that the snowball should hit.")
+  tap(tab, vec2(88, 20))
+  wait(3s)
+  expect tab.has_text(css(".toasts"), "Avalanche!")
+  expect tab.has_text("Throw", "2")
+}

@@ -6,6 +6,7 @@ import ./mountain { Mountain }
 import ./rules/grid { Cell }
 import ./rules/pit { Band }
 import ./season { Season }
+import ./snowballs { Snowballs }
 import ./terrain
 import ./weather { Day }
 import ./yeti { Yeti }
@@ -15,7 +16,8 @@ pub const trailhead = vec2(14, 84)
 // Loads are in units of snow, and a reach is in cells.
 pub const footstep_load = 125
 pub const stomp_load = 220
-pub const stomp_reach = 8
+const stomp_reach = 8
+const snowball_reach = 4
 
 // A pit tells the yeti about the snow this far around it.
 pub const pit_reach = 26
@@ -31,6 +33,7 @@ pub type Event =
   | thump(spot: Vec2, reach: Int)
   | avalanche(frost_day: Int, units: Int)
   | whumpf(frost_day: Int)
+  | held
   | swept_away
 
 // `revision` goes up whenever the snow may have changed. `unrest` is how many more chances the
@@ -42,6 +45,7 @@ pub type Game {
   pub readonly avalanche: Avalanche = Avalanche(),
   pub readonly yeti: Yeti = Yeti(trailhead),
   pub readonly family: Family,
+  pub readonly snowballs: Snowballs = Snowballs(),
   pub readonly tumbles: Int = 0,
   pub readonly revision: Int = 0,
   pub readonly pits: List<Vec2> = [],
@@ -74,13 +78,14 @@ pub fn Game.open_pit(self) -> Pit? {
 }
 
 // What the player can ask for.
-pub type Order = walk_to(spot: Vec2) | halt | dig | peek | stomp | rest
+pub type Order = walk_to(spot: Vec2) | throw_at(spot: Vec2) | halt | dig | peek | stomp | rest
 
 pub fn Game.obey(edit self, order: Order) {
   @season.skip_rush()
   @season.wake()
   match order {
     :walk_to(spot) => @yeti.lead_to(spot)
+    :throw_at(spot) => if @yeti.is_free() { @snowballs.throw(@yeti.spot, spot) }
     :halt => @yeti.lead_to(none)
     :dig => @yeti.dig()
     :peek => @is_peeking = not @is_peeking
@@ -90,10 +95,13 @@ pub fn Game.obey(edit self, order: Order) {
 }
 
 pub fn Game.step(edit self, seconds: F32) {
+  yesterday = @season.day
   @season.step(seconds)
+  if @season.day != yesterday or @family.count(:home) == family.cub_count { @snowballs.refill() }
   @bring_weather()
   @slide_by_itself()
   @move_snow(seconds)
+  @move_snowballs(seconds)
   @move_yeti(seconds)
   @family.step(@yeti, @mountain.land, seconds)
 }
@@ -130,6 +138,14 @@ fn Game.move_snow(edit self, seconds: F32) {
   }
 }
 
+// A snowball waits for any running crack to stop, so that it isn't wasted.
+fn Game.move_snowballs(edit self, seconds: F32) {
+  @snowballs.fly(seconds)
+  if @avalanche.fracture is none and @snowballs.take_landed() is some(spot) {
+    @thump(spot, snowball_reach)
+  }
+}
+
 fn Game.move_yeti(edit self, seconds: F32) {
   deed = @yeti.step(@mountain.land, @avalanche.flow_at(@yeti.spot), seconds) else return
   match deed {
@@ -149,4 +165,5 @@ fn Game.move_yeti(edit self, seconds: F32) {
 fn Game.thump(edit self, spot: Vec2, reach: Int) {
   @events.push(:thump(spot, reach))
   @avalanche.strike(@mountain, spot, reach, stomp_load)
+  if @avalanche.fracture is none { @events.push(:held) }
 }

@@ -72,3 +72,18 @@ test "the danger that's shown is what a footstep or a stomp would really do" {
     expect (game.danger_at(cell) == :solid) == (game.mountain.strike(spot, 0, stomp_load) is none)
   }
 }
+
+test "a snowball releases a slab far from the yeti" {
+  var game = set_out()
+  game.obey(:throw_at(spot_with_margin(game, 0, footstep_load)))
+  expect run(edit game, 15) is [:thump(_, _), :avalanche(_, _)]
+}
+
+test "there are three snowballs each day" {
+  var game = set_out()
+  for _ in 0..5 { game.obey(:throw_at(trailhead)) }
+  expect run(edit game, 3).count(event => event is :thump(_, _)) == 3
+  game.obey(:rest)
+  _ = run(edit game, 6)
+  expect game.snowballs.left == 3
+}

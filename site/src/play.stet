@@ -28,6 +28,7 @@ pub data Status {
   cubs_stranded: Int = cub_count,
   cubs_home: Int = 0,
   tumbles: Int = 0,
+  snowballs: Int = 0,
 }
 
 fn Status.of(game: Game) -> Status {
@@ -40,11 +41,13 @@ fn Status.of(game: Game) -> Status {
     cubs_stranded: game.family.count(:stranded),
     cubs_home: game.family.count(:home),
     tumbles: game.tumbles,
+    snowballs: game.snowballs.left,
   }
 }
 
 pub var status = Status {}
 pub var winter: List<Day> = []
+pub var is_aiming = false
 pub var has_gpu: Bool? = none
 pub var seed = first_seed()
 var gpus_found = 0
@@ -69,6 +72,9 @@ pub fn steer(direction: Vec2) {
   if direction != @steering { send(:order(:halt)) }
   @steering = direction
 }
+
+// While the yeti is aiming, the next tap throws a snowball.
+pub fn toggle_aim() { @is_aiming = not @is_aiming and @status.snowballs > 0 }
 
 pub fn next_winter() { @seed += 1 }
 
@@ -130,7 +136,10 @@ fn pass_input(edit game: Game, edit scene: Scene, canvas: HTMLCanvasElement) {
     shading.vec2(F32(max(canvas.client_width, 1)), F32(max(canvas.client_height, 1)))
   for input in replace(edit @inputs, []) {
     match input {
-      :tap(at) => game.obey(:walk_to(game.mountain.land.spot_at(scene.camera.place_at(at))))
+      :tap(at) => {
+        spot = game.mountain.land.spot_at(scene.camera.place_at(at))
+        game.obey(if replace(edit @is_aiming, false) { :throw_at(spot) } else { :walk_to(spot) })
+      }
       :look(motion) => scene.camera.look(motion)
       :order(order) => game.obey(order)
     }

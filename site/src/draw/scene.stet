@@ -15,6 +15,7 @@ import ./sky
 import ./slabs
 import ./slope
 import ./surface { Surface }
+import ./throws
 import ./tracks { Tracks }
 
 pub type Scene {
@@ -88,6 +89,7 @@ fn Scene.draw_layers(self, edit pass: RenderPass, game: Game, light: Light) {
   slabs.draw(edit pass, game, @surface, light)
   @powder.draw(edit pass, light)
   figure.draw(edit pass, game, light)
+  throws.draw(edit pass, game, light)
   flakes.draw(edit pass, light)
 }
 

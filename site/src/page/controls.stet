@@ -8,6 +8,7 @@ table Control | label: Str   | key: shortcuts.Keys | tip: Str {
   dig         | "Dig"        | "d"                 | "Dig a pit, to see the layers here and the danger around."
   peek        | "Peek"       | "p"                 | "See the danger on the whole mountain without digging."
   stomp       | "Stomp"      | "s"                 | "Shake loose any touchy snow nearby. Stand on rock first."
+  throw       | "Throw"      | "t"                 | "Hit a slope with a snowball, as hard as a stomp. There are three a day."
   rest        | "Rest"       | "r"                 | "Wait for the next sunrise."
   new_winter  | "New winter" | "n"                 | "Start again on another mountain."
   help        | "Help"       | "?"                 | "Read how to play."
@@ -28,6 +29,7 @@ fn use(control: Control) {
     :dig => play.send(:order(:dig))
     :peek => play.send(:order(:peek))
     :stomp => play.send(:order(:stomp))
+    :throw => play.toggle_aim()
     :rest => play.send(:order(:rest))
     :new_winter => play.next_winter()
     :help => @shows_help = true
@@ -38,6 +40,9 @@ pub view Controls() {
   <div class="controls glass">
     <Tool control={:dig}><Icon name={icons.shovel}/></Tool>
     <Tool control={:stomp}><Icon name={icons.footprints}/></Tool>
+    <Tool control={:throw} aria-pressed={play.is_aiming} disabled={play.status.snowballs == 0}>
+      <Icon name={icons.crosshair}/>"{play.status.snowballs}"
+    </Tool>
     <Tool control={:peek} aria-pressed={play.status.is_peeking}><Icon name={icons.eye}/></Tool>
     <Tool control={:rest}><Icon name={icons.moon}/></Tool>
     <Tool control={:new_winter}><Icon name={icons.mountain_snow}/></Tool>
