@@ -8,7 +8,7 @@ pub const cub_count = 3
 
 // These are in cells and seconds.
 const greeting_distance = 7
-const following_gap = 4.5
+const following_gap = 5.5
 const cub_speed = 11
 
 pub type Plight = stranded | following | home

@@ -57,7 +57,7 @@ pub fn Light.new(air: Air, hour: F32, pixel: F32) -> Light {
   night = if is_day { 0 } else { smoothstep(0, 0.5, climb) }
 
   // The sun and the moon fade at the horizon, so that shadows don't jump when they change places.
-  strength = smoothstep(0, 0.1, climb) * (1 - air.cloud * 0.78)
+  strength = smoothstep(0, 0.1, climb) * (1 - air.cloud * 0.68)
   sun = if is_day {
     rgb(2.8, 1.15, 0.45).mix(rgb(1.75, 1.45, 0.95), day)
   } else {
@@ -70,7 +70,7 @@ pub fn Light.new(air: Air, hour: F32, pixel: F32) -> Light {
   zenith =
     rgb(0.04, 0.07, 0.28).mix(rgb(0.04, 0.21, 0.75), day).mix(rgb(0.002, 0.004, 0.025), night)
   horizon = rgb(1.2, 0.5, 0.36).mix(rgb(0.5, 0.75, 1.1), day).mix(rgb(0.02, 0.05, 0.14), night)
-  murk = rgb(0.36, 0.42, 0.55) * (0.55 + day * 0.45 - night * 0.45)
+  murk = rgb(0.36, 0.5, 0.8) * (0.55 + day * 0.45 - night * 0.45)
   Light {
     air,
     night,
@@ -79,7 +79,7 @@ pub fn Light.new(air: Air, hour: F32, pixel: F32) -> Light {
     orb: vec2(95 - cos(arc) * 88, -42 - climb * 24),
     sun: sun * strength,
     shade: shade.mix(murk, air.cloud * 0.8),
-    zenith: zenith.mix(murk * 0.45, air.cloud),
+    zenith: zenith.mix(murk * 0.3, air.cloud),
     horizon: horizon.mix(murk * 1.1, air.cloud),
     pixel,
   }

@@ -48,7 +48,7 @@ fn Powder.about(edit self, mean: F32) -> Int { (mean + F32(@rng.float())).to_int
 
 fn Powder.boil_off_blocks(edit self, game: Game, seconds: F32) {
   mass = sqrt(F32(game.avalanche.blocks.size))
-  for _ in 0..@about(mass * 4 * seconds) {
+  for _ in 0..@about(mass * 3 * seconds) {
     block = @rng.choice(game.avalanche.blocks) else return
     speed = block.velocity.length()
     if speed < 8 or block.age < 1.4 { continue }

@@ -49,8 +49,8 @@ fn behind_clouds(color: Rgb, place: Vec2, light: Light) -> Rgb {
   at = vec2((place.x - light.air.blown * 0.2) * 0.022, place.y * 0.13)
   density = noise(at) * 0.6 + noise(at * 2.7) * 0.27 + noise(at * vec2(9, 6)) * 0.13
   thinnest = mix(0.56, 0.2, light.air.cloud)
-  cloud =
-    light.horizon.mix(light.on(white, 0.55), 0.6) * (1.35 - density * (0.5 + light.air.cloud * 0.7))
+  cloud = light.horizon.mix(light.on(white, 0.55 - light.air.cloud * 0.45), 0.6)
+    * (1.35 - density * (0.5 + light.air.cloud * 0.7))
   color.mix(cloud, smoothstep(thinnest, thinnest + 0.3, density) * 0.85)
 }
 

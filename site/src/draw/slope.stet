@@ -1,7 +1,8 @@
 // The face of the mountain: snow, rock, cracks, and the scars and debris of slides.
 import graphics { RenderPass, Texture }
 import shading {
-  Rgb, Rgba, Vec2, Vec3, abs, floor, mix, noise, rgb, saturate, sin, smoothstep, vec2, white,
+  Rgb, Rgba, Vec2, Vec3, abs, floor, fract, mix, noise, rgb, saturate, sin, smoothstep, sqrt, vec2,
+  white,
 }
 import ../rules/grid
 import ../terrain
@@ -38,7 +39,7 @@ fn color_at(spot: Vec2, surface: Surface, danger_map: Texture, light: Light) -> 
 
   // Rocks stand tallest on steep ridges, and show wherever the snow is too thin to hide them.
   ruggedness = smoothstep(0.3, 1.1, ground.b) * (1 + ground.g * 0.12)
-  jut = (crag.r * crag.r + crag.b * 0.75) * ruggedness - 0.23 - shading.sqrt(max(snow.r, 0)) * 0.37
+  jut = (crag.r * crag.r + crag.b * 0.75) * ruggedness - 0.23 - sqrt(max(snow.r, 0)) * 0.37
   rock = rock_color(relief.rg(), crag, sunlit, light)
 
   bumps =
@@ -51,7 +52,7 @@ fn color_at(spot: Vec2, surface: Surface, danger_map: Texture, light: Light) -> 
     color * white.mix(rgb(0.92, 1.05, 1.12), snow.b) * damage(ragged, surface).mix(white, snow.g)
   color = danger.tint(color, spot, danger_map, light).mix(rock, smoothstep(0, 0.025, jut))
 
-  haze = 0.02 + light.air.snowfall * mix(0.5, 0.1, spot.y / terrain.far_corner.y)
+  haze = 0.02 + light.air.snowfall * mix(0.36, 0.06, spot.y / terrain.far_corner.y)
   color.mix(light.horizon, haze).with_alpha(light.coverage((0.95 - crag.r) * 2.4 - spot.y))
 }
 
@@ -81,8 +82,7 @@ fn snow_texture(spot: Vec2, snow: Rgba) -> Vec2 {
 fn dome(spot: Vec2, turn: Vec2) -> Vec2 {
   at = spot.rotate(turn)
   luck = vec2(noise(at.map(floor) * 3), noise(at.map(floor) * 5))
-  offset =
-    (at.map(shading.fract) - 0.3 - luck * 0.4).rotate(vec2(turn.x, -turn.y).normalize_or_zero())
+  offset = (at.map(fract) - 0.3 - luck * 0.4).rotate(vec2(turn.x, -turn.y).normalize_or_zero())
   offset * (3.5 * smoothstep(0.48, 0.36, offset.length() + luck.x * 0.3))
 }
 
@@ -90,8 +90,7 @@ fn glitter(spot: Vec2, light: Light) -> F32 {
   grain = spot * vec2(2, 1.3)
   luck = noise(grain.map(floor) * 3)
   twinkle = max(sin(light.air.time * 2 + luck * 4000), 0)
-  smoothstep(0.95, 1, luck) * twinkle
-    * smoothstep(0.45, 0.1, (grain.map(shading.fract) - 0.5).length())
+  smoothstep(0.95, 1, luck) * twinkle * smoothstep(0.45, 0.1, (grain.map(fract) - 0.5).length())
 }
 
 // The tint of cracks, of the bed that a slab has left, and of the wall that it broke away from.
@@ -112,6 +111,8 @@ fn damage(spot: Vec2, surface: Surface) -> Rgb {
 
 // This is 1 along the lines where a cracked slab splits, and 0 between them.
 pub fn seams(spot: Vec2) -> F32 {
-  (across, down) = (noise(spot * vec2(0.16, 0.3)), noise(spot * vec2(0.3, 0.14) + 40))
-  smoothstep(0.035, 0.01, min(abs(across - 0.5), abs(down - 0.5)))
+  jag = noise(spot * 0.13) * 1.1 + noise(spot * 0.7) * 0.16
+  course = spot.y * 0.17 + jag
+  raft = spot.x * 0.12 - jag + floor(course) * 0.62
+  smoothstep(0.465, 0.488, max(abs(fract(course) - 0.5), abs(fract(raft) - 0.5)))
 }

@@ -45,12 +45,27 @@ fn Patch.of(column: Column, mark: Mark, height: F32) -> Patch {
   Patch {
     top: height + shading.sqrt(depth) * 0.9,
     depth,
-    debris: if top.grain == :debris { saturate(F32(top.depth) / 300) } else { 0 },
+    debris: roughness(column),
     frost: if top.grain == :frost { 1 } else { 0 },
     slab: if top.grain == :slab { saturate(F32(top.depth) / 80) } else { 0 },
     cracked: if mark == :cracked { 1 } else { 0 },
     bare: if mark == :bare { 1 } else { 0 },
   }
+}
+
+// Debris shows through a little later snow.
+fn roughness(column: Column) -> F32 {
+  var cover = 0
+  for layer in reverse column.layers {
+    if layer.grain == :debris {
+      return saturate(F32(layer.depth) / 300) * (1 - F32(cover) / 200)
+    }
+
+    cover += layer.depth
+    if cover >= 200 { break }
+  }
+
+  0
 }
 
 pub fn Surface.new(land: Terrain) -> Surface {
