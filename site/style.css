@@ -20,7 +20,8 @@ canvas.aiming { cursor: crosshair; }
 header { position: fixed; inset: 0.8rem 22rem auto 1.2rem; pointer-events: none; }
 header { color: white; text-shadow: 0 1px 3px #0a1438, 0 0 16px #0a1438aa; }
 header h1 { margin: 0; font: italic 600 1.7rem/1.2 Georgia, serif; }
-header p { margin: 0.2rem 0 0; font-size: 1rem; }
+header p { width: fit-content; max-width: 26rem; margin: 0.3rem 0 0; padding: 0.25rem 0.6rem; }
+header p { font-size: 0.9rem; line-height: 1.3; background: rgb(12 20 46 / 0.6); border-radius: 8px; }
 
 .diary { inset: 0.75rem 0.75rem auto auto; width: 20rem; padding: 0.5rem 0.75rem; }
 .diary p, .legend { display: flex; justify-content: space-between; align-items: baseline; margin: 0; }
@@ -48,7 +49,8 @@ header p { margin: 0.2rem 0 0; font-size: 1rem; }
 @media (max-width: 760px) {
   header { inset: 0.6rem 0.75rem auto; }
   header h1 { font-size: 1.25rem; }
-  header p { font-size: 0.8rem; }
+  header p { margin: 0; font-size: 0.75rem; }
+  .toasts { --toasts-inset: 4.6rem 0.75rem auto auto; }
   .diary { inset: 4.9rem 0.75rem auto; width: auto; }
   .controls button { padding: 0.35rem 0.3rem; font-size: 0.62rem; }
 }

@@ -266,3 +266,16 @@ test "a snowball flies, and cracks the slope that it hits" {
   expect tab.has_text(css(".toasts"), "Avalanche!")
   expect tab.has_text("Throw", "2")
 }
+
+test "on a phone, the buttons fit and a pit's layers can be folded away" {
+  set_time_limit(10m)
+  tab = open_world()
+  tab.resize(360, 740)
+  tab.click("Dig")
+  wait(9s)
+  buttons = tab.bounding_box(css(".controls"))
+  expect buttons.x >= 0.0 and buttons.x + buttons.width <= 360.0
+  expect tab.is_visible(css(".pit ol"))
+  tab.click("Hide layers")
+  expect tab.bounding_box(css(".pit")).height < 120.0
+}

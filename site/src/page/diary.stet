@@ -18,7 +18,7 @@ pub view Diary(winter: [Day], today: Int) {
         }
       }
     </div>
-    <div class="legend wide-only">
+    <div class="legend">
       for sky in [Sky.storm, Sky.wind, Sky.frost, Sky.sleet] {
         <small><i class="sky-{sky.name}"></i>{sky.name}</small>
       }

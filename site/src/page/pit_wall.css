@@ -20,3 +20,10 @@ i { align-self: stretch; border-radius: 0 4px 4px 0; border-bottom: 1px solid #0
 .grain-crushed i { width: 60%; background: #a98a9e; }
 .grain-frost i { width: 45%; background: repeating-linear-gradient(100deg, var(--frost) 0 2px, transparent 2px 4px); }
 .grain-frost { color: #ff9dbb; }
+
+ol.folded { display: none; }
+
+@media (max-width: 760px) {
+  .pit, .pit.left { inset: 4.9rem 0.75rem auto; width: auto; max-height: 45dvh; background: #121c3c; }
+  ol { min-height: 28dvh; }
+}

@@ -15,10 +15,17 @@ fn verdict(danger: Danger) -> Text {
 expect verdict(:touchy(31)) == "Touchy! One step would crack the frost of 1 Feb."
 
 pub view PitWall(pit: Pit, is_on_left: Bool) {
+  var is_folded = false
+
   <section class="pit glass" class.left={is_on_left} aria-label="Snow pit">
-    <h2>"{centimeters(pit.depth)} of snow"</h2>
+    <div class="row">
+      <h2>"{centimeters(pit.depth)} of snow"</h2>
+      <button class="ghost small end" on.click={@is_folded = not @is_folded}>
+        if @is_folded { "Show layers" } else { "Hide layers" }
+      </button>
+    </div>
     <p>{verdict(pit.danger)}</p>
-    <ol>
+    <ol class.folded={@is_folded}>
       for band in pit.bands key band.top {
         <li class="grain-{band.layer.grain.name}" style.flex-grow="{band.layer.depth}">
           <i></i>
