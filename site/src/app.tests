@@ -36,7 +36,7 @@ test "a browser with no GPU is told so" {
   expect open_tab("/").is_visible("This page needs WebGPU.")
 }
 
-test "the sky is blue in the morning, and dark at night" {
+test "the sky is blue in the morning, and dark with an aurora at night" {
   set_time_limit(10m)
   tab = open_world()
   pass_time(tab, 14s)
@@ -47,6 +47,7 @@ test "the sky is blue in the morning, and dark at night" {
   pass_time(tab, 42s)
   redraw(tab)
   expect brightness(tab.color_at(css("canvas"), 700.0, 4.0)) < 70
+  expect colors_in(tab, 100, 70, 0, 60, 5).any(color => color.g > color.r + 60)
 }
 
 // The colors at evenly spaced points of a rectangle.
@@ -278,4 +279,77 @@ test "on a phone, the buttons fit and a pit's layers can be folded away" {
   expect tab.is_visible(css(".pit ol"))
   tab.click("Hide layers")
   expect tab.bounding_box(css(".pit")).height < 120.0
+}
+
+// How many points have become at least `by` brighter, or darker if that's negative.
+fn count_changed(before: [TestColor], after: [TestColor], by: Int) -> Int {
+  changes = List.filled_by(before.size, k => after[k].r - before[k].r)
+  changes.count(change => if by > 0 { change >= by } else { change <= by })
+}
+
+fn row_across_slab(tab: BrowserTab) -> List<TestColor> {
+  (x, y) = pixel_of(vec2(88, 14))
+  colors_in(tab, x - 30, y, 60, 0, 2)
+}
+
+test "a slide shows as a snowball, cracks, lumps and a cloud, and leaves a darker bed" {
+  set_time_limit(10m)
+  tab = open_world()
+  tab.set_frame_rate(10)
+  tab.click("Stomp")
+  wait(5s)
+  redraw(tab)
+  slab = row_across_slab(tab)
+  tab.click("Throw")
+  tap(tab, vec2(88, 20))
+  pass_time(tab, 300ms)
+  redraw(tab)
+  expect brightness(tab.color_at(css("canvas"), 215.0, 218.0)) > 246
+
+  // Dark cracks cross the slab, and then bright lumps slide over its shaded side.
+  pass_time(tab, 500ms)
+  redraw(tab)
+  expect count_changed(slab, row_across_slab(tab), -30) >= 6
+  pass_time(tab, 1300ms)
+  redraw(tab)
+  expect count_changed(slab, row_across_slab(tab), 30) >= 4
+
+  // The cloud hides the shaded wall of the gully, below the bed.
+  pass_time(tab, 2s)
+  redraw(tab)
+  expect colors_in(tab, 322, 230, 8, 40, 4).count(color => color.r > 160) > 20
+  expect count_changed(slab, row_across_slab(tab), -20) >= 25
+}
+
+test "flakes fall across the sky in a storm" {
+  set_time_limit(10m)
+  tab = open_world()
+  tab.click("Rest")
+  wait(25s)
+  redraw(tab)
+  expect colors_in(tab, 400, 20, 120, 30, 6).count(color => color.r > 165) >= 2
+}
+
+test "the yeti can fetch all three cubs and bring them home" {
+  set_time_limit(10m)
+  tab = open_world()
+  tab.resize(1528, 960)
+  var from = vec2(14, 84)
+  for stop in [
+    vec2(33, 34), vec2(66, 46), vec2(73, 14), vec2(70, 45), vec2(66, 76), vec2(140, 72),
+    vec2(139, 33), vec2(146, 62), vec2(180, 58), vec2(177, 20),
+  ] {
+    (x, y) = pixel_of(stop)
+    tab.point_at(css("canvas"), F64(x * 2), F64(y * 2))
+    tab.pointer_down()
+    tab.pointer_up()
+    wait(220ms * (stop - from).length().to_int_clamped())
+
+    from = stop
+  }
+
+  expect tab.has_text(css("dialog"), "the slope never caught you")
+  tab.click("Next winter")
+  wait(1s)
+  expect tab.count(css("dialog")) == 0 and tab.has_text(css("header"), "Six weeks")
 }
