@@ -44,6 +44,15 @@ pub data Fracture { frost_day: Int, crack: Crack }
 
 // Puts a load on the weakest snow within `radius` of a spot. This is none if the snow holds.
 pub fn Mountain.strike(self, spot: Vec2, radius: Int, load: Size) -> Fracture? {
+  // The crack is told that a cell is weak only if it really has that night's frost.
+  claim if result is some(fracture) {
+    every cell in 0..cell_count {
+      fracture.crack.strengths[cell] is none or any layer in @pack.columns[cell].layers {
+        layer.grain == :frost and layer.day == fracture.frost_day
+      }
+    }
+  }
+
   (origin, weakest) = try terrain.cells_around(spot, radius)
     .filter_map(cell => (cell, try @weakest(cell)))
     .min_by(((_, weak)) => weak.margin())

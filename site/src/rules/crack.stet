@@ -22,6 +22,11 @@ pub type Crack {
   claim every k in 1..@breaks.size {
     @breaks[k].cause < k and are_neighbors(@breaks[@breaks[k].cause].cell, @breaks[k].cell)
   }
+  claim every cell in 0..cell_count {
+    if @is_broken[cell] {
+      any broken in @breaks { broken.cell == cell }
+    }
+  }
 
 // This is none if the snow at `origin` holds.
 pub fn Crack.start(take strengths: List<Int?>, take loads: List<Size>, origin: Cell) -> Crack? {

@@ -61,6 +61,10 @@ pub fn Snowpack.release(edit self, from: Cell, level: Size, over: Cell) -> Size?
   require level < @columns[from].layers.size
   claim (result is none) == (@altitudes[over] >= @altitudes[from])
   claim @fallen == old @fallen
+  claim every cell in 0..cell_count {
+    cell == from or @columns[cell].depth == (old @columns)[cell].depth
+  }
+
   claim if result is some(number) {
     number == old @sliding.size
       and @sliding.size == number + 1
@@ -78,6 +82,7 @@ pub fn Snowpack.release(edit self, from: Cell, level: Size, over: Cell) -> Size?
 pub fn Snowpack.carry(edit self, number: Size, over: Cell) {
   require number < @sliding.size
   claim @fallen == old @fallen and @sliding.size == old @sliding.size
+  claim identical(@columns, old @columns) and @airborne == old @airborne
   claim @sliding[number].from == (old @sliding)[number].from
   claim if @altitudes[over] < @altitudes[@sliding[number].from] { @sliding[number].over == over }
 
@@ -104,7 +109,7 @@ pub fn Snowpack.settle(edit self, number: Size, most: Size, day: Int) {
 
 // Forgets the parcels once all of them have come to rest, which frees their numbers.
 pub fn Snowpack.forget_settled(edit self) {
-  claim @fallen == old @fallen
+  claim identical(self, Snowpack { ..old self, sliding: @sliding })
 
   if @sliding.sum(parcel => parcel.amount) == 0 { @sliding.clear() }
 }
