@@ -306,10 +306,12 @@ test "a slide shows as a snowball, cracks, lumps and a cloud, and leaves a darke
   redraw(tab)
   expect brightness(tab.color_at(css("canvas"), 215.0, 218.0)) > 246
 
-  // Dark cracks cross the slab, and then bright lumps slide over its shaded side.
-  pass_time(tab, 500ms)
+  // Dark cracks cross the slab, and then bright lumps slide over its shaded side. The shadows
+  // creep, so the cracks are compared with a picture from just before them.
+  wait(500ms)
+  uncracked = row_across_slab(tab)
   redraw(tab)
-  expect count_changed(slab, row_across_slab(tab), -30) >= 6
+  expect count_changed(uncracked, row_across_slab(tab), -30) >= 3
   pass_time(tab, 1300ms)
   redraw(tab)
   expect count_changed(slab, row_across_slab(tab), 30) >= 4
