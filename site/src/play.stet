@@ -126,7 +126,10 @@ fn play_on_this_gpu(edit game: Game, canvas: HTMLCanvasElement) {
     report(edit game, edit scene)
     scene.follow(game, F32(seconds))
     scene.draw(game, canvas)
-    if game.season.is_over() { next_winter() }
+    if game.season.is_over() {
+      toasts.show("Spring has come and gone, and a new winter begins.")
+      next_winter()
+    }
   }
 }
 

@@ -9,7 +9,7 @@ const tallest_view = 135
 const most_zoom = 3
 
 // `window` is the window's size, in CSS pixels.
-pub type Camera { center: Vec2 = vec2(0, -14), zoom: F32 = 1, pub window: Vec2 = vec2(1280, 800) }
+pub type Camera { center: Vec2 = vec2(0, -8), zoom: F32 = 1, pub window: Vec2 = vec2(1280, 800) }
 
 pub fn Camera.new() -> Camera { Camera {} }
 
