@@ -1,3 +1,4 @@
+import random
 import ./rules/column
 
 fn run(edit game: Game, seconds: Int) -> List<Event> {
@@ -86,4 +87,23 @@ test "there are three snowballs each day" {
   game.obey(:rest)
   _ = run(edit game, 6)
   expect game.snowballs.left == 3
+}
+
+test "a reckless player can't lose any snow, or get the yeti stuck" {
+  set_time_limit(5m)
+  seed = each(0..12)
+  var game = Game(seed), rng = random.new(seed)
+  for _ in 0..40 {
+    spot = vec2(F32(rng.float()), F32(rng.float() * 0.7)) * terrain.far_corner
+    orders: List<Order> = [:walk_to(spot), :walk_to(spot), :throw_at(spot), :stomp, :dig, :rest]
+    game.obey(orders[rng.below(orders.size)])
+    _ = run(edit game, rng.below(9))
+  }
+
+  // The checks are made in the morning, when no weather is due.
+  game.obey(:halt)
+  game.obey(:rest)
+  _ = run(edit game, 22)
+  expect game.avalanche.is_still() and game.yeti.is_free()
+  expect game.mountain.pack.columns.sum(stack => stack.depth) == game.mountain.pack.fallen
 }
