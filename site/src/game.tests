@@ -1,7 +1,7 @@
 import random
 import ./rules/column
 
-fn run(edit game: Game, seconds: Int) -> List<Event> {
+pub fn run(edit game: Game, seconds: Int) -> List<Event> {
   for _ in 0..seconds * 60 { game.step(1.0 / 60.0) }
   game.take_events()
 }
@@ -11,6 +11,23 @@ fn set_out() -> Game {
   var game = Game(1)
   game.obey(:halt)
   _ = run(edit game, 15)
+  game
+}
+
+// Winter 1, just after the yeti has walked straight to a spot and dug there.
+pub fn dig_at(spot: Vec2) -> Game {
+  var game = walk_to(spot)
+  game.obey(:dig)
+  _ = run(edit game, 2)
+  game
+}
+
+fn walk_to(spot: Vec2) -> Game {
+  var game = Game(1)
+  game.obey(:halt)
+  _ = run(edit game, 20)
+  game.obey(:walk_to(spot))
+  _ = run(edit game, 20)
   game
 }
 
@@ -62,6 +79,15 @@ test "an open pit keeps up with the snow, and closes when the yeti leaves" {
   game.obey(:walk_to(vec2(30, 90)))
   _ = run(edit game, 1)
   expect game.open_pit() is none
+}
+
+test "digging a pit and leaving it open changes no layer, and makes no news" {
+  var game = walk_to(vec2(62, 72))
+  before = game.mountain.pack
+  game.obey(:dig)
+  expect run(edit game, 7).is_empty()
+  expect game.open_pit() is not none and game.avalanche.is_still()
+  expect game.mountain.pack == before
 }
 
 test "the danger that's shown is what a footstep or a stomp would really do" {
