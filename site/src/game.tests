@@ -7,12 +7,24 @@ pub fn run(edit game: Game, seconds: Int) -> List<Event> {
 }
 
 // The first morning, once whatever was ready to slide has slid.
-fn set_out() -> Game {
-  var game = Game(1)
+pub fn set_out(seed: Int = 1) -> Game {
+  var game = Game(seed)
   game.obey(:halt)
   _ = run(edit game, 15)
   game
 }
+
+// This stops on the very step in which the mountain becomes still and the yeti is free.
+pub fn settle(edit game: Game) {
+  while not (game.avalanche.is_still() and game.unrest == 0 and game.yeti.is_free()) {
+    game.step(1.0 / 60.0)
+  }
+
+  _ = game.take_events()
+}
+
+// The yeti gets there without a footstep.
+pub fn put_yeti(edit game: Game, spot: Vec2) { game.yeti = Yeti(spot) }
 
 // Winter 1, just after the yeti has walked straight to a spot and dug there.
 pub fn dig_at(spot: Vec2) -> Game {

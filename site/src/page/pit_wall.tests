@@ -1,5 +1,7 @@
+import random
 import shading { vec2 }
-import ../game { Game, dig_at, run }
+import ../game { Game, dig_at, footstep_load, put_yeti, run, set_out, settle }
+import ../terrain
 import ./news
 
 fn verdict_in(game: Game) -> Text {
@@ -49,4 +51,75 @@ test "a solid pit holds" {
 
 test "a touchy pit names the frost that a step would crack" {
   expect verdict_in(dig_at(vec2(86, 30))) == "Touchy! One step would crack the frost of 26 Jan."
+}
+
+// What a real stomp was seen to do.
+data Seen { frost_day: Int, is_underfoot: Bool, has_slid: Bool }
+
+fn watch_stomp(edit game: Game) -> Seen? {
+  game.obey(:stomp)
+  while game.yeti.pose == :stomping { game.step(1.0 / 60.0) }
+  frost_day = try game.avalanche.fracture?.frost_day
+  cell = terrain.cell_under(game.yeti.spot)
+  var is_underfoot = false
+  while game.avalanche.fracture is some(running) {
+    is_underfoot = running.crack.breaks.any(broken => broken.cell == cell)
+    game.step(1.0 / 60.0)
+  }
+
+  Seen { frost_day, is_underfoot, has_slid: not game.mountain.pack.sliding.is_empty() }
+}
+
+// `step_day` is the date of the frost that a footstep would have cracked.
+fn expect_true(said: Str, step_day: Int?, stomp: Seen?) {
+  expect said.contains("Solid") == (stomp is none)
+  expect said.contains("Touchy") == (step_day is not none)
+  seen = stomp else return
+  if step_day is some(day) {
+    warning = "Touchy! One step would crack the frost of {date(day)}."
+    expect said.starts_with(warning)
+
+    // With nothing added, the player expects the worst of that frost.
+    if said == warning {
+      expect seen == Seen { frost_day: day, is_underfoot: true, has_slid: true }
+      return
+    }
+  }
+
+  expect said.contains("stomp would crack the frost of {date(seen.frost_day)}")
+  expect said.contains("under the yeti") == seen.is_underfoot
+  expect said.contains("nearby") == not seen.is_underfoot
+  expect said.contains("snow would slide") == seen.has_slid
+  expect said.contains("nothing would slide") == not seen.has_slid
+}
+
+// The yeti often stays in its pit through a stomp, a slide or a night, and then reads it again.
+test "wherever and whenever a pit is read, a stomp does what it said" {
+  set_time_limit(5m)
+  seed = each(0..12)
+  var game = set_out(seed), rng = random.new(seed), compared = 0
+  for _ in 0..40 {
+    settle(edit game)
+    if game.open_pit() is none or rng.chance(0.5) {
+      put_yeti(edit game, vec2(F32(rng.float()), F32(rng.float())) * terrain.far_corner)
+      game.obey(:dig)
+      _ = run(edit game, 2)
+    }
+
+    if rng.chance(0.15) {
+      game.obey(:rest)
+      _ = run(edit game, 6)
+    }
+
+    settle(edit game)
+    if game.open_pit() is none { continue }
+    (said, today) = (verdict_in(game), game.mountain.today)
+    step_day = game.mountain.strike(game.yeti.spot, 0, footstep_load)?.frost_day
+    stomp = watch_stomp(edit game)
+    if game.mountain.today != today { continue }
+    expect_true(said, step_day, stomp)
+    compared += 1
+  }
+
+  expect compared >= 30
 }
