@@ -31,6 +31,16 @@ An address such as `/?winter=7` always gives the same mountain and weather.
 - Proved: a pit lists every layer of its column once, unchanged, from the surface to the ground. Laying snow never disturbs a buried layer.
 - Only tested: that the page digs the column under the yeti, keeps it up to date, and prints it correctly.
 
+**On a still mountain, with no change of weather between, a stomp does what the open pit said it would.**
+- A stomp cracks the weakest snow within eight cells, if that can't bear it. The pit says "Solid" only if nothing would crack. Otherwise it gives the date of the frost, whether the crack would run under the yeti or only nearby, and whether snow would slide. A slide that starts nearby can still reach the yeti.
+- Where one footstep would crack the spot, it says "Touchy!" with that frost's date. It goes on to tell of a stomp, unless that too would crack this frost under the yeti and slide.
+- While snow is moving, the verdict is for the snow as it lies, and what it says of a stomp may be half a second old.
+- Only tested, against real stomps at drawn spots in a dozen winters.
+
+**Digging and reading a pit never crack or move any snow.**
+- Proved: the yeti's digging leaves the snow, cracks and slides as they were, and working out the forecast changes nothing else in the game.
+- Only tested: that the same is true of the order to dig, and of a pit that's left open.
+
 The weather, the yeti, the cubs and the picture are only tested. The page's tests use a software GPU, and it hasn't been run on a real one.
 
 ## The code

@@ -219,6 +219,32 @@ test "a pit lists every layer under the yeti from the top down, and leaves a hol
   expect colors_in(tab, x - 4, y, 8, 0, 4).all(color => color.r < 110)
 }
 
+// The waits let the first slide and the yeti come to rest.
+fn dig_at(tab: BrowserTab, spot: Vec2) {
+  tap(tab, vec2(14, 84))
+  wait(20s)
+  tap(tab, spot)
+  wait(20s)
+  tab.click("Dig")
+  wait(2s)
+}
+
+test "a pit's warning fits a phone, comes true, and changes once the slab has gone" {
+  set_time_limit(10m)
+  tab = open_world()
+  dig_at(tab, vec2(70, 36))
+  warning = "Danger! A stomp would crack the frost of 18 Jan nearby, and snow would slide, perhaps onto the yeti."
+  expect tab.texts(css(".pit p")) == [warning]
+  tab.resize(360, 740)
+  tab.click("Hide layers")
+  expect tab.bounding_box(css(".pit")).height < 120.0
+
+  tab.click("Stomp")
+  wait(3s)
+  expect tab.has_text(css(".toasts"), "The frost of 18 Jan let go of 2,819 m³")
+  expect tab.texts(css(".pit p")) is [now] and now != warning
+}
+
 test "peeking colors touchy snow red and doubtful snow amber, until it's turned off" {
   set_time_limit(10m)
   tab = open_world()

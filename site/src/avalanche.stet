@@ -28,6 +28,9 @@ pub data Block {
 // What came of a crack. `units` of snow slid, which may be none.
 pub data Release { frost_day: Int, cells: List<Cell>, units: Int }
 
+// What would come of a crack. `is_underfoot` says whether it would reach the spot that was struck.
+pub data Forecast { frost_day: Int, is_underfoot: Bool, would_slide: Bool }
+
 // What the last crack or slide has left on a cell's surface.
 pub type Mark = whole | cracked | bare
 
@@ -77,9 +80,9 @@ fn Avalanche.let_go(edit self, edit mountain: Mountain, fracture: Fracture) -> R
   for cell in cells {
     // The wind may have stripped this cell while the crack ran.
     weak = mountain.frost_of(fracture.frost_day, cell) else continue
-    can_slide = cells.size >= smallest_slab and mountain.land.slopes[cell] > gentlest_slide
     below = cell_under(spot_of(cell) + vec2(0, 1))
-    if can_slide and mountain.pack.release(cell, weak.level, below) is some(parcel) {
+    if can_slide(mountain.land, cell, cells.size)
+        and mountain.pack.release(cell, weak.level, below) is some(parcel) {
       units += mountain.pack.sliding[parcel].amount
       @blocks.push(Block.new(parcel, cell))
       @marks[cell] = :bare
@@ -89,6 +92,23 @@ fn Avalanche.let_go(edit self, edit mountain: Mountain, fracture: Fracture) -> R
   }
 
   Release { frost_day: fracture.frost_day, cells, units }
+}
+
+fn can_slide(land: Terrain, cell: Cell, slab_size: Int) -> Bool {
+  slab_size >= smallest_slab and land.slopes[cell] > gentlest_slide
+}
+
+// Runs the crack that a strike would start to its end, without touching the snow. This is none if
+// the snow would hold.
+pub fn forecast(mountain: Mountain, spot: Vec2, radius: Int, load: Size) -> Forecast? {
+  var fracture = try mountain.strike(spot, radius, load)
+  while fracture.crack.front_size() > 0 { fracture.crack.spread() }
+  cells = fracture.crack.breaks.map(broken => broken.cell)
+  Forecast {
+    frost_day: fracture.frost_day,
+    is_underfoot: cells.has(cell_under(spot)),
+    would_slide: cells.any(cell => can_slide(mountain.land, cell, cells.size)),
+  }
 }
 
 // Neighbors have nearly the same friction, so the slab tears into rafts before it crumbles.

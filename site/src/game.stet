@@ -1,6 +1,6 @@
 // One winter on one mountain. Nothing here draws, so it can all be tested without a GPU.
 import shading { Vec2, vec2 }
-import ./avalanche { Avalanche }
+import ./avalanche { Avalanche, Forecast }
 import ./family { Family }
 import ./mountain { Mountain }
 import ./rules/grid { Cell }
@@ -22,10 +22,18 @@ const snowball_reach = 4
 // A pit tells the yeti about the snow this far around it.
 pub const pit_reach = 26
 
-// The lightest load that would crack a cell: none of them, a stomp or a footstep.
-pub type Danger = solid | doubtful(frost_day: Int) | touchy(frost_day: Int)
+// Sliding snow changes at every step, and a forecast is too slow to make that often.
+const seconds_between_forecasts = 0.5
 
-pub data Pit { bands: List<Band>, depth: Int, danger: Danger }
+// The lightest load that a cell's own frost can't bear: none of them, a stomp or a footstep. A
+// stomp on a solid cell may still crack a weaker one nearby, and that crack may run back under it.
+pub type Danger = solid | doubtful | touchy(frost_day: Int)
+
+// `stomp` is what a stomp in the pit would do, and is none if it would crack nothing.
+pub data Pit { bands: List<Band>, depth: Int, danger: Danger, stomp: Forecast? }
+
+// The forecast for the open pit, with the `revision` of the snow that it was made from.
+data Reading { stomp: Forecast?, spot: Vec2, revision: Int, age: F32 = 0 }
 
 // Something that the player should see or be told.
 pub type Event =
@@ -51,6 +59,7 @@ pub type Game {
   pub readonly pits: List<Vec2> = [],
   pub readonly is_peeking: Bool = false,
   unrest: Int = 0,
+  reading: Reading? = none,
   events: List<Event> = [],
 }
 
@@ -66,15 +75,15 @@ pub fn Game.take_events(edit self) -> List<Event> { replace(edit @events, []) }
 pub fn Game.danger_at(self, cell: Cell) -> Danger {
   weak = @mountain.weakest(cell) else return :solid
   if weak.margin() < footstep_load { return :touchy(weak.day) }
-  if weak.margin() < stomp_load { :doubtful(weak.day) } else { :solid }
+  if weak.margin() < stomp_load { :doubtful } else { :solid }
 }
 
-// The pit that the yeti is standing in. It's read afresh each time, so it can't be out of date.
+// The pit that the yeti is standing in. Its layers are read afresh each time.
 pub fn Game.open_pit(self) -> Pit? {
-  if not @pits.has(@yeti.spot) { return none }
+  stomp = (try @reading).stomp
   cell = terrain.cell_under(@yeti.spot)
   column = @mountain.pack.columns[cell]
-  Pit { bands: pit.dig(column), depth: column.depth, danger: @danger_at(cell) }
+  Pit { bands: pit.dig(column), depth: column.depth, danger: @danger_at(cell), stomp }
 }
 
 // What the player can ask for.
@@ -104,6 +113,7 @@ pub fn Game.step(edit self, seconds: F32) {
   @move_snowballs(seconds)
   @move_yeti(seconds)
   @family.step(@yeti, @mountain.land, seconds)
+  @read_pit(seconds)
 }
 
 fn Game.bring_weather(edit self) {
@@ -147,6 +157,11 @@ fn Game.move_snowballs(edit self, seconds: F32) {
 }
 
 fn Game.move_yeti(edit self, seconds: F32) {
+  // Digging never cracks or moves any snow.
+  claim if old @yeti.pose == :digging {
+    identical(@mountain, old @mountain) and identical(@avalanche, old @avalanche)
+  }
+
   deed = @yeti.step(@mountain.land, @avalanche.flow_at(@yeti.spot), seconds) else return
   match deed {
     :stepped => {
@@ -160,6 +175,26 @@ fn Game.move_yeti(edit self, seconds: F32) {
       @tumbles += 1
     }
   }
+}
+
+// On a still mountain, this leaves the reading up to date.
+fn Game.read_pit(edit self, seconds: F32) {
+  // Reading a pit never cracks or moves any snow.
+  claim identical(self, Game { ..old self, reading: @reading })
+
+  if not @pits.has(@yeti.spot) {
+    @reading = none
+    return
+  }
+
+  if edit @reading is some(last) and last.spot == @yeti.spot {
+    last.age += seconds
+    can_wait = not @avalanche.is_still() and last.age < seconds_between_forecasts
+    if last.revision == @revision or can_wait { return }
+  }
+
+  stomp = avalanche.forecast(@mountain, @yeti.spot, stomp_reach, stomp_load)
+  @reading = Reading { stomp, spot: @yeti.spot, revision: @revision }
 }
 
 fn Game.thump(edit self, spot: Vec2, reach: Int) {

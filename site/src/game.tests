@@ -102,7 +102,29 @@ test "digging a pit and leaving it open changes no layer, and makes no news" {
   expect game.mountain.pack == before
 }
 
-test "the danger that's shown is what a footstep or a stomp would really do" {
+// Counts the steps on which the open pit's forecast is made afresh.
+fn count_forecasts(edit game: Game, seconds: Int) -> Int {
+  var count = 0
+  for _ in 0..seconds * 60 {
+    game.step(1.0 / 60.0)
+    if game.reading?.age == 0 { count += 1 }
+  }
+
+  count
+}
+
+test "an open pit makes no forecasts while the snow is still, and two a second while it slides" {
+  var game = dig_at(vec2(70, 36))
+  expect count_forecasts(edit game, 2) == 0
+  before = game.open_pit()?.stomp
+  game.obey(:stomp)
+  _ = run(edit game, 3)
+  expect not game.avalanche.is_still()
+  expect game.open_pit() is some(open) and open.stomp != before
+  expect 7 <= count_forecasts(edit game, 4) <= 8
+}
+
+test "a cell's mark says whether its own frost would bear a footstep or a stomp" {
   game = set_out()
   for cell in 0..grid.cell_count by 307 {
     spot = terrain.spot_of(cell)

@@ -41,7 +41,7 @@ fn rate(cell: Cell, game: Game) -> u32 {
   if known == 0 { return 0 }
   match game.danger_at(cell) {
     :solid => rgba(0, 0, known, 0).to_bytes()
-    :doubtful(_) => rgba(0, 1, known, 0).to_bytes()
+    :doubtful => rgba(0, 1, known, 0).to_bytes()
     :touchy(_) => rgba(1, 1, known, 0).to_bytes()
   }
 }

@@ -1,18 +1,42 @@
 // The wall of the open pit, from the surface down to the ground.
+import ../avalanche { Forecast }
 import ../game { Danger, Pit }
 import ../weather { date }
 
 fn centimeters(units: Int) -> Text { "{units / 10}.{units % 10} cm" }
 
-fn verdict(danger: Danger) -> Text {
-  match danger {
-    :solid => "Solid. Not even a stomp would crack this spot."
-    :doubtful(day) => "Doubtful. A stomp would crack the frost of {date(day)}."
-    :touchy(day) => "Touchy! One step would crack the frost of {date(day)}."
+fn verdict(danger: Danger, stomp: Forecast?) -> Text {
+  if danger is :touchy(day) {
+    warning = "Touchy! One step would crack the frost of {date(day)}."
+
+    // That's warning enough of a slide from underfoot, but a stomp may do something else.
+    worst = Forecast { frost_day: day, is_underfoot: true, would_slide: true }
+    return if stomp is some(other) and other != worst {
+      "{warning} {foretell(other)}"
+    } else {
+      warning
+    }
   }
+
+  crack = stomp else return "Solid. A stomp here would crack nothing."
+  "{if crack.would_slide { "Danger!" } else { "Doubtful." }} {foretell(crack)}"
 }
 
-expect verdict(:touchy(31)) == "Touchy! One step would crack the frost of 1 Feb."
+fn foretell(stomp: Forecast) -> Text {
+  "A stomp would crack the frost of {date(stomp.frost_day)} {outcome(stomp.is_underfoot, stomp.would_slide)}."
+}
+
+table outcome(is_underfoot: Bool, would_slide: Bool) -> Str {
+  true  | true  => "under the yeti, and snow would slide"
+  true  | false => "under the yeti, but nothing would slide"
+  false | true  => "nearby, and snow would slide, perhaps onto the yeti"
+  false | false => "nearby, but nothing would slide"
+}
+
+expect verdict(:touchy(31), none) == "Touchy! One step would crack the frost of 1 Feb."
+
+expect verdict(:touchy(31), Forecast { frost_day: 2, is_underfoot: true, would_slide: false })
+  == "Touchy! One step would crack the frost of 1 Feb. A stomp would crack the frost of 3 Jan under the yeti, but nothing would slide."
 
 pub view PitWall(pit: Pit, is_on_left: Bool) {
   var is_folded = false
@@ -24,7 +48,7 @@ pub view PitWall(pit: Pit, is_on_left: Bool) {
         if @is_folded { "Show layers" } else { "Hide layers" }
       </button>
     </div>
-    <p>{verdict(pit.danger)}</p>
+    <p>{verdict(pit.danger, pit.stomp)}</p>
     <ol class.folded={@is_folded}>
       for band in pit.bands key band.top {
         <li class="grain-{band.layer.grain.name}" style.flex-grow="{band.layer.depth}">

@@ -5,7 +5,8 @@ import ../terrain
 import ./news
 
 fn verdict_in(game: Game) -> Text {
-  verdict((game.open_pit() else panic("no pit is open")).danger)
+  pit = game.open_pit() else panic("no pit is open")
+  verdict(pit.danger, pit.stomp)
 }
 
 fn news_of_stomp(edit game: Game) -> List<Text> {
