@@ -38,10 +38,11 @@ test "a pit with no frost in it warns of a slide nearby" {
   expect news_of_stomp(edit game) == ["Avalanche! The frost of 18 Jan let go of 2,819 m³ of snow."]
 }
 
-test "a pit tells of a small crack nearby" {
-  game = dig_at(each(vec2(22, 60), vec2(14, 66)))
+test "a pit tells of a small crack nearby, and so does the news" {
+  var game = dig_at(each(vec2(22, 60), vec2(14, 66)))
   expect verdict_in(game)
     == "Doubtful. A stomp would crack the frost of 26 Jan nearby, but nothing would slide."
+  expect news_of_stomp(edit game) == ["The frost of 26 Jan cracked a little, and nothing slid."]
 }
 
 test "a solid pit holds" {
