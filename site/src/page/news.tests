@@ -1,0 +1,67 @@
+import random
+import shading { Vec2, vec2 }
+import ../avalanche
+import ../game { Game, put_yeti, run, set_out, settle }
+
+fn draw_spot(edit rng: random.Rng) -> Vec2 {
+  vec2(F32(rng.float()), F32(rng.float())) * terrain.far_corner
+}
+
+fn snow_news(events: [Event]) -> List<Text> {
+  events.filter(event => event != :swept_away).filter_map(headline)
+}
+
+test "each stomp on a still mountain gets one piece of news, within four seconds" {
+  set_time_limit(5m)
+  seed = each(0..8)
+  var game = set_out(seed), rng = random.new(seed), counted = 0
+  for _ in 0..30 {
+    settle(edit game)
+    put_yeti(edit game, draw_spot(edit rng))
+    today = game.mountain.today
+    game.obey(:stomp)
+    told = snow_news(run(edit game, 4))
+
+    // New snow may slide by itself, which is news too.
+    if game.mountain.today != today { continue }
+    expect told.size == 1
+    counted += 1
+  }
+
+  expect counted >= 20
+}
+
+test "snowballs that land together get one piece of news each" {
+  set_time_limit(5m)
+  seed = each(0..16)
+  var game = set_out(seed), rng = random.new(seed)
+  settle(edit game)
+  for _ in 0..3 { game.obey(:throw_at(draw_spot(edit rng))) }
+  expect snow_news(run(edit game, 12)).size == 3
+}
+
+fn is_small_crack_ending(game: Game) -> Bool {
+  running = game.avalanche.fracture else return false
+  running.crack.front_size() == 0 and running.crack.breaks.size < avalanche.smallest_slab
+}
+
+test "small cracks from footsteps and from the snow's own weight aren't news, even after a stomp" {
+  set_time_limit(5m)
+  seed = each(2, 3, 5)
+  var game = Game(seed), rng = random.new(seed), counted = 0
+  for _ in 0..60 {
+    game.obey(:stomp)
+    _ = run(edit game, 2)
+    game.obey(:walk_to(draw_spot(edit rng)))
+    for _ in 0..10 * 60 {
+      is_ending = is_small_crack_ending(game)
+      game.step(1.0 / 60.0)
+      told = snow_news(game.take_events())
+      if not is_ending { continue }
+      expect told.is_empty()
+      counted += 1
+    }
+  }
+
+  expect counted > 0
+}
