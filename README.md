@@ -41,6 +41,10 @@ An address such as `/?winter=7` always gives the same mountain and weather.
 - Proved: the yeti's digging leaves the snow, cracks and slides as they were, and working out the forecast changes nothing else in the game.
 - Only tested: that the same is true of the order to dig, and of a pit that's left open.
 
+**Each stomp on a still mountain, and each snowball, gets one piece of news about the snow.**
+- It holds, cracks a little, collapses with a whumpf or slides. The news comes when the crack stops, which takes some seconds if it crosses the mountain. Small cracks from footsteps or from the snow's own weight aren't reported, and a stomp made while another crack is running gets no news of its own.
+- Only tested.
+
 The weather, the yeti, the cubs and the picture are only tested. The page's tests use a software GPU, and it hasn't been run on a real one.
 
 ## The code

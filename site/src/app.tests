@@ -245,6 +245,16 @@ test "a pit's warning fits a phone, comes true, and changes once the slab has go
   expect tab.texts(css(".pit p")) is [now] and now != warning
 }
 
+test "a stomp that only cracks a little snow is answered" {
+  set_time_limit(10m)
+  tab = open_world()
+  dig_at(tab, vec2(22, 60))
+  expect tab.has_text(css(".pit p"), "the frost of 26 Jan nearby, but nothing would slide")
+  tab.click("Stomp")
+  wait(2s)
+  expect tab.has_text(css(".toasts"), "The frost of 26 Jan cracked a little, and nothing slid.")
+}
+
 test "peeking colors touchy snow red and doubtful snow amber, until it's turned off" {
   set_time_limit(10m)
   tab = open_world()

@@ -41,11 +41,13 @@ pub type Event =
   | thump(spot: Vec2, reach: Int)
   | avalanche(frost_day: Int, units: Int)
   | whumpf(frost_day: Int)
+  | small_crack(frost_day: Int)
   | held
   | swept_away
 
 // `revision` goes up whenever the snow may have changed. `unrest` is how many more chances the
-// latest snow has to slide under its own weight.
+// latest snow has to slide under its own weight. `is_answer_due` says that a stomp or a snowball
+// began the running crack, which is then news however small it is.
 pub type Game {
   pub readonly seed: Int,
   pub readonly mountain: Mountain,
@@ -59,6 +61,7 @@ pub type Game {
   pub readonly pits: List<Vec2> = [],
   pub readonly is_peeking: Bool = false,
   unrest: Int = 0,
+  is_answer_due: Bool = false,
   reading: Reading? = none,
   events: List<Event> = [],
 }
@@ -145,7 +148,11 @@ fn Game.move_snow(edit self, seconds: F32) {
     @unrest = 0
   } else if release.cells.size >= avalanche.smallest_slab {
     @events.push(:whumpf(release.frost_day))
+  } else if @is_answer_due {
+    @events.push(:small_crack(release.frost_day))
   }
+
+  @is_answer_due = false
 }
 
 // A snowball waits for any running crack to stop, so that it isn't wasted.
@@ -199,6 +206,7 @@ fn Game.read_pit(edit self, seconds: F32) {
 
 fn Game.thump(edit self, spot: Vec2, reach: Int) {
   @events.push(:thump(spot, reach))
+  if @avalanche.fracture is not none { return }
   @avalanche.strike(@mountain, spot, reach, stomp_load)
-  if @avalanche.fracture is none { @events.push(:held) }
+  if @avalanche.fracture is none { @events.push(:held) } else { @is_answer_due = true }
 }

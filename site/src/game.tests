@@ -140,6 +140,15 @@ test "a snowball releases a slab far from the yeti" {
   expect run(edit game, 15) is [:thump(_, _), :avalanche(_, _)]
 }
 
+test "a stomp that lands while a footstep's small crack is running doesn't make it news" {
+  var game = set_out(2)
+  settle(edit game)
+  game.avalanche.strike(game.mountain, vec2(165, 1), 0, footstep_load)
+  expect game.avalanche.fracture is not none
+  game.thump(trailhead, stomp_reach)
+  expect run(edit game, 2) is [:thump(_, _)]
+}
+
 test "there are three snowballs each day" {
   var game = set_out()
   for _ in 0..5 { game.obey(:throw_at(trailhead)) }

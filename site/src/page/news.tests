@@ -11,7 +11,7 @@ fn snow_news(events: [Event]) -> List<Text> {
   events.filter(event => event != :swept_away).filter_map(headline)
 }
 
-test "each stomp on a still mountain gets one piece of news, within four seconds" {
+test "each stomp on a still mountain gets one piece of news, by the time that its crack stops" {
   set_time_limit(5m)
   seed = each(0..8)
   var game = set_out(seed), rng = random.new(seed), counted = 0
@@ -20,7 +20,8 @@ test "each stomp on a still mountain gets one piece of news, within four seconds
     put_yeti(edit game, draw_spot(edit rng))
     today = game.mountain.today
     game.obey(:stomp)
-    told = snow_news(run(edit game, 4))
+    var told = snow_news(run(edit game, 4))
+    while game.avalanche.fracture is not none { told += snow_news(run(edit game, 1)) }
 
     // New snow may slide by itself, which is news too.
     if game.mountain.today != today { continue }
