@@ -5,11 +5,13 @@ Six weeks of made-up weather pile snow on a mountain while you watch. Clear nigh
 | To | Do this |
 |-|-|
 | Lead the yeti | Tap the snow, or hold the arrow keys |
-| See the layers underfoot, and the danger around | Dig (D). Red stripes crack under a footstep, and amber dots under a stomp |
+| See the layers underfoot, what a stomp would do, and the marks around | Dig (D) |
 | Set off a slope on purpose | Stomp (S) beside it, or Throw (T) one of the day's three snowballs |
-| See the danger everywhere | Peek (P) |
+| See the marks everywhere | Peek (P) |
 | Skip to the next sunrise, or the next mountain | Rest (R), New winter (N) |
 | Look closer | Scroll or pinch, and drag |
+
+Red stripes mark frost that's too weak for a footstep, and amber dots mark frost that's too weak for a stomp. A mark speaks only for its own cell. Unmarked snow can break too, since a stomp cracks the weakest snow nearby and cracks spread, and a slide can run over it.
 
     stet run      # serves it at http://127.0.0.1:8080, for a browser that has WebGPU
     stet prove

@@ -190,6 +190,7 @@ test "the help opens from the keyboard, and closes" {
   tab = open_tab("/")
   tab.press("?")
   expect tab.has_text(css("dialog"), "rock is the safest footing")
+  expect tab.has_text(css("dialog"), "Unmarked snow can break too")
   tab.click("Got it")
   expect tab.count(css("dialog")) == 0
 }

@@ -5,9 +5,9 @@ import widgets/shortcuts { Command }
 import ../play
 
 table Control | label: Str   | key: shortcuts.Keys | tip: Str {
-  dig         | "Dig"        | "d"                 | "Dig a pit, to see the layers here and the danger around."
-  peek        | "Peek"       | "p"                 | "See the danger on the whole mountain without digging."
-  stomp       | "Stomp"      | "s"                 | "Shake loose any touchy snow nearby. Stand on rock first."
+  dig         | "Dig"        | "d"                 | "Dig a pit, to see the layers here and what a stomp would do."
+  peek        | "Peek"       | "p"                 | "See the red and amber marks on the whole mountain without digging."
+  stomp       | "Stomp"      | "s"                 | "Try to crack the weakest snow nearby. Dig first, to learn what would happen."
   throw       | "Throw"      | "t"                 | "Hit a slope with a snowball, as hard as a stomp. There are three a day."
   rest        | "Rest"       | "r"                 | "Wait for the next sunrise."
   new_winter  | "New winter" | "n"                 | "Start again on another mountain."
@@ -76,7 +76,9 @@ view Help() {
       "weeks later. Wind strips the ridges and loads the gullies, so rock is the safest footing."
     </p>
     <p>
-      "Dig a pit to see the layers. Around it, red stripes mark snow that a footstep would crack, and amber dots mark snow that a stomp would."
+      "Dig a pit to see the layers, and what a stomp there would do. Around it, red stripes mark "
+      "frost that's too weak for a footstep, and amber dots mark frost that's too weak for a stomp. "
+      "Unmarked snow can break too, since a stomp cracks the weakest snow nearby, and cracks spread."
     </p>
     <shortcuts.Sheet commands={commands}/>
     <button class="primary" on.click={@shows_help = false}>"Got it"</button>
