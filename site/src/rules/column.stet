@@ -22,10 +22,55 @@ pub type Column { pub readonly layers: List<Layer> = [], pub readonly depth: Int
 
 pub fn Column.new() -> Column { Column {} }
 
+// ## What may happen to a column
+
+// `depth` more snow of this grain and day is on top, and nothing else has changed.
+pub spec fn is_laid(before: [Layer], after: [Layer], grain: Grain, day: Int, depth: Int) -> Bool {
+  if depth == 0 { return after == before }
+  top = after.last() else return false
+  if top.grain != grain or top.day != day { return false }
+  if before.last() is some(under) and under.grain == grain and under.day == day {
+    after == before[..before.size - 1] + [top] and top.depth == under.depth + depth
+  } else {
+    after == before + [top] and top.depth == depth
+  }
+}
+
+// As much as `most` has gone from the top layer, and nothing else has changed.
+pub spec fn is_scraped(before: [Layer], after: [Layer], most: Int) -> Bool {
+  top = before.last() else return after == before
+  buried = before[..before.size - 1]
+  if most >= top.depth { return after == buried }
+  left = after.last() else return false
+  after == buried + [left]
+    and left.grain == top.grain
+    and left.day == top.day
+    and left.depth == top.depth - most
+}
+
+// The layer at `level` is crushed, with its day and depth, and nothing else has changed.
+pub spec fn is_crushed(before: [Layer], after: [Layer], level: Int) -> Bool {
+  0 <= level < before.size
+    and after == before.with_item_at(level, Layer { ..before[level], grain: :crushed })
+}
+
+// How much of one day's snow of one grain a column holds.
+spec fn depth_of(layers: [Layer], grain: Grain, day: Int) -> Int {
+  layers.sum(layer => if layer.grain == grain and layer.day == day { layer.depth } else { 0 })
+}
+
+// ## Changing a column
+
 // Puts snow on top. More of the same day's grain thickens the top layer.
 pub fn Column.lay(edit self, layer: Layer) {
   claim @depth == old @depth + layer.depth
   claim @layers.last() is some(top) and top.grain == layer.grain and top.day == layer.day
+  claim is_laid(old @layers, @layers, layer.grain, layer.day, layer.depth)
+
+  // No snow that was there vanishes from the pit, or passes for another grain or day.
+  claim every was in old @layers {
+    depth_of(@layers, was.grain, was.day) >= depth_of(old @layers, was.grain, was.day)
+  }
 
   // Nothing that's buried is disturbed.
   claim old @layers.size <= @layers.size <= old @layers.size + 1
@@ -44,6 +89,8 @@ pub fn Column.lay(edit self, layer: Layer) {
 // Takes up to `most` from the top layer, and returns how much that was.
 pub fn Column.scrape(edit self, most: Size) -> Int {
   claim 0 <= result <= most and @depth == old @depth - result
+  claim result == min(most, (old @layers).last()?.depth else 0)
+  claim is_scraped(old @layers, @layers, most)
   claim old @layers.size - 1 <= @layers.size <= old @layers.size
   claim every k in 0..old @layers.size - 1 { @layers[k] == (old @layers)[k] }
 
@@ -70,6 +117,7 @@ pub fn Column.crush(edit self, level: Size) {
   require level < @layers.size
   claim @depth == old @depth and @layers.size == old @layers.size
   claim every k in 0..@layers.size { k == level or @layers[k] == (old @layers)[k] }
+  claim is_crushed(old @layers, @layers, level)
 
   @layers[level].grain = :crushed
 }

@@ -13,6 +13,18 @@ test "one day's snow makes one layer, and the next day's makes another" {
   expect column.layers.map(layer => layer.depth) == [300, 20, 200, 70]
 }
 
+test "two grains of the same day stay two layers" {
+  var column = three_layers()
+  column.lay(Layer { grain: :debris, day: 3, depth: 50 })
+  expect column.layers == three_layers().layers + [Layer { grain: :debris, day: 3, depth: 50 }]
+}
+
+test "what scraping leaves keeps its grain and its day" {
+  var column = three_layers()
+  expect column.scrape(100) == 100
+  expect column.layers.last() == Layer { grain: :powder, day: 3, depth: 50 }
+}
+
 test "scraping stops at the bottom of the top layer" {
   var column = three_layers()
   expect column.scrape(100) == 100
