@@ -1,6 +1,6 @@
 // All the snow on the mountain. Other modules can only move it through these methods, so the rules
 // here hold whatever the weather and the avalanches do.
-import ./column { Column, Layer }
+import ./column { Column, Layer, is_crushed, is_laid, is_scraped }
 import ./grid { Cell, cell_count }
 
 // Snow that has left the cell `from`, and is sliding over the cell `over`.
@@ -19,9 +19,21 @@ pub type Snowpack {
   claim @airborne >= 0 and every parcel in @sliding { parcel.amount >= 0 }
   // Sliding snow is always over lower ground than it left.
   claim every parcel in @sliding { @altitudes[parcel.over] < @altitudes[parcel.from] }
+  // The ground never moves, and only `fall` makes snow.
+  claim every method { @altitudes == old @altitudes }
+  claim every method except [fall] { @fallen == old @fallen }
+
+// Every column but the one at `cell` has just the layers that it had.
+spec fn differ_only_at(before: [Column], after: [Column], cell: Int) -> Bool {
+  after.size == before.size
+    and every other in 0..before.size { other == cell or identical(after[other], before[other]) }
+}
 
 pub fn Snowpack.new(take altitudes: List<Int>) -> Snowpack {
   require altitudes.size == cell_count
+  claim result.altitudes == altitudes and result.fallen == 0
+  claim result.sliding.is_empty() and result.airborne == 0
+  claim every column in result.columns { column.layers.is_empty() }
 
   Snowpack { altitudes, columns: List.filled(cell_count, Column()) }
 }
@@ -31,6 +43,15 @@ pub fn Snowpack.new(take altitudes: List<Int>) -> Snowpack {
 // This is the only way for new snow to reach the mountain.
 pub fn Snowpack.fall(edit self, cell: Cell, layer: Layer) {
   claim @fallen == old @fallen + layer.depth
+  claim is_laid(
+    (old @columns)[cell].layers,
+    @columns[cell].layers,
+    layer.grain,
+    layer.day,
+    layer.depth,
+  )
+  claim differ_only_at(old @columns, @columns, cell)
+  claim @sliding == old @sliding and @airborne == old @airborne
 
   @columns[cell].lay(layer)
   @fallen += layer.depth
@@ -38,14 +59,19 @@ pub fn Snowpack.fall(edit self, cell: Cell, layer: Layer) {
 
 // The wind picks up as much as `most` from a cell's top layer.
 pub fn Snowpack.scour(edit self, cell: Cell, most: Size) {
-  claim @fallen == old @fallen
+  claim is_scraped((old @columns)[cell].layers, @columns[cell].layers, most)
+  claim differ_only_at(old @columns, @columns, cell) and @sliding == old @sliding
+  claim old @airborne <= @airborne <= old @airborne + most
 
   @airborne += @columns[cell].scrape(most)
 }
 
 // The wind puts down as much as `most`, as a slab.
 pub fn Snowpack.drift(edit self, cell: Cell, most: Int, day: Int) {
-  claim @fallen == old @fallen
+  spec dropped = max(min(most, old @airborne), 0)
+  claim is_laid((old @columns)[cell].layers, @columns[cell].layers, :slab, day, dropped)
+  claim differ_only_at(old @columns, @columns, cell) and @sliding == old @sliding
+  claim @airborne == old @airborne - dropped
 
   depth = min(most, @airborne)
   if depth <= 0 { return }
@@ -60,16 +86,17 @@ pub fn Snowpack.drift(edit self, cell: Cell, most: Int, day: Int) {
 pub fn Snowpack.release(edit self, from: Cell, level: Size, over: Cell) -> Size? {
   require level < @columns[from].layers.size
   claim (result is none) == (@altitudes[over] >= @altitudes[from])
-  claim @fallen == old @fallen
-  claim every cell in 0..cell_count {
-    cell == from or @columns[cell].depth == (old @columns)[cell].depth
-  }
-
+  claim if result is none { identical(self, old self) }
+  claim differ_only_at(old @columns, @columns, from) and @airborne == old @airborne
   claim if result is some(number) {
-    number == old @sliding.size
+    @columns[from].layers == (old @columns)[from].layers[..level]
+      and number == old @sliding.size
       and @sliding.size == number + 1
+      and @sliding[..number] == old @sliding
       and @sliding[number].from == from
+      and @sliding[number].over == over
       and @sliding[number].amount == (old @columns)[from].depth - @columns[from].depth
+      and @sliding[number].amount > 0
   }
 
   if @altitudes[over] >= @altitudes[from] { return none }
@@ -81,10 +108,13 @@ pub fn Snowpack.release(edit self, from: Cell, level: Size, over: Cell) -> Size?
 // Moves a parcel over another cell, unless that's as high as the one that it left.
 pub fn Snowpack.carry(edit self, number: Size, over: Cell) {
   require number < @sliding.size
-  claim @fallen == old @fallen and @sliding.size == old @sliding.size
+  spec before = (old @sliding)[number]
   claim identical(@columns, old @columns) and @airborne == old @airborne
-  claim @sliding[number].from == (old @sliding)[number].from
-  claim if @altitudes[over] < @altitudes[@sliding[number].from] { @sliding[number].over == over }
+  claim if @altitudes[over] < @altitudes[before.from] {
+    @sliding == (old @sliding).with_item_at(number, Parcel { ..before, over })
+  } else {
+    @sliding == old @sliding
+  }
 
   if @altitudes[over] < @altitudes[@sliding[number].from] { @sliding[number].over = over }
 }
@@ -93,8 +123,18 @@ pub fn Snowpack.carry(edit self, number: Size, over: Cell) {
 pub fn Snowpack.settle(edit self, number: Size, most: Size, day: Int) {
   require number < @sliding.size
   spec before = (old @sliding)[number]
-  claim @fallen == old @fallen
-  claim @columns[before.over].depth == (old @columns)[before.over].depth + min(most, before.amount)
+  spec dropped = min(most, before.amount)
+  claim @columns[before.over].depth == (old @columns)[before.over].depth + dropped
+  claim is_laid(
+    (old @columns)[before.over].layers,
+    @columns[before.over].layers,
+    :debris,
+    day,
+    dropped,
+  )
+  claim differ_only_at(old @columns, @columns, before.over) and @airborne == old @airborne
+  claim @sliding
+    == (old @sliding).with_item_at(number, Parcel { ..before, amount: before.amount - dropped })
 
   // No snow ever lands as high as it began.
   claim every cell in 0..cell_count {
@@ -110,13 +150,20 @@ pub fn Snowpack.settle(edit self, number: Size, most: Size, day: Int) {
 // Forgets the parcels once all of them have come to rest, which frees their numbers.
 pub fn Snowpack.forget_settled(edit self) {
   claim identical(self, Snowpack { ..old self, sliding: @sliding })
+  claim if every parcel in old @sliding { parcel.amount == 0 } {
+    @sliding.is_empty()
+  } else {
+    @sliding == old @sliding
+  }
 
   if @sliding.sum(parcel => parcel.amount) == 0 { @sliding.clear() }
 }
 
 pub fn Snowpack.crush(edit self, cell: Cell, level: Size) {
   require level < @columns[cell].layers.size
-  claim @fallen == old @fallen
+  claim is_crushed((old @columns)[cell].layers, @columns[cell].layers, level)
+  claim differ_only_at(old @columns, @columns, cell)
+  claim @sliding == old @sliding and @airborne == old @airborne
 
   @columns[cell].crush(level)
 }
