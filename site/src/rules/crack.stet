@@ -12,7 +12,7 @@ pub type Crack {
   pub readonly loads: List<Size>,
   pub readonly breaks: List<Break>,
   is_broken: List<Bool>,
-  thrown: Size = 0,
+  pub readonly thrown: Size = 0,
 } where strengths.size == cell_count and loads.size == cell_count and is_broken.size == cell_count
   // Only weak snow breaks, and only when it's loaded past its strength.
   claim every broken in @breaks {
@@ -27,6 +27,21 @@ pub type Crack {
       any broken in @breaks { broken.cell == cell }
     }
   }
+  // No cell breaks twice, and so none throws its load twice.
+  claim every broken in @breaks { @is_broken[broken.cell] }
+  claim @breaks.all_distinct(broken => broken.cell) and @thrown <= @breaks.size
+  // It doesn't stop short: once a cell has thrown its load, each neighbor is broken or holds.
+  claim every k in 0..@thrown {
+    every cell in 0..cell_count {
+      if are_neighbors(@breaks[k].cell, cell) and @strengths[cell] is some(strength) {
+        @is_broken[cell] or @loads[cell] <= strength
+      }
+    }
+  }
+  // No strength ever changes, and nothing that has broken mends.
+  claim every method {
+    @strengths == old @strengths and @breaks.starts_with(old @breaks)
+  }
 
 // This is none if the snow at `origin` holds.
 pub fn Crack.start(take strengths: List<Int?>, take loads: List<Size>, origin: Cell) -> Crack? {
@@ -36,6 +51,7 @@ pub fn Crack.start(take strengths: List<Int?>, take loads: List<Size>, origin: C
     crack.strengths == strengths
       and crack.loads == loads
       and crack.breaks == [Break { cell: origin, cause: 0 }]
+      and crack.thrown == 0
   }
 
   if holds(strengths[origin], loads[origin]) { return none }
@@ -53,7 +69,16 @@ pub fn Crack.front_size(self) -> Int { @breaks.size - @thrown }
 pub fn Crack.spread(edit self) {
   require @front_size() > 0
   spec source = (old @breaks)[old @thrown].cell
-  claim @strengths == old @strengths
+  spec burden = (old @loads)[source]
+  spec whole = grid.neighbors(source).filter(other => not (old @is_broken)[other])
+  claim @thrown == old @thrown + 1
+
+  // All that it bore is shared out evenly among the neighbors that were whole, if it has any.
+  claim @loads.sum() == old @loads.sum() + (if whole.is_empty() { 0 } else { burden })
+  claim every cell in 0..cell_count { whole.has(cell) or @loads[cell] == (old @loads)[cell] }
+  claim every cell in whole {
+    burden / whole.size <= @loads[cell] - (old @loads)[cell] <= burden / whole.size + 1
+  }
 
   // It throws no more than it bore, and only onto its neighbors.
   claim @loads.sum() <= old @loads.sum() + (old @loads)[source]
@@ -61,7 +86,7 @@ pub fn Crack.spread(edit self) {
     are_neighbors(source, cell) or @loads[cell] == (old @loads)[cell]
   }
 
-  // It doesn't stop short: no neighbor is left whole and past its strength.
+  // No neighbor is left whole and past its strength.
   claim every cell in 0..cell_count {
     if are_neighbors(source, cell) and @strengths[cell] is some(strength) {
       @is_broken[cell] or @loads[cell] <= strength

@@ -23,6 +23,7 @@ pub spec fn are_neighbors(a: Int, b: Int) -> Bool {
 
 pub fn neighbors(cell: Cell) -> List<Cell> {
   claim every other in result { are_neighbors(cell, other) }
+  claim result.size <= 4 and result.all_distinct(other => other)
   claim every other: Cell {
     if are_neighbors(cell, other) { result.has(other) }
   }
