@@ -32,11 +32,30 @@ pub fn Mountain.weaknesses(self, cell: Cell) -> List<Weakness> {
 }
 
 pub fn Mountain.weakest(self, cell: Cell) -> Weakness? {
+  claim (result is none) == @weaknesses(cell).is_empty()
+  claim if result is some(weak) {
+    @weaknesses(cell).has(weak)
+      and every other in @weaknesses(cell) { weak.margin() <= other.margin() }
+  }
+
   @weaknesses(cell).min_by(weak => weak.margin())
 }
 
 pub fn Mountain.frost_of(self, day: Int, cell: Cell) -> Weakness? {
+  claim (result is none) == every weak in @weaknesses(cell) { weak.day != day }
+  claim if result is some(weak) { @weaknesses(cell).has(weak) and weak.day == day }
+
   @weaknesses(cell).first_where(weak => weak.day == day)
+}
+
+// A crack finds its layer by date, so no two frosts in a column may have the same one.
+pub spec fn Mountain.has_one_frost_a_night(self, cell: Cell) -> Bool {
+  layers = @pack.columns[cell].layers
+  every i in 0..layers.size {
+    every j in 0..i {
+      layers[i].grain != :frost or layers[j].grain != :frost or layers[i].day != layers[j].day
+    }
+  }
 }
 
 // A crack in the frost of one night.
@@ -53,11 +72,43 @@ pub fn Mountain.strike(self, spot: Vec2, radius: Int, load: Size) -> Fracture? {
     }
   }
 
+  // It has each cell's true strength and true load, and the blow is added only where it starts.
+  claim if result is some(fracture) {
+    fracture.crack.thrown == 0
+      and fracture.crack.breaks is [first]
+      and every cell in 0..cell_count {
+        frost = @frost_of(fracture.frost_day, cell)
+        fracture.crack.strengths[cell] == frost?.strength
+          and fracture.crack.loads[cell]
+            == (frost?.load else 0) + (if cell == first.cell { load } else { 0 })
+      }
+  }
+
+  // It starts in the weakest frost within reach.
+  spec reached = terrain.cells_around(spot, radius)
+  claim if result is some(fracture) {
+    fracture.crack.breaks is [first]
+      and reached.has(first.cell)
+      and @weakest(first.cell) is some(start)
+      and start.day == fracture.frost_day
+      and every cell in reached {
+        if @weakest(cell) is some(weak) { start.margin() <= weak.margin() }
+      }
+  }
+
+  // The snow holds just when all the frost within reach can bear the load.
+  claim if every cell in reached { @has_one_frost_a_night(cell) } {
+    (result is none) == every cell in reached {
+      if @weakest(cell) is some(weak) { load <= weak.margin() }
+    }
+  }
+
   (origin, weakest) = try terrain.cells_around(spot, radius)
     .filter_map(cell => (cell, try @weakest(cell)))
     .min_by(((_, weak)) => weak.margin())
   if load <= weakest.margin() { return none }
 
+  prove if @has_one_frost_a_night(origin) { @frost_of(weakest.day, origin) == weakest }
   layer = List.filled_by(cell_count, cell => @frost_of(weakest.day, cell))
   var loads = layer.map(weak => Size(weak?.load else 0))
   loads[origin] += load

@@ -1,3 +1,4 @@
+import ./rules/column { Layer }
 import ./rules/grid
 
 pub fn midwinter(seed: Int = 1) -> Mountain {
@@ -31,4 +32,17 @@ test "a crack keeps to cells that really have that night's frost" {
       layer => layer.grain == :frost and layer.day == fracture.frost_day
     )
   }
+}
+
+test "a crack is given the load and the strength of the snow that's there, on that slope and day" {
+  var mountain = Mountain(1)
+  mountain.weather_until(1)  // This day is always calm.
+  cell = grid.cell_at(90, 60)
+  mountain.pack.fall(cell, Layer { grain: :frost, day: 0, depth: 20 })
+  mountain.pack.fall(cell, Layer { grain: :powder, day: 1, depth: 500 })
+  expect 0.76 < mountain.land.slopes[cell] < 0.77
+
+  fracture = mountain.strike(terrain.spot_of(cell), 0, 300) else panic("the snow held")
+  expect fracture.crack.strengths[cell] == 250 + 4 + 320 - 100
+  expect fracture.crack.loads[cell] == 380 + 300
 }

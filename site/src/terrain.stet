@@ -90,12 +90,36 @@ pub fn cell_under(spot: Vec2) -> Cell {
   )
 }
 
+// This goes by the straight line between the cells' centers.
+pub spec fn is_within(cell: Cell, center: Cell, radius: Int) -> Bool {
+  claim if result {
+    (grid.column_of(cell) - grid.column_of(center)).abs() <= radius
+      and (grid.row_of(cell) - grid.row_of(center)).abs() <= radius
+  }
+
+  across = grid.column_of(cell) - grid.column_of(center)
+  down = grid.row_of(cell) - grid.row_of(center)
+  radius >= 0 and across * across + down * down <= radius * radius
+}
+
 pub fn cells_around(spot: Vec2, radius: Int) -> List<Cell> {
+  claim every cell: Cell {
+    result.has(cell) == is_within(cell, cell_under(spot), radius)
+  }
+
   center = cell_under(spot)
   (x, y) = (grid.column_of(center), grid.row_of(center))
   var cells = List<Cell>()
   for row in max(y - radius, 0)..min(y + radius + 1, grid.height) {
+    invariant every cell: Cell {
+      cells.has(cell) == (is_within(cell, center, radius) and grid.row_of(cell) < row)
+    }
+
     for column in max(x - radius, 0)..min(x + radius + 1, grid.width) {
+      invariant every cell: Cell {
+        cells.has(cell) == (is_within(cell, center, radius) and cell < row * grid.width + column)
+      }
+
       if (column - x).pow(2) + (row - y).pow(2) <= radius * radius {
         cells.push(cell_at(column, row))
       }

@@ -11,6 +11,13 @@ pub data Weakness { level: Size, day: Int, cover: Int, load: Int, strength: Int 
 // How much more load it can bear.
 pub fn Weakness.margin(self) -> Int { @strength - @load }
 
+// How much snow lies on the layer at `level`.
+pub spec fn cover_of(column: Column, level: Int) -> Int {
+  require 0 <= level < column.layers.size
+
+  column.layers[level + 1..].sum(layer => layer.depth)
+}
+
 pub fn weaknesses(column: Column, steepness: Int, today: Int) -> List<Weakness> {
   // Only frost is ever weak.
   claim every weak in result {
@@ -19,8 +26,27 @@ pub fn weaknesses(column: Column, steepness: Int, today: Int) -> List<Weakness> 
       and column.layers[weak.level].day == weak.day
   }
 
+  // Its load is the part of the snow above it that pulls down the slope, and never more than that
+  // snow.
+  claim every weak in result {
+    weak.cover == cover_of(column, weak.level)
+      and weak.cover >= thinnest_slab
+      and weak.load == weak.cover * min(steepness, 80) / 100
+      and weak.load <= weak.cover
+  }
+
+  // No frost under a slab is overlooked, or counted twice.
+  claim result.all_distinct(weak => weak.level)
+  claim every level, layer in column.layers {
+    if layer.grain == :frost and cover_of(column, level) >= thinnest_slab {
+      any weak in result { weak.level == level }
+    }
+  }
+
   var found = List<Weakness>(), cover = 0, bridging = 0
   for level, layer in reverse column.layers {
+    invariant every weak in found { weak.level >= level }
+
     if layer.grain == :frost and cover >= thinnest_slab {
       // Frost bonds slowly with age and pressure, and tall crystals are the weakest.
       strength = 250 + (today - layer.day) * 4 + cover * 64 / 100 + bridging - layer.depth * 5
