@@ -16,11 +16,17 @@ pub type Mountain {
 }
 
 pub fn Mountain.new(seed: Int) -> Mountain {
+  claim result.pack.altitudes == result.land.altitudes()
+  claim result.pack.sliding.is_empty() and result.pack.airborne == 0
+
   land = Terrain(seed)
   Mountain { pack: weather.first_snow(land), land, winter: weather.make_winter(seed) }
 }
 
 pub fn Mountain.weather_until(edit self, day: Int) {
+  claim weather.is_weathered(old @pack, @pack) and identical(@land, old @land)
+  claim if old @pack.airborne == 0 { @pack.airborne == 0 }
+
   while @today < day {
     @today += 1
     @winter[@today].act_on(edit @pack, @land)

@@ -1,7 +1,7 @@
 // A winter of made-up weather, and what each day of it does to the snow.
 import random
 import shading { Vec2, noise, smoothstep, vec2 }
-import ./rules/column { Grain, Layer }
+import ./rules/column { Grain, Layer, loses_only_powder }
 import ./rules/grid { Cell, cell_at, cell_count }
 import ./rules/snowpack { Snowpack }
 import ./terrain { Terrain, spot_of }
@@ -57,12 +57,29 @@ pub fn make_winter(seed: Int) -> List<Day> {
 
 // The mountain as the winter begins, under the snow of autumn.
 pub fn first_snow(land: Terrain) -> Snowpack {
+  claim result.altitudes == land.altitudes() and result.sliding.is_empty() and result.airborne == 0
+
   var pack = Snowpack(land.altitudes())
   cover(edit pack, :old, 0, cell => 230 - land.exposures[cell] * 110)
   pack
 }
 
+// Weather leaves the ground, the slides and the buried layers alone.
+pub spec fn is_weathered(before: Snowpack, after: Snowpack) -> Bool {
+  after.altitudes == before.altitudes
+    and after.sliding == before.sliding
+    and every cell in 0..cell_count {
+      loses_only_powder(before.columns[cell].layers, after.columns[cell].layers)
+    }
+}
+
 pub fn Day.act_on(self, edit pack: Snowpack, land: Terrain) {
+  claim is_weathered(old pack, pack)
+
+  // The wind makes no snow, and drops all that it lifts.
+  claim if @sky is :calm | :wind { pack.fallen == old pack.fallen }
+  claim if old pack.airborne == 0 { pack.airborne == 0 }
+
   match @sky {
     :calm => {}
     :storm => cover(edit pack, :powder, @number, cell => @force * (150 + @patchiness(cell) * 90))
@@ -73,6 +90,8 @@ pub fn Day.act_on(self, edit pack: Snowpack, land: Terrain) {
 }
 
 fn cover(edit pack: Snowpack, grain: Grain, day: Int, depth_at: fn(Cell) -> F32) {
+  claim is_weathered(old pack, pack) and pack.airborne == old pack.airborne
+
   for cell in 0..cell_count {
     depth = depth_at(cell).to_int_clamped()
     if depth > 0 { pack.fall(cell, Layer { grain, day, depth }) }
@@ -90,14 +109,30 @@ fn Day.frost_depth(self, cell: Cell, land: Terrain) -> F32 {
   if stillness > 0.55 { 13 + (stillness - 0.55) * @force * 70 } else { 0 }
 }
 
+// Each of this many cells takes an eighth of what's still on the wind, rounded up. This much leaves
+// none.
+spec fn room_in(cells: Int) -> Int {
+  if cells <= 24 { return cells }
+  if cells <= 48 { return 24 + (cells - 24) * 3 }
+  if cells <= 72 { return 96 + (cells - 48) * 12 }
+  if cells <= 96 { return 384 + (cells - 72) * 48 }
+  if cells <= 120 { return 1536 + (cells - 96) * 192 }
+  6144 + (cells - 120) * 768
+}
+
 // The wind crosses each row, lifting powder from the ridges and dropping it in the gullies.
 fn Day.blow(self, edit pack: Snowpack, land: Terrain) {
+  claim is_weathered(old pack, pack) and pack.fallen == old pack.fallen
+  claim if old pack.airborne == 0 { pack.airborne == 0 }
+
   for y in 0..grid.height {
     row = List.filled_by(
       grid.width,
       k => cell_at(if @heading > 0 { k } else { grid.width - 1 - k }, y),
     )
-    for cell in row {
+    for k, cell in row {
+      invariant if old pack.airborne == 0 { pack.airborne <= k * 260 }
+
       if pack.columns[cell].layers.last()?.grain == :powder {
         pack.scour(cell, (land.exposures[cell] * @force * 260).to_int_clamped(0, 260))
       }
@@ -107,7 +142,9 @@ fn Day.blow(self, edit pack: Snowpack, land: Terrain) {
 
     // What blows off one side of the mountain is made up by what blows in at the other.
     for cell in row { @drop_in_shelter(edit pack, cell, land) }
-    for cell in row.sorted_by(cell => land.exposures[cell]) {
+    for k, cell in row.sorted_by(cell => land.exposures[cell]) {
+      invariant if old pack.airborne == 0 { pack.airborne <= room_in(grid.width - k) }
+
       pack.drift(cell, pack.airborne.ceil_div(8), @number)
     }
   }

@@ -54,6 +54,20 @@ pub spec fn is_crushed(before: [Layer], after: [Layer], level: Int) -> Bool {
     and after == before.with_item_at(level, Layer { ..before[level], grain: :crushed })
 }
 
+// Nothing has gone but storm snow that had only storm snow on it. Any other layer is where it was,
+// on the same layers, and is at least as thick.
+pub spec fn loses_only_powder(before: [Layer], after: [Layer]) -> Bool {
+  every k, layer in before {
+    if layer.grain != :powder {
+      k < after.size
+        and after[..k] == before[..k]
+        and after[k].grain == layer.grain
+        and after[k].day == layer.day
+        and after[k].depth >= layer.depth
+    }
+  }
+}
+
 // How much of one day's snow of one grain a column holds.
 spec fn depth_of(layers: [Layer], grain: Grain, day: Int) -> Int {
   layers.sum(layer => if layer.grain == grain and layer.day == day { layer.depth } else { 0 })
