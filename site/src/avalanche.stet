@@ -53,13 +53,14 @@ pub fn Avalanche.strike(edit self, mountain: Mountain, spot: Vec2, radius: Int, 
   if @fracture is none { @fracture = mountain.strike(spot, radius, load) }
 }
 
-// This returns a Release on the step in which a crack stops.
-pub fn Avalanche.step(edit self, edit mountain: Mountain, seconds: F32) -> Release? {
+// This returns a Release on the step in which a crack stops. Debris is dated `day`, which is after
+// the mountain's `today` until that day's weather has come.
+pub fn Avalanche.step(edit self, edit mountain: Mountain, day: Int, seconds: F32) -> Release? {
   for edit block in @blocks {
     block.slide(mountain.land, seconds)
     mountain.pack.carry(block.parcel, cell_under(block.spot))
     shed = block.shedding(mountain.pack.sliding[block.parcel].amount, mountain.land)
-    mountain.pack.settle(block.parcel, shed, mountain.today)
+    mountain.pack.settle(block.parcel, shed, day)
   }
 
   @blocks.retain(block => mountain.pack.sliding[block.parcel].amount > 0)

@@ -16,7 +16,7 @@ fn slide(edit mountain: Mountain, spots: [Vec2], radius: Int = 25) -> List<Int> 
       avalanche.strike(mountain, spot, radius, 2000)
     }
 
-    _ = avalanche.step(edit mountain, 1.0 / 60.0)
+    _ = avalanche.step(edit mountain, 40, 1.0 / 60.0)
   }
 
   expect avalanche.is_still() and mountain.pack.sliding.is_empty()

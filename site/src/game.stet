@@ -142,7 +142,7 @@ fn Game.slide_by_itself(edit self) {
 fn Game.move_snow(edit self, seconds: F32) {
   if @avalanche.is_still() { return }
   @revision += 1
-  release = @avalanche.step(edit @mountain, seconds) else return
+  release = @avalanche.step(edit @mountain, @season.day, seconds) else return
   if release.units > 0 {
     @events.push(:avalanche(release.frost_day, release.units))
     @unrest = 0

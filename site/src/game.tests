@@ -140,6 +140,19 @@ test "a snowball releases a slab far from the yeti" {
   expect run(edit game, 15) is [:thump(_, _), :avalanche(_, _)]
 }
 
+test "debris has the date of its slide, even before that day's weather has come" {
+  var game = Game(1)
+  game.obey(:halt)
+  _ = run(edit game, 1)
+  game.obey(:throw_at(spot_with_margin(game, 0, footstep_load)))
+  _ = run(edit game, 15)
+  expect game.season.day == 40 and game.mountain.today == 39
+
+  layers = game.mountain.pack.columns.flat_map(stack => stack.layers)
+  expect Set.of(layers.filter(layer => layer.grain == :debris).map(layer => layer.day))
+    == Set.of([40])
+}
+
 test "a stomp that lands while a footstep's small crack is running doesn't make it news" {
   var game = set_out(2)
   settle(edit game)
