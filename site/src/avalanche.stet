@@ -2,7 +2,8 @@
 // only proposes where snow goes. The Snowpack moves it, and keeps the rules.
 import shading { Vec2, noise, random, smoothstep, sqrt, vec2 }
 import ./mountain { Fracture, Mountain }
-import ./rules/grid { Cell }
+import ./rules/column { Column, is_crushed, is_topped }
+import ./rules/grid { Cell, cell_count }
 import ./terrain { Terrain, cell_under, spot_of }
 
 // These are in cells and seconds.
@@ -40,9 +41,7 @@ pub type Avalanche {
   pub readonly blocks: List<Block> = [],
 }
 
-pub fn Avalanche.new() -> Avalanche {
-  Avalanche { marks: List.filled(grid.cell_count, Mark.whole) }
-}
+pub fn Avalanche.new() -> Avalanche { Avalanche { marks: List.filled(cell_count, Mark.whole) } }
 
 pub fn Avalanche.bury_marks(edit self) { @marks.fill(:whole) }
 
@@ -50,22 +49,60 @@ pub fn Avalanche.is_still(self) -> Bool { @fracture is none and @blocks.is_empty
 
 // Only one crack runs at a time, though the blocks of several may be sliding.
 pub fn Avalanche.strike(edit self, mountain: Mountain, spot: Vec2, radius: Int, load: Size) {
+  claim if old @fracture is none {
+    identical(@fracture, mountain.strike(spot, radius, load))
+  } else {
+    identical(self, old self)
+  }
+
+  claim identical(@blocks, old @blocks)
+
   if @fracture is none { @fracture = mountain.strike(spot, radius, load) }
+}
+
+// The column has given way at a frost of this date, and all that's under that frost is as it was.
+spec fn has_failed_at(before: Column, after: Column, frost_day: Int) -> Bool {
+  any level, layer in before.layers {
+    layer.grain == :frost
+      and layer.day == frost_day
+      and after.layers.starts_with(before.layers[..level])
+      and (after.layers.size == level or after.layers[level].grain == :crushed)
+  }
 }
 
 // This returns a Release on the step in which a crack stops. Debris is dated `day`, which is after
 // the mountain's `today` until that day's weather has come.
 pub fn Avalanche.step(edit self, edit mountain: Mountain, day: Int, seconds: F32) -> Release? {
-  for edit block in @blocks {
-    block.slide(mountain.land, seconds)
-    mountain.pack.carry(block.parcel, cell_under(block.spot))
-    shed = block.shedding(mountain.pack.sliding[block.parcel].amount, mountain.land)
-    mountain.pack.settle(block.parcel, shed, day)
+  // A crack runs on until it has stopped, and only then does its slab let go.
+  claim match old @fracture {
+    none => result is none and @fracture is none
+    some(was) if was.crack.front_size() > 0 => result is none
+      and @fracture is some(now)
+      and now.frost_day == was.frost_day
+      and now.crack.strengths == was.crack.strengths
+      and now.crack.breaks.starts_with(was.crack.breaks)
+      and now.crack.thrown == was.crack.breaks.size
+    some(was) => @fracture is none
+      and result is some(release)
+      and release.frost_day == was.frost_day
+      and release.cells == was.crack.breaks.map(broken => broken.cell)
   }
 
-  @blocks.retain(block => mountain.pack.sliding[block.parcel].amount > 0)
-  if @blocks.is_empty() { mountain.pack.forget_settled() }
+  // Snow leaves only a cell that cracked, at the frost that cracked. Any other can only gain
+  // debris.
+  claim every cell in 0..cell_count {
+    (was, now) = ((old mountain).pack.columns[cell], mountain.pack.columns[cell])
+    is_topped(was, now, :debris, day)
+      or (result is some(release)
+        and release.cells.has(cell)
+        and has_failed_at(was, now, release.frost_day))
+  }
 
+  // A slide makes no snow, and gives none to the wind.
+  claim mountain.pack.fallen == (old mountain).pack.fallen
+  claim mountain.pack.airborne == (old mountain).pack.airborne
+
+  @slide_blocks(edit mountain, day, seconds)
   if edit @fracture is some(running) and running.crack.front_size() > 0 {
     for _ in 0..running.crack.front_size() { running.crack.spread() }
     for broken in running.crack.breaks { @marks[broken.cell] = :cracked }
@@ -75,10 +112,73 @@ pub fn Avalanche.step(edit self, edit mountain: Mountain, day: Int, seconds: F32
   @let_go(edit mountain, try @fracture.take())
 }
 
+fn Avalanche.slide_blocks(edit self, edit mountain: Mountain, day: Int, seconds: F32) {
+  claim every cell in 0..cell_count {
+    is_topped((old mountain).pack.columns[cell], mountain.pack.columns[cell], :debris, day)
+  }
+
+  for edit block in @blocks {
+    block.slide(mountain.land, seconds)
+    mountain.pack.carry(block.parcel, cell_under(block.spot))
+    shed = block.shedding(mountain.pack.sliding[block.parcel].amount, mountain.land)
+    mountain.pack.settle(block.parcel, shed, day)
+  }
+
+  @blocks.retain(block => mountain.pack.sliding[block.parcel].amount > 0)
+  if @blocks.is_empty() { mountain.pack.forget_settled() }
+}
+
+// A cracked cell's slab leaves at the frost that cracked, if the slab is large enough and the
+// ground steep enough. Otherwise that frost is crushed where it lies.
+spec fn has_let_go(
+  before: Mountain,
+  after: Mountain,
+  cell: Cell,
+  frost_day: Int,
+  slab_size: Int,
+) -> Bool {
+  (was, now) = (before.pack.columns[cell].layers, after.pack.columns[cell].layers)
+  weak = before.frost_of(frost_day, cell) else return now == was
+  below = cell_under(spot_of(cell) + vec2(0, 1))
+  if slab_size >= smallest_slab
+      and before.land.slopes[cell] > gentlest_slide
+      and before.pack.altitudes[below] < before.pack.altitudes[cell] {
+    now == was[..weak.level]
+  } else {
+    is_crushed(was, now, weak.level)
+  }
+}
+
 fn Avalanche.let_go(edit self, edit mountain: Mountain, fracture: Fracture) -> Release {
+  claim result.frost_day == fracture.frost_day
+  claim result.cells == fracture.crack.breaks.map(broken => broken.cell)
+  claim every cell in result.cells {
+    has_let_go(old mountain, mountain, cell, fracture.frost_day, result.cells.size)
+  }
+
+  // Snow that didn't crack isn't touched.
+  claim every cell in 0..cell_count {
+    result.cells.has(cell)
+      or identical(mountain.pack.columns[cell], (old mountain).pack.columns[cell])
+  }
+
+  // The news tells how much snow really left.
+  claim result.units
+    == (old mountain).pack.columns.sum(stack => stack.depth)
+      - mountain.pack.columns.sum(stack => stack.depth)
+
   cells = fracture.crack.breaks.map(broken => broken.cell)
   var units = 0
-  for cell in cells {
+  for k, cell in cells {
+    invariant every other in 0..cell_count {
+      cells[..k].has(other)
+        or identical(mountain.pack.columns[other], (old mountain).pack.columns[other])
+    }
+
+    invariant every done in cells[..k] {
+      has_let_go(old mountain, mountain, done, fracture.frost_day, cells.size)
+    }
+
     // The wind may have stripped this cell while the crack ran.
     weak = mountain.frost_of(fracture.frost_day, cell) else continue
     below = cell_under(spot_of(cell) + vec2(0, 1))

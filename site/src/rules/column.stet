@@ -36,6 +36,12 @@ pub spec fn is_laid(before: [Layer], after: [Layer], grain: Grain, day: Int, dep
   }
 }
 
+// Any amount of this snow has been laid on top, or none.
+pub spec fn is_topped(before: Column, after: Column, grain: Grain, day: Int) -> Bool {
+  after.depth >= before.depth
+    and is_laid(before.layers, after.layers, grain, day, after.depth - before.depth)
+}
+
 // As much as `most` has gone from the top layer, and nothing else has changed.
 pub spec fn is_scraped(before: [Layer], after: [Layer], most: Int) -> Bool {
   top = before.last() else return after == before
