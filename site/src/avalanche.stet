@@ -4,12 +4,15 @@ import shading { Vec2, noise, random, smoothstep, sqrt, vec2 }
 import ./mountain { Fracture, Mountain }
 import ./rules/column { Column, is_crushed, is_topped }
 import ./rules/grid { Cell, cell_count }
+import ./rules/crack
+import ./rules/snowpack { Snowpack }
 import ./terrain { Terrain, cell_under, spot_of }
 
 // These are in cells and seconds.
 const gravity = 19
 const drag = 0.032
 const settling_speed = 4
+const longest_slide = 12
 
 // A smaller slab is held by its edges, and one on gentler ground stays where it is.
 pub const smallest_slab = 12
@@ -40,6 +43,17 @@ pub type Avalanche {
   pub readonly fracture: Fracture? = none,
   pub readonly blocks: List<Block> = [],
 }
+  // Every slide ends.
+  claim every block in @blocks { not (block.age > longest_slide) }
+
+// No sliding snow is left without a block to bring it down.
+pub spec fn Avalanche.carries(self, pack: Snowpack) -> Bool {
+  (every block in @blocks { block.parcel < pack.sliding.size })
+    and (every number, parcel in pack.sliding {
+      parcel.amount == 0 or any block in @blocks { block.parcel == number }
+    })
+    and (not @blocks.is_empty() or pack.sliding.is_empty())
+}
 
 pub fn Avalanche.new() -> Avalanche { Avalanche { marks: List.filled(cell_count, Mark.whole) } }
 
@@ -67,6 +81,12 @@ spec fn has_failed_at(before: Column, after: Column, frost_day: Int) -> Bool {
       and layer.day == frost_day
       and after.layers.starts_with(before.layers[..level])
       and (after.layers.size == level or after.layers[level].grain == :crushed)
+  }
+}
+
+spec fn has_aged(block: Block, before: [Block], seconds: F32) -> Bool {
+  any was in before {
+    was.parcel == block.parcel and identical(block.age, was.age + seconds)
   }
 }
 
@@ -102,6 +122,12 @@ pub fn Avalanche.step(edit self, edit mountain: Mountain, day: Int, seconds: F32
   claim mountain.pack.fallen == (old mountain).pack.fallen
   claim mountain.pack.airborne == (old mountain).pack.airborne
 
+  // Sliding snow is never abandoned, and each block gets older until its slide ends.
+  claim if (old self).carries((old mountain).pack) { @carries(mountain.pack) }
+  claim every block in @blocks {
+    has_aged(block, old @blocks, seconds) or (result is not none and block.age == 0)
+  }
+
   @slide_blocks(edit mountain, day, seconds)
   if edit @fracture is some(running) and running.crack.front_size() > 0 {
     for _ in 0..running.crack.front_size() { running.crack.spread() }
@@ -117,7 +143,26 @@ fn Avalanche.slide_blocks(edit self, edit mountain: Mountain, day: Int, seconds:
     is_topped((old mountain).pack.columns[cell], mountain.pack.columns[cell], :debris, day)
   }
 
-  for edit block in @blocks {
+  claim if (old self).carries((old mountain).pack) { @carries(mountain.pack) }
+  claim every block in @blocks { has_aged(block, old @blocks, seconds) }
+
+  for k, edit block in @blocks {
+    invariant @blocks.size == old @blocks.size and identical(@blocks[k..], (old @blocks)[k..])
+    invariant every j in 0..k {
+      @blocks[j].parcel == (old @blocks)[j].parcel
+        and identical(@blocks[j].age, (old @blocks)[j].age + seconds)
+    }
+
+    invariant every done in @blocks[..k] {
+      done.parcel < mountain.pack.sliding.size
+        and (not (done.age > longest_slide) or mountain.pack.sliding[done.parcel].amount == 0)
+    }
+
+    invariant mountain.pack.sliding.size == (old mountain).pack.sliding.size
+    invariant every number, parcel in mountain.pack.sliding {
+      parcel.amount <= (old mountain).pack.sliding[number].amount
+    }
+
     block.slide(mountain.land, seconds)
     mountain.pack.carry(block.parcel, cell_under(block.spot))
     shed = block.shedding(mountain.pack.sliding[block.parcel].amount, mountain.land)
@@ -167,6 +212,8 @@ fn Avalanche.let_go(edit self, edit mountain: Mountain, fracture: Fracture) -> R
     == (old mountain).pack.columns.sum(stack => stack.depth)
       - mountain.pack.columns.sum(stack => stack.depth)
 
+  claim if (old self).carries((old mountain).pack) { @carries(mountain.pack) }
+
   cells = fracture.crack.breaks.map(broken => broken.cell)
   var units = 0
   for k, cell in cells {
@@ -202,8 +249,17 @@ fn can_slide(land: Terrain, cell: Cell, slab_size: Int) -> Bool {
 // Runs the crack that a strike would start to its end, without touching the snow. This is none if
 // the snow would hold.
 pub fn forecast(mountain: Mountain, spot: Vec2, radius: Int, load: Size) -> Forecast? {
+  claim terminates
+  claim result?.frost_day == mountain.strike(spot, radius, load)?.frost_day
+
   var fracture = try mountain.strike(spot, radius, load)
-  while fracture.crack.front_size() > 0 { fracture.crack.spread() }
+  while fracture.crack.front_size() > 0 {
+    decreases cell_count - fracture.crack.thrown
+
+    fracture.crack.spread()
+    proof crack.is_bounded(fracture.crack)
+  }
+
   cells = fracture.crack.breaks.map(broken => broken.cell)
   Forecast {
     frost_day: fracture.frost_day,
@@ -220,6 +276,8 @@ fn Block.new(parcel: Size, cell: Cell) -> Block {
 }
 
 fn Block.slide(edit self, land: Terrain, seconds: F32) {
+  claim @parcel == old @parcel and identical(@age, old @age + seconds)
+
   downhill = land.downhill(@spot)
   speed = @velocity.length()
 
@@ -238,9 +296,11 @@ fn Block.slide(edit self, land: Terrain, seconds: F32) {
 
 // A block leaves a thin track on the steeps, and spills the rest as the ground levels out.
 fn Block.shedding(self, amount: Int, land: Terrain) -> Int {
+  claim if @age > longest_slide { result == amount }
+
   speed = @velocity.length()
   if @age < 1.2 { return 0 }
-  if speed < 0.5 or @age > 12 { return amount }
+  if speed < 0.5 or @age > longest_slide { return amount }
   if speed < settling_speed { return amount / 20 + 1 }
   if land.slopes[cell_under(@spot)] < 0.5 { return amount / 110 + 1 }
   if amount > 200 { 1 } else { 0 }

@@ -65,6 +65,13 @@ fn holds(strength: Int?, load: Int) -> Bool { load <= (strength else return true
 // How many broken cells have yet to throw their loads. At zero, the crack has stopped.
 pub fn Crack.front_size(self) -> Int { @breaks.size - @thrown }
 
+// A crack runs out of cells to break.
+pub proof fn is_bounded(crack: Crack) {
+  claim crack.thrown <= crack.breaks.size <= cell_count
+
+  pigeonhole_in_range(crack.breaks, broken => broken.cell, 0, cell_count)
+}
+
 // The oldest break at the front throws its load onto its neighbors.
 pub fn Crack.spread(edit self) {
   require @front_size() > 0
