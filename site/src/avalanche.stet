@@ -75,7 +75,7 @@ pub fn Avalanche.strike(edit self, mountain: Mountain, spot: Vec2, radius: Int, 
 }
 
 // The column has given way at a frost of this date, and all that's under that frost is as it was.
-spec fn has_failed_at(before: Column, after: Column, frost_day: Int) -> Bool {
+pub spec fn has_failed_at(before: Column, after: Column, frost_day: Int) -> Bool {
   any level, layer in before.layers {
     layer.grain == :frost
       and layer.day == frost_day

@@ -3,7 +3,8 @@ import shading { Vec2, vec2 }
 import ./avalanche { Avalanche, Forecast }
 import ./family { Family }
 import ./mountain { Mountain }
-import ./rules/grid { Cell }
+import ./rules/column { is_topped }
+import ./rules/grid { Cell, cell_count }
 import ./rules/pit { Band }
 import ./season { Season }
 import ./snowballs { Snowballs }
@@ -45,6 +46,8 @@ pub type Event =
   | held
   | swept_away
 
+spec fn is_blow(event: Event) -> Bool { event is :footstep(_) | :thump(_, _) }
+
 // `revision` goes up whenever the snow may have changed. `unrest` is how many more chances the
 // latest snow has to slide under its own weight. `is_answer_due` says that a stomp or a snowball
 // began the running crack, which is then news however small it is.
@@ -65,6 +68,19 @@ pub type Game {
   reading: Reading? = none,
   events: List<Event> = [],
 }
+  // Once the mountain is still, every unit of snow that has fallen is lying on it.
+  claim if @avalanche.is_still() {
+    @mountain.pack.columns.sum(stack => stack.depth) == @mountain.pack.fallen
+  }
+  claim @avalanche.carries(@mountain.pack) and @mountain.pack.airborne == 0
+  // "Below" goes by the terrain's own heights.
+  claim @mountain.pack.altitudes == @mountain.land.altitudes()
+  // Only the weather and the slides change the snow, and never without a new revision.
+  claim every method except [step, bring_weather, move_snow] { identical(@mountain, old @mountain) }
+  claim every method {
+    @revision > old @revision
+      or (@revision == old @revision and identical(@mountain, old @mountain))
+  }
 
 pub fn Game.new(seed: Int) -> Game {
   mountain = Mountain(seed)
@@ -93,6 +109,9 @@ pub fn Game.open_pit(self) -> Pit? {
 pub type Order = walk_to(spot: Vec2) | throw_at(spot: Vec2) | halt | dig | peek | stomp | rest
 
 pub fn Game.obey(edit self, order: Order) {
+  // No order cracks or moves any snow by itself.
+  claim identical(@avalanche, old @avalanche) and @unrest == old @unrest
+
   @season.skip_rush()
   @season.wake()
   match order {
@@ -106,7 +125,29 @@ pub fn Game.obey(edit self, order: Order) {
   }
 }
 
+// Snow has left a cell only at the frost that a crack had broken there. Any other cell has gained
+// today's debris, or nothing.
+spec fn loses_only_cracked_snow(before: Game, after: Game) -> Bool {
+  every cell in 0..cell_count {
+    (was, now) = (before.mountain.pack.columns[cell], after.mountain.pack.columns[cell])
+    is_topped(was, now, :debris, after.season.day)
+      or (before.avalanche.fracture is some(fracture)
+        and fracture.crack.breaks.any(broken => broken.cell == cell)
+        and avalanche.has_failed_at(was, now, fracture.frost_day))
+  }
+}
+
 pub fn Game.step(edit self, seconds: F32) {
+  claim if @mountain.today == old @mountain.today { loses_only_cracked_snow(old self, self) }
+
+  // A mountain at rest stays so, unless there's a footstep or a thump. An open pit is neither.
+  claim if @mountain.today == old @mountain.today
+      and old @avalanche.is_still()
+      and old @unrest == 0 {
+    identical(@mountain, old @mountain)
+      and (@avalanche.is_still() or @events.count(is_blow) > (old @events).count(is_blow))
+  }
+
   yesterday = @season.day
   @season.step(seconds)
   if @season.day != yesterday or @family.count(:home) == family.cub_count { @snowballs.refill() }
@@ -120,6 +161,9 @@ pub fn Game.step(edit self, seconds: F32) {
 }
 
 fn Game.bring_weather(edit self) {
+  claim weather.is_weathered((old @mountain).pack, @mountain.pack)
+  claim @mountain.today > old @mountain.today or identical(self, old self)
+
   while @mountain.today < @season.weathered_day(@day().sky) {
     @mountain.weather_until(@mountain.today + 1)
     sky = @mountain.winter[@mountain.today].sky
@@ -140,6 +184,8 @@ fn Game.slide_by_itself(edit self) {
 }
 
 fn Game.move_snow(edit self, seconds: F32) {
+  claim loses_only_cracked_snow(old self, self)
+
   if @avalanche.is_still() { return }
   @revision += 1
   release = @avalanche.step(edit @mountain, @season.day, seconds) else return

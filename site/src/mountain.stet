@@ -25,6 +25,7 @@ pub fn Mountain.new(seed: Int) -> Mountain {
 
 pub fn Mountain.weather_until(edit self, day: Int) {
   claim weather.is_weathered(old @pack, @pack) and identical(@land, old @land)
+  claim @today == max(old @today, day)
   claim if old @pack.airborne == 0 { @pack.airborne == 0 }
 
   while @today < day {
