@@ -36,6 +36,10 @@ pub data Pit { bands: List<Band>, depth: Int, danger: Danger, stomp: Forecast? }
 // The forecast for the open pit, with the `revision` of the snow that it was made from.
 data Reading { stomp: Forecast?, spot: Vec2, revision: Int, age: F32 = 0 }
 
+spec fn Reading.is_true_of(self, mountain: Mountain) -> Bool {
+  if avalanche.forecast(mountain, @spot, stomp_reach, stomp_load) returns fresh { @stomp == fresh }
+}
+
 // Something that the player should see or be told.
 pub type Event =
   | footstep(spot: Vec2)
@@ -75,6 +79,10 @@ pub type Game {
   claim @avalanche.carries(@mountain.pack) and @mountain.pack.airborne == 0
   // "Below" goes by the terrain's own heights.
   claim @mountain.pack.altitudes == @mountain.land.altitudes()
+  // A forecast that's kept is the one that this revision of the snow would give.
+  claim if @reading is some(last) {
+    last.revision < @revision or (last.revision == @revision and last.is_true_of(@mountain))
+  }
   // Only the weather and the slides change the snow, and never without a new revision.
   claim every method except [step, bring_weather, move_snow] { identical(@mountain, old @mountain) }
   claim every method {
@@ -92,6 +100,11 @@ pub fn Game.day(self) -> Day { @mountain.winter[@season.day] }
 pub fn Game.take_events(edit self) -> List<Event> { replace(edit @events, []) }
 
 pub fn Game.danger_at(self, cell: Cell) -> Danger {
+  spec frosts = @mountain.weaknesses(cell)
+  claim (result == :solid) == every weak in frosts { weak.load + stomp_load <= weak.strength }
+  claim (result is :touchy(_)) == any weak in frosts { weak.load + footstep_load > weak.strength }
+  claim if result is :touchy(day) { @mountain.weakest(cell)?.day == day }
+
   weak = @mountain.weakest(cell) else return :solid
   if weak.margin() < footstep_load { return :touchy(weak.day) }
   if weak.margin() < stomp_load { :doubtful } else { :solid }
@@ -99,6 +112,16 @@ pub fn Game.danger_at(self, cell: Cell) -> Danger {
 
 // The pit that the yeti is standing in. Its layers are read afresh each time.
 pub fn Game.open_pit(self) -> Pit? {
+  spec underfoot = terrain.cell_under(@yeti.spot)
+  claim (result is none) == (@reading is none)
+  claim if result is some(open) {
+    open.bands.map(band => band.layer) == @mountain.pack.columns[underfoot].layers.reversed()
+      and open.depth == @mountain.pack.columns[underfoot].depth
+      and open.danger == @danger_at(underfoot)
+      and @reading is some(last)
+      and open.stomp == last.stomp
+  }
+
   stomp = (try @reading).stomp
   cell = terrain.cell_under(@yeti.spot)
   column = @mountain.pack.columns[cell]
@@ -146,6 +169,12 @@ pub fn Game.step(edit self, seconds: F32) {
       and old @unrest == 0 {
     identical(@mountain, old @mountain)
       and (@avalanche.is_still() or @events.count(is_blow) > (old @events).count(is_blow))
+  }
+
+  // A pit is open just where one was dug, and on a still mountain its forecast is never stale.
+  claim (@reading is not none) == @pits.has(@yeti.spot)
+  claim if @avalanche.is_still() and @reading is some(last) {
+    last.spot == @yeti.spot and last.is_true_of(@mountain)
   }
 
   yesterday = @season.day
@@ -213,6 +242,18 @@ fn Game.move_yeti(edit self, seconds: F32) {
   // Digging never cracks or moves any snow.
   claim if old @yeti.pose == :digging {
     identical(@mountain, old @mountain) and identical(@avalanche, old @avalanche)
+  }
+
+  // A stomp strikes the very blow that the pit forecast, and a footstep weighs only on its own
+  // cell.
+  claim if old @avalanche.fracture is none {
+    if old @yeti.pose == :stomping and @yeti.pose == :standing {
+      identical(@avalanche.fracture, @mountain.strike(old @yeti.spot, stomp_reach, stomp_load))
+    } else if @events.size > old @events.size and @events.last() is some(:footstep(_)) {
+      identical(@avalanche.fracture, @mountain.strike(@yeti.spot, 0, footstep_load))
+    } else {
+      @avalanche.fracture is none
+    }
   }
 
   deed = @yeti.step(@mountain.land, @avalanche.flow_at(@yeti.spot), seconds) else return
