@@ -106,6 +106,7 @@ pub fn Avalanche.step(edit self, edit mountain: Mountain, day: Int, seconds: F32
       and result is some(release)
       and release.frost_day == was.frost_day
       and release.cells == was.crack.breaks.map(broken => broken.cell)
+      and (release.cells.size >= smallest_slab or release.units == 0)
   }
 
   // Snow leaves only a cell that cracked, at the frost that cracked. Any other can only gain
@@ -208,6 +209,7 @@ fn Avalanche.let_go(edit self, edit mountain: Mountain, fracture: Fracture) -> R
   }
 
   // The news tells how much snow really left.
+  claim if result.cells.size < smallest_slab { result.units == 0 }
   claim result.units
     == (old mountain).pack.columns.sum(stack => stack.depth)
       - mountain.pack.columns.sum(stack => stack.depth)

@@ -52,6 +52,13 @@ pub type Event =
 
 spec fn is_blow(event: Event) -> Bool { event is :footstep(_) | :thump(_, _) }
 
+spec fn is_news_of(event: Event, frost_day: Int) -> Bool {
+  match event {
+    :avalanche(day, _) | :whumpf(day) | :small_crack(day) => day == frost_day
+    else => false
+  }
+}
+
 // `revision` goes up whenever the snow may have changed. `unrest` is how many more chances the
 // latest snow has to slide under its own weight. `is_answer_due` says that a stomp or a snowball
 // began the running crack, which is then news however small it is.
@@ -82,6 +89,11 @@ pub type Game {
   // A forecast that's kept is the one that this revision of the snow would give.
   claim if @reading is some(last) {
     last.revision < @revision or (last.revision == @revision and last.is_true_of(@mountain))
+  }
+  // An answer that's due has a crack to wait for, and is given only as snow moves.
+  claim if @is_answer_due { @avalanche.fracture is not none }
+  claim every method except [step, move_snow] {
+    if old @is_answer_due { @is_answer_due }
   }
   // Only the weather and the slides change the snow, and never without a new revision.
   claim every method except [step, bring_weather, move_snow] { identical(@mountain, old @mountain) }
@@ -215,6 +227,19 @@ fn Game.slide_by_itself(edit self) {
 fn Game.move_snow(edit self, seconds: F32) {
   claim loses_only_cracked_snow(old self, self)
 
+  // A crack gets one piece of news as it stops, unless it's small and nobody is waiting to hear.
+  claim if old @avalanche.fracture is some(was) and @avalanche.fracture is none {
+    if old @is_answer_due or was.crack.breaks.size >= avalanche.smallest_slab {
+      @events.last() is some(news)
+        and identical(@events, old @events + [news])
+        and is_news_of(news, was.frost_day)
+    } else {
+      identical(@events, old @events)
+    }
+  } else {
+    identical(@events, old @events) and @is_answer_due == old @is_answer_due
+  }
+
   if @avalanche.is_still() { return }
   @revision += 1
   release = @avalanche.step(edit @mountain, @season.day, seconds) else return
@@ -292,6 +317,17 @@ fn Game.read_pit(edit self, seconds: F32) {
 }
 
 fn Game.thump(edit self, spot: Vec2, reach: Int) {
+  claim @events.get(old @events.size) is some(:thump(_, _))
+
+  // It's answered at once if the snow holds, and otherwise when its own crack stops.
+  claim if old @avalanche.fracture is none {
+    identical(@avalanche.fracture, @mountain.strike(spot, reach, stomp_load))
+      and @is_answer_due == (@avalanche.fracture is not none)
+      and @events[old @events.size + 1..] == (if @is_answer_due { [] } else { [Event.held] })
+  } else {
+    @events.size == old @events.size + 1 and @is_answer_due == old @is_answer_due
+  }
+
   @events.push(:thump(spot, reach))
   if @avalanche.fracture is not none { return }
   @avalanche.strike(@mountain, spot, reach, stomp_load)
