@@ -60,3 +60,16 @@ test "blocks that come down one gully spread into a fan" {
   expect breadth(blocks) > 20
   expect blocks.all(block => block.spot.y > 70 and block.velocity.length() < 0.5)
 }
+
+fn span(numbers: [Int]) -> Int { (numbers.max() else 0) - (numbers.min() else 0) }
+
+test "most of a real slab comes to rest far below, in a fan that's wider than it was" {
+  var mountain = midwinter(1)
+  changes = slide(edit mountain, [vec2(88, 20)], radius: 4)
+  cells = List.filled_by(cell_count, cell => cell)
+  slab = cells.filter(cell => changes[cell] < 0)
+  fan = cells.filter(cell => changes[cell] > 20 and grid.row_of(cell) > 60)
+  expect slab.size > 300 and slab.all(cell => grid.row_of(cell) < 35)
+  expect fan.sum(cell => changes[cell]) > -slab.sum(cell => changes[cell]) * 3 / 4
+  expect span(fan.map(grid.column_of)) > span(slab.map(grid.column_of)) * 3 / 2
+}

@@ -134,6 +134,21 @@ test "a cell's mark says whether its own frost would bear a footstep or a stomp"
   }
 }
 
+test "a stomp reaches eight cells, and no farther" {
+  var game = Game(1)
+  game.mountain.weather_until(1)  // This day is always calm.
+  cell = grid.cell_at(90, 40)
+  game.mountain.pack.fall(cell, column.Layer { grain: :frost, day: 0, depth: 40 })
+  game.mountain.pack.fall(cell, column.Layer { grain: :powder, day: 1, depth: 300 })
+
+  (way, is_reached) =
+    each((vec2(8, 0), true), (vec2(0, -8), true), (vec2(8, 1), false), (vec2(-6, 6), false))
+  game.yeti = Yeti(terrain.spot_of(cell) + way)
+  game.yeti.stomp()
+  game.move_yeti(1)
+  expect (game.avalanche.fracture is not none) == is_reached
+}
+
 test "a snowball releases a slab far from the yeti" {
   var game = set_out()
   game.obey(:throw_at(spot_with_margin(game, 0, footstep_load)))
@@ -171,11 +186,37 @@ test "there are three snowballs each day" {
   expect game.snowballs.left == 3
 }
 
-test "a reckless player can't lose any snow, or get the yeti stuck" {
+// The weather that leaves each grain. Autumn's snow and debris need none.
+table maker_of(grain: column.Grain) -> weather.Sky? {
+  :powder            => :storm
+  :slab              => :wind
+  :frost or :crushed => :frost
+  :crust             => :sleet
+  :old or :debris    => none
+}
+
+// Wherever a pit were dug, its dates would be in order and agree with the diary.
+fn expect_true_dates(game: Game) {
+  for stack in game.mountain.pack.columns {
+    expect stack.layers.is_sorted_by(layer => layer.day)
+    expect stack.layers.all(layer => layer.day <= game.season.day)
+    expect stack.layers.all(
+      layer => maker_of(layer.grain).map(sky => sky == game.mountain.winter[layer.day].sky)
+        else true
+    )
+
+    // A crack finds its layer by date.
+    nights = stack.layers.filter(layer => layer.grain == :frost).map(layer => layer.day)
+    expect Set.of(nights).size == nights.size
+  }
+}
+
+test "a reckless player can't lose any snow, muddle its dates, or get the yeti stuck" {
   set_time_limit(5m)
   seed = each(0..12)
   var game = Game(seed), rng = random.new(seed)
-  for _ in 0..40 {
+  for turn in 0..40 {
+    if turn % 10 == 5 { expect_true_dates(game) }
     spot = vec2(F32(rng.float()), F32(rng.float() * 0.7)) * terrain.far_corner
     orders: List<Order> = [:walk_to(spot), :walk_to(spot), :throw_at(spot), :stomp, :dig, :rest]
     game.obey(orders[rng.below(orders.size)])
@@ -188,4 +229,5 @@ test "a reckless player can't lose any snow, or get the yeti stuck" {
   _ = run(edit game, 22)
   expect game.avalanche.is_still() and game.yeti.is_free()
   expect game.mountain.pack.columns.sum(stack => stack.depth) == game.mountain.pack.fallen
+  expect_true_dates(game)
 }

@@ -22,3 +22,27 @@ test "a circle of cells is cut off by the edge of the grid" {
   expect cells_around(vec2(0, 0), 1) == [0, 1, grid.width]
   expect cells_around(vec2(9, 9), 2).size == 13
 }
+
+type Winter = Int where 0 <= it <= 1_000_000_000
+
+// The proofs go by the altitudes, and a forecast supposes that steep snow always has a way down.
+test "on any mountain, altitudes follow the heights, and steep ground has lower ground below it" (
+  seed: Winter,
+) {
+  set_time_limit(5m)
+  land = Terrain(seed)
+  altitudes = land.altitudes()
+  for cell in 0..cell_count {
+    expect (F32(altitudes[cell]) / 1000 - land.heights[cell]).abs() < 0.002
+    if grid.row_of(cell) == grid.height - 1 {
+      expect land.slopes[cell] < 0.25
+    } else {
+      expect altitudes[cell_under(spot_of(cell) + vec2(0, 1))] < altitudes[cell]
+    }
+  }
+}
+
+test "the cell under a spot is the one whose center is nearest" {
+  offset = each(vec2(0, 0), vec2(0.49, -0.49), vec2(-0.49, 0.49))
+  for cell in 0..cell_count { expect cell_under(spot_of(cell) + offset) == cell }
+}
