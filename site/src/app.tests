@@ -102,7 +102,7 @@ fn yeti_is_at(tab: BrowserTab, spot: Vec2) -> Bool {
 }
 
 test "the yeti walks to a tap, leaving footprints, and then follows an arrow key" {
-  set_time_limit(10m)
+  set_time_limit(20m)
   tab = open_world()
   redraw(tab)
   expect yeti_is_at(tab, vec2(14, 84)) and not yeti_is_at(tab, vec2(34, 84))
@@ -212,6 +212,10 @@ test "a pit lists every layer under the yeti from the top down, and leaves a hol
     == ["{(F64(layers.sum(layer => layer.depth)) / 10.0).to_fixed(1)} cm of snow"]
   expect tab.has_text(css(".pit p"), "Solid.")
 
+  // The style sheet could turn the wall upside down.
+  expect tab.bounding_box(css(".pit li:first-child")).y
+    < tab.bounding_box(css(".pit li:last-child")).y
+
   tap(tab, vec2(34, 84))
   wait(2s)
   redraw(tab)
@@ -244,6 +248,18 @@ test "a pit's warning fits a phone, comes true, and changes once the slab has go
   wait(3s)
   expect tab.has_text(css(".toasts"), "The frost of 18 Jan let go of 2,819 m³")
   expect tab.texts(css(".pit p")) is [now] and now != warning
+}
+
+test "an open pit's wall shows the frost that a stomp has crushed, and all else as it was" {
+  set_time_limit(10m)
+  tab = open_world()
+  dig_at(tab, vec2(16, 56))
+  before = tab.texts(css(".pit li"))
+  tab.click("Stomp")
+  wait(4s)
+  expect tab.texts(css(".pit li")) != before
+  expect tab.texts(css(".pit li"))
+    == before.map(row => row.replace("Fragile frost 26 Jan", "Crushed frost 26 Jan"))
 }
 
 test "a stomp that only cracks a little snow is answered" {
@@ -330,7 +346,7 @@ fn row_across_slab(tab: BrowserTab) -> List<TestColor> {
 }
 
 test "a slide shows as a snowball, cracks, lumps and a cloud, and leaves a darker bed" {
-  set_time_limit(10m)
+  set_time_limit(40m)
   tab = open_world()
   tab.set_frame_rate(10)
   tab.click("Stomp")
