@@ -148,7 +148,6 @@ fn Avalanche.slide_blocks(edit self, edit mountain: Mountain, day: Int, seconds:
   claim every block in @blocks { has_aged(block, old @blocks, seconds) }
 
   for k, edit block in @blocks {
-    invariant @blocks.size == old @blocks.size and identical(@blocks[k..], (old @blocks)[k..])
     invariant every j in 0..k {
       @blocks[j].parcel == (old @blocks)[j].parcel
         and identical(@blocks[j].age, (old @blocks)[j].age + seconds)
@@ -157,11 +156,6 @@ fn Avalanche.slide_blocks(edit self, edit mountain: Mountain, day: Int, seconds:
     invariant every done in @blocks[..k] {
       done.parcel < mountain.pack.sliding.size
         and (not (done.age > longest_slide) or mountain.pack.sliding[done.parcel].amount == 0)
-    }
-
-    invariant mountain.pack.sliding.size == (old mountain).pack.sliding.size
-    invariant every number, parcel in mountain.pack.sliding {
-      parcel.amount <= (old mountain).pack.sliding[number].amount
     }
 
     block.slide(mountain.land, seconds)

@@ -104,6 +104,7 @@ pub fn Crack.spread(edit self) {
   bearers = grid.neighbors(cell).filter(other => not @is_broken[other])
   var left = @loads[cell]
   for k, bearer in bearers {
+    // Each neighbor is still to be given its share, or has been weighed against its strength.
     invariant every other in 0..cell_count {
       not are_neighbors(cell, other)
         or bearers[k..].has(other)
