@@ -219,6 +219,13 @@ fn Game.bring_weather(edit self) {
 }
 
 fn Game.slide_by_itself(edit self) {
+  // With no blow, a crack starts only in frost that the snow's own weight has overloaded.
+  claim if old @avalanche.fracture is none and @avalanche.fracture is some(fracture) {
+    fracture.crack.breaks is [first]
+      and @mountain.frost_of(fracture.frost_day, first.cell) is some(weak)
+      and weak.load > weak.strength
+  }
+
   if @unrest == 0 or @season.is_rushing() or not @avalanche.is_still() { return }
   @avalanche.strike(@mountain, terrain.far_corner / 2, grid.width, 0)
   @unrest = if @avalanche.is_still() { 0 } else { @unrest - 1 }
@@ -257,6 +264,13 @@ fn Game.move_snow(edit self, seconds: F32) {
 
 // A snowball waits for any running crack to stop, so that it isn't wasted.
 fn Game.move_snowballs(edit self, seconds: F32) {
+  claim if @snowballs.flying.size != old @snowballs.flying.size {
+    @snowballs.flying.size == old @snowballs.flying.size - 1
+      and old @avalanche.fracture is none
+      and (@is_answer_due or @events.last() is some(:held))
+      and @events.size > old @events.size
+  }
+
   @snowballs.fly(seconds)
   if @avalanche.fracture is none and @snowballs.take_landed() is some(spot) {
     @thump(spot, snowball_reach)
