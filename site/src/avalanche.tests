@@ -41,6 +41,14 @@ test "a crack on the valley floor crushes the frost, and moves nothing" {
   var mountain = midwinter(1)
   expect slide(edit mountain, [vec2(60, 108), vec2(130, 108)], radius: 8).all(change => change == 0)
   expect mountain.pack.columns.any(column => column.layers.any(layer => layer.grain == :crushed))
+
+  before = midwinter(1).pack.columns
+  for cell, stack in mountain.pack.columns {
+    for level, was in before[cell].layers {
+      now = stack.layers[level]
+      expect now == was or (was.grain == :frost and now == column.Layer { ..was, grain: :crushed })
+    }
+  }
 }
 
 fn breadth(blocks: [Block]) -> F32 {
