@@ -22,32 +22,37 @@ An address such as `/?winter=7` always gives the same mountain and weather.
 ## The rules
 
 **Every unit of snow that leaves the slope arrives somewhere below.**
-- Proved: all the snow that has fallen is lying somewhere, sliding or on the wind. Sliding snow can only be put down on ground that's lower than the cell it left.
-- Only tested: that every slide ends, that the wind drops all it lifts, that debris spreads into a fan, and the heights that the rule is given. Wind isn't held to going down. Powder clouds, snowballs and the holes of pits are for show, and move no snow.
+- Proved: all the snow that has fallen is lying somewhere or sliding, and once the mountain is still, all of it is lying. Sliding snow can only be put down on ground that's lower than the cell it left, and none slides for more than twelve seconds. Slides and wind make no snow, and the wind drops all it lifts.
+- Only tested: that the whole-number altitudes in the proof follow the terrain's heights, that steep ground always has lower ground below it, and where the snow goes: into a fan, or from ridges into gullies. Wind isn't held to going down. Powder clouds, snowballs and the holes of pits are for show, and move no snow.
 
 **A crack spreads only through connected weak snow loaded past its strength.**
-- Proved: each broken cell bears more than its strength, and each but the first shares a side with one that broke earlier. All of them had frost from the same night when the crack began. A failed cell throws no more than it bore, and only onto its neighbors, and each neighbor that's then past its strength does break.
-- Only tested: the formulas for load and strength, that a failed cell's whole load is shared out, and the release of the slab once the crack stops. One crack runs at a time, so a footstep or a stomp during those moments starts no other.
+- Proved of its start: a crack begins in the weakest frost within reach. It's given each cell's own load and strength for that night's frost, and the blow is added only where it begins. A frost's load comes from the snow that's really on it, and no frost under 12 cm or more is overlooked. Unless a column has two frosts of one night, the snow holds just when all the frost within reach can bear the blow.
+- Proved of its spread: each broken cell bears more than its strength, breaks only once, and shares a side with one that broke earlier, unless it's the first. A failed cell shares its whole load evenly among its unbroken neighbors, if it has any, and each that's then past its strength does break.
+- Proved of its end: only cracked cells let go, once the crack has stopped. Each one's slab leaves at the frost that cracked, if the crack has twelve cells or more and the ground there is steep and has lower ground below. Otherwise just that frost is crushed. Every other cell can only gain debris.
+- Only tested: the formula for strength, the slope and the date that the formulas are given, which cell is under a spot, and that no column has two frosts of one night.
+- Loads and strengths are those of the moment when the crack began, even if weather or debris arrives while it runs. A cell whose slab the wind has meanwhile stripped is left as it is. One crack runs at a time, so a footstep or a stomp during those moments starts no other.
 
 **A pit always shows the true layers in order.**
-- Proved: a pit lists every layer of its column once, unchanged, from the surface to the ground. Laying snow never disturbs a buried layer.
-- Only tested: that the page digs the column under the yeti, keeps it up to date, and prints it correctly.
+- Proved: the open pit lists every layer of the column under the yeti once, as it is now, from the surface to the ground. New snow goes on top of its own column, and joins the top layer only if that has the same grain and day. Weather takes nothing but storm snow from the top, and leaves every other layer in its place, with its grain and date.
+- Only tested: that the dates run in order and agree with the diary, that debris has the date of its slide, and that the page prints the pit correctly, the right way up, and keeps it up to date.
 
-**On a still mountain, with no change of weather between, a stomp does what the open pit said it would.**
+**On a still mountain, with no weather or other crack between, a stomp does what the open pit said it would.**
 - A stomp cracks the weakest snow within eight cells, if that can't bear it. The pit says "Solid" only if nothing would crack. Otherwise it gives the date of the frost, whether the crack would run under the yeti or only nearby, and whether snow would slide. A slide that starts nearby can still reach the yeti.
 - Where one footstep would crack the spot, it says "Touchy!" with that frost's date. It goes on to tell of a stomp, unless that too would crack this frost under the yeti and slide.
 - While snow is moving, the verdict is for the snow as it lies, and what it says of a stomp may be half a second old.
-- Only tested, against real stomps at drawn spots in a dozen winters.
+- Proved: the forecast and the stomp strike the same blow, so they agree on whether snow cracks, and which frost. On a still mountain the forecast is never stale, and making one always ends. A cell is rated touchy just when one of its frosts can't bear a footstep, and solid just when all can bear a stomp.
+- Only tested, against real stomps at drawn spots in a dozen winters: whether the crack runs under the yeti, whether snow slides, and the pit's words. Drawing the ratings as marks is only tested too.
 
 **Digging and reading a pit never crack or move any snow.**
-- Proved: the yeti's digging leaves the snow, cracks and slides as they were, and working out the forecast changes nothing else in the game.
-- Only tested: that the same is true of the order to dig, and of a pit that's left open.
+- Proved: no order cracks or moves snow by itself, the yeti's digging leaves the snow, cracks and slides as they were, and working out the forecast changes nothing else in the game. A mountain that has finished sliding stays as it is until there's weather, a footstep, a stomp or a snowball.
+- Only tested: that a yeti who stands in a pit takes no footsteps. Any order, even Dig, skips what's left of the first six weeks, whose weather then arrives at once.
 
 **Each stomp on a still mountain, and each snowball, gets one piece of news about the snow.**
 - It holds, cracks a little, collapses with a whumpf or slides. The news comes when the crack stops, which takes some seconds if it crosses the mountain. Small cracks from footsteps or from the snow's own weight aren't reported, and a stomp made while another crack is running gets no news of its own.
-- Only tested.
+- Proved: if the snow holds, that's the news at once. Otherwise the crack gets one piece as it stops, with its frost's date. A snowball never lands while a crack is running.
+- Only tested: that a snowball does land, which kind of news a crack gets, its volume of snow, its words, and that the page shows it.
 
-The weather, the yeti, the cubs and the picture are only tested. The page's tests use a software GPU, and it hasn't been run on a real one.
+The proofs are about the game's state, and say nothing of a step that panics, as on an overflow. The making of the weather and the terrain, the yeti's movement, the cubs and the picture are only tested. The page's tests use a software GPU, and it hasn't been run on a real one.
 
 ## The code
 
