@@ -43,8 +43,8 @@ pub type Avalanche {
   pub readonly fracture: Fracture? = none,
   pub readonly blocks: List<Block> = [],
 }
-  // Every slide ends.
-  claim every block in @blocks { not (block.age > longest_slide) }
+  // Every slide ends within twelve seconds.
+  claim every block in @blocks { not (block.age > 12) }
 
 // No sliding snow is left without a block to bring it down.
 pub spec fn Avalanche.carries(self, pack: Snowpack) -> Bool {
@@ -180,7 +180,7 @@ spec fn has_let_go(
   (was, now) = (before.pack.columns[cell].layers, after.pack.columns[cell].layers)
   weak = before.frost_of(frost_day, cell) else return now == was
   below = cell_under(spot_of(cell) + vec2(0, 1))
-  if slab_size >= smallest_slab
+  if slab_size >= 12
       and before.land.slopes[cell] > gentlest_slide
       and before.pack.altitudes[below] < before.pack.altitudes[cell] {
     now == was[..weak.level]

@@ -180,6 +180,7 @@ pub fn Game.step(edit self, seconds: F32) {
       and old @avalanche.is_still()
       and old @unrest == 0 {
     identical(@mountain, old @mountain)
+      and @unrest == 0
       and (@avalanche.is_still() or @events.count(is_blow) > (old @events).count(is_blow))
   }
 

@@ -30,7 +30,7 @@ pub fn weaknesses(column: Column, steepness: Int, today: Int) -> List<Weakness> 
   // snow.
   claim every weak in result {
     weak.cover == cover_of(column, weak.level)
-      and weak.cover >= thinnest_slab
+      and weak.cover >= 120
       and weak.load == weak.cover * min(steepness, 80) / 100
       and weak.load <= weak.cover
   }
@@ -38,7 +38,7 @@ pub fn weaknesses(column: Column, steepness: Int, today: Int) -> List<Weakness> 
   // No frost under a slab is overlooked, or counted twice.
   claim result.all_distinct(weak => weak.level)
   claim every level, layer in column.layers {
-    if layer.grain == :frost and cover_of(column, level) >= thinnest_slab {
+    if layer.grain == :frost and cover_of(column, level) >= 120 {
       any weak in result { weak.level == level }
     }
   }
