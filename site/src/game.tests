@@ -231,3 +231,33 @@ test "a reckless player can't lose any snow, muddle its dates, or get the yeti s
   expect game.mountain.pack.columns.sum(stack => stack.depth) == game.mountain.pack.fallen
   expect_true_dates(game)
 }
+
+// The height of the snow's surface on each cell, in millimeters.
+fn surfaces(mountain: Mountain) -> List<Int> {
+  List.filled_by(cell_count, cell => {
+    ground = mountain.land.heights[cell] * terrain.cell_meters * 1000
+    ground.to_int_clamped() + mountain.pack.columns[cell].depth
+  })
+}
+
+// On the first morning of these winters, a slide stops in a narrow gully.
+test "snow never lands on a heap that's higher than the slope it left" {
+  set_time_limit(5m)
+  var game = Game(each(4, 15, 19))
+  game.obey(:halt)
+  game.step(1.0 / 60.0)
+  began = surfaces(game.mountain)
+  var landings = 0
+  while not game.avalanche.is_still() {
+    (heaps, before) = (surfaces(game.mountain), copy game.mountain.pack.sliding)
+    game.step(1.0 / 60.0)
+    for k, was in before {
+      parcel = game.mountain.pack.sliding.get(k) else continue
+      if parcel.amount == was.amount { continue }
+      expect heaps[parcel.over] < began[parcel.from]
+      landings += 1
+    }
+  }
+
+  expect landings > 1000
+}
