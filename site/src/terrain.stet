@@ -76,9 +76,9 @@ fn fall_line(heights: [F32], spot: Vec2) -> Vec2 {
 // This points straight downhill, and its length is the slope.
 pub fn Terrain.downhill(self, spot: Vec2) -> Vec2 { fall_line(@heights, spot) }
 
-// The heights as whole numbers, for the rules.
+// The heights in whole millimeters, for the rules.
 pub fn Terrain.altitudes(self) -> List<Int> {
-  @heights.map(height => (height * 1000).to_int_clamped())
+  @heights.map(height => (height * cell_meters * 1000).to_int_clamped())
 }
 
 pub fn spot_of(cell: Cell) -> Vec2 { vec2(F32(grid.column_of(cell)), F32(grid.row_of(cell))) }

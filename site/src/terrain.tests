@@ -33,7 +33,7 @@ test "on any mountain, altitudes follow the heights, and steep ground has lower 
   land = Terrain(seed)
   altitudes = land.altitudes()
   for cell in 0..cell_count {
-    expect (F32(altitudes[cell]) / 1000 - land.heights[cell]).abs() < 0.002
+    expect (F32(altitudes[cell]) / 1000 - land.heights[cell] * cell_meters).abs() < 0.002
     if grid.row_of(cell) == grid.height - 1 {
       expect land.slopes[cell] < 0.25
     } else {

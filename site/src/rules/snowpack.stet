@@ -3,9 +3,11 @@
 import ./column { Column, Layer, is_crushed, is_laid, is_scraped }
 import ./grid { Cell, cell_count }
 
-// Snow that has left the cell `from`, and is sliding over the cell `over`.
-pub data Parcel { from: Cell, over: Cell, amount: Int }
+// Snow that has left the cell `from`, and is sliding over the cell `over`. `bed` is the altitude at
+// which its lowest unit lay.
+pub data Parcel { from: Cell, bed: Int, over: Cell, amount: Int }
 
+// `altitudes` are those of the ground, in the same millimeters as the snow's depth.
 pub type Snowpack {
   pub readonly altitudes: List<Int>,
   pub readonly columns: List<Column>,
@@ -36,6 +38,11 @@ pub fn Snowpack.new(take altitudes: List<Int>) -> Snowpack {
   claim every column in result.columns { column.layers.is_empty() }
 
   Snowpack { altitudes, columns: List.filled(cell_count, Column()) }
+}
+
+// Whether the ground is lower in the next row. On a real mountain, only the last row's isn't.
+fn Snowpack.has_way_down(self, cell: Cell) -> Bool {
+  cell + grid.width < cell_count and @altitudes[cell + grid.width] < @altitudes[cell]
 }
 
 // ## Weather
@@ -94,6 +101,7 @@ pub fn Snowpack.release(edit self, from: Cell, level: Size, over: Cell) -> Size?
       and @sliding.size == number + 1
       and @sliding[..number] == old @sliding
       and @sliding[number].from == from
+      and @sliding[number].bed == @altitudes[from] + @columns[from].depth
       and @sliding[number].over == over
       and @sliding[number].amount == (old @columns)[from].depth - @columns[from].depth
       and @sliding[number].amount > 0
@@ -101,7 +109,7 @@ pub fn Snowpack.release(edit self, from: Cell, level: Size, over: Cell) -> Size?
 
   if @altitudes[over] >= @altitudes[from] { return none }
   amount = @columns[from].shear(level)
-  @sliding.push(Parcel { from, over, amount })
+  @sliding.push(Parcel { from, bed: @altitudes[from] + @columns[from].depth, over, amount })
   @sliding.size - 1
 }
 
@@ -136,9 +144,13 @@ pub fn Snowpack.settle(edit self, number: Size, most: Size, day: Int) {
   claim @sliding
     == (old @sliding).with_item_at(number, Parcel { ..before, amount: before.amount - dropped })
 
-  // No snow ever lands as high as it began.
-  claim every cell in 0..cell_count {
-    @altitudes[cell] < @altitudes[before.from] or @columns[cell].depth == (old @columns)[cell].depth
+  // No snow ever lands on ground as high as it left. And however much is heaped there, every unit
+  // ends up lower than it lay, unless it has reached the foot of the mountain.
+  claim every cell: Cell {
+    if @columns[cell].depth != (old @columns)[cell].depth {
+      @altitudes[cell] < @altitudes[before.from]
+        and (@altitudes[cell] + @columns[cell].depth <= before.bed or not @has_way_down(cell))
+    }
   }
 
   depth = min(most, @sliding[number].amount)
