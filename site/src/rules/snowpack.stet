@@ -127,22 +127,37 @@ pub fn Snowpack.carry(edit self, number: Size, over: Cell) {
   if @altitudes[over] < @altitudes[@sliding[number].from] { @sliding[number].over = over }
 }
 
-// Leaves as much as `most` of a parcel on the cell that it's over.
+// Whether this much of a parcel could lie on a cell, with none of it higher than it began.
+fn Snowpack.has_room(self, cell: Cell, parcel: Parcel, depth: Int) -> Bool {
+  @altitudes[cell] + @columns[cell].depth + depth <= parcel.bed
+}
+
+// Where this much of a parcel comes to rest. It rolls on down from a cell that has no room for it.
+fn Snowpack.landing(self, parcel: Parcel, depth: Int) -> Cell {
+  claim terminates
+  claim @altitudes[result] <= @altitudes[parcel.over]
+  claim @has_room(result, parcel, depth) or not @has_way_down(result)
+  claim if @has_room(parcel.over, parcel, depth) { result == parcel.over }
+
+  var cell = parcel.over
+  while not @has_room(cell, parcel, depth) and @has_way_down(cell) { cell += grid.width }
+  cell
+}
+
+// Puts down as much as `most` of a parcel, which is then over the cell where that landed.
 pub fn Snowpack.settle(edit self, number: Size, most: Size, day: Int) {
   require number < @sliding.size
   spec before = (old @sliding)[number]
   spec dropped = min(most, before.amount)
-  claim @columns[before.over].depth == (old @columns)[before.over].depth + dropped
-  claim is_laid(
-    (old @columns)[before.over].layers,
-    @columns[before.over].layers,
-    :debris,
-    day,
-    dropped,
-  )
-  claim differ_only_at(old @columns, @columns, before.over) and @airborne == old @airborne
-  claim @sliding
-    == (old @sliding).with_item_at(number, Parcel { ..before, amount: before.amount - dropped })
+  spec over = if dropped == 0 { before.over } else { (old self).landing(before, dropped) }
+  claim @columns[over].depth == (old @columns)[over].depth + dropped
+  claim is_laid((old @columns)[over].layers, @columns[over].layers, :debris, day, dropped)
+  claim differ_only_at(old @columns, @columns, over) and @airborne == old @airborne
+  claim @sliding == (old @sliding).with_item_at(number, Parcel {
+    ..before,
+    over,
+    amount: before.amount - dropped,
+  })
 
   // No snow ever lands on ground as high as it left. And however much is heaped there, every unit
   // ends up lower than it lay, unless it has reached the foot of the mountain.
@@ -155,7 +170,9 @@ pub fn Snowpack.settle(edit self, number: Size, most: Size, day: Int) {
 
   depth = min(most, @sliding[number].amount)
   if depth <= 0 { return }
-  @columns[@sliding[number].over].lay(Layer { grain: :debris, day, depth })
+  landing = @landing(@sliding[number], depth)
+  @columns[landing].lay(Layer { grain: :debris, day, depth })
+  @sliding[number].over = landing
   @sliding[number].amount -= depth
 }
 

@@ -35,3 +35,12 @@ test "snow can't be sent uphill, or back to where it was" {
   pack.settle(0, 999, 2)
   expect depths(pack) == [0, 300, 120, 0, 0]
 }
+
+test "snow rolls on from a heap that would lift it above its bed" {
+  var pack = staircase()
+  expect pack.release(5, 1, 6) == 0
+  pack.fall(6, Layer { grain: :debris, day: 1, depth: 281 })
+  pack.settle(0, 20, 2)
+  pack.settle(0, 1, 2)
+  expect pack.columns[6].depth == 301 and pack.columns[6 + grid.width].depth == 1
+}
