@@ -261,3 +261,25 @@ test "snow never lands on a heap that's higher than the slope it left" {
 
   expect landings > 1000
 }
+
+// The most that any cell's debris stands above that of a lower neighbor.
+fn tallest_wall(mountain: Mountain) -> Int {
+  tops = surfaces(mountain)
+  debris = mountain.pack.columns.map(
+    stack => column.total_depth(stack.layers.filter(layer => layer.grain == :debris))
+  )
+  var tallest = 0
+  for cell in 0..cell_count {
+    for other in grid.neighbors(cell) {
+      tallest = max(tallest, min(debris[cell] - debris[other], tops[cell] - tops[other]))
+    }
+  }
+
+  tallest
+}
+
+test "a slide that stops in a narrow gully spreads out, and doesn't stand in a tower" {
+  var game = set_out(each(4, 11, 15))
+  settle(edit game)
+  expect 0 < tallest_wall(game.mountain) < 4000
+}
