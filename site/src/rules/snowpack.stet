@@ -168,6 +168,17 @@ pub fn Snowpack.settle(edit self, number: Size, most: Size, day: Int) {
     }
   }
 
+  // Debris builds no tower. It never lands where the snow is over a meter deeper and higher than on
+  // a neighbor whose ground is low enough to take it.
+  claim if dropped > 0 and (old self).has_room(over, before, dropped) {
+    every other in grid.neighbors(over) {
+      deeper = (old @columns)[over].depth - (old @columns)[other].depth
+      deeper <= 1000
+        or deeper + @altitudes[over] - @altitudes[other] <= 1000
+        or @altitudes[other] >= @altitudes[before.from]
+    }
+  }
+
   depth = min(most, @sliding[number].amount)
   if depth <= 0 { return }
   landing = @landing(@sliding[number], depth)
