@@ -3,6 +3,9 @@
 import ./column { Column, Layer, is_crushed, is_laid, is_scraped }
 import ./grid { Cell, cell_count }
 
+// Debris runs off a cell whose snow is this much deeper and higher than a neighbor's.
+const steepest_heap = 1000
+
 // Snow that has left the cell `from`, and is sliding over the cell `over`. `bed` is the altitude at
 // which its lowest unit lay.
 pub data Parcel { from: Cell, bed: Int, over: Cell, amount: Int }
@@ -39,6 +42,9 @@ pub fn Snowpack.new(take altitudes: List<Int>) -> Snowpack {
 
   Snowpack { altitudes, columns: List.filled(cell_count, Column()) }
 }
+
+// The altitude of the top of a cell's snow.
+fn Snowpack.surface(self, cell: Cell) -> Int { @altitudes[cell] + @columns[cell].depth }
 
 // Whether the ground is lower in the next row. On a real mountain, only the last row's isn't.
 fn Snowpack.has_way_down(self, cell: Cell) -> Bool {
@@ -129,18 +135,49 @@ pub fn Snowpack.carry(edit self, number: Size, over: Cell) {
 
 // Whether this much of a parcel could lie on a cell, with none of it higher than it began.
 fn Snowpack.has_room(self, cell: Cell, parcel: Parcel, depth: Int) -> Bool {
-  @altitudes[cell] + @columns[cell].depth + depth <= parcel.bed
+  @surface(cell) + depth <= parcel.bed
 }
 
-// Where this much of a parcel comes to rest. It rolls on down from a cell that has no room for it.
+// The lowest neighbor onto which a heap is too steep to keep a parcel's snow, if there is one.
+fn Snowpack.spillway(self, cell: Cell, parcel: Parcel) -> Cell? {
+  grid.neighbors(cell)
+    .filter(
+      other => @altitudes[other] < @altitudes[parcel.from]
+        and @columns[cell].depth - @columns[other].depth > steepest_heap
+        and @surface(cell) - @surface(other) > steepest_heap
+    )
+    .min_by(other => @surface(other))
+}
+
+// Where this much of a parcel comes to rest. It rolls on down from a cell that has no room for it,
+// and then off the side of any heap.
 fn Snowpack.landing(self, parcel: Parcel, depth: Int) -> Cell {
   claim terminates
   claim @altitudes[result] <= @altitudes[parcel.over]
-  claim @has_room(result, parcel, depth) or not @has_way_down(result)
-  claim if @has_room(parcel.over, parcel, depth) { result == parcel.over }
+    or @altitudes[result] < @altitudes[parcel.from]
+  claim if @has_room(result, parcel, depth) {
+    @spillway(result, parcel) is none
+  } else {
+    not @has_way_down(result)
+  }
+
+  // Snow that can lie where it is goes no farther.
+  claim if @has_room(parcel.over, parcel, depth) and @spillway(parcel.over, parcel) is none {
+    result == parcel.over
+  }
 
   var cell = parcel.over
-  while not @has_room(cell, parcel, depth) and @has_way_down(cell) { cell += grid.width }
+  while not @has_room(cell, parcel, depth) {
+    if not @has_way_down(cell) { return cell }
+    cell += grid.width
+  }
+
+  while @spillway(cell, parcel) is some(lower) {
+    decreases @columns[cell].depth
+
+    cell = lower
+  }
+
   cell
 }
 

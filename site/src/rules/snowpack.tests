@@ -44,3 +44,14 @@ test "snow rolls on from a heap that would lift it above its bed" {
   pack.settle(0, 1, 2)
   expect pack.columns[6].depth == 301 and pack.columns[6 + grid.width].depth == 1
 }
+
+test "snow runs off a heap that's over a meter high, onto its lowest neighbor" {
+  (heap, landing) = each((1000, 6), (1001, 6 + grid.width))
+  var pack = staircase()
+  pack.fall(5, Layer { grain: :old, day: 1, depth: 2000 })
+  pack.fall(5, Layer { grain: :powder, day: 1, depth: 50 })
+  pack.fall(6, Layer { grain: :old, day: 0, depth: heap })
+  expect pack.release(5, 3, 6) == 0
+  pack.settle(0, 999, 2)
+  expect pack.columns[landing].layers.last() == Layer { grain: :debris, day: 2, depth: 50 }
+}
