@@ -2,6 +2,7 @@ import test_tabs { BrowserTab, TestColor, css, open_blank_tab, open_tab, wait }
 
 import shading { Vec2, vec2 }
 import ./family { Family }
+import ./game { set_out }
 import ./mountain { Mountain }
 import ./weather
 import ./terrain { Terrain }
@@ -286,6 +287,20 @@ test "peeking colors touchy snow red and doubtful snow amber, until it's turned 
   pass_time(tab, 2s)
   redraw(tab)
   expect colors_in(tab, x, y, 10, 0, 2).all(color => color.r < color.g + 15)
+}
+
+test "a rock doesn't hide the red mark of the touchy snow that it stands in" {
+  set_time_limit(10m)
+  spot = vec2(128, 11)
+  expect set_out().danger_at(terrain.cell_under(spot)) is :touchy(_)
+
+  tab = open_world()
+  tab.click("Peek")
+  wait(15s)
+  redraw(tab)
+  (x, y) = pixel_of(spot)
+  color = tab.color_at(css("canvas"), F64(x), F64(y))
+  expect color.r > color.g + 60
 }
 
 test "the cubs wait on the ridges in their scarves, and a fire burns in the cave" {
