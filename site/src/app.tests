@@ -2,19 +2,20 @@ import test_tabs { BrowserTab, TestColor, css, open_blank_tab, open_tab, wait }
 
 import shading { Vec2, vec2 }
 import ./family { Family }
-import ./game { set_out }
+import ./game { Game, set_out }
 import ./mountain { Mountain }
+import ./rules/grid
 import ./weather
 import ./terrain { Terrain }
 
 with test_tabs
 
-fn open_world() -> BrowserTab {
+fn open_world(winter: Int = 1) -> BrowserTab {
   tab = open_blank_tab()
   tab.add_gpu()
   tab.resize(764, 480)
   tab.set_frame_rate(5)
-  tab.visit("/?winter=1")
+  tab.visit("/?winter={winter}")
   tab.set_gpu_drawing(false)
   wait(600ms)
   tab
@@ -301,6 +302,44 @@ test "a rock doesn't hide the red mark of the touchy snow that it stands in" {
   (x, y) = pixel_of(spot)
   color = tab.color_at(css("canvas"), F64(x), F64(y))
   expect color.r > color.g + 60
+}
+
+// The places of the touchy cells above the firs, but for those behind a cub or the cave.
+fn touchy_places(game: Game) -> List<Vec2> {
+  land = game.mountain.land
+  in_front =
+    (game.family.cubs.map(cub => cub.spot) + [game.family.cave]).map(spot => land.place_of(spot))
+  List
+    .filled_by(grid.cell_count, cell => terrain.spot_of(cell))
+    .filter(spot => spot == terrain.keep_inside(spot, margin: 3) and spot.y < 48)
+    .filter(spot => game.danger_at(terrain.cell_under(spot)) is :touchy(_))
+    .map(spot => land.place_of(spot))
+    .filter(place => in_front.all(other => (other - place).length() > 11))
+}
+
+fn redness(tab: BrowserTab, place: Vec2) -> Int {
+  color = tab.color_at(css("canvas"), F64(place.x * 4), F64((place.y + 75) * 4))
+  color.r - color.g
+}
+
+test "peeking reddens every touchy cell, whatever its surface looks like" {
+  set_time_limit(20m)
+  winter = each(1, 2, 4)
+  places = touchy_places(set_out(winter))
+  expect places.size > 1000
+
+  tab = open_world(winter: winter)
+  tab.click("Stomp")
+  wait(13s)
+  redraw(tab)
+  plain = places.map(place => redness(tab, place))
+  tab.click("Peek")
+  pass_time(tab, 2s)
+  redraw(tab)
+  expect List
+      .filled_by(places.size, k => redness(tab, places[k]) - plain[k])
+      .count(rise => rise < 5)
+    == 0
 }
 
 test "the cubs wait on the ridges in their scarves, and a fire burns in the cave" {
