@@ -50,7 +50,9 @@ fn color_at(spot: Vec2, surface: Surface, danger_map: Texture, light: Light) -> 
   color += (light.sun + light.shade) * glitter(spot, light) * (snow.b * 1.5 + sunlit * 0.15)
   color =
     color * white.mix(rgb(0.92, 1.05, 1.12), snow.b) * damage(ragged, surface).mix(white, snow.g)
-  color = danger.tint(color, spot, danger_map, light).mix(rock, smoothstep(0, 0.025, jut))
+
+  // Rocks are only for show, and the frost around one is as weak as any, so the marks go over them.
+  color = danger.tint(color.mix(rock, smoothstep(0, 0.025, jut)), spot, danger_map, light)
 
   haze = 0.02 + light.air.snowfall * mix(0.36, 0.06, spot.y / terrain.far_corner.y)
   color.mix(light.horizon, haze).with_alpha(light.coverage((0.95 - crag.r) * 2.4 - spot.y))
