@@ -10,12 +10,12 @@ import ./terrain { Terrain }
 
 with test_tabs
 
-fn open_world(winter: Int = 1) -> BrowserTab {
+fn open_world(address: Str = "/?winter=1") -> BrowserTab {
   tab = open_blank_tab()
   tab.add_gpu()
   tab.resize(764, 480)
   tab.set_frame_rate(5)
-  tab.visit("/?winter={winter}")
+  tab.visit(address)
   tab.set_gpu_drawing(false)
   wait(600ms)
   tab
@@ -188,6 +188,15 @@ test "the diary follows the winter, through a rest and on to a new one" {
   expect tab.has_text(css(".diary strong"), "Jan")
 }
 
+test "a link gives its winter, whatever other parameters it has picked up" {
+  set_time_limit(10m)
+  tab = open_world(address: each("/?winter=7", "/?winter=7&from=mail", "/?last_winter=3&winter=7"))
+  tab.click("Dig")
+  wait(1s)
+  skies = List.filled_by(41, k => tab.attribute(css(".days i:nth-child({k + 1})"), "class") else "")
+  expect skies == weather.make_winter(7)[..41].map(day => "sky-{day.sky.name}")
+}
+
 test "the help opens from the keyboard, and closes" {
   tab = open_tab("/")
   tab.press("?")
@@ -328,7 +337,7 @@ test "peeking reddens every touchy cell, whatever its surface looks like" {
   places = touchy_places(set_out(winter))
   expect places.size > 1000
 
-  tab = open_world(winter: winter)
+  tab = open_world(address: "/?winter={winter}")
   tab.click("Stomp")
   wait(13s)
   redraw(tab)
