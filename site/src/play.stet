@@ -3,6 +3,7 @@ import browser
 import gpu
 import graphics
 import shading { Vec2 }
+import url
 import extra/gestures { Motion }
 import widgets/toasts
 import ./page/news
@@ -57,7 +58,8 @@ var steering = Vec2.zero()
 
 // An address such as /?winter=7 always gives the same mountain and weather.
 fn first_seed() -> Int {
-  asked = window.location.search.strip_prefix("?winter=")?.to_int()
+  query = window.location.search.strip_prefix("?") else ""
+  asked = url.find_param(query, "winter")?.to_int()
   if asked is some(number) and 0 <= number < 1_000_000_000 { number } else { Random.below(10_000) }
 }
 
