@@ -84,7 +84,7 @@ pub spec fn has_failed_at(before: Column, after: Column, frost_day: Int) -> Bool
   }
 }
 
-spec fn has_aged(block: Block, before: [Block], seconds: F32) -> Bool {
+pub spec fn has_aged(block: Block, before: [Block], seconds: F32) -> Bool {
   any was in before {
     was.parcel == block.parcel and identical(block.age, was.age + seconds)
   }

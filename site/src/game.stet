@@ -184,6 +184,12 @@ pub fn Game.step(edit self, seconds: F32) {
       and (@avalanche.is_still() or @events.count(is_blow) > (old @events).count(is_blow))
   }
 
+  // Slides keep the game's time, so their twelve seconds are the player's.
+  claim every block in @avalanche.blocks {
+    avalanche.has_aged(block, (old @avalanche).blocks, seconds)
+      or (old @avalanche.fracture is not none and block.age == 0)
+  }
+
   // A pit is open just where one was dug, and on a still mountain its forecast is never stale.
   claim (@reading is not none) == @pits.has(@yeti.spot)
   claim if @avalanche.is_still() and @reading is some(last) {
@@ -263,13 +269,17 @@ fn Game.move_snow(edit self, seconds: F32) {
   @is_answer_due = false
 }
 
-// A snowball waits for any running crack to stop, so that it isn't wasted.
+// A snowball strikes where it was aimed. It waits for any running crack to stop, so that it isn't
+// wasted.
 fn Game.move_snowballs(edit self, seconds: F32) {
   claim if @snowballs.flying.size != old @snowballs.flying.size {
     @snowballs.flying.size == old @snowballs.flying.size - 1
       and old @avalanche.fracture is none
       and (@is_answer_due or @events.last() is some(:held))
       and @events.size > old @events.size
+      and any flight in (old @snowballs).flying {
+        identical(@avalanche.fracture, @mountain.strike(flight.to, snowball_reach, stomp_load))
+      }
   }
 
   @snowballs.fly(seconds)
@@ -284,11 +294,12 @@ fn Game.move_yeti(edit self, seconds: F32) {
     identical(@mountain, old @mountain) and identical(@avalanche, old @avalanche)
   }
 
-  // A stomp strikes the very blow that the pit forecast, and a footstep weighs only on its own
-  // cell.
+  // A stomp strikes the very blow that the pit forecast, and is answered. A footstep weighs only on
+  // its own cell.
   claim if old @avalanche.fracture is none {
     if old @yeti.pose == :stomping and @yeti.pose == :standing {
       identical(@avalanche.fracture, @mountain.strike(old @yeti.spot, stomp_reach, stomp_load))
+        and (@is_answer_due or (@events.size > old @events.size and @events.last() is some(:held)))
     } else if @events.size > old @events.size and @events.last() is some(:footstep(_)) {
       identical(@avalanche.fracture, @mountain.strike(@yeti.spot, 0, footstep_load))
     } else {
