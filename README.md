@@ -17,13 +17,25 @@ Red stripes mark frost that's too weak for a footstep, and amber dots mark frost
     stet prove
     stet test
 
-An address such as `/?winter=7` always gives the same mountain and weather.
+Any other order cuts a rest short. A storm fills in the pits, and their marks go with them. Once the cubs are home, snowballs never run out. After 28 February a new winter begins, whether they're home or not.
+
+An address such as `/?winter=7` always gives the same mountain and weather, for any number from 0 to 999,999,999.
+
+## Questions for the owner
+
+1. **Should a second crack start while one is running?** It doesn't. For up to four seconds, a yeti can walk on red snow unharmed, and a stomp does nothing and gets no news.
+2. **Must the wind only carry snow downhill?** It carries snow along a row into the gullies, and one of those can be higher than the ridge. At the crest it also builds drifts of 7 to 14 m in six weeks.
+3. **Should a running crack feel new weather or debris?** It keeps the loads and strengths that it began with.
+4. **Should a keyboard be able to do everything?** It can't aim a snowball, zoom, look around, or read the date of a past day's bar in the diary.
+5. **Should a throw wait until the yeti is free?** A tap that comes while it's digging, stomping or caught in a slide ends the aiming and throws nothing. The snowball is kept.
 
 ## The rules
 
 **Every unit of snow that leaves the slope arrives somewhere below.**
-- Proved: all the snow that has fallen is lying somewhere or sliding, and once the mountain is still, all of it is lying. Sliding snow can only be put down on ground that's lower than the cell it left, and none slides for more than twelve seconds. Slides and wind make no snow, and the wind drops all it lifts.
-- Only tested: that the whole-number altitudes in the proof follow the terrain's heights, that steep ground always has lower ground below it, and where the snow goes: into a fan, or from ridges into gullies. Wind isn't held to going down. Powder clouds, snowballs and the holes of pits are for show, and move no snow.
+- Proved: all the snow that has fallen is lying somewhere or sliding, and once the mountain is still, all of it is lying. None slides for more than twelve seconds. Slides and wind make no snow, and the wind drops all it lifts.
+- Proved of where a slide lands: on lower ground than it left, and with every unit lower than it lay, counting the snow that's already heaped there. Snow that finds no such room rolls on down. Only at the foot of the mountain would it have to land without any.
+- Proved of its heaps: debris doesn't land where the snow is over a meter deeper and higher than on the next cell, if it could lie there instead. A thick block that lands whole, or a later slide, can still leave a wall of several meters.
+- Only tested: that the whole-number altitudes in the proof follow the terrain's heights, that there's lower ground below every cell but those at the foot, and where the snow goes: into a fan, or from ridges into gullies. Wind isn't held to going down. Powder clouds, snowballs and the holes of pits are for show, and move no snow.
 
 **A crack spreads only through connected weak snow loaded past its strength.**
 - Proved of its start: a crack begins in the weakest frost within reach. It's given each cell's own load and strength for that night's frost, and the blow is added only where it begins. A frost's load comes from the snow that's really on it, and no frost under 12 cm or more is overlooked. Unless a column has two frosts of one night, the snow holds just when all the frost within reach can bear the blow.
@@ -41,16 +53,16 @@ An address such as `/?winter=7` always gives the same mountain and weather.
 - Where one footstep would crack the spot, it says "Touchy!" with that frost's date. It goes on to tell of a stomp, unless that too would crack this frost under the yeti and slide.
 - While snow is moving, the verdict is for the snow as it lies, and what it says of a stomp may be half a second old.
 - Proved: the forecast and the stomp strike the same blow, so they agree on whether snow cracks, and which frost. On a still mountain the forecast is never stale, and making one always ends. A cell is rated touchy just when one of its frosts can't bear a footstep, and solid just when all can bear a stomp.
-- Only tested, against real stomps at drawn spots in a dozen winters: whether the crack runs under the yeti, whether snow slides, and the pit's words. Drawing the ratings as marks is only tested too.
+- Only tested, against real stomps at drawn spots in a dozen winters: whether the crack runs under the yeti, whether snow slides, and the pit's words. Drawing the ratings as marks is only tested too. They're drawn over rock as well as snow, though a fir, a figure or the cave can stand in front of one.
 
 **Digging and reading a pit never crack or move any snow.**
-- Proved: no order cracks or moves snow by itself, the yeti's digging leaves the snow, cracks and slides as they were, and working out the forecast changes nothing else in the game. A mountain that has finished sliding stays as it is until there's weather, a footstep, a stomp or a snowball.
+- Proved: no order cracks or moves snow by itself, the yeti's digging leaves the snow, cracks and slides as they were, and working out the forecast changes nothing else in the game. A mountain that has finished sliding stays as it is until there's weather, a footstep, a stomp or a snowball. A storm or a wind that comes during a slide may start its own once that has ended.
 - Only tested: that a yeti who stands in a pit takes no footsteps. Any order, even Dig, skips what's left of the first six weeks, whose weather then arrives at once.
 
 **Each stomp on a still mountain, and each snowball, gets one piece of news about the snow.**
 - It holds, cracks a little, collapses with a whumpf or slides. The news comes when the crack stops, which takes some seconds if it crosses the mountain. Small cracks from footsteps or from the snow's own weight aren't reported, and a stomp made while another crack is running gets no news of its own.
-- Proved: if the snow holds, that's the news at once. Otherwise the crack gets one piece as it stops, with its frost's date. A snowball never lands while a crack is running.
-- Only tested: that a snowball does land, which kind of news a crack gets, its volume of snow, its words, and that the page shows it.
+- Proved: if the snow holds, that's the news at once. Otherwise the crack gets one piece as it stops, with its frost's date. A snowball strikes where it was aimed, and never while a crack is running.
+- Only tested: that a snowball does land, that the game runs each crack until it stops, which kind of news a crack gets, its volume of snow, its words, and that the page shows it.
 
 The proofs are about the game's state, and say nothing of a step that panics, as on an overflow. The making of the weather and the terrain, the yeti's movement, the cubs and the picture are only tested. The page's tests use a software GPU, and it hasn't been run on a real one.
 
