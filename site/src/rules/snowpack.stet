@@ -200,14 +200,15 @@ pub fn Snowpack.settle(edit self, number: Size, most: Size, day: Int) {
   // ends up lower than it lay, unless it has reached the foot of the mountain.
   claim every cell: Cell {
     if @columns[cell].depth != (old @columns)[cell].depth {
+      is_foot = cell + grid.width >= cell_count or @altitudes[cell + grid.width] >= @altitudes[cell]
       @altitudes[cell] < @altitudes[before.from]
-        and (@altitudes[cell] + @columns[cell].depth <= before.bed or not @has_way_down(cell))
+        and (@altitudes[cell] + @columns[cell].depth <= before.bed or is_foot)
     }
   }
 
   // Debris builds no tower. It never lands where the snow is over a meter deeper and higher than on
   // a neighbor whose ground is low enough to take it.
-  claim if dropped > 0 and (old self).has_room(over, before, dropped) {
+  claim if dropped > 0 and @altitudes[over] + @columns[over].depth <= before.bed {
     every other in grid.neighbors(over) {
       deeper = (old @columns)[over].depth - (old @columns)[other].depth
       deeper <= 1000
