@@ -34,7 +34,7 @@ pub fn dig_at(spot: Vec2) -> Game {
   game
 }
 
-fn walk_to(spot: Vec2) -> Game {
+pub fn walk_to(spot: Vec2) -> Game {
   var game = Game(1)
   game.obey(:halt)
   _ = run(edit game, 20)

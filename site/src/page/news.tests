@@ -1,7 +1,7 @@
 import random
 import shading { Vec2, vec2 }
 import ../avalanche
-import ../game { Game, put_yeti, run, set_out, settle }
+import ../game { Game, put_yeti, run, set_out, settle, walk_to }
 
 fn draw_spot(edit rng: random.Rng) -> Vec2 {
   vec2(F32(rng.float()), F32(rng.float())) * terrain.far_corner
@@ -65,4 +65,44 @@ test "small cracks from footsteps and from the snow's own weight aren't news, ev
   }
 
   expect counted > 0
+}
+
+// The yeti stands at `spot`, and its snowball has just started a long crack far away.
+fn during_far_crack(spot: Vec2) -> Game {
+  var game = walk_to(spot)
+  game.obey(:throw_at(vec2(130, 50)))
+  for _ in 0..90 { game.step(1.0 / 60.0) }
+  expect game.avalanche.fracture is not none
+  game
+}
+
+// The news of the next ten seconds, without the volumes of snow.
+fn brief_news(edit game: Game) -> List<Text> {
+  run(edit game, 10).filter_map(headline).map(text => Text(text.cut_text(" let go").0))
+}
+
+test "a footstep on red snow counts while a crack runs far away" {
+  var game = during_far_crack(vec2(76, 26))
+  game.obey(:walk_to(vec2(86, 26)))
+  expect brief_news(edit game) == [
+    "Avalanche! The frost of 26 Jan",
+    "Avalanche! The frost of 26 Jan",
+    "The yeti is swept away!",
+  ]
+}
+
+test "a stomp cracks its own frost while a crack runs far away" {
+  var game = during_far_crack(vec2(62, 72))
+  game.obey(:stomp)
+  expect brief_news(edit game) == [
+    "Avalanche! The frost of 26 Jan",
+    "Avalanche! The frost of 3 Jan",
+    "The yeti is swept away!",
+  ]
+}
+
+test "a stomp on solid snow is answered once while a crack runs far away" {
+  var game = during_far_crack(vec2(30, 78))
+  game.obey(:stomp)
+  expect brief_news(edit game) == ["Avalanche! The frost of 26 Jan", "The snow holds."]
 }
