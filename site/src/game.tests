@@ -283,3 +283,61 @@ test "a slide that stops in a narrow gully spreads out, and doesn't stand in a t
   settle(edit game)
   expect 0 < tallest_wall(game.mountain) < 4000
 }
+
+// A plain model of the blows, which knows only what was seen to be made. `is_heeded` says that a
+// stomp or a snowball began the running crack.
+data Ledger { line: List<Event> = [], is_heeded: Bool = false, longest_line: Int = 0 }
+
+fn Ledger.step_and_check(edit self, edit game: Game) {
+  ending = game.avalanche.fracture.map(
+    running => (running.crack.front_size() == 0, running.crack.breaks.size >= 12)
+  )
+  game.step(1.0 / 60.0)
+  events = game.take_events()
+  @line += events.filter(event => event is :footstep(_) | :thump(_, _))
+
+  var reports = 0, holds = 0
+  if ending is some((true, is_large)) {
+    if is_large or @is_heeded { reports = 1 }
+    @is_heeded = false
+  }
+
+  // A crack that has spread began before this step's blows.
+  if (game.avalanche.fracture?.crack.thrown else 0) == 0 {
+    var fracture: mountain.Fracture? = none
+    while fracture is none and not @line.is_empty() {
+      match @line.remove(0) {
+        :footstep(spot) => fracture = game.mountain.strike(spot, 0, 125)
+        :thump(spot, reach) => {
+          fracture = game.mountain.strike(spot, reach, 220)
+          if fracture is none { holds += 1 } else { @is_heeded = true }
+        }
+        else => panic("only blows wait")
+      }
+    }
+
+    expect game.avalanche.fracture == fracture
+  }
+
+  expect events.count(event => event is :avalanche(_, _) | :whumpf(_) | :small_crack(_)) == reports
+  expect events.count(event => event == :held) == holds
+  @longest_line = max(@longest_line, @line.size)
+}
+
+test "however blows crowd together, each strikes once in its turn, and gets the news that it's due" {
+  set_time_limit(5m)
+  seed = each(0..8)
+  var game = Game(seed), rng = random.new(seed), ledger = Ledger {}
+  for _ in 0..150 {
+    spot = vec2(F32(rng.float()), F32(rng.float() * 0.7)) * terrain.far_corner
+    if game.yeti.is_free() and rng.chance(0.2) { put_yeti(edit game, spot) }
+    game.snowballs.refill()
+    orders: List<Order> = [:walk_to(spot), :throw_at(spot), :stomp, :dig]
+    game.obey(orders[rng.below(orders.size)])
+    for _ in 0..rng.below(60) { ledger.step_and_check(edit game) }
+  }
+
+  game.obey(:halt)
+  for _ in 0..20 * 60 { ledger.step_and_check(edit game) }
+  expect ledger.line.is_empty() and ledger.longest_line >= 3
+}
