@@ -23,11 +23,8 @@ An address such as `/?winter=7` always gives the same mountain and weather, for 
 
 ## Questions for the owner
 
-1. **Should a second crack start while one is running?** It doesn't. For up to four seconds, a yeti can walk on red snow unharmed, and a stomp does nothing and gets no news.
-2. **Must the wind only carry snow downhill?** It carries snow along a row into the gullies, and one of those can be higher than the ridge. At the crest it also builds drifts of 7 to 14 m in six weeks.
-3. **Should a running crack feel new weather or debris?** It keeps the loads and strengths that it began with.
-4. **Should a keyboard be able to do everything?** It can't aim a snowball, zoom, look around, or read the date of a past day's bar in the diary.
-5. **Should a throw wait until the yeti is free?** A tap that comes while it's digging, stomping or caught in a slide ends the aiming and throws nothing. The snowball is kept.
+1. **Should a keyboard be able to do everything?** It can't aim a snowball, zoom, look around, or read the date of a past day's bar in the diary.
+2. **Should a throw wait until the yeti is free?** A tap that comes while it's digging, stomping or caught in a slide ends the aiming and throws nothing. The snowball is kept.
 
 ## The rules
 
@@ -35,14 +32,15 @@ An address such as `/?winter=7` always gives the same mountain and weather, for 
 - Proved: all the snow that has fallen is lying somewhere or sliding, and once the mountain is still, all of it is lying. None slides for more than twelve seconds. Slides and wind make no snow, and the wind drops all it lifts.
 - Proved of where a slide lands: on lower ground than it left, and with every unit lower than it lay, counting the snow that's already heaped there. Snow that finds no such room rolls on down. Only at the foot of the mountain would it have to land without any.
 - Proved of its heaps: debris doesn't land where the snow is over a meter deeper and higher than on the next cell, if it could lie there instead. A thick block that lands whole, or a later slide, can still leave a wall of several meters.
-- Only tested: that the whole-number altitudes in the proof follow the terrain's heights, that there's lower ground below every cell but those at the foot, and where the snow goes: into a fan, or from ridges into gullies. Wind isn't held to going down. Powder clouds, snowballs and the holes of pits are for show, and move no snow.
+- Only tested: that the whole-number altitudes in the proof follow the terrain's heights, that there's lower ground below every cell but those at the foot, and where the snow goes: into a fan, or from ridges into gullies.
+- "Below" is about slides. Wind may carry snow uphill and build deep drifts at the crest, as real wind does. Powder clouds, snowballs and the holes of pits are for show, and move no snow.
 
 **A crack spreads only through connected weak snow loaded past its strength.**
 - Proved of its start: a crack begins in the weakest frost within reach. It's given each cell's own load and strength for that night's frost, and the blow is added only where it begins. A frost's load comes from the snow that's really on it, and no frost under 12 cm or more is overlooked. Unless a column has two frosts of one night, the snow holds just when all the frost within reach can bear the blow.
 - Proved of its spread: each broken cell bears more than its strength, breaks only once, and shares a side with one that broke earlier, unless it's the first. A failed cell shares its whole load evenly among its unbroken neighbors, if it has any, and each that's then past its strength does break.
 - Proved of its end: only cracked cells let go, once the crack has stopped. Each one's slab leaves at the frost that cracked, if the crack has twelve cells or more and the ground there is steep and has lower ground below. Otherwise just that frost is crushed. Every other cell can only gain debris.
 - Only tested: the formula for strength, the slope and the date that the formulas are given, which cell is under a spot, and that no column has two frosts of one night.
-- Loads and strengths are those of the moment when the crack began, even if weather or debris arrives while it runs. A cell whose slab the wind has meanwhile stripped is left as it is. One crack runs at a time, so a footstep or a stomp during those moments starts no other.
+- A running crack keeps the loads and strengths that it began with, even if weather or debris arrives. A cell whose slab the wind has meanwhile stripped is left as it is.
 
 **A pit always shows the true layers in order.**
 - Proved: the open pit lists every layer of the column under the yeti once, as it is now, from the surface to the ground. New snow goes on top of its own column, and joins the top layer only if that has the same grain and day. Weather takes nothing but storm snow from the top, and leaves every other layer in its place, with its grain and date.
@@ -59,10 +57,16 @@ An address such as `/?winter=7` always gives the same mountain and weather, for 
 - Proved: no order cracks or moves snow by itself, the yeti's digging leaves the snow, cracks and slides as they were, and working out the forecast changes nothing else in the game. A mountain that has finished sliding stays as it is until there's weather, a footstep, a stomp or a snowball. A storm or a wind that comes during a slide may start its own once that has ended.
 - Only tested: that a yeti who stands in a pit takes no footsteps. Any order, even Dig, skips what's left of the first six weeks, whose weather then arrives at once.
 
-**Each stomp on a still mountain, and each snowball, gets one piece of news about the snow.**
-- It holds, cracks a little, collapses with a whumpf or slides. The news comes when the crack stops, which takes some seconds if it crosses the mountain. Small cracks from footsteps or from the snow's own weight aren't reported, and a stomp made while another crack is running gets no news of its own.
-- Proved: if the snow holds, that's the news at once. Otherwise the crack gets one piece as it stops, with its frost's date. A snowball strikes where it was aimed, and never while a crack is running.
-- Only tested: that a snowball does land, that the game runs each crack until it stops, which kind of news a crack gets, its volume of snow, its words, and that the page shows it.
+**No footstep, stomp or snowball is lost, and none strikes twice.**
+- One crack runs at a time. A blow that comes meanwhile leaves its footprint or its puff at once, and waits. Waiting blows strike where they were made, in the order in which they came, on the snow as it then lies, as soon as the cracks before them have stopped. The yeti goes on walking, and the mountain isn't still while a blow waits.
+- A snowball comes when it lands, and a stomp when the yeti's feet do, so a yeti that's swept away in mid-jump hasn't stomped. A new winter leaves the old mountain's blows behind.
+- Proved: each stride, each finished stomp and each snowball that leaves the air joins the line once, with its own spot, load and reach. Blows leave the line only from its front, each by striking the snow, and one waits only while a crack is running.
+- Only tested: that a snowball does land, and that the game runs each crack until it stops, so that the line moves on.
+
+**Every stomp and every snowball gets one piece of news about the snow, whatever else is cracking.**
+- It holds, cracks a little, collapses with a whumpf or slides. The news comes when the blow's own crack stops, which takes some seconds if it crosses the mountain. Small cracks from footsteps or from the snow's own weight aren't reported.
+- Proved: if the snow holds, that's the news as the blow strikes. Otherwise the crack gets one piece as it stops, with its frost's date.
+- Only tested: which kind of news a crack gets, its volume of snow, its words, and that the page shows it.
 
 The proofs are about the game's state, and say nothing of a step that panics, as on an overflow. The making of the weather and the terrain, the yeti's movement, the cubs and the picture are only tested. The page's tests use a software GPU, and it hasn't been run on a real one.
 

@@ -50,7 +50,16 @@ pub type Event =
   | held
   | swept_away
 
-spec fn is_blow(event: Event) -> Bool { event is :footstep(_) | :thump(_, _) }
+// A footstep, a stomp or a snowball. It loads the weakest snow within `reach` of its spot.
+data Blow { spot: Vec2, reach: Int, load: Size, needs_answer: Bool }
+
+spec fn blow_of(event: Event) -> Blow? {
+  match event {
+    :footstep(spot) => Blow { spot, reach: 0, load: footstep_load, needs_answer: false }
+    :thump(spot, reach) => Blow { spot, reach, load: stomp_load, needs_answer: true }
+    else => none
+  }
+}
 
 spec fn is_news_of(event: Event, frost_day: Int) -> Bool {
   match event {
@@ -61,7 +70,8 @@ spec fn is_news_of(event: Event, frost_day: Int) -> Bool {
 
 // `revision` goes up whenever the snow may have changed. `unrest` is how many more chances the
 // latest snow has to slide under its own weight. `is_answer_due` says that a stomp or a snowball
-// began the running crack, which is then news however small it is.
+// began the running crack, which is then news however small it is. `blows` are waiting for that
+// crack to stop, with the oldest first.
 pub type Game {
   pub readonly seed: Int,
   pub readonly mountain: Mountain,
@@ -76,6 +86,7 @@ pub type Game {
   pub readonly is_peeking: Bool = false,
   unrest: Int = 0,
   is_answer_due: Bool = false,
+  blows: List<Blow> = [],
   reading: Reading? = none,
   events: List<Event> = [],
 }
@@ -95,6 +106,10 @@ pub type Game {
   claim every method except [step, move_snow] {
     if old @is_answer_due { @is_answer_due }
   }
+  // Nothing else drops a waiting blow, or makes one up.
+  claim every method except [step, move_snowballs, move_yeti, thump, strike_blows] {
+    identical(@blows, old @blows)
+  }
   // Only the weather and the slides change the snow, and never without a new revision.
   claim every method except [step, bring_weather, move_snow] { identical(@mountain, old @mountain) }
   claim every method {
@@ -108,6 +123,8 @@ pub fn Game.new(seed: Int) -> Game {
 }
 
 pub fn Game.day(self) -> Day { @mountain.winter[@season.day] }
+
+pub fn Game.is_still(self) -> Bool { @avalanche.is_still() and @blows.is_empty() }
 
 pub fn Game.take_events(edit self) -> List<Event> { replace(edit @events, []) }
 
@@ -172,17 +189,28 @@ spec fn loses_only_cracked_snow(before: Game, after: Game) -> Bool {
   }
 }
 
+spec fn blows_dealt(before: Game, after: Game) -> [Blow] {
+  after.events[before.events.size..].filter_map(blow_of)
+}
+
+// The line has gained just the blows that the new events show.
+spec fn has_lined_up(before: Game, after: Game) -> Bool {
+  after.events.size >= before.events.size
+    and identical(after.blows, before.blows + blows_dealt(before, after))
+}
+
 pub fn Game.step(edit self, seconds: F32) {
   claim if @mountain.today == old @mountain.today { loses_only_cracked_snow(old self, self) }
 
   // A mountain at rest stays so, unless there's a footstep or a thump. An open pit is neither.
-  claim if @mountain.today == old @mountain.today
-      and old @avalanche.is_still()
-      and old @unrest == 0 {
+  claim if @mountain.today == old @mountain.today and old @is_still() and old @unrest == 0 {
     identical(@mountain, old @mountain)
       and @unrest == 0
-      and (@avalanche.is_still() or @events.count(is_blow) > (old @events).count(is_blow))
+      and (@is_still() or not blows_dealt(old self, self).is_empty())
   }
+
+  // No footstep, stomp or snowball is lost, none strikes twice, and they keep their order.
+  claim has_struck_in_turn(old @blows + blows_dealt(old self, self), self)
 
   // Slides keep the game's time, so their twelve seconds are the player's.
   claim every block in @avalanche.blocks {
@@ -202,8 +230,14 @@ pub fn Game.step(edit self, seconds: F32) {
   @bring_weather()
   @slide_by_itself()
   @move_snow(seconds)
+  prove has_lined_up(old self, self)
   @move_snowballs(seconds)
+  prove has_lined_up(old self, self)
   @move_yeti(seconds)
+  prove has_lined_up(old self, self)
+  spec line = @blows
+  @strike_blows()
+  prove identical(line, old @blows + blows_dealt(old self, self))
   @family.step(@yeti, @mountain.land, seconds)
   @read_pit(seconds)
 }
@@ -233,7 +267,7 @@ fn Game.slide_by_itself(edit self) {
       and weak.load > weak.strength
   }
 
-  if @unrest == 0 or @season.is_rushing() or not @avalanche.is_still() { return }
+  if @unrest == 0 or @season.is_rushing() or not @is_still() { return }
   @avalanche.strike(@mountain, terrain.far_corner / 2, grid.width, 0)
   @unrest = if @avalanche.is_still() { 0 } else { @unrest - 1 }
 }
@@ -269,49 +303,49 @@ fn Game.move_snow(edit self, seconds: F32) {
   @is_answer_due = false
 }
 
-// A snowball strikes where it was aimed. It waits for any running crack to stop, so that it isn't
-// wasted.
+// This footstep or thump has been shown, and its blow has joined the end of the line.
+spec fn has_dealt(before: Game, after: Game, event: Event) -> Bool {
+  identical(after.events, before.events + [event])
+    and blow_of(event) is some(blow)
+    and identical(after.blows, before.blows + [blow])
+}
+
 fn Game.move_snowballs(edit self, seconds: F32) {
-  claim if @snowballs.flying.size != old @snowballs.flying.size {
-    @snowballs.flying.size == old @snowballs.flying.size - 1
-      and old @avalanche.fracture is none
-      and (@is_answer_due or @events.last() is some(:held))
-      and @events.size > old @events.size
-      and any flight in (old @snowballs).flying {
-        identical(@avalanche.fracture, @mountain.strike(flight.to, snowball_reach, stomp_load))
-      }
-  }
+  // A snowball leaves the air only as one blow, at the spot where it was aimed.
+  spec was = (old @snowballs).targets()
+  claim (identical(@snowballs.targets(), was) and identical(@blows, old @blows))
+    or any k, spot in was {
+      identical(@snowballs.targets(), was[..k] + was[k + 1..])
+        and has_dealt(old self, self, :thump(spot, snowball_reach))
+    }
 
   @snowballs.fly(seconds)
-  if @avalanche.fracture is none and @snowballs.take_landed() is some(spot) {
-    @thump(spot, snowball_reach)
-  }
+  if @snowballs.take_landed() is some(spot) { @thump(spot, snowball_reach) }
 }
 
 fn Game.move_yeti(edit self, seconds: F32) {
   // Digging never cracks or moves any snow.
   claim if old @yeti.pose == :digging {
-    identical(@mountain, old @mountain) and identical(@avalanche, old @avalanche)
+    identical(@mountain, old @mountain)
+      and identical(@avalanche, old @avalanche)
+      and identical(@blows, old @blows)
   }
 
-  // A stomp strikes the very blow that the pit forecast, and is answered. A footstep weighs only on
-  // its own cell.
-  claim if old @avalanche.fracture is none {
-    if old @yeti.pose == :stomping and @yeti.pose == :standing {
-      identical(@avalanche.fracture, @mountain.strike(old @yeti.spot, stomp_reach, stomp_load))
-        and (@is_answer_due or (@events.size > old @events.size and @events.last() is some(:held)))
-    } else if @events.size > old @events.size and @events.last() is some(:footstep(_)) {
-      identical(@avalanche.fracture, @mountain.strike(@yeti.spot, 0, footstep_load))
-    } else {
-      @avalanche.fracture is none
-    }
+  // Whatever is cracking, a stomp deals the very blow that the pit forecast, and each new stride
+  // weighs on its own cell.
+  claim if old @yeti.pose == :stomping and @yeti.pose == :standing {
+    has_dealt(old self, self, :thump(old @yeti.spot, stomp_reach))
+  } else if @yeti.strides.floor() > old @yeti.strides.floor() {
+    has_dealt(old self, self, :footstep(@yeti.spot))
+  } else {
+    identical(@blows, old @blows)
   }
 
   deed = @yeti.step(@mountain.land, @avalanche.flow_at(@yeti.spot), seconds) else return
   match deed {
     :stepped => {
       @events.push(:footstep(@yeti.spot))
-      @avalanche.strike(@mountain, @yeti.spot, 0, footstep_load)
+      @blows.push(Blow { spot: @yeti.spot, reach: 0, load: footstep_load, needs_answer: false })
     }
     :stomped => @thump(@yeti.spot, stomp_reach)
     :dug => if not @pits.has(@yeti.spot) { @pits.push(@yeti.spot) }
@@ -319,6 +353,55 @@ fn Game.move_yeti(edit self, seconds: F32) {
       @events.push(:swept_away)
       @tumbles += 1
     }
+  }
+}
+
+fn Game.thump(edit self, spot: Vec2, reach: Int) {
+  @events.push(:thump(spot, reach))
+  @blows.push(Blow { spot, reach, load: stomp_load, needs_answer: true })
+}
+
+// Blows have left this line only from its front, and each has struck the snow as it now lies. The
+// snow held, or else that blow began the running crack, for which all the rest are waiting.
+spec fn has_struck_in_turn(line: [Blow], game: Game) -> Bool {
+  struck = line.size - game.blows.size
+  struck >= 0
+    and identical(game.blows, line[struck..])
+    and (game.blows.is_empty() or game.avalanche.fracture is not none)
+    and every k, blow in line[..struck] {
+      begun = game.mountain.strike(blow.spot, blow.reach, blow.load)
+      begun is none or (k == struck - 1 and identical(game.avalanche.fracture, begun))
+    }
+}
+
+// Only one crack runs at a time, so the blows behind one that cracks the snow go on waiting.
+fn Game.strike_blows(edit self) {
+  claim has_struck_in_turn(old @blows, self)
+  claim if old @avalanche.fracture is not none or old @blows.is_empty() {
+    identical(self, old self)
+  }
+
+  // A stomp or a snowball is answered at once if the snow holds, and otherwise when its own crack
+  // stops. A footstep asks for no answer.
+  claim identical(@events[..old @events.size], old @events)
+  claim every event in @events[old @events.size..] { event == :held }
+  claim blows_dealt(old self, self).is_empty()
+  claim if old @avalanche.fracture is none {
+    struck = (old @blows)[..old @blows.size - @blows.size]
+    @events.size - old @events.size + (if @is_answer_due { 1 } else { 0 })
+        == struck.count(blow => blow.needs_answer)
+      and if @avalanche.fracture is not none {
+        struck.last() is some(blow)
+          and identical(@avalanche.fracture, @mountain.strike(blow.spot, blow.reach, blow.load))
+          and @is_answer_due == blow.needs_answer
+      }
+  }
+
+  while @avalanche.fracture is none and not @blows.is_empty() {
+    blow = @blows.remove(0)
+    @avalanche.strike(@mountain, blow.spot, blow.reach, blow.load)
+    if not blow.needs_answer { continue }
+    if @avalanche.fracture is none { @events.push(:held) } else { @is_answer_due = true }
   }
 }
 
@@ -340,22 +423,4 @@ fn Game.read_pit(edit self, seconds: F32) {
 
   stomp = avalanche.forecast(@mountain, @yeti.spot, stomp_reach, stomp_load)
   @reading = Reading { stomp, spot: @yeti.spot, revision: @revision }
-}
-
-fn Game.thump(edit self, spot: Vec2, reach: Int) {
-  claim @events.get(old @events.size) is some(:thump(_, _))
-
-  // It's answered at once if the snow holds, and otherwise when its own crack stops.
-  claim if old @avalanche.fracture is none {
-    identical(@avalanche.fracture, @mountain.strike(spot, reach, stomp_load))
-      and @is_answer_due == (@avalanche.fracture is not none)
-      and @events[old @events.size + 1..] == (if @is_answer_due { [] } else { [Event.held] })
-  } else {
-    @events.size == old @events.size + 1 and @is_answer_due == old @is_answer_due
-  }
-
-  @events.push(:thump(spot, reach))
-  if @avalanche.fracture is not none { return }
-  @avalanche.strike(@mountain, spot, reach, stomp_load)
-  if @avalanche.fracture is none { @events.push(:held) } else { @is_answer_due = true }
 }

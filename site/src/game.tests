@@ -16,9 +16,7 @@ pub fn set_out(seed: Int = 1) -> Game {
 
 // This stops on the very step in which the mountain becomes still and the yeti is free.
 pub fn settle(edit game: Game) {
-  while not (game.avalanche.is_still() and game.unrest == 0 and game.yeti.is_free()) {
-    game.step(1.0 / 60.0)
-  }
+  while not (game.is_still() and game.unrest == 0 and game.yeti.is_free()) { game.step(1.0 / 60.0) }
 
   _ = game.take_events()
 }
@@ -146,6 +144,7 @@ test "a stomp reaches eight cells, and no farther" {
   game.yeti = Yeti(terrain.spot_of(cell) + way)
   game.yeti.stomp()
   game.move_yeti(1)
+  game.strike_blows()
   expect (game.avalanche.fracture is not none) == is_reached
 }
 
@@ -173,8 +172,8 @@ test "a stomp that lands while a footstep's small crack is running doesn't make 
   settle(edit game)
   game.avalanche.strike(game.mountain, vec2(165, 1), 0, footstep_load)
   expect game.avalanche.fracture is not none
-  game.thump(trailhead, stomp_reach)
-  expect run(edit game, 2) is [:thump(_, _)]
+  game.thump(vec2(90, 105), stomp_reach)
+  expect run(edit game, 2) is [:thump(_, _), :held]
 }
 
 test "there are three snowballs each day" {
@@ -328,13 +327,13 @@ test "however blows crowd together, each strikes once in its turn, and gets the 
   set_time_limit(5m)
   seed = each(0..8)
   var game = Game(seed), rng = random.new(seed), ledger = Ledger {}
-  for _ in 0..150 {
+  for _ in 0..300 {
     spot = vec2(F32(rng.float()), F32(rng.float() * 0.7)) * terrain.far_corner
     if game.yeti.is_free() and rng.chance(0.2) { put_yeti(edit game, spot) }
     game.snowballs.refill()
     orders: List<Order> = [:walk_to(spot), :throw_at(spot), :stomp, :dig]
     game.obey(orders[rng.below(orders.size)])
-    for _ in 0..rng.below(60) { ledger.step_and_check(edit game) }
+    for _ in 0..rng.below(20) { ledger.step_and_check(edit game) }
   }
 
   game.obey(:halt)

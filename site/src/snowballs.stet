@@ -15,6 +15,8 @@ pub type Snowballs {
 
 pub fn Snowballs.new() -> Snowballs { Snowballs {} }
 
+pub spec fn Snowballs.targets(self) -> [Vec2] { @flying.map(flight => flight.to) }
+
 pub fn Snowballs.refill(edit self) { @left = daily_snowballs }
 
 pub fn Snowballs.throw(edit self, from: Vec2, to: Vec2) {
