@@ -1,4 +1,4 @@
-import test_tabs { BrowserTab, TestColor, css, open_blank_tab, open_tab, wait }
+import test_tabs { BrowserTab, TestColor, becomes_true, css, open_blank_tab, open_tab, wait }
 
 import shading { Vec2, vec2 }
 import ./family { Family }
@@ -236,11 +236,15 @@ test "a pit lists every layer under the yeti from the top down, and leaves a hol
 }
 
 // The waits let the first slide and the yeti come to rest.
-fn dig_at(tab: BrowserTab, spot: Vec2) {
+fn walk_to(tab: BrowserTab, spot: Vec2) {
   tap(tab, vec2(14, 84))
   wait(20s)
   tap(tab, spot)
   wait(20s)
+}
+
+fn dig_at(tab: BrowserTab, spot: Vec2) {
+  walk_to(tab, spot)
   tab.click("Dig")
   wait(2s)
 }
@@ -382,6 +386,25 @@ test "a snowball flies, and cracks the slope that it hits" {
   wait(3s)
   expect tab.has_text(css(".toasts"), "Avalanche!")
   expect tab.has_text("Throw", "2")
+}
+
+test "news isn't pushed off the page by the answers to the stomps that waited for it" {
+  set_time_limit(10m)
+  tab = open_world()
+  walk_to(tab, vec2(30, 78))
+  tab.click("Throw")
+  tap(tab, vec2(130, 50))
+  wait(1s)
+  for _ in 0..3 {
+    tab.click("Stomp")
+    wait(800ms)
+  }
+
+  expect becomes_true(2s, () => tab.has_text(css(".toasts"), "Avalanche! The frost of 26 Jan"))
+  wait(1s)
+  expect tab.has_text(css(".toasts"), "Avalanche! The frost of 26 Jan")
+  wait(2s)
+  expect tab.count(css(".toasts > *", showing: "The snow holds.")) == 3
 }
 
 test "on a phone, the buttons fit and a pit's layers can be folded away" {
