@@ -64,7 +64,7 @@ An address such as `/?winter=7` always gives the same mountain and weather, for 
 - Only tested: that a snowball does land, and that the game runs each crack until it stops, so that the line moves on.
 
 **Every stomp and every snowball gets one piece of news about the snow, whatever else is cracking.**
-- It holds, cracks a little, collapses with a whumpf or slides. The news comes when the blow's own crack stops, which takes some seconds if it crosses the mountain. Small cracks from footsteps or from the snow's own weight aren't reported.
+- It holds, cracks a little, collapses with a whumpf or slides. The news comes when the blow's own crack stops, which takes some seconds if it crosses the mountain. Small cracks from footsteps or from the snow's own weight aren't reported. The page shows three pieces at a time, and a fourth waits until the oldest has had a second and a half.
 - Proved: if the snow holds, that's the news as the blow strikes. Otherwise the crack gets one piece as it stops, with its frost's date.
 - Only tested: which kind of news a crack gets, its volume of snow, its words, and that the page shows it.
 

@@ -5,7 +5,6 @@ import graphics
 import shading { Vec2 }
 import url
 import extra/gestures { Motion }
-import widgets/toasts
 import ./page/news
 import ./terrain
 import ./weather { Day }
@@ -129,7 +128,7 @@ fn play_on_this_gpu(edit game: Game, canvas: HTMLCanvasElement) {
     scene.follow(game, F32(seconds))
     scene.draw(game, canvas)
     if game.season.is_over() {
-      toasts.show("Spring has come and gone, and a new winter begins.")
+      news.tell("Spring has come and gone, and a new winter begins.")
       next_winter()
     }
   }
@@ -157,6 +156,6 @@ fn report(edit game: Game, edit scene: Scene) {
   if @status != Status.of(game) { @status = Status.of(game) }
   for event in game.take_events() {
     scene.notice(event, game)
-    if news.headline(event) is some(text) { toasts.show(text) }
+    if news.headline(event) is some(text) { news.tell(text) }
   }
 }

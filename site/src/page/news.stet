@@ -1,7 +1,27 @@
 // The game's events, in words.
+import widgets/toasts
 import ../game { Event }
 import ../terrain { cell_meters }
 import ../weather { date }
+
+const toasts_at_once = 3
+const reading_time = 1.5s
+
+// When each of the latest pieces was shown, with the oldest first.
+var shown_at: List<MonotonicTime> = []
+
+// A fourth toast replaces the oldest, so it waits until there has been time to read that one.
+pub action tell(text: Text) {
+  queue if running
+
+  if @shown_at.size == toasts_at_once {
+    age = Clock.monotonic() - @shown_at.remove(0)
+    if age < reading_time { await sleep(reading_time - age) }
+  }
+
+  toasts.show(text)
+  @shown_at.push(Clock.monotonic())
+}
 
 pub fn headline(event: Event) -> Text? {
   match event {
