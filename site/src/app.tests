@@ -388,6 +388,62 @@ test "a snowball flies, and cracks the slope that it hits" {
   expect tab.has_text("Throw", "2")
 }
 
+test "a throw that's aimed while the yeti digs is made once the pit is open" {
+  set_time_limit(10m)
+  tab = open_world()
+  walk_to(tab, vec2(14, 84))
+  tab.click("Dig")
+  wait(200ms)
+  tab.click("Throw")
+  tap(tab, vec2(150, 30))
+  wait(400ms)
+  expect tab.count(css(".pit")) == 0 and tab.has_text("Throw", "3")
+  wait(1s)
+  expect tab.count(css(".pit")) == 1 and tab.has_text("Throw", "2")
+  expect becomes_true(
+    6s,
+    () => tab.has_text(css(".toasts"), "The frost of 10 Jan let go of 4,309 m³"),
+  )
+}
+
+fn is_aiming(tab: BrowserTab) -> Bool { tab.attribute("Throw", "aria-pressed") == "true" }
+
+test "a slide ends the aiming, and Throw is disabled until the yeti is free" {
+  set_time_limit(10m)
+  tab = open_world()
+  walk_to(tab, vec2(62, 72))
+  tab.click("Stomp")
+  tab.click("Throw")
+  expect is_aiming(tab)
+  expect becomes_true(6s, () => tab.has_text(css(".toasts"), "The yeti is swept away!"))
+  expect not is_aiming(tab) and tab.is_disabled("Throw")
+  tab.press("t")
+  expect not is_aiming(tab)
+
+  expect becomes_true(15s, () => tab.is_enabled("Throw"))
+  expect not is_aiming(tab) and tab.has_text("Throw", "3")
+  tab.click("Throw")
+  tap(tab, vec2(150, 30))
+  wait(400ms)
+  expect tab.has_text("Throw", "2")
+}
+
+test "the aiming ends when a waiting throw takes the last snowball" {
+  set_time_limit(10m)
+  tab = open_world()
+  for _ in 0..3 {
+    if tab.has_text("Throw", "1") { tab.click("Dig") }
+    tab.click("Throw")
+    tap(tab, vec2(40, 100))
+    wait(200ms)
+  }
+
+  tab.click("Throw")
+  expect is_aiming(tab)
+  wait(2s)
+  expect tab.has_text("Throw", "0") and not is_aiming(tab)
+}
+
 test "news isn't pushed off the page by the answers to the stomps that waited for it" {
   set_time_limit(10m)
   tab = open_world()
