@@ -340,3 +340,43 @@ test "however blows crowd together, each strikes once in its turn, and gets the 
   for _ in 0..20 * 60 { ledger.step_and_check(edit game) }
   expect ledger.line.is_empty() and ledger.longest_line >= 3
 }
+
+test "every throw flies as soon as the yeti is free, unless it's replaced or the yeti is caught" {
+  set_time_limit(5m)
+  var put_off = 0, dropped = 0
+  for seed in 1..5 {
+    var game = Game(seed), rng = random.new(seed)
+    var waiting: Vec2? = none, thrown = List<Vec2>(), landed = List<Vec2>()
+    for _ in 0..150 {
+      spot = vec2(F32(rng.float()), F32(rng.float() * 0.7)) * terrain.far_corner
+      if game.yeti.is_free() and rng.chance(0.2) { put_yeti(edit game, spot) }
+      game.snowballs.refill()
+      (day, spent) = (game.season.day, thrown.size)
+      orders: List<Order> = [:walk_to(spot), :throw_at(spot), :throw_at(spot), :stomp, :dig, :halt]
+      order = orders[rng.below(orders.size)]
+      if order is :throw_at(_) and game.yeti.is_free() { thrown.push(spot) }
+      if order is :throw_at(_) and game.yeti.pose is :digging | :stomping { waiting = spot }
+      game.obey(order)
+
+      for _ in 0..rng.below(40) {
+        game.step(1.0 / 60.0)
+        if game.yeti.is_caught() and waiting.take() is not none { dropped += 1 }
+        if game.yeti.is_free() and waiting.take() is some(target) {
+          expect game.snowballs.flying.last()?.to == target
+          thrown.push(target)
+          put_off += 1
+        }
+
+        if game.season.day == day { expect game.snowballs.left == 3 - (thrown.size - spent) }
+      }
+
+      for event in game.take_events() {
+        if event is :thump(target, 4) { landed.push(target) }
+      }
+
+      expect landed + game.snowballs.flying.map(flight => flight.to) == thrown
+    }
+  }
+
+  expect put_off >= 20 and dropped >= 1
+}
