@@ -24,7 +24,6 @@ An address such as `/?winter=7` always gives the same mountain and weather, for 
 ## Questions for the owner
 
 1. **Should a keyboard be able to do everything?** It can't aim a snowball, zoom, look around, or read the date of a past day's bar in the diary.
-2. **Should a throw wait until the yeti is free?** A tap that comes while it's digging, stomping or caught in a slide ends the aiming and throws nothing. The snowball is kept.
 
 ## The rules
 
@@ -67,6 +66,11 @@ An address such as `/?winter=7` always gives the same mountain and weather, for 
 - It holds, cracks a little, collapses with a whumpf or slides. The news comes when the blow's own crack stops, which takes some seconds if it crosses the mountain. Small cracks from footsteps or from the snow's own weight aren't reported. The page shows three pieces at a time, and a fourth waits until the oldest has had a second and a half.
 - Proved: if the snow holds, that's the news as the blow strikes. Otherwise the crack gets one piece as it stops, with its frost's date.
 - Only tested: which kind of news a crack gets, its volume of snow, its words, and that the page shows it.
+
+**A throw that's aimed while the yeti digs or stomps is made as soon as it finishes.**
+- Only one throw waits, and a later one replaces it. A snowball is spent only when it flies. While the yeti is caught in a slide, Throw is disabled, and being caught ends any aiming and drops a waiting throw. The aiming also ends if a waiting throw takes the last snowball.
+- Proved: with a snowball left, a free yeti throws at once, and a busy one keeps the latest throw for just as long as it digs or stomps. No order spends a snowball without sending it to its spot.
+- Only tested: that the game makes the waiting throw on the very step when the yeti is free, the button, and the aiming.
 
 The proofs are about the game's state, and say nothing of a step that panics, as on an overflow. The making of the weather and the terrain, the yeti's movement, the cubs and the picture are only tested. The page's tests use a software GPU, and it hasn't been run on a real one.
 

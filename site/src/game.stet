@@ -7,7 +7,7 @@ import ./rules/column { is_topped }
 import ./rules/grid { Cell, cell_count }
 import ./rules/pit { Band }
 import ./season { Season }
-import ./snowballs { Snowballs }
+import ./snowballs { Snowballs, has_thrown }
 import ./terrain
 import ./weather { Day }
 import ./yeti { Yeti }
@@ -71,7 +71,7 @@ spec fn is_news_of(event: Event, frost_day: Int) -> Bool {
 // `revision` goes up whenever the snow may have changed. `unrest` is how many more chances the
 // latest snow has to slide under its own weight. `is_answer_due` says that a stomp or a snowball
 // began the running crack, which is then news however small it is. `blows` are waiting for that
-// crack to stop, with the oldest first.
+// crack to stop, with the oldest first. `next_throw` waits while the yeti digs or stomps.
 pub type Game {
   pub readonly seed: Int,
   pub readonly mountain: Mountain,
@@ -87,6 +87,7 @@ pub type Game {
   unrest: Int = 0,
   is_answer_due: Bool = false,
   blows: List<Blow> = [],
+  next_throw: Vec2? = none,
   reading: Reading? = none,
   events: List<Event> = [],
 }
@@ -126,6 +127,8 @@ pub fn Game.day(self) -> Day { @mountain.winter[@season.day] }
 
 pub fn Game.is_still(self) -> Bool { @avalanche.is_still() and @blows.is_empty() }
 
+pub fn Game.can_throw(self) -> Bool { @snowballs.left > 0 and not @yeti.is_caught() }
+
 pub fn Game.take_events(edit self) -> List<Event> { replace(edit @events, []) }
 
 pub fn Game.danger_at(self, cell: Cell) -> Danger {
@@ -164,11 +167,25 @@ pub fn Game.obey(edit self, order: Order) {
   // No order cracks or moves any snow by itself.
   claim identical(@avalanche, old @avalanche) and @unrest == old @unrest
 
+  // A throw flies at once, or takes the place of any that's waiting. No other order touches either.
+  claim if order is :throw_at(spot) and old @snowballs.left > 0 and not old @yeti.is_caught() {
+    if old @yeti.is_free() {
+      has_thrown(old @snowballs, @snowballs, spot)
+    } else {
+      identical(@next_throw, some(spot)) and identical(@snowballs, old @snowballs)
+    }
+  } else {
+    identical(@next_throw, old @next_throw) and identical(@snowballs, old @snowballs)
+  }
+
   @season.skip_rush()
   @season.wake()
   match order {
     :walk_to(spot) => @yeti.lead_to(spot)
-    :throw_at(spot) => if @yeti.is_free() { @snowballs.throw(@yeti.spot, spot) }
+    :throw_at(spot) => if @can_throw() {
+      @next_throw = spot
+      @throw_when_free()
+    }
     :halt => @yeti.lead_to(none)
     :dig => @yeti.dig()
     :peek => @is_peeking = not @is_peeking
@@ -212,6 +229,12 @@ pub fn Game.step(edit self, seconds: F32) {
   // No footstep, stomp or snowball is lost, none strikes twice, and they keep their order.
   claim has_struck_in_turn(old @blows + blows_dealt(old self, self), self)
 
+  // A throw waits just as long as the yeti digs or stomps.
+  claim identical(
+    @next_throw,
+    if @yeti.pose is :digging | :stomping { old @next_throw } else { none },
+  )
+
   // Slides keep the game's time, so their twelve seconds are the player's.
   claim every block in @avalanche.blocks {
     avalanche.has_aged(block, (old @avalanche).blocks, seconds)
@@ -230,11 +253,13 @@ pub fn Game.step(edit self, seconds: F32) {
   @bring_weather()
   @slide_by_itself()
   @move_snow(seconds)
+  prove if @mountain.today == old @mountain.today { loses_only_cracked_snow(old self, self) }
   prove has_lined_up(old self, self)
   @move_snowballs(seconds)
   prove has_lined_up(old self, self)
   @move_yeti(seconds)
   prove has_lined_up(old self, self)
+  @throw_when_free()
   spec line = @blows
   @strike_blows()
   prove identical(line, old @blows + blows_dealt(old self, self))
@@ -301,6 +326,17 @@ fn Game.move_snow(edit self, seconds: F32) {
   }
 
   @is_answer_due = false
+}
+
+fn Game.throw_when_free(edit self) {
+  claim if @yeti.is_free() and old @next_throw is some(spot) and old @snowballs.left > 0 {
+    has_thrown(old @snowballs, @snowballs, spot)
+  } else {
+    identical(@snowballs, old @snowballs)
+  }
+
+  if @yeti.is_caught() { @next_throw = none }
+  if @yeti.is_free() and @next_throw.take() is some(spot) { @snowballs.throw(@yeti.spot, spot) }
 }
 
 // This footstep or thump has been shown, and its blow has joined the end of the line.

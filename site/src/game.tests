@@ -349,7 +349,8 @@ test "every throw flies as soon as the yeti is free, unless it's replaced or the
     var waiting: Vec2? = none, thrown = List<Vec2>(), landed = List<Vec2>()
     for _ in 0..150 {
       spot = vec2(F32(rng.float()), F32(rng.float() * 0.7)) * terrain.far_corner
-      if game.yeti.is_free() and rng.chance(0.2) { put_yeti(edit game, spot) }
+      in_harms_way = rng.choice(game.avalanche.blocks).map(block => block.spot + block.velocity)
+      if game.yeti.is_free() and rng.chance(0.2) { put_yeti(edit game, in_harms_way else spot) }
       game.snowballs.refill()
       (day, spent) = (game.season.day, thrown.size)
       orders: List<Order> = [:walk_to(spot), :throw_at(spot), :throw_at(spot), :stomp, :dig, :halt]

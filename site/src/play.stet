@@ -29,6 +29,7 @@ pub data Status {
   cubs_home: Int = 0,
   tumbles: Int = 0,
   snowballs: Int = 0,
+  can_throw: Bool = false,
 }
 
 fn Status.of(game: Game) -> Status {
@@ -42,6 +43,7 @@ fn Status.of(game: Game) -> Status {
     cubs_home: game.family.count(:home),
     tumbles: game.tumbles,
     snowballs: game.snowballs.left,
+    can_throw: game.can_throw(),
   }
 }
 
@@ -75,7 +77,7 @@ pub fn steer(direction: Vec2) {
 }
 
 // While the yeti is aiming, the next tap throws a snowball.
-pub fn toggle_aim() { @is_aiming = not @is_aiming and @status.snowballs > 0 }
+pub fn toggle_aim() { @is_aiming = not @is_aiming and @status.can_throw }
 
 pub fn next_winter() { @seed += 1 }
 
@@ -154,6 +156,7 @@ fn pass_input(edit game: Game, edit scene: Scene, canvas: HTMLCanvasElement) {
 
 fn report(edit game: Game, edit scene: Scene) {
   if @status != Status.of(game) { @status = Status.of(game) }
+  if not game.can_throw() { @is_aiming = false }
   for event in game.take_events() {
     scene.notice(event, game)
     if news.headline(event) is some(text) { news.tell(text) }

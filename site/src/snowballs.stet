@@ -17,6 +17,11 @@ pub fn Snowballs.new() -> Snowballs { Snowballs {} }
 
 pub spec fn Snowballs.targets(self) -> [Vec2] { @flying.map(flight => flight.to) }
 
+// One snowball has been spent, and is on its way to this spot.
+pub spec fn has_thrown(before: Snowballs, after: Snowballs, spot: Vec2) -> Bool {
+  after.left == before.left - 1 and identical(after.targets(), before.targets() + [spot])
+}
+
 pub fn Snowballs.refill(edit self) { @left = daily_snowballs }
 
 pub fn Snowballs.throw(edit self, from: Vec2, to: Vec2) {

@@ -40,7 +40,7 @@ pub view Controls() {
   <div class="controls glass">
     <Tool control={:dig}><Icon name={icons.shovel}/></Tool>
     <Tool control={:stomp}><Icon name={icons.footprints}/></Tool>
-    <Tool control={:throw} aria-pressed={play.is_aiming} disabled={play.status.snowballs == 0}>
+    <Tool control={:throw} aria-pressed={play.is_aiming} disabled={not play.status.can_throw}>
       <Icon name={icons.crosshair}/>"{play.status.snowballs}"
     </Tool>
     <Tool control={:peek} aria-pressed={play.status.is_peeking}><Icon name={icons.eye}/></Tool>
