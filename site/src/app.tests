@@ -1,4 +1,6 @@
-import test_tabs { BrowserTab, TestColor, becomes_true, css, open_blank_tab, open_tab, wait }
+import test_tabs {
+  BoundingBox, BrowserTab, TestColor, becomes_true, css, open_blank_tab, open_tab, wait,
+}
 
 import shading { Vec2, vec2 }
 import ./family { Family }
@@ -10,10 +12,10 @@ import ./terrain { Terrain }
 
 with test_tabs
 
-fn open_world(address: Str = "/?winter=1") -> BrowserTab {
+fn open_world(address: Str = "/?winter=1", width: Int = 764, height: Int = 480) -> BrowserTab {
   tab = open_blank_tab()
   tab.add_gpu()
-  tab.resize(764, 480)
+  tab.resize(width, height)
   tab.set_frame_rate(5)
   tab.visit(address)
   tab.set_gpu_drawing(false)
@@ -549,4 +551,45 @@ test "the yeti can fetch all three cubs and bring them home" {
   tab.click("Next winter")
   wait(1s)
   expect tab.count(css("dialog")) == 0 and tab.has_text(css("header"), "Six weeks")
+}
+
+// This finds the yeti by its scarf, and measures the rest of it from there. `scale` is in pixels to
+// a cell.
+fn find_yeti(tab: BrowserTab, scale: F64) -> BoundingBox? {
+  canvas = tab.bounding_box(css("canvas"))
+  (across, down) = (scale * 2, scale / 2)
+  for row in reverse 0..(canvas.height / down).to_int_clamped() {
+    for column in 0..(canvas.width / across).to_int_clamped() {
+      (x, y) = (F64(column) * across, F64(row) * down)
+      if not is_red(tab.color_at(css("canvas"), x, y)) { continue }
+      return BoundingBox { x: x - 3 * scale, y: y - 4 * scale, width: 6 * scale, height: 9 * scale }
+    }
+  }
+
+  none
+}
+
+fn expect_whole_yeti(tab: BrowserTab, zoom: F64 = 1) {
+  redraw(tab)
+  tab.set_gpu_drawing(false)
+  canvas = tab.bounding_box(css("canvas"))
+  yeti = find_yeti(tab, max(canvas.width / 191, canvas.height / 135) * zoom)
+    else panic("the yeti is nowhere in the window")
+  expect 0 <= yeti.x <= canvas.width - yeti.width and 0 <= yeti.y <= canvas.height - yeti.height
+  expect not yeti.overlaps(tab.bounding_box(css(".controls")))
+}
+
+test "a winter begins with the whole yeti showing, on a phone that's on its side" {
+  set_time_limit(10m)
+  expect_whole_yeti(open_world(width: 844, height: 330))
+}
+
+test "a standing yeti is still in view once the window has turned tall and narrow" {
+  set_time_limit(10m)
+  tab = open_world()
+  tap(tab, vec2(30, 78))
+  wait(5s)
+  tab.resize(390, 800)
+  wait(1600ms)
+  expect_whole_yeti(tab)
 }
