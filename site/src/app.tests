@@ -593,3 +593,43 @@ test "a standing yeti is still in view once the window has turned tall and narro
   wait(1600ms)
   expect_whole_yeti(tab)
 }
+
+test "a winter begins with the whole yeti showing, in a window of any shape" {
+  set_time_limit(10m)
+  (width, height) = each((320, 320), (480, 320), (320, 900), (2000, 320))
+  tab = open_world(width: width, height: height)
+  expect_whole_yeti(tab)
+  tab.press("n")
+  wait(400ms)
+  expect_whole_yeti(tab)
+}
+
+// The picture ends just under the first spot, and just beside the second.
+test "wherever the yeti stands, it shows whole after each change of window" {
+  set_time_limit(20m)
+  tab = open_world()
+  tap(tab, each(vec2(42, 108), vec2(3, 70)))
+  wait(7s)
+  for (width, height) in [(320, 320), (844, 330), (390, 600)] {
+    tab.resize(width, height)
+    wait(1600ms)
+    expect_whole_yeti(tab)
+  }
+}
+
+test "a view that's dragged away from a standing yeti stays there, even just after a change of window" {
+  set_time_limit(10m)
+  tab = open_world()
+  tap(tab, vec2(14, 84))
+  tab.resize(320, 480)
+  redraw(tab)
+  expect colors_in(tab, 50, 350, 0, 129, 1).any(is_red)
+  tab.set_gpu_drawing(false)
+  tab.point_at(css("canvas"), 300.0, 250.0)
+  tab.pointer_down()
+  tab.point_at(css("canvas"), 20.0, 250.0)
+  tab.pointer_up()
+  wait(4s)
+  redraw(tab)
+  expect not colors_in(tab, 50, 350, 0, 129, 1).any(is_red)
+}
