@@ -72,6 +72,11 @@ An address such as `/?winter=7` always gives the same mountain and weather, for 
 - Proved: with a snowball left, a free yeti throws at once, and a busy one keeps the latest throw for just as long as it digs or stomps. No order spends a snowball without sending it to its spot.
 - Only tested: that the game makes the waiting throw on the very step when the yeti is free, the button, and the aiming.
 
+**The whole yeti shows, clear of the buttons, when a winter begins and when the window changes size.**
+- That goes for any window of 320 by 320 or more. The view finds the yeti at once, and holds it for two seconds. It also keeps it from behind the other panels if there's room, and may pass the picture's edges to do so. It never zooms so close that the yeti wouldn't fit.
+- A player can drag the view away from a standing yeti, even in those two seconds, and it stays there.
+- All of this is only tested.
+
 The proofs are about the game's state, and say nothing of a step that panics, as on an overflow. The making of the weather and the terrain, the yeti's movement, the cubs and the picture are only tested. The page's tests use a software GPU, and it hasn't been run on a real one.
 
 ## The code

@@ -2,12 +2,13 @@
 import browser
 import gpu
 import graphics
-import shading { Vec2 }
+import shading { Vec2, vec2 }
 import url
 import extra/gestures { Motion }
 import ./page/news
 import ./terrain
 import ./weather { Day }
+import ./draw/camera { Rect }
 import ./draw/scene { Scene }
 import ./family { cub_count }
 import ./game { Game, Order, Pit }
@@ -138,8 +139,10 @@ fn play_on_this_gpu(edit game: Game, canvas: HTMLCanvasElement) {
 
 fn pass_input(edit game: Game, edit scene: Scene, canvas: HTMLCanvasElement) {
   graphics.resize_to_display(canvas, most_pixels: 3_000_000)
-  scene.camera.window =
-    shading.vec2(F32(max(canvas.client_width, 1)), F32(max(canvas.client_height, 1)))
+  scene.camera.fit(
+    vec2(F32(max(canvas.client_width, 1)), F32(max(canvas.client_height, 1))),
+    measure_panels(),
+  )
   for input in replace(edit @inputs, []) {
     match input {
       :tap(at) => {
@@ -152,6 +155,17 @@ fn pass_input(edit game: Game, edit scene: Scene, canvas: HTMLCanvasElement) {
   }
 
   if @steering != Vec2.zero() { game.obey(:walk_to(game.yeti.spot + @steering * 5)) }
+}
+
+// These come in the page's order, which ends with the buttons.
+fn measure_panels() -> List<Rect> {
+  document.query_selector_all("main > header, .diary, .pit, .controls").map(panel => {
+    box = panel.get_bounding_client_rect()
+    Rect {
+      top_left: vec2(F32(box.left), F32(box.top)),
+      bottom_right: vec2(F32(box.right), F32(box.bottom)),
+    }
+  })
 }
 
 fn report(edit game: Game, edit scene: Scene) {

@@ -8,20 +8,64 @@ const bottom = 45
 const tallest_view = 135
 const most_zoom = 3
 
-// `window` is the window's size, in CSS pixels.
-pub type Camera { center: Vec2 = vec2(0, -8), zoom: F32 = 1, pub window: Vec2 = vec2(1280, 800) }
+// Whatever its shape and zoom, a window has room for the yeti above the buttons.
+const smallest_view = vec2(14, 24)
+const seeking_seconds = 2
+
+pub data Rect { top_left: Vec2, bottom_right: Vec2 }
+
+fn Rect.moved(self, by: Vec2) -> Rect {
+  Rect { top_left: @top_left + by, bottom_right: @bottom_right + by }
+}
+
+fn Rect.overlaps(self, other: Rect) -> Bool {
+  shared = @bottom_right.min(other.bottom_right) - @top_left.max(other.top_left)
+  shared.x > 0 and shared.y > 0
+}
+
+// The same rectangle, moved no more than it takes to fit in a window of this size.
+fn Rect.within(self, window: Vec2) -> Rect {
+  @moved(Vec2.zero().max(-@top_left).min(window - @bottom_right))
+}
+
+const picture = Rect {
+  top_left: vec2(0, bottom - tallest_view),
+  bottom_right: vec2(far_corner.x, bottom),
+}
+
+// `window` is the window's size, and `panels` are what the page lays over it, in CSS pixels. The
+// view keeps within `bounds`, which pass the picture's edges only as far as `uncover` has needed.
+// `seeking_for` counts down from the start, and from each change of window.
+pub type Camera {
+  center: Vec2 = vec2(0, -8),
+  zoom: F32 = 1,
+  window: Vec2 = vec2(1280, 800),
+  panels: List<Rect> = [],
+  bounds: Rect = picture,
+  seeking_for: F32 = seeking_seconds,
+}
 
 pub fn Camera.new() -> Camera { Camera {} }
 
+pub fn Camera.fit(edit self, window: Vec2, take panels: List<Rect>) {
+  if window != @window { @seeking_for = seeking_seconds }
+  (@window, @panels) = (window, panels)
+}
+
 pub fn Camera.view(self) -> Camera2d {
-  size = @window * (min(far_corner.x / @window.x, tallest_view / @window.y) / @zoom)
-  top_left =
-    (@center - size / 2).max(vec2(0, bottom - tallest_view)).min(vec2(far_corner.x, bottom) - size)
+  pixel = min(far_corner.x / @window.x, tallest_view / @window.y) / @zoom
+  size = @window * max(pixel, max(smallest_view.x / @window.x, smallest_view.y / @window.y))
+  top_left = (@center - size / 2).max(@bounds.top_left).min(@bounds.bottom_right - size)
   Camera2d { top_left, size }
 }
 
 // `at` runs from (0, 0) to (1, 1) across the window.
 pub fn Camera.place_at(self, at: Vec2) -> Vec2 { @view().top_left + at * @view().size }
+
+// This is in CSS pixels from the window's top left corner.
+fn Camera.pixel_of(self, place: Vec2) -> Vec2 {
+  (place - @view().top_left) / @view().size * @window
+}
 
 // Pans and zooms, so that what was under the gesture stays under it.
 pub fn Camera.look(edit self, motion: Motion) {
@@ -29,12 +73,53 @@ pub fn Camera.look(edit self, motion: Motion) {
   held = @place_at(at - vec2(F32(motion.dx), F32(motion.dy)) / @window)
   @zoom = (@zoom * F32(motion.scale)).clamp(1, most_zoom)
   @center = held - (at - 0.5) * @view().size
+  @seeking_for = 0
 }
 
-// Drifts just far enough to keep a place away from the window's edges.
+// The nearest center that keeps a place away from the window's edges.
+fn Camera.center_for(self, place: Vec2) -> Vec2 {
+  slack = @view().size * vec2(0.12, 0.3)
+  @place_at(vec2(0.5, 0.5)).max(place - slack).min(place + slack)
+}
+
 pub fn Camera.keep_in_view(edit self, place: Vec2, seconds: F32) {
-  (center, slack) = (@place_at(vec2(0.5, 0.5)), @view().size * vec2(0.12, 0.3))
-  @center = center.mix(center.max(place - slack).min(place + slack), 1 - exp(-seconds * 3))
+  @center = @place_at(vec2(0.5, 0.5)).mix(@center_for(place), 1 - exp(-seconds * 3))
+}
+
+// Holds a figure in full view for the first seconds in each window, unless the player looks away.
+// `room` is what the figure takes up around its place.
+pub fn Camera.seek(edit self, place: Vec2, room: Rect, seconds: F32) {
+  if @seeking_for <= 0 { return }
+  @seeking_for -= seconds
+  @bounds = picture
+  @center = @center_for(place)
+  @uncover(room.moved(place), copy @panels)
+}
+
+// Moves just far enough to have all of an area in the window, and out from behind the panels. If it
+// can't clear them all, it clears the last.
+fn Camera.uncover(edit self, area: Rect, panels: [Rect]) {
+  seen = Rect { top_left: @pixel_of(area.top_left), bottom_right: @pixel_of(area.bottom_right) }
+  var wanted = seen.within(@window)
+  for panel in panels {
+    if not wanted.overlaps(panel) { continue }
+    is_overhead = panel.top_left.y < @window.y - panel.bottom_right.y
+    drop = if is_overhead {
+      panel.bottom_right.y - wanted.top_left.y
+    } else {
+      panel.top_left.y - wanted.bottom_right.y
+    }
+
+    wanted = wanted.moved(vec2(0, drop)).within(@window)
+  }
+
+  size = @view().size
+  top_left = @place_at((seen.top_left - wanted.top_left) / @window)
+  @center = top_left + size / 2
+  @bounds = Rect {
+    top_left: picture.top_left.min(top_left),
+    bottom_right: picture.bottom_right.max(top_left + size),
+  }
 }
 
 test "a window of any shape shows nothing beyond the picture's sides or bottom" {

@@ -10,6 +10,7 @@ import ../family { Cub }
 import ../game { Game }
 import ../terrain { Terrain }
 import ../yeti { Yeti }
+import ./camera { Rect }
 import ./light { Light }
 import ./shapes { disc, limb, oval }
 
@@ -17,6 +18,9 @@ const ink = rgb(0.02, 0.035, 0.1)
 const skin = rgb(0.14, 0.36, 0.72)
 const cub_scarves = [rgb(1.5, 0.8, 0.02), rgb(0.04, 0.9, 0.15), rgb(0.8, 0.08, 1.3)]
 const red_scarf = rgb(1.2, 0.06, 0.04)
+
+// All that the yeti covers around its place, in any pose.
+pub const yeti_room = Rect { top_left: vec2(-6, -14), bottom_right: vec2(6, 1.5) }
 
 // `place` is the ground under it. `swing` moves its limbs as it walks, `reach` raises its arms by
 // that angle, and `lift` is how far it's above the snow, or below it. `beacon` rings it with its

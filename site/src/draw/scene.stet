@@ -57,9 +57,10 @@ pub fn Scene.follow(edit self, game: Game, seconds: F32) {
   @forest.follow(game, seconds)
   @tracks.follow(seconds)
   @powder.follow(game, @air, seconds)
-  if game.yeti.pose != :standing {
-    @camera.keep_in_view(game.mountain.land.place_of(game.yeti.spot), seconds)
-  }
+
+  place = game.mountain.land.place_of(game.yeti.spot)
+  if game.yeti.pose != :standing { @camera.keep_in_view(place, seconds) }
+  @camera.seek(place, figure.yeti_room, seconds)
 }
 
 pub fn Scene.draw(self, game: Game, canvas: HTMLCanvasElement) {

@@ -13,16 +13,21 @@ import ./surface { Surface, uv_of }
 pub const crack_color = rgb(0.06, 0.16, 0.38)
 pub const snow_color = rgb(0.94, 0.96, 1)
 
-// Each row of cells is one strip of triangles.
+// The view passes the picture's edges if the yeti needs the room, so the ground carries on for this
+// many cells beyond the grid's sides and foot.
+const apron = 1000
+
+// Each row of cells is one strip of triangles, and the apron adds a row and two columns.
 pub fn draw(edit pass: RenderPass, surface: Surface, danger_map: Texture, light: Light) {
   camera = pass.camera
   pass.draw(
     :triangle_strip,
-    grid.width * 2,
-    grid.height - 1,
+    (grid.width + 2) * 2,
+    grid.height,
     :alpha,
     (corner, row) => {
-      spot = vec2(F32(corner / 2), F32(row) + F32(corner % 2))
+      node = vec2(F32(corner / 2) - 1, F32(row) + F32(corner % 2))
+      spot = node + (node - terrain.keep_inside(node)) * apron
       (camera.project(terrain.project(spot, surface.ground.sample(uv_of(spot)).r)), spot)
     },
     (_, spot, _) => color_at(spot, surface, danger_map, light),
