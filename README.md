@@ -7,6 +7,7 @@ Six weeks of made-up weather pile snow on a mountain while you watch. Clear nigh
 | Lead the yeti | Tap the snow, or hold the arrow keys |
 | See the layers underfoot, what a stomp would do, and the marks around | Dig (D) |
 | Set off a slope on purpose | Stomp (S) beside it, or Throw (T) one of the day's three snowballs |
+| Aim a snowball | Tap a slope, or move the crosshair with the arrow keys and press Enter. Escape or Throw again keeps the snowball |
 | See the marks everywhere | Peek (P) |
 | Skip to the next sunrise, or the next mountain | Rest (R), New winter (N) |
 | Look closer | Scroll or pinch, and drag |
@@ -19,11 +20,9 @@ Red stripes mark frost that's too weak for a footstep, and amber dots mark frost
 
 Any other order cuts a rest short. A storm fills in the pits, and their marks go with them. Once the cubs are home, snowballs never run out. After 28 February a new winter begins, whether they're home or not.
 
+While you aim, the arrow keys don't steer the yeti. The crosshair starts at the yeti, keeps three cells inside the mountain's edges, and crosses it either way in about four seconds, with the view following. A view that you've dragged away waits for an arrow key. Enter throws and does nothing else, so an arrow that's still held has to be pressed again to steer. A new winter ends the aiming. Zooming, looking around and reading the diary's past dates need a pointer.
+
 An address such as `/?winter=7` always gives the same mountain and weather, for any number from 0 to 999,999,999.
-
-## Questions for the owner
-
-1. **Should a keyboard be able to do everything?** It can't aim a snowball, zoom, look around, or read the date of a past day's bar in the diary.
 
 ## The rules
 
@@ -74,10 +73,10 @@ An address such as `/?winter=7` always gives the same mountain and weather, for 
 
 **The whole yeti shows, clear of the buttons, when a winter begins and when the window changes size.**
 - That goes for any window of 320 by 320 or more. The view finds the yeti at once, and holds it for two seconds. It also keeps it from behind the other panels if there's room, and may pass the picture's edges to do so. It never zooms so close that the yeti wouldn't fit.
-- A player can drag the view away from a standing yeti, even in those two seconds, and it stays there.
+- A player can drag the view away from a standing yeti, even in those two seconds, and it stays there. Moving the crosshair takes the view away too.
 - All of this is only tested.
 
-The proofs are about the game's state, and say nothing of a step that panics, as on an overflow. The making of the weather and the terrain, the yeti's movement, the cubs and the picture are only tested. The page's tests use a software GPU, and it hasn't been run on a real one.
+The proofs are about the game's state, and say nothing of a step that panics, as on an overflow. The making of the weather and the terrain, the yeti's movement, the cubs, the keys and the picture are only tested. The page's tests use a software GPU, and it hasn't been run on a real one.
 
 ## The code
 

@@ -13,6 +13,8 @@
 html, body { margin: 0; height: 100%; overflow: hidden; background: #1a2145; }
 canvas { position: fixed; inset: 0; width: 100%; height: 100%; touch-action: none; cursor: pointer; }
 canvas.aiming { cursor: crosshair; }
+.crosshair { position: fixed; translate: -50% -50%; pointer-events: none; color: #e8241a; }
+.crosshair svg { display: block; width: 36px; height: 36px; filter: drop-shadow(0 0 1px white) drop-shadow(0 0 1px white); }
 .glass { position: fixed; color: #f2f6ff; background: rgb(12 20 46 / 0.86); border-radius: 14px; }
 .alert { position: fixed; inset: 45% 1rem auto; justify-content: center; }
 .toasts { --toasts-inset: 0.75rem 22rem auto auto; }

@@ -1,5 +1,6 @@
 // The page, which passes the pointer and the keys to the game.
 import browser
+import icons { Icon }
 import shading { vec2 }
 import extra/gestures
 import widgets/toasts
@@ -15,7 +16,7 @@ var pointers = gestures.Pointers()
 var held_keys = Set<Text>()
 
 live hint: Text = if play.is_aiming {
-  "Tap the slope that the snowball should hit."
+  "Tap the slope that the snowball should hit. Or aim with the arrow keys: Enter throws, Escape cancels."
 } else if play.status.is_rushing {
   "Six weeks of weather are piling up. Watch where the frost glitters, or tap to set out."
 } else if play.status.cubs_stranded > 0 {
@@ -28,7 +29,7 @@ live hint: Text = if play.is_aiming {
 
 fn lift(event: PointerEvent) {
   if not @pointers.lift(event) { return }
-  play.send(:tap(vec2(F32(event.x / max(event.width, 1.0)), F32(event.y / max(event.height, 1.0)))))
+  play.tap(vec2(F32(event.x / max(event.width, 1.0)), F32(event.y / max(event.height, 1.0))))
 }
 
 fn hold(event: KeyEvent, is_down: Bool) {
@@ -41,20 +42,46 @@ fn pull(key: Str) -> F32 {
   if @held_keys.has(key) { 1 } else { 0 }
 }
 
+fn release_arrows() {
+  @held_keys = Set()
+  play.steer(vec2(0, 0))
+}
+
 // A key that's let go in another window is never reported.
 task release_keys {
   loop {
     await Window.wait_for(["blur"])
-    @held_keys = Set()
-    play.steer(vec2(0, 0))
+    release_arrows()
   }
+}
+
+// An Enter that throws does nothing else. It doesn't press the button that has the focus, or hand
+// the yeti an arrow key that was moving the crosshair. One that's still held from pressing Throw
+// doesn't count.
+fn press_enter(event: KeyEvent) {
+  if event.repeat or not play.is_aiming { return }
+  event.prevent_default()
+  release_arrows()
+  play.throw_at_crosshair()
+}
+
+// A tooltip, such as Throw's own, would keep Escape from the page's handlers.
+fn listen_for_escape() {
+  window.on_keydown(
+    key => if key.key == "Escape" and document.query_selector("dialog") is none {
+      play.stop_aiming()
+    },
+    capture: true,
+  )
 }
 
 view Page() {
   <main
     class="dark"
+    on.mount={listen_for_escape()}
     on.keydown={
       hold(event, true)
+      if event.key == "Enter" { press_enter(event) }
       controls.press(event)
     }
     on.keyup={hold(event, false)}
@@ -79,6 +106,11 @@ view Page() {
       <PitWall pit={pit} is_on_left={play.status.is_past_halfway}/>
     }
     <Controls/>
+    if play.is_aiming and play.crosshair_pixel is some(at) {
+      <div class="crosshair" style.left="{at.x}px" style.top="{at.y}px">
+        <Icon name={icons.crosshair}/>
+      </div>
+    }
     if play.status.cubs_home == cub_count { <Homecoming tumbles={play.status.tumbles}/> }
     <toasts.ToastList/>
     <tooltips.Tooltips/>

@@ -1,11 +1,12 @@
 import test_tabs {
-  BoundingBox, BrowserTab, TestColor, becomes_true, css, open_blank_tab, open_tab, wait,
+  BoundingBox, BrowserTab, TestColor, becomes_true, css, open_blank_tab, open_tab, role, wait,
 }
 
 import shading { Vec2, vec2 }
 import ./family { Family }
 import ./game { Game, set_out }
 import ./mountain { Mountain }
+import ./page/news
 import ./rules/grid
 import ./weather
 import ./terrain { Terrain }
@@ -204,6 +205,10 @@ test "the help opens from the keyboard, and closes" {
   tab.press("?")
   expect tab.has_text(css("dialog"), "rock is the safest footing")
   expect tab.has_text(css("dialog"), "Unmarked snow can break too")
+  expect tab.has_text(
+    css("dialog"),
+    "move the crosshair with the arrow keys and press Enter. Escape",
+  )
   tab.click("Got it")
   expect tab.count(css("dialog")) == 0
 }
@@ -383,7 +388,9 @@ test "a snowball flies, and cracks the slope that it hits" {
   expect tab.has_text(css(".toasts"), "The snow holds.")
 
   tab.click("Throw")
-  expect tab.is_visible("Tap the slope that the snowball should hit.")
+  expect tab.is_visible(
+    "Tap the slope that the snowball should hit. Or aim with the arrow keys: Enter throws, Escape cancels."
+  )
   tap(tab, vec2(88, 20))
   wait(3s)
   expect tab.has_text(css(".toasts"), "Avalanche!")
@@ -421,6 +428,11 @@ test "a slide ends the aiming, and Throw is disabled until the yeti is free" {
   expect not is_aiming(tab) and tab.is_disabled("Throw")
   tab.press("t")
   expect not is_aiming(tab)
+
+  // The disabled button had the focus, and mustn't take the keys with it.
+  tab.press("p")
+  wait(200ms)
+  expect tab.attribute("Peek", "aria-pressed") == "true"
 
   expect becomes_true(15s, () => tab.is_enabled("Throw"))
   expect not is_aiming(tab) and tab.has_text("Throw", "3")
@@ -617,6 +629,13 @@ test "wherever the yeti stands, it shows whole after each change of window" {
   }
 }
 
+fn drag_left(tab: BrowserTab) {
+  tab.point_at(css("canvas"), 300.0, 250.0)
+  tab.pointer_down()
+  tab.point_at(css("canvas"), 20.0, 250.0)
+  tab.pointer_up()
+}
+
 test "a view that's dragged away from a standing yeti stays there, even just after a change of window" {
   set_time_limit(10m)
   tab = open_world()
@@ -625,11 +644,165 @@ test "a view that's dragged away from a standing yeti stays there, even just aft
   redraw(tab)
   expect colors_in(tab, 50, 350, 0, 129, 1).any(is_red)
   tab.set_gpu_drawing(false)
-  tab.point_at(css("canvas"), 300.0, 250.0)
-  tab.pointer_down()
-  tab.point_at(css("canvas"), 20.0, 250.0)
-  tab.pointer_up()
+  drag_left(tab)
   wait(4s)
   redraw(tab)
   expect not colors_in(tab, 50, 350, 0, 129, 1).any(is_red)
+}
+
+fn hold_key(tab: BrowserTab, key: Str, time: Duration) {
+  tab.key_down(key)
+  wait(time)
+  tab.key_up(key)
+}
+
+fn crosshair_is_at(tab: BrowserTab, spot: Vec2) -> Bool {
+  (box, (x, y)) = (tab.bounding_box(css(".crosshair")), pixel_of(spot))
+  (box.x + box.width / 2 - F64(x)).abs() < 3 and (box.y + box.height / 2 - F64(y)).abs() < 3
+}
+
+test "the arrow keys move a crosshair and not the yeti, and Enter throws at it" {
+  set_time_limit(10m)
+  tab = open_world()
+  walk_to(tab, vec2(14, 84))
+  tab.press("t")
+  wait(200ms)
+  expect crosshair_is_at(tab, vec2(14, 84))
+  hold_key(tab, "right", 1s)
+  expect crosshair_is_at(tab, vec2(61.75, 84))
+  hold_key(tab, "up", 600ms)
+  target = vec2(61.75, 67.35)
+  expect crosshair_is_at(tab, target)
+  tab.press("enter")
+  expect not is_aiming(tab) and tab.count(css(".crosshair")) == 0
+
+  var twin = game.walk_to(vec2(14, 84))
+  twin.obey(:throw_at(target))
+  expect game.run(edit twin, 5).filter_map(news.headline) is [told]
+    and told != "The snow holds."
+    and becomes_true(5s, () => tab.has_text(css(".toasts"), told))
+  expect tab.has_text("Throw", "2")
+
+  // It's too dark to find the scarf, but a new crosshair shows where the yeti is.
+  tab.press("t")
+  wait(200ms)
+  expect crosshair_is_at(tab, vec2(14, 84))
+}
+
+test "Escape or Throw again keeps the snowball, and gives the arrow keys back to the yeti" {
+  set_time_limit(10m)
+  tab = open_world()
+  tap(tab, vec2(14, 84))
+  tab.click("Throw")
+  hold_key(tab, "right", 1s)
+
+  // Escape in the help only closes that.
+  tab.press("?")
+  tab.press("escape")
+  expect tab.count(css("dialog")) == 0 and is_aiming(tab)
+
+  tab.hover("Peek")
+  wait(1s)
+  expect tab.is_visible(role(:tooltip))
+  tab.press(each("escape", "t"))
+  expect not is_aiming(tab) and tab.count(css(".crosshair")) == 0
+  hold_key(tab, "left", 3s)
+  expect tab.has_text("Throw", "3")
+  tab.press("t")
+  wait(200ms)
+  expect crosshair_is_at(tab, vec2(3, 84))
+}
+
+test "an Enter that throws presses no button, however long it's held, and sets no yeti walking" {
+  set_time_limit(10m)
+  tab = open_world()
+  tab.focus(each("Throw", "Dig"))
+  tab.press("t")
+  tab.key_down("right")
+  wait(200ms)
+  tab.key_down("enter")
+  for _ in 0..9 {
+    wait(200ms)
+    tab.key_repeat("enter")
+    expect not is_aiming(tab)
+  }
+
+  tab.key_up("enter")
+  tab.key_up("right")
+  expect tab.has_text("Throw", "2") and tab.count(css(".pit")) == 0
+
+  // Otherwise Enter still presses a button, and holding it there doesn't throw.
+  tab.focus("Throw")
+  tab.key_down("enter")
+  tab.key_repeat("enter")
+  wait(200ms)
+  expect tab.has_text("Throw", "2") and crosshair_is_at(tab, vec2(14, 84))
+}
+
+test "aiming stops a yeti that an arrow key was steering" {
+  set_time_limit(10m)
+  tab = open_world()
+  tab.key_down("up")
+  wait(1s)
+  tab.press("t")
+  tab.key_up("up")
+  wait(200ms)
+  stopped = tab.bounding_box(css(".crosshair"))
+  wait(2s)
+  tab.press("t")
+  tab.press("t")
+  wait(200ms)
+  expect tab.bounding_box(css(".crosshair")) == stopped
+}
+
+test "the crosshair stays on the mountain, and crosses a quarter of it each second" {
+  set_time_limit(10m)
+  tab = open_world()
+  tab.press("t")
+  hold_key(tab, "up", 5s)
+  hold_key(tab, "down", 3s)
+  hold_key(tab, "left", 2s)
+  hold_key(tab, "right", 3s)
+  expect crosshair_is_at(tab, vec2(3, 3) + terrain.far_corner * 0.75)
+}
+
+fn crosshair_shows(tab: BrowserTab) -> Bool {
+  (box, canvas) = (tab.bounding_box(css(".crosshair")), tab.bounding_box(css("canvas")))
+  0 <= box.x <= canvas.width - box.width and 0 <= box.y <= canvas.height - box.height
+}
+
+test "the view follows the crosshair to every edge, and not a yeti that's still walking" {
+  set_time_limit(10m)
+  tab = open_world()
+  tap(tab, vec2(188, 100))
+  tab.resize(390, 400)
+  tab.press("t")
+  for key in ["right", "up", "left", "down"] {
+    tab.key_down(key)
+    for tick in 0..26 {
+      if tick == 21 { tab.key_up(key) }
+      wait(200ms)
+      expect crosshair_shows(tab)
+    }
+  }
+}
+
+test "a new crosshair brings back a view that the last one took away, but not one that's dragged" {
+  set_time_limit(10m)
+  tab = open_world(width: 320, height: 480)
+  tab.press("t")
+  hold_key(tab, "right", 3s)
+  tab.press("enter")
+  wait(1s)
+  tab.press("t")
+  wait(200ms)
+  expect crosshair_shows(tab)
+
+  drag_left(tab)
+  tab.press("t")
+  tab.press("t")
+  wait(1s)
+  expect not crosshair_shows(tab)
+  hold_key(tab, "up", 200ms)
+  expect crosshair_shows(tab)
 }

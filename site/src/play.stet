@@ -15,9 +15,12 @@ import ./game { Game, Order, Pit }
 
 const step_seconds = 1.0 / 60.0
 
+// How long the crosshair takes to cross the mountain, either way.
+const crossing_seconds = 4
+
 // What the player has done since the last frame. A tap runs from (0, 0) to (1, 1) across the
 // window.
-pub type Input = tap(at: Vec2) | look(Motion) | order(Order)
+pub type Input = tap(at: Vec2, is_throw: Bool) | look(Motion) | order(Order)
 
 // What the page shows of the game.
 pub data Status {
@@ -50,13 +53,19 @@ fn Status.of(game: Game) -> Status {
 
 pub var status = Status {}
 pub var winter: List<Day> = []
-pub var is_aiming = false
 pub var has_gpu: Bool? = none
 pub var seed = first_seed()
 var gpus_found = 0
 var screen: HTMLCanvasElement? = none
 var inputs: List<Input> = []
 var steering = Vec2.zero()
+var yeti_spot = Vec2.zero()
+var crosshair: Vec2? = none
+
+// Where the last frame had the crosshair, in CSS pixels.
+pub var crosshair_pixel: Vec2? = none
+
+pub live is_aiming = @crosshair is not none
 
 // An address such as /?winter=7 always gives the same mountain and weather.
 fn first_seed() -> Int {
@@ -71,14 +80,28 @@ pub fn send(input: Input) {
   if @has_gpu == true { @inputs.push(input) }
 }
 
-// The yeti keeps walking in this direction until it's zero.
+pub fn tap(at: Vec2) {
+  if @has_gpu == true { send(:tap(at, @crosshair.take() is not none)) }
+}
+
+// The yeti keeps moving in this direction until it's zero, or while aiming, the crosshair does.
 pub fn steer(direction: Vec2) {
-  if direction != @steering { send(:order(:halt)) }
+  if direction != @steering and not @is_aiming { send(:order(:halt)) }
   @steering = direction
 }
 
-// While the yeti is aiming, the next tap throws a snowball.
-pub fn toggle_aim() { @is_aiming = not @is_aiming and @status.can_throw }
+// While the player is aiming, the next tap throws a snowball.
+pub fn toggle_aim() {
+  if @is_aiming or not @status.can_throw { return stop_aiming() }
+  if @steering != Vec2.zero() { send(:order(:halt)) }
+  @crosshair = @yeti_spot
+}
+
+pub fn stop_aiming() { @crosshair = none }
+
+pub fn throw_at_crosshair() {
+  if @has_gpu == true and @crosshair.take() is some(spot) { send(:order(:throw_at(spot))) }
+}
 
 pub fn next_winter() { @seed += 1 }
 
@@ -102,7 +125,8 @@ task play_winter {
   restart on @seed
 
   var game = Game(@seed)
-  @winter = game.mountain.winter
+  (@winter, @yeti_spot) = (game.mountain.winter, game.yeti.spot)
+  stop_aiming()
   loop {
     _ = await Window.next_frame()
     if @has_gpu == true { await play_on_this_gpu(edit game, canvas) }
@@ -128,7 +152,10 @@ fn play_on_this_gpu(edit game: Game, canvas: HTMLCanvasElement) {
     }
 
     report(edit game, edit scene)
-    scene.follow(game, F32(seconds))
+    move_crosshair(game, edit scene, F32(seconds))
+    scene.follow(game, not (@is_aiming and scene.camera.is_on_crosshair), F32(seconds))
+    @crosshair_pixel =
+      @crosshair.map(spot => scene.camera.pixel_of(game.mountain.land.place_of(spot)))
     scene.draw(game, canvas)
     if game.season.is_over() {
       news.tell("Spring has come and gone, and a new winter begins.")
@@ -145,16 +172,30 @@ fn pass_input(edit game: Game, edit scene: Scene, canvas: HTMLCanvasElement) {
   )
   for input in replace(edit @inputs, []) {
     match input {
-      :tap(at) => {
+      :tap(at, is_throw) => {
         spot = game.mountain.land.spot_at(scene.camera.place_at(at))
-        game.obey(if replace(edit @is_aiming, false) { :throw_at(spot) } else { :walk_to(spot) })
+        game.obey(if is_throw { :throw_at(spot) } else { :walk_to(spot) })
       }
       :look(motion) => scene.camera.look(motion)
       :order(order) => game.obey(order)
     }
   }
 
-  if @steering != Vec2.zero() { game.obey(:walk_to(game.yeti.spot + @steering * 5)) }
+  if @steering != Vec2.zero() and not @is_aiming {
+    game.obey(:walk_to(game.yeti.spot + @steering * 5))
+  }
+}
+
+// The view waits for an arrow key, so that a player who has dragged it to a slope can tap there.
+fn move_crosshair(game: Game, edit scene: Scene, seconds: F32) {
+  if @steering == Vec2.zero() and not scene.camera.is_on_crosshair { return }
+  from = @crosshair else return
+  spot = terrain.keep_inside(
+    from + @steering * terrain.far_corner * (seconds / crossing_seconds),
+    margin: 3,
+  )
+  @crosshair = spot
+  scene.camera.follow_crosshair(game.mountain.land.place_of(spot), seconds)
 }
 
 // These come in the page's order, which ends with the buttons.
@@ -170,7 +211,8 @@ fn measure_panels() -> List<Rect> {
 
 fn report(edit game: Game, edit scene: Scene) {
   if @status != Status.of(game) { @status = Status.of(game) }
-  if not game.can_throw() { @is_aiming = false }
+  @yeti_spot = game.yeti.spot
+  if not game.can_throw() { stop_aiming() }
   for event in game.take_events() {
     scene.notice(event, game)
     if news.headline(event) is some(text) { news.tell(text) }

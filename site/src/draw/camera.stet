@@ -11,6 +11,7 @@ const most_zoom = 3
 // Whatever its shape and zoom, a window has room for the yeti above the buttons.
 const smallest_view = vec2(14, 24)
 const seeking_seconds = 2
+const crosshair_pixels = 40
 
 pub data Rect { top_left: Vec2, bottom_right: Vec2 }
 
@@ -35,7 +36,8 @@ const picture = Rect {
 
 // `window` is the window's size, and `panels` are what the page lays over it, in CSS pixels. The
 // view keeps within `bounds`, which pass the picture's edges only as far as `uncover` has needed.
-// `seeking_for` counts down from the start, and from each change of window.
+// `seeking_for` counts down from the start, and from each change of window. `is_on_crosshair` says
+// that the crosshair was the last thing to move the view.
 pub type Camera {
   center: Vec2 = vec2(0, -8),
   zoom: F32 = 1,
@@ -43,12 +45,13 @@ pub type Camera {
   panels: List<Rect> = [],
   bounds: Rect = picture,
   seeking_for: F32 = seeking_seconds,
+  pub readonly is_on_crosshair: Bool = false,
 }
 
 pub fn Camera.new() -> Camera { Camera {} }
 
 pub fn Camera.fit(edit self, window: Vec2, take panels: List<Rect>) {
-  if window != @window { @seeking_for = seeking_seconds }
+  if window != @window { (@seeking_for, @is_on_crosshair) = (seeking_seconds, false) }
   (@window, @panels) = (window, panels)
 }
 
@@ -63,7 +66,7 @@ pub fn Camera.view(self) -> Camera2d {
 pub fn Camera.place_at(self, at: Vec2) -> Vec2 { @view().top_left + at * @view().size }
 
 // This is in CSS pixels from the window's top left corner.
-fn Camera.pixel_of(self, place: Vec2) -> Vec2 {
+pub fn Camera.pixel_of(self, place: Vec2) -> Vec2 {
   (place - @view().top_left) / @view().size * @window
 }
 
@@ -73,7 +76,7 @@ pub fn Camera.look(edit self, motion: Motion) {
   held = @place_at(at - vec2(F32(motion.dx), F32(motion.dy)) / @window)
   @zoom = (@zoom * F32(motion.scale)).clamp(1, most_zoom)
   @center = held - (at - 0.5) * @view().size
-  @seeking_for = 0
+  (@seeking_for, @is_on_crosshair) = (0, false)
 }
 
 // The nearest center that keeps a place away from the window's edges.
@@ -84,6 +87,15 @@ fn Camera.center_for(self, place: Vec2) -> Vec2 {
 
 pub fn Camera.keep_in_view(edit self, place: Vec2, seconds: F32) {
   @center = @place_at(vec2(0.5, 0.5)).mix(@center_for(place), 1 - exp(-seconds * 3))
+  @is_on_crosshair = false
+}
+
+// The crosshair is too fast for a drift alone to keep it in the window.
+pub fn Camera.follow_crosshair(edit self, place: Vec2, seconds: F32) {
+  @keep_in_view(place, seconds)
+  (@seeking_for, @is_on_crosshair) = (0, true)
+  half = @view().size / @window * (crosshair_pixels / 2)
+  @uncover(Rect { top_left: place - half, bottom_right: place + half }, [])
 }
 
 // Holds a figure in full view for the first seconds in each window, unless the player looks away.

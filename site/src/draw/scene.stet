@@ -42,7 +42,7 @@ pub fn Scene.notice(edit self, event: Event, game: Game) {
 }
 
 // Catches up with the game, once for each frame.
-pub fn Scene.follow(edit self, game: Game, seconds: F32) {
+pub fn Scene.follow(edit self, game: Game, follows_yeti: Bool, seconds: F32) {
   // A lived day's weather builds through the morning, and clears in time for the sunset.
   hour = game.season.hour
   intensity = if game.season.is_rushing() {
@@ -59,7 +59,7 @@ pub fn Scene.follow(edit self, game: Game, seconds: F32) {
   @powder.follow(game, @air, seconds)
 
   place = game.mountain.land.place_of(game.yeti.spot)
-  if game.yeti.pose != :standing { @camera.keep_in_view(place, seconds) }
+  if follows_yeti and game.yeti.pose != :standing { @camera.keep_in_view(place, seconds) }
   @camera.seek(place, figure.yeti_room, seconds)
 }
 

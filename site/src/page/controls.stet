@@ -72,6 +72,10 @@ view Help() {
       "Tap the snow or hold the arrow keys to lead the yeti. Scroll or pinch to zoom, and drag to look around."
     </p>
     <p>
+      "After Throw, tap a slope, or move the crosshair with the arrow keys and press Enter. "
+      "Escape or Throw again keeps the snowball."
+    </p>
+    <p>
       "Cold, clear nights leave glittering frost, and storms bury it. One footstep can crack it "
       "weeks later. Wind strips the ridges and loads the gullies, so rock is the safest footing."
     </p>
