@@ -125,7 +125,7 @@ pub fn Game.new(seed: Int) -> Game {
 
 pub fn Game.day(self) -> Day { @mountain.winter[@season.day] }
 
-pub fn Game.is_still(self) -> Bool { @avalanche.is_still() and @blows.is_empty() }
+fn Game.is_still(self) -> Bool { @avalanche.is_still() and @blows.is_empty() }
 
 pub fn Game.can_throw(self) -> Bool { @snowballs.left > 0 and not @yeti.is_caught() }
 
@@ -228,6 +228,11 @@ pub fn Game.step(edit self, seconds: F32) {
 
   // No footstep, stomp or snowball is lost, none strikes twice, and they keep their order.
   claim has_struck_in_turn(old @blows + blows_dealt(old self, self), self)
+
+  // Nothing else in a step, such as the morning's refill, takes a snowball out of the air.
+  claim @snowballs.flying.size
+      + blows_dealt(old self, self).count(blow => blow.reach == snowball_reach)
+    >= old @snowballs.flying.size
 
   // A throw waits just as long as the yeti digs or stomps.
   claim identical(
@@ -355,17 +360,16 @@ fn Game.move_snowballs(edit self, seconds: F32) {
         and has_dealt(old self, self, :thump(spot, snowball_reach))
     }
 
+  claim identical(@avalanche, old @avalanche)
+
   @snowballs.fly(seconds)
   if @snowballs.take_landed() is some(spot) { @thump(spot, snowball_reach) }
 }
 
 fn Game.move_yeti(edit self, seconds: F32) {
-  // Digging never cracks or moves any snow.
-  claim if old @yeti.pose == :digging {
-    identical(@mountain, old @mountain)
-      and identical(@avalanche, old @avalanche)
-      and identical(@blows, old @blows)
-  }
+  // The yeti cracks and moves snow only by its blows, and digging deals none.
+  claim identical(@mountain, old @mountain) and identical(@avalanche, old @avalanche)
+  claim if old @yeti.pose == :digging { identical(@blows, old @blows) }
 
   // Whatever is cracking, a stomp deals the very blow that the pit forecast, and each new stride
   // weighs on its own cell.
