@@ -22,7 +22,20 @@ Any other order cuts a rest short. A storm fills in the pits, and their marks go
 
 While you aim, the arrow keys don't steer the yeti. The crosshair starts at the yeti, keeps three cells inside the mountain's edges, and crosses it either way in about four seconds, with the view following. A view that you've dragged away waits for an arrow key. Enter throws and does nothing else, so an arrow that's still held has to be pressed again to steer. A new winter ends the aiming. Zooming, looking around and reading the diary's past dates need a pointer.
 
-An address such as `/?winter=7` always gives the same mountain and weather, for any number from 0 to 999,999,999.
+An address such as `/?winter=7` always gives the same mountain and weather, for any number from 0 to 999,999,999, after which comes 0 again.
+
+## A rescue, and free play
+
+The page opens on a rescue, which can be lost. Free play, at an address such as `/?winter=7&play=free`, has all three cubs out at once, and no hearts, deadlines or bests. A button in Help starts this winter afresh in the other kind. New winter keeps the kind, and the address always gives the present winter and kind. These rules are a rescue's alone:
+
+- **One cub at a time.** The left cub turns up at sunrise on 10 February, the right one on the 14th, and the middle one on the 18th. Each must be home before sunrise four days later. With no cub out, Rest lasts until the next one's sunrise, at three seconds a day.
+- **Three hearts.** The yeti loses one each time it's swept away, and never regains any. No slide can catch it within seven cells of the cave, though one that has caught it elsewhere may carry it there.
+- **Only what the yeti has learned.** Peek is disabled. A snowball that's aimed more than 40 cells away lands at 40, on the same line, and a ring shows that reach while you aim.
+- **The end.** It's won when the third cub gets home, and lost at the third tumble or when a cub's time runs out. A win gives the hearts left, and the hours that the cubs were out since their sunrises, added up and then rounded down. The calendar stands still behind that dialog, while slides finish.
+- **Stay and play,** or closing the dialog, goes on in free play, and the address says so. Each cub that isn't home is then on the ridge where it last waited, or on its usual one. The next winter is a rescue again.
+- **The best.** The browser keeps each winter's best win: most hearts, then fewest hours. A tie isn't a new best. If bests can't be read or saved, the game plays on without them.
+
+In both kinds, in any window of 320 by 320 or more, the winter's number shows, and news never covers the pit's verdict. An arrow points to each stranded cub, and to the cave while a cub follows, whenever that's off the screen or behind a panel. The pit highlights each frost that its verdict names, unless that frost is missing or already crushed there.
 
 ## The rules
 
