@@ -11,7 +11,11 @@ const greeting_distance = 7
 const following_gap = 5.5
 const cub_speed = 11
 
-pub type Plight = stranded | following | home
+// The cubs are listed from left to right, and a rescue takes them in this order.
+const turns = [0, 2, 1]
+
+// An absent cub is nowhere on the mountain yet.
+pub type Plight = absent | stranded | following | home
 
 // `perch` is where it goes when it has nobody to follow.
 pub data Cub {
@@ -24,10 +28,10 @@ pub data Cub {
 
 pub type Family { pub readonly cubs: List<Cub>, pub readonly cave: Vec2 }
 
-pub fn Family.new(land: Terrain) -> Family {
+pub fn Family.new(land: Terrain, plight: Plight = :stranded) -> Family {
   perches = [vec2(36, 34), vec2(86, 14), vec2(134, 30)].map(spot => ridge_near(spot, land))
   Family {
-    cubs: perches.map(perch => Cub { spot: perch, perch }),
+    cubs: perches.map(perch => Cub { spot: perch, perch, plight }),
     cave: ridge_near(vec2(176, 18), land),
   }
 }
@@ -39,6 +43,18 @@ fn ridge_near(spot: Vec2, land: Terrain) -> Vec2 {
 }
 
 pub fn Family.count(self, plight: Plight) -> Int { @cubs.count(cub => cub.plight == plight) }
+
+pub fn Family.turn_up(edit self, turn: Int) {
+  edit cub = @cubs[turns[turn]]
+  if cub.plight == :absent { cub.plight = :stranded }
+}
+
+// Puts every cub that isn't home on its ridge.
+pub fn Family.strand(edit self) {
+  for edit cub in @cubs {
+    if cub.plight != :home { (cub.plight, cub.spot) = (:stranded, cub.perch) }
+  }
+}
 
 pub fn Family.step(edit self, yeti: Yeti, land: Terrain, seconds: F32) {
   var leader = yeti.spot

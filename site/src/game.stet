@@ -6,6 +6,7 @@ import ./mountain { Mountain }
 import ./rules/column { is_topped }
 import ./rules/grid { Cell, cell_count }
 import ./rules/pit { Band }
+import ./rules/rescue { Rescue }
 import ./season { Season }
 import ./snowballs { Snowballs, has_thrown }
 import ./terrain
@@ -23,8 +24,14 @@ const snowball_reach = 4
 // A pit tells the yeti about the snow this far around it.
 pub const pit_reach = 26
 
+// In a rescue, no slide can catch the yeti this close to the cave.
+const shelter_reach = 7
+
 // Sliding snow changes at every step, and a forecast is too slow to make that often.
 const seconds_between_forecasts = 0.5
+
+// A rescue can be lost, and free play can't.
+pub type Kind = rescue | free
 
 // The lightest load that a cell's own frost can't bear: none of them, a stomp or a footstep. A
 // stomp on a solid cell may still crack a weaker one nearby, and that crack may run back under it.
@@ -72,6 +79,7 @@ spec fn is_news_of(event: Event, frost_day: Int) -> Bool {
 // latest snow has to slide under its own weight. `is_answer_due` says that a stomp or a snowball
 // began the running crack, which is then news however small it is. `blows` are waiting for that
 // crack to stop, with the oldest first. `next_throw` waits while the yeti digs or stomps.
+// `rescue` is none in free play.
 pub type Game {
   pub readonly seed: Int,
   pub readonly mountain: Mountain,
@@ -79,6 +87,7 @@ pub type Game {
   pub readonly avalanche: Avalanche = Avalanche(),
   pub readonly yeti: Yeti = Yeti(trailhead),
   pub readonly family: Family,
+  pub readonly rescue: Rescue? = none,
   pub readonly snowballs: Snowballs = Snowballs(),
   pub readonly tumbles: Int = 0,
   pub readonly revision: Int = 0,
@@ -118,9 +127,22 @@ pub type Game {
       or (@revision == old @revision and identical(@mountain, old @mountain))
   }
 
-pub fn Game.new(seed: Int) -> Game {
+pub fn Game.new(seed: Int, kind: Kind = :free) -> Game {
   mountain = Mountain(seed)
-  Game { seed, family: Family(mountain.land), mountain }
+  match kind {
+    :rescue => Game { seed, family: Family(mountain.land, :absent), rescue: Rescue(), mountain }
+    :free => Game { seed, family: Family(mountain.land), mountain }
+  }
+}
+
+pub fn Game.has_ended(self) -> Bool { @rescue?.outcome is not none }
+
+// Goes on from a rescue that has ended, on the snow as it lies.
+pub fn Game.play_freely(edit self) {
+  if not @has_ended() { return }
+  @rescue = none
+  @family.strand()
+  @season.wake()
 }
 
 pub fn Game.day(self) -> Day { @mountain.winter[@season.day] }
@@ -252,8 +274,10 @@ pub fn Game.step(edit self, seconds: F32) {
     last.spot == @yeti.spot and last.is_true_of(@mountain)
   }
 
+  // The calendar stops with a rescue, or spring would come and take its result away unread.
   yesterday = @season.day
-  @season.step(seconds)
+  if not @has_ended() { @season.step(seconds) }
+  @call_cub()
   if @season.day != yesterday or @family.count(:home) == family.cub_count { @snowballs.refill() }
   @bring_weather()
   @slide_by_itself()
@@ -268,8 +292,22 @@ pub fn Game.step(edit self, seconds: F32) {
   spec line = @blows
   @strike_blows()
   prove identical(line, old @blows + blows_dealt(old self, self))
-  @family.step(@yeti, @mountain.land, seconds)
+  @move_family(seconds)
   @read_pit(seconds)
+}
+
+fn Game.call_cub(edit self) {
+  if edit @rescue is some(rescue) {
+    rescue.pass_time(@season.now())
+    if rescue.is_cub_out(@season.day) { @family.turn_up(rescue.homecomings.size) }
+  }
+}
+
+fn Game.move_family(edit self, seconds: F32) {
+  @family.step(@yeti, @mountain.land, seconds)
+  if edit @rescue is some(rescue) and @family.count(:home) > rescue.homecomings.size {
+    rescue.bring_home(@season.now())
+  }
 }
 
 fn Game.bring_weather(edit self) {
@@ -366,6 +404,13 @@ fn Game.move_snowballs(edit self, seconds: F32) {
   if @snowballs.take_landed() is some(spot) { @thump(spot, snowball_reach) }
 }
 
+// A yeti that's already caught is carried on past the cave, as past anywhere else.
+fn Game.is_sheltered(self) -> Bool {
+  @rescue is not none
+    and not @yeti.is_caught()
+    and (@yeti.spot - @family.cave).length() <= shelter_reach
+}
+
 fn Game.move_yeti(edit self, seconds: F32) {
   // The yeti cracks and moves snow only by its blows, and digging deals none.
   claim identical(@mountain, old @mountain) and identical(@avalanche, old @avalanche)
@@ -381,7 +426,8 @@ fn Game.move_yeti(edit self, seconds: F32) {
     identical(@blows, old @blows)
   }
 
-  deed = @yeti.step(@mountain.land, @avalanche.flow_at(@yeti.spot), seconds) else return
+  flow = if @is_sheltered() { none } else { @avalanche.flow_at(@yeti.spot) }
+  deed = @yeti.step(@mountain.land, flow, seconds) else return
   match deed {
     :stepped => {
       @events.push(:footstep(@yeti.spot))
@@ -392,6 +438,7 @@ fn Game.move_yeti(edit self, seconds: F32) {
     :fell => {
       @events.push(:swept_away)
       @tumbles += 1
+      if edit @rescue is some(rescue) { rescue.lose_heart() }
     }
   }
 }

@@ -1,5 +1,7 @@
 import random
+import ./family { Plight }
 import ./rules/column
+import ./rules/rescue { Win }
 
 pub fn run(edit game: Game, seconds: Int) -> List<Event> {
   for _ in 0..seconds * 60 { game.step(1.0 / 60.0) }
@@ -380,4 +382,144 @@ test "every throw flies as soon as the yeti is free, unless it's replaced or the
   }
 
   expect put_off >= 20 and dropped >= 1
+}
+
+// ## A rescue
+
+fn start_rescue(seed: Int) -> Game {
+  var game = Game(seed, :rescue)
+  game.obey(:halt)
+  game.step(1.0 / 60.0)
+  game
+}
+
+fn plights(game: Game) -> List<Plight> { game.family.cubs.map(cub => cub.plight) }
+
+// Walks straight to the cub and then to the cave, until it's home or the rescue has ended. This
+// returns the whole seconds until each time that the yeti was swept away, and then until the end.
+fn fetch_blindly(edit game: Game) -> List<Int> {
+  var steps = 0, seconds = List<Int>()
+  while game.family.cubs.first_where(cub => cub.plight is :stranded | :following) is some(cub)
+      and not game.has_ended() {
+    game.obey(:walk_to(if cub.plight == :stranded { cub.spot } else { game.family.cave }))
+    game.step(1.0 / 60.0)
+    steps += 1
+    if game.take_events().has(:swept_away) { seconds.push(steps / 60) }
+  }
+
+  seconds + [steps / 60]
+}
+
+test "the first cub turns up after the six weeks, and its time runs out at sunrise on 14 Feb" {
+  set_time_limit(2m)
+  var game = Game(1, :rescue)
+  _ = run(edit game, 13)
+  expect plights(game) == [:absent, :absent, :absent]
+  game.obey(:dig)
+  _ = run(edit game, 233)
+  expect plights(game) == [:stranded, :absent, :absent] and game.family.cubs[0].spot == vec2(33, 34)
+  expect not game.has_ended()
+  _ = run(edit game, 2)
+  expect game.rescue?.outcome == :out_of_time and game.rescue?.hearts == 3
+
+  _ = run(edit game, 70)
+  expect weather.date(game.season.day) == "14 Feb"
+    and plights(game) == [:stranded, :absent, :absent]
+}
+
+test "the third tumble loses a rescue, and free play goes on with every cub on a ridge" {
+  var game = start_rescue(2)
+  expect fetch_blindly(edit game) == [6, 25, 41, 41]
+  expect game.rescue?.outcome == :out_of_hearts
+
+  snow = game.mountain.pack
+  game.play_freely()
+  expect game.rescue is none and game.mountain.pack == snow
+  expect game.family.cubs.all(cub => cub.plight == :stranded and cub.spot == cub.perch)
+}
+
+test "a cub that's following when its time runs out goes back to its ridge for free play" {
+  var game = start_rescue(1)
+  put_yeti(edit game, vec2(33, 34))
+  _ = run(edit game, 1)
+  put_yeti(edit game, trailhead)
+  while not game.has_ended() {
+    game.obey(:rest)
+    _ = run(edit game, 1)
+  }
+
+  expect plights(game) == [:following, :absent, :absent]
+  game.play_freely()
+  _ = run(edit game, 1)
+  expect plights(game) == [:stranded, :stranded, :stranded]
+  expect game.family.cubs.map(cub => cub.spot)
+    == Family(game.mountain.land).cubs.map(cub => cub.spot)
+}
+
+// The yeti jumps to the cub, and gets it to the cave this many hours after the cub's sunrise.
+fn fetch_in(edit game: Game, hours: F32) {
+  while game.family.count(:stranded) == 0 { game.step(1.0 / 60.0) }
+  cub = game.family.cubs.first_where(cub => cub.plight == :stranded) else panic("no cub is out")
+  put_yeti(edit game, cub.spot)
+  game.step(1.0 / 60.0)
+  put_yeti(edit game, trailhead)
+  while game.season.hour * 24 < hours { game.step(1.0 / 60.0) }
+  put_yeti(edit game, game.family.cave)
+  game.step(1.0 / 60.0)
+}
+
+test "the cubs come left, right and middle, and the third one home wins" {
+  set_time_limit(2m)
+  var game = start_rescue(1)
+  put_yeti(edit game, spot_with_margin(game, 0, footstep_load))
+  game.obey(:stomp)
+  _ = run(edit game, 15)
+  expect game.rescue?.hearts == 2
+
+  fetch_in(edit game, 12.5)
+  expect plights(game) == [:home, :absent, :absent]
+  fetch_in(edit game, 10.25)
+  expect plights(game) == [:home, :absent, :home] and weather.date(game.season.day) == "14 Feb"
+  fetch_in(edit game, 14.5)
+  expect weather.date(game.season.day) == "18 Feb"
+  expect game.rescue?.outcome == :won(Win { hearts: 2, hours: 37 })
+}
+
+// A spot at this distance from the cave where sliding snow would topple a yeti, if there's one now.
+fn slide_near_cave(game: Game, least: F32, most: F32) -> Vec2? {
+  game.avalanche.blocks
+    .map(block => block.spot)
+    .first_where(
+      spot => least <= (spot - game.family.cave).length() <= most
+        and (game.avalanche.flow_at(spot)?.length() else 0) > 4
+    )
+}
+
+test "in a rescue no slide catches the yeti within seven cells of the cave, but only there" {
+  set_time_limit(5m)
+  (kind, least, most, is_caught) = each(
+    (Kind.rescue, 6.7, 7.0, false),
+    (Kind.rescue, 7.01, 7.3, true),
+    (Kind.free, 0.0, 7.0, true),
+  )
+  var tried = 0
+  for seed in 0..12 {
+    var game = Game(seed, kind)
+    game.obey(:halt)
+    _ = run(edit game, 1)
+    for side in [-8, 0, 8] {
+      game.thump(game.family.cave + vec2(F32(side), -8), stomp_reach)
+    }
+
+    for _ in 0..4 * 60 {
+      game.step(1.0 / 60.0)
+      put_yeti(edit game, slide_near_cave(game, F32(least), F32(most)) else continue)
+      game.move_yeti(1.0 / 60.0)
+      expect game.yeti.is_caught() == is_caught
+      tried += 1
+      break
+    }
+  }
+
+  expect tried >= 2
 }

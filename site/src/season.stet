@@ -1,5 +1,6 @@
 // The passing of time. The first weeks of a winter rush by, and then each day is lived in full.
 import shading
+import ./rules/rescue { day_length }
 import ./weather { Sky, first_lived_day, winter_days }
 
 pub const day_seconds = 60
@@ -21,6 +22,13 @@ pub fn Season.new() -> Season { Season {} }
 pub fn Season.is_rushing(self) -> Bool { @day < first_lived_day }
 
 pub fn Season.is_over(self) -> Bool { @hour >= 1 }
+
+// The time by the mountain's own clock, which a rescue is scored in.
+pub fn Season.now(self) -> Int {
+  claim if @day >= 0 { result / 86_400 == @day }
+
+  @day * day_length + (F64(@hour) * F64(day_length)).to_int_clamped(0, day_length - 1)
+}
 
 pub fn Season.skip_rush(edit self) {
   if @is_rushing() { (@day, @hour) = (first_lived_day, morning) }

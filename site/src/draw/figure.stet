@@ -40,7 +40,8 @@ data Figure {
 pub fn draw(edit pass: RenderPass, game: Game, light: Light) {
   var figures: List<Figure> = [of_yeti(game.yeti, game.mountain.land)]
   for k, cub in game.family.cubs {
-    figures.push(of_cub(cub, cub_scarves[k], game.mountain.land, light.air.time + F32(k)))
+    figure = of_cub(cub, cub_scarves[k], game.mountain.land, light.air.time + F32(k)) else continue
+    figures.push(figure)
   }
 
   figures.sort_by(figure => figure.place.y)
@@ -72,9 +73,10 @@ fn of_yeti(yeti: Yeti, land: Terrain) -> Figure {
 }
 
 // A stranded cub hops and waves for help, and one that's home dances.
-fn of_cub(cub: Cub, scarf: Rgb, land: Terrain, time: F32) -> Figure {
+fn of_cub(cub: Cub, scarf: Rgb, land: Terrain, time: F32) -> Figure? {
   still = Figure { place: land.place_of(cub.spot), size: 5, scarf, facing: cub.facing }
   match cub.plight {
+    :absent => none
     :stranded => Figure {
       ..still,
       reach: 2 + sin(time * 9) * 0.4,
