@@ -137,6 +137,12 @@ pub fn Game.new(seed: Int, kind: Kind = :free) -> Game {
 
 pub fn Game.has_ended(self) -> Bool { @rescue?.outcome is not none }
 
+// The day on which the next cub turns up, while a rescue has none out.
+pub fn Game.next_cubs_day(self) -> Int? {
+  day = (try @rescue).arrival_day()
+  if @season.day < day and not @has_ended() { day } else { none }
+}
+
 // Goes on from a rescue that has ended, on the snow as it lies.
 pub fn Game.play_freely(edit self) {
   if not @has_ended() { return }
@@ -212,7 +218,7 @@ pub fn Game.obey(edit self, order: Order) {
     :dig => @yeti.dig()
     :peek => @is_peeking = not @is_peeking
     :stomp => @yeti.stomp()
-    :rest => @season.rest()
+    :rest => @season.rest(until: @next_cubs_day())
   }
 }
 

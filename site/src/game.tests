@@ -523,3 +523,57 @@ test "in a rescue no slide catches the yeti within seven cells of the cave, but 
 
   expect tried >= 2
 }
+
+test "with no cub out, a rest lasts until the next one's sunrise, with all the weather" {
+  var game = start_rescue(5)
+  expect fetch_blindly(edit game) == [25]
+  expect plights(game) == [:home, :absent, :absent] and game.next_cubs_day() == 44
+
+  game.obey(:rest)
+  _ = run(edit game, 10 * game.season.speed())
+  expect weather.date(game.season.day) == "13 Feb" and plights(game) == [:home, :absent, :absent]
+  _ = run(edit game, 1)
+  expect weather.date(game.season.day) == "14 Feb" and game.season.hour < 0.02
+  expect game.mountain.today == 43 and not game.season.is_resting
+  expect plights(game) == [:home, :absent, :stranded]
+  expect game.rescue?.deadline_day() == 48 and game.rescue?.hearts == 3
+}
+
+test "any other order cuts a long rest short" {
+  var game = start_rescue(5)
+  _ = fetch_blindly(edit game)
+  game.obey(:rest)
+  _ = run(edit game, 3 * game.season.speed())
+  game.obey(
+    each(Order.halt, Order.dig, Order.stomp, Order.walk_to(trailhead), Order.throw_at(trailhead))
+  )
+  _ = run(edit game, 10)
+  expect weather.date(game.season.day) == "11 Feb" and game.season.speed() == 1
+}
+
+test "a long rest has the very slides that a rest on each of its days has in free play" {
+  set_time_limit(2m)
+  var game = start_rescue(each(1, 4, 6))
+  fetch_in(edit game, 10)
+  var free = Game { ..game, rescue: none }
+  game.obey(:rest)
+  while game.season.is_resting {
+    free.obey(:rest)
+    free.step(1.0 / 60.0)
+    game.step(1.0 / 60.0)
+  }
+
+  expect game.season.day == 44 and game.mountain == free.mountain
+  slides = game.take_events().filter(event => event is :avalanche(_, _))
+  expect slides.size >= 2
+    and slides == free.take_events().filter(event => event is :avalanche(_, _))
+}
+
+test "with a cub out, a rest ends at the next sunrise, even as the first order" {
+  var game = Game(1, :rescue)
+  game.obey(:rest)
+  _ = run(edit game, 5)
+  expect weather.date(game.season.day) == "10 Feb"
+  _ = run(edit game, 10)
+  expect weather.date(game.season.day) == "11 Feb"
+}

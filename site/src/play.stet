@@ -147,8 +147,8 @@ fn play_on_this_gpu(edit game: Game, canvas: HTMLCanvasElement) {
     unspent += seconds
     pass_input(edit game, edit scene, canvas)
     while unspent >= step_seconds {
+      unspent -= step_seconds / F64(game.season.speed())
       game.step(F32(step_seconds))
-      unspent -= step_seconds
     }
 
     report(edit game, edit scene)

@@ -10,10 +10,12 @@ const rushed_days_per_second = 3
 pub const morning = 0.1
 pub const sunset = 0.66
 
+// `wakes_on` is the day at whose sunrise a long rest ends.
 pub type Season {
   pub readonly day: Int = 0,
   pub readonly hour: F32 = 0.02,
   pub readonly is_resting: Bool = false,
+  wakes_on: Int? = none,
   rushed_days: F32 = 0,
 }
 
@@ -34,10 +36,16 @@ pub fn Season.skip_rush(edit self) {
   if @is_rushing() { (@day, @hour) = (first_lived_day, morning) }
 }
 
-// Hurries time along until the next sunrise.
-pub fn Season.rest(edit self) { @is_resting = true }
+// Hurries time along until the next sunrise, or until that of a given day.
+pub fn Season.rest(edit self, until: Int? = none) { (@is_resting, @wakes_on) = (true, until) }
 
-pub fn Season.wake(edit self) { @is_resting = false }
+pub fn Season.wake(edit self) { (@is_resting, @wakes_on) = (false, none) }
+
+// How many of the game's seconds pass in one of the player's. A long rest is played at double
+// speed, slides and all, so that it leaves the snow just as a rest on each of its days would.
+pub fn Season.speed(self) -> Int {
+  if @wakes_on is none { 1 } else { 2 }
+}
 
 pub fn Season.step(edit self, seconds: F32) {
   if @is_rushing() {
@@ -49,7 +57,10 @@ pub fn Season.step(edit self, seconds: F32) {
   }
 
   @hour += seconds / day_seconds * (if @is_resting { 10 } else { 1 })
-  if @hour >= 1 and @day + 1 < winter_days { (@day, @hour, @is_resting) = (@day + 1, 0, false) }
+  if @hour >= 1 and @day + 1 < winter_days {
+    (@day, @hour) = (@day + 1, 0)
+    if @day >= (@wakes_on else @day) { @wake() }
+  }
 }
 
 // The last day whose weather has done its work. Frost needs most of the night.
