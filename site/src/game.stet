@@ -105,6 +105,7 @@ pub type Game {
     @mountain.pack.columns.sum(stack => stack.depth) == @mountain.pack.fallen
   }
   claim @avalanche.carries(@mountain.pack) and @mountain.pack.airborne == 0
+  claim if @rescue is not none { not @is_peeking }
   // "Below" goes by the terrain's own heights.
   claim @mountain.pack.altitudes == @mountain.land.altitudes()
   // A forecast that's kept is the one that this revision of the snow would give.
@@ -157,6 +158,11 @@ fn Game.is_still(self) -> Bool { @avalanche.is_still() and @blows.is_empty() }
 
 pub fn Game.can_throw(self) -> Bool { @snowballs.left > 0 and not @yeti.is_caught() }
 
+// Where a snowball would land, if the yeti threw it now.
+fn Game.landing(self, aim: Vec2) -> Vec2 {
+  if @rescue is none { aim } else { snowballs.within_reach(@yeti.spot, aim) }
+}
+
 pub fn Game.take_events(edit self) -> List<Event> { replace(edit @events, []) }
 
 pub fn Game.danger_at(self, cell: Cell) -> Danger {
@@ -198,7 +204,7 @@ pub fn Game.obey(edit self, order: Order) {
   // A throw flies at once, or takes the place of any that's waiting. No other order touches either.
   claim if order is :throw_at(spot) and old @snowballs.left > 0 and not old @yeti.is_caught() {
     if old @yeti.is_free() {
-      has_thrown(old @snowballs, @snowballs, spot)
+      has_thrown(old @snowballs, @snowballs, @landing(spot))
     } else {
       identical(@next_throw, some(spot)) and identical(@snowballs, old @snowballs)
     }
@@ -206,6 +212,7 @@ pub fn Game.obey(edit self, order: Order) {
     identical(@next_throw, old @next_throw) and identical(@snowballs, old @snowballs)
   }
 
+  if order == :peek and @rescue is not none { return }
   @season.skip_rush()
   @season.wake()
   match order {
@@ -379,13 +386,15 @@ fn Game.move_snow(edit self, seconds: F32) {
 
 fn Game.throw_when_free(edit self) {
   claim if @yeti.is_free() and old @next_throw is some(spot) and old @snowballs.left > 0 {
-    has_thrown(old @snowballs, @snowballs, spot)
+    has_thrown(old @snowballs, @snowballs, @landing(spot))
   } else {
     identical(@snowballs, old @snowballs)
   }
 
   if @yeti.is_caught() { @next_throw = none }
-  if @yeti.is_free() and @next_throw.take() is some(spot) { @snowballs.throw(@yeti.spot, spot) }
+  if @yeti.is_free() and @next_throw.take() is some(spot) {
+    @snowballs.throw(@yeti.spot, @landing(spot))
+  }
 }
 
 // This footstep or thump has been shown, and its blow has joined the end of the line.

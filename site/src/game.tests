@@ -577,3 +577,58 @@ test "with a cub out, a rest ends at the next sunrise, even as the first order" 
   _ = run(edit game, 10)
   expect weather.date(game.season.day) == "11 Feb"
 }
+
+test "a rescue has no peeking, and asking for it isn't even an order" {
+  var game = Game(1, :rescue)
+  game.obey(:peek)
+  expect not game.is_peeking and game.season.is_rushing()
+}
+
+test "a far throw lands at forty cells in a rescue, even one that waits for the yeti" {
+  var game = start_rescue(1)
+  _ = run(edit game, 20)
+  game.obey(each(Order.halt, Order.dig))
+  game.obey(:throw_at(vec2(150, 30)))
+  expect run(edit game, 10) is [:thump(spot, _), :held] and spot.map(shading.round) == vec2(51, 69)
+  expect game.snowballs.left == 2
+}
+
+test "any throw in a rescue lands on its line, at its aim or at forty cells" {
+  var rng = random.new(1)
+  for _ in 0..20_000 {
+    from = vec2(F32(rng.float()), F32(rng.float())) * terrain.far_corner
+    aim = vec2(F32(rng.float()), F32(rng.float())) * terrain.far_corner
+    landing = snowballs.within_reach(from, aim)
+    (flown, rest) = ((landing - from).length(), (aim - landing).length())
+    expect flown <= 40 and (landing == aim or flown > 39.999)
+    expect flown + rest < (aim - from).length() + 0.001
+  }
+}
+
+// The free yeti is put wherever the other stands, since only one of them has shelter by the cave.
+test "the same weather and blows do the same to the snow in both kinds of play" {
+  set_time_limit(5m)
+  seed = each(0..4)
+  var game = Game(seed, :rescue), free = Game(seed, :free), rng = random.new(seed), slides = 0
+  for _ in 0..40 {
+    spot = vec2(F32(rng.float()), F32(rng.float() * 0.7)) * terrain.far_corner
+    if rng.chance(0.3) { put_yeti(edit game, spot) }
+    orders: List<Order> = [:walk_to(spot), :throw_at(spot), :stomp, :dig, :rest]
+    order = orders[rng.below(orders.size)]
+    free.yeti = game.yeti
+    free.obey(if order is :throw_at(_) { :throw_at(game.landing(spot)) } else { order })
+    game.obey(order)
+    for _ in 0..rng.below(180) {
+      if game.has_ended() { break }
+      free.yeti = game.yeti
+      free.step(1.0 / 60.0)
+      game.step(1.0 / 60.0)
+    }
+
+    expect game.mountain == free.mountain
+    slides += game.take_events().count(event => event is :avalanche(_, _))
+    if game.has_ended() { break }
+  }
+
+  expect slides >= 2
+}

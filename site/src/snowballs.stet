@@ -5,6 +5,9 @@ import shading { Vec2 }
 pub const daily_snowballs = 3
 const flight_seconds = 1.3
 
+// In a rescue, a snowball flies no more than this many cells.
+pub const longest_throw = 40
+
 // `progress` goes from 0 to 1.
 pub data Flight { from: Vec2, to: Vec2, progress: F32 = 0 }
 
@@ -20,6 +23,21 @@ pub spec fn Snowballs.targets(self) -> [Vec2] { @flying.map(flight => flight.to)
 // One snowball has been spent, and is on its way to this spot.
 pub spec fn has_thrown(before: Snowballs, after: Snowballs, spot: Vec2) -> Bool {
   after.left == before.left - 1 and identical(after.targets(), before.targets() + [spot])
+}
+
+// Where a snowball lands in a rescue.
+pub fn within_reach(from: Vec2, aim: Vec2) -> Vec2 {
+  claim not ((result - from).length() > 40)
+  claim if (aim - from).length() <= 40 { identical(result, aim) }
+
+  // Rounding may leave the first try a hair too far.
+  var landing = aim, distance: F32 = longest_throw
+  while (landing - from).length() > longest_throw {
+    landing = from + (aim - from).normalize_or_zero() * distance
+    distance -= 0.0001
+  }
+
+  landing
 }
 
 pub fn Snowballs.refill(edit self) { @left = daily_snowballs }
