@@ -8,6 +8,7 @@
   --slab: #86aee8;
   --frost: #ff6b9a;
   --crust: #62d6c8;
+  --under-header: 8.6rem;
 }
 
 html, body { margin: 0; height: 100%; overflow: hidden; background: #1a2145; }
@@ -22,8 +23,12 @@ canvas.aiming { cursor: crosshair; }
 header { position: fixed; inset: 0.8rem 22rem auto 1.2rem; pointer-events: none; }
 header { color: white; text-shadow: 0 1px 3px #0a1438, 0 0 16px #0a1438aa; }
 header h1 { margin: 0; font: italic 600 1.7rem/1.2 Georgia, serif; }
-header p { width: fit-content; max-width: 26rem; margin: 0.3rem 0 0; padding: 0.25rem 0.6rem; }
-header p { font-size: 0.9rem; line-height: 1.3; background: rgb(12 20 46 / 0.6); border-radius: 8px; }
+header p, .standing { width: fit-content; max-width: 26rem; margin: 0.3rem 0 0; padding: 0.25rem 0.6rem; }
+header p, .standing { font-size: 0.9rem; line-height: 1.3; background: rgb(12 20 46 / 0.6); border-radius: 8px; }
+.standing { display: flex; flex-wrap: wrap; align-items: center; gap: 0 0.6em; background: rgb(12 20 46 / 0.86); }
+.hearts { display: flex; gap: 1px; color: #ff5a6e; }
+.hearts svg { display: block; width: 1.1em; height: 1.1em; fill: currentColor; }
+.hearts .lost svg { fill: none; color: #8793b8; }
 
 .diary { inset: 0.75rem 0.75rem auto auto; width: 20rem; padding: 0.5rem 0.75rem; }
 .diary p, .legend { display: flex; justify-content: space-between; align-items: baseline; margin: 0; }
@@ -49,10 +54,22 @@ header p { font-size: 0.9rem; line-height: 1.3; background: rgb(12 20 46 / 0.6);
 }
 
 @media (max-width: 760px) {
+  :root { --under-header: 6.7rem; }
   header { inset: 0.6rem 0.75rem auto; }
   header h1 { font-size: 1.25rem; }
   header p { margin: 0; font-size: 0.75rem; }
-  .toasts { --toasts-inset: 4.6rem 0.75rem auto auto; }
-  .diary { inset: 4.9rem 0.75rem auto; width: auto; }
+  .standing { margin: 0 0 2px; font-size: min(0.8rem, 3.3vw); }
+  .toasts { --toasts-inset: calc(var(--under-header) - 0.3rem) 0.75rem auto auto; }
+  .diary { inset: var(--under-header) 0.75rem auto; width: auto; }
   .controls button { padding: 0.35rem 0.3rem; font-size: 0.62rem; }
+}
+
+/* In a very short window, the title gives up its room. */
+@media (max-height: 420px) {
+  :root { --under-header: 6.8rem; }
+  header h1 { position: absolute; height: 1px; overflow: hidden; opacity: 0; }
+}
+
+@media (max-height: 420px) and (max-width: 760px) {
+  :root { --under-header: 5.1rem; }
 }

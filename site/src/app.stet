@@ -10,6 +10,7 @@ import ./page/diary { Diary }
 import ./page/pit_wall { PitWall }
 import ./family { cub_count }
 import ./page/homecoming { Homecoming }
+import ./page/standing { Standing }
 import ./play
 
 var pointers = gestures.Pointers()
@@ -19,6 +20,14 @@ live hint: Text = if play.is_aiming {
   "Tap the slope that the snowball should hit. Or aim with the arrow keys: Enter throws, Escape cancels."
 } else if play.status.is_rushing {
   "Six weeks of weather are piling up. Watch where the frost glitters, or tap to set out."
+} else if play.status.rescue is some(rescue) and rescue.outcome is none {
+  if play.status.cubs_stranded > 0 {
+    "Tap the snow to fetch the cub in time. Slides cost hearts, so dig before you cross a gully."
+  } else if rescue.is_cub_out(play.status.day) {
+    "Now lead the cub home before its time runs out. No slide can catch the yeti by the cave."
+  } else {
+    "The cub is safe. Rest until the next one comes. No slide can catch the yeti by the cave."
+  }
 } else if play.status.cubs_stranded > 0 {
   "Tap the snow to lead the yeti to {play.status.cubs_stranded.with_noun("stranded cub", "stranded cubs")}. Dig before you cross a gully."
 } else if play.status.cubs_home < cub_count {
@@ -99,6 +108,7 @@ view Page() {
     ></canvas>
     <header>
       <h1>"The Slope Remembers Winter"</h1>
+      <Standing winter={play.seed} rescue={play.status.rescue} today={play.status.day}/>
       <p>{@hint}</p>
     </header>
     <Diary winter={play.winter} today={play.status.day}/>

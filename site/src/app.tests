@@ -13,7 +13,11 @@ import ./terrain { Terrain }
 
 with test_tabs
 
-fn open_world(address: Str = "/?winter=1", width: Int = 764, height: Int = 480) -> BrowserTab {
+fn open_world(
+  address: Str = "/?winter=1&play=free",
+  width: Int = 764,
+  height: Int = 480,
+) -> BrowserTab {
   tab = open_blank_tab()
   tab.add_gpu()
   tab.resize(width, height)
@@ -348,7 +352,7 @@ test "peeking reddens every touchy cell, whatever its surface looks like" {
   places = touchy_places(set_out(winter))
   expect places.size > 1000
 
-  tab = open_world(address: "/?winter={winter}")
+  tab = open_world(address: "/?winter={winter}&play=free")
   tab.click("Stomp")
   wait(13s)
   redraw(tab)
@@ -362,19 +366,24 @@ test "peeking reddens every touchy cell, whatever its surface looks like" {
     == 0
 }
 
+// Whether each cub's scarf shows on its ridge.
+fn cubs_seen(tab: BrowserTab) -> List<Bool> {
+  seen = Family(Terrain(1)).cubs
+    .map(cub => colors_in(tab, pixel_of(cub.spot).0, pixel_of(cub.spot).1 - 20, 0, 10, 1))
+  [
+    seen[0].any(color => color.g > color.b + 80 and color.r > color.g),
+    seen[1].any(color => color.g > color.r + 60),
+    seen[2].any(color => color.b > color.g + 80 and color.r > color.g + 60),
+  ]
+}
+
 test "the cubs wait on the ridges in their scarves, and a fire burns in the cave" {
   set_time_limit(10m)
-  family = Family(Terrain(1))
   tab = open_world()
   redraw(tab)
-  seen = family.cubs.map(
-    cub => colors_in(tab, pixel_of(cub.spot).0, pixel_of(cub.spot).1 - 20, 0, 10, 1)
-  )
-  expect seen[0].any(color => color.g > color.b + 80 and color.r > color.g)
-  expect seen[1].any(color => color.g > color.r + 60)
-  expect seen[2].any(color => color.b > color.g + 80 and color.r > color.g + 60)
+  expect cubs_seen(tab) == [true, true, true]
 
-  (x, y) = pixel_of(family.cave)
+  (x, y) = pixel_of(Family(Terrain(1)).cave)
   expect colors_in(tab, x, y - 4, 0, 0, 1).all(color => color.r > 220 and color.b < 130)
 }
 
@@ -805,4 +814,79 @@ test "a new crosshair brings back a view that the last one took away, but not on
   expect not crosshair_shows(tab)
   hold_key(tab, "up", 200ms)
   expect crosshair_shows(tab)
+}
+
+// ## A rescue
+
+// The winter and what comes next, and then the hearts if there are any.
+fn standing(tab: BrowserTab) -> List<Text> {
+  var parts = tab.texts(css(".standing > :not(.hearts)"))
+  if tab.count(css(".hearts")) > 0 {
+    parts.push(tab.name_of(css(".hearts")))
+    expect parts[2].starts_with("{tab.count(css(".hearts i:not(.lost)"))} heart")
+  }
+
+  parts
+}
+
+test "the page opens on a rescue, with hearts and a deadline, and Peek says why it's disabled" {
+  set_time_limit(10m)
+  tab = open_world(address: "/?winter=1")
+  tab.press("p")
+  wait(400ms)
+  expect standing(tab) == ["Winter 1", "Next cub: sunrise on 10 Feb", "3 hearts"]
+  tab.click("Dig")
+  wait(400ms)
+  expect standing(tab) == ["Winter 1", "Deadline: sunrise on 14 Feb", "3 hearts"]
+  expect tab.has_text(css("header p"), "Slides cost hearts")
+
+  expect tab.is_disabled("Peek") and tab.attribute("Peek", "aria-pressed") == "false"
+  tab.hover("Peek")
+  wait(1s)
+  expect tab.has_text(role(:tooltip), "There's no peeking in a rescue")
+  tab.press("?")
+  expect tab.has_text(css("dialog"), "each must be home before sunrise four days later")
+}
+
+test "a rescue's first cub is alone on the mountain" {
+  set_time_limit(10m)
+  tab = open_world(address: "/?winter=1")
+  tab.click("Dig")
+  redraw(tab)
+  expect cubs_seen(tab) == [true, false, false]
+}
+
+test "New winter keeps the kind, Help changes it, and the address follows both" {
+  set_time_limit(10m)
+  tab = open_world(address: "/?winter=7&play=free")
+  tab.click("New winter")
+  wait(400ms)
+  expect standing(tab) == ["Winter 8", "Free play"] and tab.address() == "/?winter=8&play=free"
+  tab.reload()
+  tab.set_gpu_drawing(false)
+  wait(600ms)
+  tab.click("Dig")
+  wait(400ms)
+  expect standing(tab) == ["Winter 8", "Free play"] and tab.is_enabled("Peek")
+  expect tab.has_text(css("header p"), "3 stranded cubs")
+
+  tab.click("Help")
+  tab.click("Restart as a rescue")
+  wait(400ms)
+  expect standing(tab) == ["Winter 8", "Next cub: sunrise on 10 Feb", "3 hearts"]
+  expect tab.address() == "/?winter=8" and tab.count(css("dialog")) == 0
+  tab.press("n")
+  expect tab.address() == "/?winter=9"
+  tab.click("Help")
+  tab.click("Restart in free play")
+  expect standing(tab) == ["Winter 9", "Free play"] and tab.address() == "/?winter=9&play=free"
+}
+
+test "the address gives a winter that was picked at random, and the one after the last" {
+  tab = open_tab(each("/", "/?winter=-1&play=nonsense"))
+  expect standing(tab) is [winter, _, "3 hearts"]
+    and tab.address() == winter.replace("Winter ", "/?winter=")
+  tab.visit("/?winter=999999999")
+  tab.click("New winter")
+  expect tab.address() == "/?winter=0"
 }

@@ -2,8 +2,8 @@
 import browser
 import gpu
 import graphics
+import router
 import shading { Vec2, vec2 }
-import url
 import extra/gestures { Motion }
 import ./page/news
 import ./terrain
@@ -11,9 +11,11 @@ import ./weather { Day }
 import ./draw/camera { Rect }
 import ./draw/scene { Scene }
 import ./family { cub_count }
-import ./game { Game, Order, Pit }
+import ./game { Game, Kind, Order, Pit }
+import ./rules/rescue { Rescue }
 
 const step_seconds = 1.0 / 60.0
+const winter_count = 1_000_000_000
 
 // How long the crosshair takes to cross the mountain, either way.
 const crossing_seconds = 4
@@ -29,6 +31,7 @@ pub data Status {
   is_peeking: Bool = false,
   is_past_halfway: Bool = false,
   pit: Pit? = none,
+  rescue: Rescue? = none,
   cubs_stranded: Int = cub_count,
   cubs_home: Int = 0,
   tumbles: Int = 0,
@@ -43,6 +46,7 @@ fn Status.of(game: Game) -> Status {
     is_peeking: game.is_peeking,
     is_past_halfway: game.yeti.spot.x > terrain.far_corner.x / 2,
     pit: game.open_pit(),
+    rescue: game.rescue,
     cubs_stranded: game.family.count(:stranded),
     cubs_home: game.family.count(:home),
     tumbles: game.tumbles,
@@ -55,6 +59,8 @@ pub var status = Status {}
 pub var winter: List<Day> = []
 pub var has_gpu: Bool? = none
 pub var seed = first_seed()
+pub var kind: Kind = if router.query("play") == "free" { :free } else { :rescue }
+var starts = 0
 var gpus_found = 0
 var screen: HTMLCanvasElement? = none
 var inputs: List<Input> = []
@@ -69,9 +75,17 @@ pub live is_aiming = @crosshair is not none
 
 // An address such as /?winter=7 always gives the same mountain and weather.
 fn first_seed() -> Int {
-  query = window.location.search.strip_prefix("?") else ""
-  asked = url.find_param(query, "winter")?.to_int()
-  if asked is some(number) and 0 <= number < 1_000_000_000 { number } else { Random.below(10_000) }
+  asked = router.query("winter")?.to_int()
+  if asked is some(number) and 0 <= number < winter_count { number } else { Random.below(10_000) }
+}
+
+task keep_address {
+  restart on @seed, @kind
+
+  match @kind {
+    :rescue => router.replace("?winter={@seed}")
+    :free => router.replace("?winter={@seed}&play=free")
+  }
 }
 
 pub fn show_on(canvas: HTMLCanvasElement) { @screen = canvas }
@@ -103,7 +117,15 @@ pub fn throw_at_crosshair() {
   if @has_gpu == true and @crosshair.take() is some(spot) { send(:order(:throw_at(spot))) }
 }
 
-pub fn next_winter() { @seed += 1 }
+pub fn start_afresh(chosen: Kind) {
+  @kind = chosen
+  @starts += 1
+}
+
+pub fn next_winter() {
+  @seed = (@seed + 1) % winter_count
+  start_afresh(@kind)
+}
 
 // A browser may take its GPU away, as after a long sleep, and then have none for a while.
 task find_gpu {
@@ -122,10 +144,10 @@ task find_gpu {
 // The game outlasts a lost GPU, and only its Scene is made again.
 task play_winter {
   run while @screen is some(canvas)
-  restart on @seed
+  restart on @starts
 
-  var game = Game(@seed)
-  (@winter, @yeti_spot) = (game.mountain.winter, game.yeti.spot)
+  var game = Game(@seed, @kind)
+  (@winter, @yeti_spot, @status) = (game.mountain.winter, game.yeti.spot, Status.of(game))
   stop_aiming()
   loop {
     _ = await Window.next_frame()

@@ -14,6 +14,15 @@ table Control | label: Str   | key: shortcuts.Keys | tip: Str {
   help        | "Help"       | "?"                 | "Read how to play."
 }
 
+fn tip_of(control: Control, is_rescue: Bool) -> Str {
+  match control {
+    :peek if is_rescue =>
+      "There's no peeking in a rescue: the yeti knows only what its pits have shown."
+    :rest if is_rescue => "Wait for the next sunrise, or with no cub out, for the next cub."
+    else => control.tip
+  }
+}
+
 const commands =
   Control.all.map(control => Command { id: control, label: control.label, keys: control.key })
 
@@ -43,7 +52,14 @@ pub view Controls() {
     <Tool control={:throw} aria-pressed={play.is_aiming} disabled={not play.status.can_throw}>
       <Icon name={icons.crosshair}/>"{play.status.snowballs}"
     </Tool>
-    <Tool control={:peek} aria-pressed={play.status.is_peeking}><Icon name={icons.eye}/></Tool>
+    // Unlike `disabled`, this lets the keyboard reach the tip that says why.
+    <Tool
+      control={:peek}
+      aria-pressed={play.status.is_peeking}
+      aria-disabled={play.kind == :rescue}
+    >
+      <Icon name={icons.eye}/>
+    </Tool>
     <Tool control={:rest}><Icon name={icons.moon}/></Tool>
     <Tool control={:new_winter}><Icon name={icons.mountain_snow}/></Tool>
     <Tool control={:help}><Icon name={icons.info}/></Tool>
@@ -55,7 +71,7 @@ view Tool(control: Control, children: view(), ...button) {
   <button
     class="ghost"
     aria-label={control.label}
-    data-tip={control.tip}
+    data-tip={tip_of(control, play.kind == :rescue)}
     data-tip-keys={control.key.upper_ascii()}
     on.click={use(control)}
     ...
@@ -63,6 +79,11 @@ view Tool(control: Control, children: view(), ...button) {
     <span class="glyph">children()</span>
     {control.label}
   </button>
+}
+
+fn switch_kind() {
+  play.start_afresh(if play.kind == :rescue { :free } else { :rescue })
+  @shows_help = false
 }
 
 view Help() {
@@ -84,7 +105,23 @@ view Help() {
       "frost that's too weak for a footstep, and amber dots mark frost that's too weak for a stomp. "
       "Unmarked snow can break too, since a stomp cracks the weakest snow nearby, and cracks spread."
     </p>
+    <p>
+      "In a rescue, a cub turns up at sunrise on 10, 14 and 18 Feb, and each must be home before "
+      "sunrise four days later. With no cub out, Rest lasts until the next. The yeti loses one of its "
+      "three hearts each time it's swept away, but no slide can catch it within seven cells of the cave. "
+      "There's no peeking, and a snowball flies 40 cells at most."
+    </p>
+    <p>
+      "The third cub home wins. The third tumble loses, and so does a cub that's late. A winter's best "
+      "win has the most hearts, and then the fewest hours that the cubs were out. Free play has all "
+      "three cubs at once, and can't be lost."
+    </p>
     <shortcuts.Sheet commands={commands}/>
-    <button class="primary" on.click={@shows_help = false}>"Got it"</button>
+    <div class="row">
+      <button class="primary" on.click={@shows_help = false}>"Got it"</button>
+      <button on.click={switch_kind()}>
+        if play.kind == :rescue { "Restart in free play" } else { "Restart as a rescue" }
+      </button>
+    </div>
   </dialog.Dialog>
 }

@@ -1,6 +1,6 @@
-.pit { inset: 6.8rem 0.75rem auto auto; width: 17rem; padding: 0.6rem 0.75rem; }
-.pit { max-height: calc(100dvh - 11.5rem); overflow-y: auto; }
-.pit.left { inset: 6.8rem auto auto 0.75rem; }
+.pit { --top: 6.8rem; inset: var(--top) 0.75rem auto auto; width: 17rem; padding: 0.6rem 0.75rem; }
+.pit { max-height: calc(100dvh - var(--top) - 4.7rem); overflow-y: auto; }
+.pit.left { --top: var(--under-header); inset: var(--top) auto auto 0.75rem; }
 h2 { margin: 0; font-size: 1rem; }
 p { margin: 0.1rem 0 0.5rem; font-size: 0.8rem; line-height: 1.3; }
 
@@ -24,6 +24,6 @@ i { align-self: stretch; border-radius: 0 4px 4px 0; border-bottom: 1px solid #0
 ol.folded { display: none; }
 
 @media (max-width: 760px) {
-  .pit, .pit.left { inset: 4.9rem 0.75rem auto; width: auto; max-height: 45dvh; background: #121c3c; }
+  .pit, .pit.left { inset: var(--under-header) 0.75rem auto; width: auto; max-height: 45dvh; background: #121c3c; }
   ol { min-height: 28dvh; }
 }
