@@ -7,6 +7,7 @@ import widgets/toasts
 import widgets/tooltips
 import ./page/controls { Controls }
 import ./page/diary { Diary }
+import ./page/ending { Ending }
 import ./page/pit_wall { PitWall }
 import ./family { cub_count }
 import ./page/homecoming { Homecoming }
@@ -122,6 +123,9 @@ view Page() {
       </div>
     }
     if play.status.cubs_home == cub_count { <Homecoming tumbles={play.status.tumbles}/> }
+    if play.kind == :rescue and play.status.rescue?.outcome is some(outcome) {
+      <Ending outcome={outcome}/>
+    }
     <toasts.ToastList/>
     <tooltips.Tooltips/>
     if play.has_gpu == false { <p class="alert">"This page needs WebGPU."</p> }

@@ -90,13 +90,13 @@ test "the face is rock and snow, and the winter buries much of the rock" {
 }
 
 // The window is 4 pixels to a cell, and its top is at -75 in the picture.
-fn pixel_of(spot: Vec2) -> (Int, Int) {
-  place = Terrain(1).place_of(spot)
+fn pixel_of(spot: Vec2, winter: Int = 1) -> (Int, Int) {
+  place = Terrain(winter).place_of(spot)
   ((place.x * 4).to_int_clamped(), ((place.y + 75) * 4).to_int_clamped())
 }
 
-fn tap(tab: BrowserTab, spot: Vec2) {
-  (x, y) = pixel_of(spot)
+fn tap(tab: BrowserTab, spot: Vec2, winter: Int = 1) {
+  (x, y) = pixel_of(spot, winter: winter)
   tab.point_at(css("canvas"), F64(x), F64(y))
   tab.pointer_down()
   tab.pointer_up()
@@ -889,4 +889,111 @@ test "the address gives a winter that was picked at random, and the one after th
   tab.visit("/?winter=999999999")
   tab.click("New winter")
   expect tab.address() == "/?winter=0"
+}
+
+fn has_dialog(tab: BrowserTab) -> Bool { tab.count(css("dialog")) > 0 }
+
+test "a rescue is lost when the cub's time runs out, and closing the dialog goes on in free play" {
+  set_time_limit(20m)
+  tab = open_world(address: "/?winter=1")
+  tab.click("Dig")
+  wait(232s)
+  tab.press("t")
+  expect not has_dialog(tab) and is_aiming(tab)
+  wait(3s)
+  expect tab.texts(css("dialog h2, dialog p"))
+    == ["The rescue is lost", "The cub's time ran out before it got home."]
+  expect not is_aiming(tab) and tab.stored_keys(:local).is_empty()
+
+  tab.press("escape")
+  wait(400ms)
+  expect not has_dialog(tab) and tab.has_text(css("header p"), "3 stranded cubs")
+  expect standing(tab) == ["Winter 1", "Free play"] and tab.address() == "/?winter=1&play=free"
+  tab.click("New winter")
+  expect standing(tab) is ["Winter 2", _, "3 hearts"] and tab.address() == "/?winter=2"
+}
+
+// Taps the cub and then the cave, as a twin of the page's game shows them, until the rescue ends.
+fn lose_winter_2(tab: BrowserTab) {
+  var twin = Game(2, :rescue)
+  for _ in 0..50 {
+    cub = twin.family.cubs[0]
+    goal = if cub.plight == :following { twin.family.cave } else { cub.perch }
+    tap(tab, goal, winter: 2)
+    twin.obey(:walk_to(goal))
+    wait(1s)
+    _ = game.run(edit twin, 1)
+    if has_dialog(tab) { break }
+  }
+
+  expect tab.texts(css("dialog h2, dialog p"))
+    == ["The rescue is lost", "The yeti was swept away for the third time, and has no hearts left."]
+  expect standing(tab) == ["Winter 2", "Rescue lost", "0 hearts"]
+}
+
+test "after the third tumble, Try again begins the same winter afresh" {
+  set_time_limit(20m)
+  tab = open_world(address: "/?winter=2")
+  lose_winter_2(tab)
+  tab.click("Try again")
+  expect not has_dialog(tab)
+  wait(600ms)
+  expect standing(tab) == ["Winter 2", "Next cub: sunrise on 10 Feb", "3 hearts"]
+}
+
+test "after the third tumble, Stay and play has Peek and three stranded cubs" {
+  set_time_limit(20m)
+  tab = open_world(address: "/?winter=2")
+  lose_winter_2(tab)
+  tab.click("Stay and play")
+  tab.click("Peek")
+  wait(400ms)
+  expect tab.attribute("Peek", "aria-pressed") == "true" and tab.has_text(css(".diary"), "10 Feb")
+  expect tab.has_text(css("header p"), "3 stranded cubs")
+}
+
+fn fetch_in_winter_5(tab: BrowserTab, cub: Int) {
+  family = Family(Terrain(5))
+  tap(tab, family.cubs[cub].spot, winter: 5)
+  expect becomes_true(30s, () => tab.has_text(css("header p"), "Now lead"))
+  tap(tab, family.cave, winter: 5)
+  expect becomes_true(30s, () => not tab.has_text(css("header p"), "Now lead"))
+}
+
+test "once a cub is home, one Rest brings the next one's sunrise" {
+  set_time_limit(20m)
+  tab = open_world(address: "/?winter=5")
+  fetch_in_winter_5(tab, 0)
+  expect standing(tab) == ["Winter 5", "Next cub: sunrise on 14 Feb", "3 hearts"]
+  expect tab.has_text(css("header p"), "Rest until the next one comes")
+  tab.click("Rest")
+  wait(10s)
+  expect tab.has_text(css(".diary strong"), "13 Feb")
+  wait(1s)
+  expect tab.has_text(css(".diary strong"), "14 Feb") and tab.count(css(".days [data-tip]")) == 45
+  expect standing(tab) == ["Winter 5", "Deadline: sunrise on 18 Feb", "3 hearts"]
+}
+
+fn win_winter_5(tab: BrowserTab) {
+  for cub in [0, 2, 1] {
+    if cub != 0 {
+      tab.click("Rest")
+      wait(12s)
+    }
+
+    fetch_in_winter_5(tab, cub)
+  }
+}
+
+// The cubs are out for about 12.6, 3.1 and 7.8 hours.
+const winter_5_win = "Everyone is home, with 3 hearts left. The cubs were out for 23 hours."
+
+test "a win gives its hearts and hours, in one dialog only" {
+  set_time_limit(20m)
+  tab = open_world(address: "/?winter=5")
+  win_winter_5(tab)
+  expect tab.texts(css("dialog h2, dialog p")) == ["The rescue is won", winter_5_win]
+  tab.click("Stay and play")
+  wait(1s)
+  expect not has_dialog(tab) and tab.has_text(css("header p"), "the mountain is yours")
 }

@@ -214,6 +214,7 @@ pub fn Game.obey(edit self, order: Order) {
 
   if order == :peek and @rescue is not none { return }
   @season.skip_rush()
+  @call_cub()
   @season.wake()
   match order {
     :walk_to(spot) => @yeti.lead_to(spot)

@@ -416,6 +416,7 @@ test "the first cub turns up after the six weeks, and its time runs out at sunri
   _ = run(edit game, 13)
   expect plights(game) == [:absent, :absent, :absent]
   game.obey(:dig)
+  expect plights(game) == [:stranded, :absent, :absent]
   _ = run(edit game, 233)
   expect plights(game) == [:stranded, :absent, :absent] and game.family.cubs[0].spot == vec2(33, 34)
   expect not game.has_ended()

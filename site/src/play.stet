@@ -51,7 +51,7 @@ fn Status.of(game: Game) -> Status {
     cubs_home: game.family.count(:home),
     tumbles: game.tumbles,
     snowballs: game.snowballs.left,
-    can_throw: game.can_throw(),
+    can_throw: game.can_throw() and not game.has_ended(),
   }
 }
 
@@ -61,6 +61,9 @@ pub var has_gpu: Bool? = none
 pub var seed = first_seed()
 pub var kind: Kind = if router.query("play") == "free" { :free } else { :rescue }
 var starts = 0
+
+// A rescue that has gone on in free play is still followed by a rescue.
+var next_kind = @kind
 var gpus_found = 0
 var screen: HTMLCanvasElement? = none
 var inputs: List<Input> = []
@@ -118,14 +121,16 @@ pub fn throw_at_crosshair() {
 }
 
 pub fn start_afresh(chosen: Kind) {
-  @kind = chosen
+  (@kind, @next_kind) = (chosen, chosen)
   @starts += 1
 }
 
 pub fn next_winter() {
   @seed = (@seed + 1) % winter_count
-  start_afresh(@kind)
+  start_afresh(@next_kind)
 }
+
+pub fn stay_and_play() { @kind = :free }
 
 // A browser may take its GPU away, as after a long sleep, and then have none for a while.
 task find_gpu {
@@ -167,6 +172,7 @@ fn play_on_this_gpu(edit game: Game, canvas: HTMLCanvasElement) {
     seconds = min((now - last_frame) / 1000.0, 0.25)
     last_frame = now
     unspent += seconds
+    if @kind == :free { game.play_freely() }
     pass_input(edit game, edit scene, canvas)
     while unspent >= step_seconds {
       unspent -= step_seconds / F64(game.season.speed())
@@ -234,7 +240,7 @@ fn measure_panels() -> List<Rect> {
 fn report(edit game: Game, edit scene: Scene) {
   if @status != Status.of(game) { @status = Status.of(game) }
   @yeti_spot = game.yeti.spot
-  if not game.can_throw() { stop_aiming() }
+  if not @status.can_throw { stop_aiming() }
   for event in game.take_events() {
     scene.notice(event, game)
     if news.headline(event) is some(text) { news.tell(text) }

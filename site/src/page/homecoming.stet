@@ -2,8 +2,9 @@
 import widgets/dialog
 import ../play
 
+// Cubs who all get home in a rescue have its dialog instead, so this one never opens for them.
 pub view Homecoming(tumbles: Int) {
-  var is_open = true
+  var is_open = play.status.rescue is none
 
   if @is_open {
     <dialog.Dialog aria-label="Everyone is home" on.close={@is_open = false}>
