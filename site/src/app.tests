@@ -913,43 +913,57 @@ test "a rescue is lost when the cub's time runs out, and closing the dialog goes
   expect standing(tab) is ["Winter 2", _, "3 hearts"] and tab.address() == "/?winter=2"
 }
 
-// Taps the cub and then the cave, as a twin of the page's game shows them, until the rescue ends.
-fn lose_winter_2(tab: BrowserTab) {
-  var twin = Game(2, :rescue)
-  for _ in 0..50 {
-    cub = twin.family.cubs[0]
-    goal = if cub.plight == :following { twin.family.cave } else { cub.perch }
-    tap(tab, goal, winter: 2)
-    twin.obey(:walk_to(goal))
+// Taps each cub and then the cave, as a twin of the page's game shows them, until a dialog opens.
+fn play_blindly(tab: BrowserTab, edit twin: Game) {
+  for _ in 0..200 {
+    cub = twin.family.cubs.first_where(cub => cub.plight == :stranded)
+    goal = cub?.perch else twin.family.cave
+    tap(tab, goal, winter: twin.seed)
+    (x, y) = pixel_of(goal, winter: twin.seed)
+    twin.obey(:walk_to(twin.mountain.land.spot_at(vec2(F32(x) / 4, F32(y) / 4 - 75))))
     wait(1s)
     _ = game.run(edit twin, 1)
-    if has_dialog(tab) { break }
+    if has_dialog(tab) { return }
   }
+}
 
+fn lose_winter_2(tab: BrowserTab) -> Game {
+  var twin = Game(2, :rescue)
+  twin.obey(:halt)
+  play_blindly(tab, edit twin)
   expect tab.texts(css("dialog h2, dialog p"))
     == ["The rescue is lost", "The yeti was swept away for the third time, and has no hearts left."]
   expect standing(tab) == ["Winter 2", "Rescue lost", "0 hearts"]
+  twin
 }
 
 test "after the third tumble, Try again begins the same winter afresh" {
   set_time_limit(20m)
   tab = open_world(address: "/?winter=2")
-  lose_winter_2(tab)
+  _ = lose_winter_2(tab)
   tab.click("Try again")
   expect not has_dialog(tab)
   wait(600ms)
   expect standing(tab) == ["Winter 2", "Next cub: sunrise on 10 Feb", "3 hearts"]
 }
 
-test "after the third tumble, Stay and play has Peek and three stranded cubs" {
+test "after the third tumble, Stay and play has Peek and three cubs, who save no best" {
   set_time_limit(20m)
   tab = open_world(address: "/?winter=2")
-  lose_winter_2(tab)
+  var twin = lose_winter_2(tab)
   tab.click("Stay and play")
+  twin.play_freely()
   tab.click("Peek")
-  wait(400ms)
+  wait(1s)
+  _ = game.run(edit twin, 1)
   expect tab.attribute("Peek", "aria-pressed") == "true" and tab.has_text(css(".diary"), "10 Feb")
   expect tab.has_text(css("header p"), "3 stranded cubs")
+
+  tab.click("Peek")
+  play_blindly(tab, edit twin)
+  expect tab.texts(css("dialog h2")) == ["Everyone is home"] and tab.stored_keys(:local).is_empty()
+  tab.click("Next winter")
+  expect tab.address() == "/?winter=3"
 }
 
 fn fetch_in_winter_5(tab: BrowserTab, cub: Int) {
@@ -987,13 +1001,63 @@ fn win_winter_5(tab: BrowserTab) {
 
 // The cubs are out for about 12.6, 3.1 and 7.8 hours.
 const winter_5_win = "Everyone is home, with 3 hearts left. The cubs were out for 23 hours."
+const winter_5_best = "The best for winter 5 is 3 hearts and 23 hours."
 
-test "a win gives its hearts and hours, in one dialog only" {
+test "a win gives its hearts and hours in one dialog only, and is a new best only once" {
   set_time_limit(20m)
   tab = open_world(address: "/?winter=5")
   win_winter_5(tab)
-  expect tab.texts(css("dialog h2, dialog p")) == ["The rescue is won", winter_5_win]
+  expect tab.texts(css("dialog h2, dialog p"))
+    == ["The rescue is won", winter_5_win, "A new best! {winter_5_best}"]
   tab.click("Stay and play")
   wait(1s)
   expect not has_dialog(tab) and tab.has_text(css("header p"), "the mountain is yours")
+  expect tab.stored(:local, "bests") == `{"wins":[[5,{"hearts":3,"hours":23}]]}`
+
+  tab.visit("/?winter=5")
+  tab.set_gpu_drawing(false)
+  wait(600ms)
+  win_winter_5(tab)
+  expect tab.texts(css("dialog p")) == [winter_5_win, winter_5_best]
+  tab.click("Next winter")
+  expect not has_dialog(tab) and standing(tab) is ["Winter 6", _, "3 hearts"]
+}
+
+test "a win is measured against its own winter's best, and needs no bests that can be read" {
+  set_time_limit(20m)
+  is_new = "A new best! {winter_5_best}"
+  (saved, said) = each(
+    (`{"wins":[[5,{"hearts":2,"hours":9}],[6,{"hearts":3,"hours":9}]]}`, is_new),
+    (`{"wins":[[5,{"hearts":3,"hours":22}]]}`, "The best for winter 5 is 3 hearts and 22 hours."),
+    (`{"wins":[[5,{"hearts":99,"hours":-1}]]}`, is_new),
+    ("nonsense", is_new),
+  )
+  tab = open_world(address: "/?winter=5")
+  tab.store(:local, "bests", saved)
+  tab.reload()
+  tab.set_gpu_drawing(false)
+  wait(600ms)
+  win_winter_5(tab)
+  expect tab.texts(css("dialog p")) == [winter_5_win, said]
+}
+
+test "a win that can't be saved is still a win, with no best and no complaint" {
+  set_time_limit(20m)
+  tab = open_world(address: "/?winter=5")
+  tab.set_storage_full(true)
+  win_winter_5(tab)
+  expect tab.texts(css("dialog p")) == [winter_5_win] and tab.count(role(:alert)) == 0
+}
+
+test "a loss gives the winter's best too, and leaves it as it was" {
+  set_time_limit(20m)
+  tab = open_world(address: "/?winter=5")
+  tab.store(:local, "bests", `{"wins":[[5,{"hearts":1,"hours":200}]]}`)
+  while not has_dialog(tab) {
+    tab.press("r")
+    wait(6s)
+  }
+
+  expect tab.texts(css("dialog p")).last() == "The best for winter 5 is 1 heart and 200 hours."
+  expect tab.stored(:local, "bests") == `{"wins":[[5,{"hearts":1,"hours":200}]]}`
 }

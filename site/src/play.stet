@@ -6,6 +6,7 @@ import router
 import shading { Vec2, vec2 }
 import extra/gestures { Motion }
 import ./page/news
+import ./page/records
 import ./terrain
 import ./weather { Day }
 import ./draw/camera { Rect }
@@ -238,6 +239,10 @@ fn measure_panels() -> List<Rect> {
 }
 
 fn report(edit game: Game, edit scene: Scene) {
+  if @status.rescue?.outcome is none and game.rescue?.outcome is some(:won(win)) {
+    records.record(game.seed, win)
+  }
+
   if @status != Status.of(game) { @status = Status.of(game) }
   @yeti_spot = game.yeti.spot
   if not @status.can_throw { stop_aiming() }

@@ -1,5 +1,6 @@
 // The score of a rescue: its hearts, its deadlines and how it ended. A time is in seconds of the
 // mountain's own clock, from sunrise on 1 January.
+import json { Json }
 
 pub const full_hearts = 3
 const cubs_to_rescue = 3
@@ -10,6 +11,8 @@ pub const day_length = 24 * hour_length
 
 // `hours` is how long the cubs were out.
 pub data Win { hearts: Int, hours: Int } where 1 <= hearts <= full_hearts and hours >= 0
+
+pub Win is Json
 
 pub type Outcome = won(Win) | out_of_hearts | out_of_time
 
