@@ -17,7 +17,9 @@ import ./play
 var pointers = gestures.Pointers()
 var held_keys = Set<Text>()
 
-live hint: Text = if play.is_aiming {
+live hint: Text = if play.is_aiming and play.kind == :rescue {
+  "Tap a slope within the ring, or aim with the arrow keys: Enter throws, Escape cancels."
+} else if play.is_aiming {
   "Tap the slope that the snowball should hit. Or aim with the arrow keys: Enter throws, Escape cancels."
 } else if play.status.is_rushing {
   "Six weeks of weather are piling up. Watch where the frost glitters, or tap to set out."

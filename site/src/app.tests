@@ -1061,3 +1061,31 @@ test "a loss gives the winter's best too, and leaves it as it was" {
   expect tab.texts(css("dialog p")).last() == "The best for winter 5 is 1 heart and 200 hours."
   expect tab.stored(:local, "bests") == `{"wins":[[5,{"hearts":1,"hours":200}]]}`
 }
+
+fn brightness_at(tab: BrowserTab, spot: Vec2) -> Int {
+  (x, y) = pixel_of(spot)
+  brightness(tab.color_at(css("canvas"), F64(x), F64(y)))
+}
+
+test "aiming shows a snowball's reach in a rescue, where a far throw falls short, and not in free play" {
+  set_time_limit(10m)
+  (address, is_limited, told) = each(
+    ("/?winter=1", true, "The snow holds."),
+    ("/?winter=1&play=free", false, "Avalanche! The frost of 10 Jan let go of 4,309 m³ of snow."),
+  )
+  tab = open_world(address: address)
+  tap(tab, vec2(14, 84))
+  wait(19s)
+  redraw(tab)
+  (near, far) = (vec2(49.5, 70), vec2(53.5, 68.5))
+  (inside, outside) = (brightness_at(tab, near), brightness_at(tab, far))
+  tab.click("Throw")
+  redraw(tab)
+  expect (brightness_at(tab, near) - inside).abs() < 10
+  expect (outside - brightness_at(tab, far) > 20) == is_limited
+
+  tap(tab, vec2(150, 30))
+  pass_time(tab, 4s)
+  expect tab.has_text(css(".toasts"), told) and tab.count(css(".toast")) == 1
+  expect tab.has_text("Throw", "2")
+}

@@ -185,7 +185,7 @@ fn play_on_this_gpu(edit game: Game, canvas: HTMLCanvasElement) {
     scene.follow(game, not (@is_aiming and scene.camera.is_on_crosshair), F32(seconds))
     @crosshair_pixel =
       @crosshair.map(spot => scene.camera.pixel_of(game.mountain.land.place_of(spot)))
-    scene.draw(game, canvas)
+    scene.draw(game, @is_aiming, canvas)
     if game.season.is_over() {
       news.tell("Spring has come and gone, and a new winter begins.")
       next_winter()

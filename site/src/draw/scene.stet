@@ -15,7 +15,7 @@ import ./sky
 import ./slabs
 import ./slope
 import ./surface { Surface }
-import ./throws
+import ./throws { Reach }
 import ./tracks { Tracks }
 
 pub type Scene {
@@ -63,7 +63,7 @@ pub fn Scene.follow(edit self, game: Game, follows_yeti: Bool, seconds: F32) {
   @camera.seek(place, figure.yeti_room, seconds)
 }
 
-pub fn Scene.draw(self, game: Game, canvas: HTMLCanvasElement) {
+pub fn Scene.draw(self, game: Game, is_aiming: Bool, canvas: HTMLCanvasElement) {
   var frame = Frame.new(canvas)
   light = Light(@air, game.season.hour, @camera.view().size.y / F32(frame.height))
   @surface.relight(light)
@@ -71,7 +71,7 @@ pub fn Scene.draw(self, game: Game, canvas: HTMLCanvasElement) {
     frame.width,
     frame.height,
     transparent,
-    (edit pass) => @draw_layers(edit pass, game, light),
+    (edit pass) => @draw_layers(edit pass, game, is_aiming, light),
   )
 
   frame.render_to_screen(black, (edit pass) => pass.fill(pixel => {
@@ -80,10 +80,11 @@ pub fn Scene.draw(self, game: Game, canvas: HTMLCanvasElement) {
   }))
 }
 
-fn Scene.draw_layers(self, edit pass: RenderPass, game: Game, light: Light) {
+fn Scene.draw_layers(self, edit pass: RenderPass, game: Game, is_aiming: Bool, light: Light) {
   pass.camera = @camera.view()
   pass.fill(pixel => sky.color_at(pixel.position_2d(), light))
-  slope.draw(edit pass, @surface, @danger.map, light)
+  reach = Reach { from: game.yeti.spot, is_shown: is_aiming and game.rescue is not none }
+  slope.draw(edit pass, @surface, @danger.map, reach, light)
   @tracks.draw(edit pass, game, light)
   cave.draw(edit pass, game.mountain.land.place_of(game.family.cave), light)
   @forest.draw(edit pass, @surface, light)

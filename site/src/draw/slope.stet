@@ -9,6 +9,7 @@ import ../terrain
 import ./danger
 import ./light { Light }
 import ./surface { Surface, uv_of }
+import ./throws { Reach }
 
 pub const crack_color = rgb(0.06, 0.16, 0.38)
 pub const snow_color = rgb(0.94, 0.96, 1)
@@ -18,7 +19,7 @@ pub const snow_color = rgb(0.94, 0.96, 1)
 const apron = 1000
 
 // Each row of cells is one strip of triangles, and the apron adds a row and two columns.
-pub fn draw(edit pass: RenderPass, surface: Surface, danger_map: Texture, light: Light) {
+pub fn draw(edit pass: RenderPass, surface: Surface, danger_map: Texture, reach: Reach, light: Light) {
   camera = pass.camera
   pass.draw(
     :triangle_strip,
@@ -30,11 +31,11 @@ pub fn draw(edit pass: RenderPass, surface: Surface, danger_map: Texture, light:
       spot = node + (node - terrain.keep_inside(node)) * apron
       (camera.project(terrain.project(spot, surface.ground.sample(uv_of(spot)).r)), spot)
     },
-    (_, spot, _) => color_at(spot, surface, danger_map, light),
+    (_, spot, _) => color_at(spot, surface, danger_map, reach, light),
   )
 }
 
-fn color_at(spot: Vec2, surface: Surface, danger_map: Texture, light: Light) -> Rgba {
+fn color_at(spot: Vec2, surface: Surface, danger_map: Texture, reach: Reach, light: Light) -> Rgba {
   (ground, crag) = (surface.ground.sample(uv_of(spot)), surface.crags.sample(uv_of(spot)))
 
   // Looking a little to one side of the true spot hides the squareness of the cells.
@@ -60,7 +61,7 @@ fn color_at(spot: Vec2, surface: Surface, danger_map: Texture, light: Light) -> 
   color = danger.tint(color.mix(rock, smoothstep(0, 0.025, jut)), spot, danger_map, light)
 
   haze = 0.02 + light.air.snowfall * mix(0.36, 0.06, spot.y / terrain.far_corner.y)
-  color.mix(light.horizon, haze).with_alpha(light.coverage((0.95 - crag.r) * 2.4 - spot.y))
+  reach.tint(color.mix(light.horizon, haze), spot).with_alpha(light.coverage((0.95 - crag.r) * 2.4 - spot.y))
 }
 
 // How squarely ground that falls this way faces the sun. Snow scatters some light round the edge.

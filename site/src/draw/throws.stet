@@ -1,10 +1,23 @@
-// Snowballs in flight, each with a tail of smaller ones.
+// Snowballs in flight, each with a tail of smaller ones, and how far one can fly.
 import gpu
 import graphics { RenderPass }
-import shading { Quad, Vec2, rgb, vec2 }
+import shading { Quad, Rgb, Vec2, abs, rgb, smoothstep, vec2 }
 import ../game { Game }
+import ../snowballs { longest_throw }
 import ./light { Light }
 import ./shapes { disc }
+
+// `from` is the yeti's spot.
+pub data Reach { from: Vec2, is_shown: Bool }
+
+// Rings the snow that's within reach with a line that shows by day and night, and dims the rest.
+pub fn Reach.tint(self, snow: Rgb, spot: Vec2) -> Rgb {
+  if not @is_shown { return snow }
+  beyond = (spot - @from).length() - longest_throw
+  (snow * (1 - smoothstep(0, 0.5, beyond) * 0.5))
+    .mix(rgb(0.04, 0.1, 0.3), smoothstep(0.8, 0.6, abs(beyond)))
+    .mix(rgb(2, 2, 2), smoothstep(0.4, 0.2, abs(beyond)))
+}
 
 data Ball { place: Vec2, radius: F32 }
 
