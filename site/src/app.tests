@@ -1089,3 +1089,33 @@ test "aiming shows a snowball's reach in a rescue, where a far throw falls short
   expect tab.has_text(css(".toasts"), told) and tab.count(css(".toast")) == 1
   expect tab.has_text("Throw", "2")
 }
+
+// The shadows creep, so two pictures are compared only if they're taken at the same moment.
+fn redness_after_keys(spot: Vec2, keys: [Str], places: [Vec2]) -> List<Int> {
+  tab = open_world(address: "/?winter=1")
+  tap(tab, spot)
+  wait(14s)
+  for key in keys { tab.press(key) }
+  wait(3s)
+  redraw(tab)
+  seen = places.map(place => redness(tab, place))
+  tab.close()
+  seen
+}
+
+test "in a rescue, marks stop at the pit's reach, even after P" {
+  set_time_limit(20m)
+  (pit, twin) = (vec2(70, 36), set_out())
+  places = touchy_places(twin)
+  distances = places.map(place => (twin.mountain.land.spot_at(place) - pit).length())
+  expect distances.count(cells => 10 < cells < 20) > 20
+  expect distances.count(cells => 26.3 < cells < 27) > 5
+
+  // A pixel is up to a third of a cell from the place that it shows.
+  (plain, marked) =
+    (redness_after_keys(pit, [], places), redness_after_keys(pit, ["d", "p"], places))
+  for k, cells in distances {
+    if 10 < cells < 20 { expect marked[k] - plain[k] >= 5 }
+    if cells > 26.3 { expect marked[k] == plain[k] }
+  }
+}

@@ -11,24 +11,34 @@ import ./surface { uv_of }
 // Weighing every cell takes too long for one frame, so the map is kept fresh by a sweep.
 const sweeps_per_second = 2
 
-// Each pixel of `map` says whether its cell is touchy, whether it's at least doubtful, and how well
-// it's known.
-pub type DangerMap { pub readonly map: Texture, cells: List<u32>, next: Cell = 0 }
-
-pub fn DangerMap.new() -> DangerMap {
-  DangerMap {
-    map: create_writable_texture(grid.width, grid.height),
-    cells: List.filled(cell_count, 0),
-  }
+// Each of `cells` says whether it's touchy, whether it's at least doubtful, and how well it's
+// known. `pits` are those that they were rated from.
+type Ratings {
+  cells: List<u32> = List.filled(cell_count, 0),
+  pits: List<Vec2> = [],
+  next: Cell = 0,
 }
 
-pub fn DangerMap.follow(edit self, game: Game, seconds: F32) {
+fn Ratings.sweep(edit self, game: Game, seconds: F32) {
+  // The marks of a pit that a storm has filled don't wait for their turn to go.
+  if not game.pits.starts_with(@pits) and not game.is_peeking { @cells.fill(0) }
+  @pits = game.pits
   for _ in 0..(seconds * sweeps_per_second * F32(cell_count)).to_int_clamped(0, cell_count / 8) {
     @cells[@next] = rate(@next, game)
     @next = (@next + 1) % cell_count
   }
+}
 
-  cells = gpu.Buffer.of(@cells)
+// Each pixel of `map` has its cell's rating.
+pub type DangerMap { pub readonly map: Texture, ratings: Ratings = Ratings {} }
+
+pub fn DangerMap.new() -> DangerMap {
+  DangerMap { map: create_writable_texture(grid.width, grid.height) }
+}
+
+pub fn DangerMap.follow(edit self, game: Game, seconds: F32) {
+  @ratings.sweep(game, seconds)
+  cells = gpu.Buffer.of(@ratings.cells)
   @map.fill((x, y) => Rgba.from_bytes(try cells.items().get(y *% grid.width +% x)))
 }
 
@@ -52,7 +62,11 @@ pub fn tint(snow: Rgb, spot: Vec2, map: Texture, light: Light) -> Rgb {
   // Two samples round off the corners of the cells.
   rating =
     (map.sample(uv_of(spot + vec2(0.45, 0.45))) + map.sample(uv_of(spot - vec2(0.45, 0.45)))) / 2
-  (touchy, known) = (smoothstep(0.2, 0.4, rating.r), rating.b)
+
+  // Sampling smears what's known a little past a pit's reach, and on past the grid's edges.
+  overhang = (spot - terrain.keep_inside(spot)).length()
+  known = rating.b * smoothstep(0.12, 0.18, rating.b) * smoothstep(0.1, 0, overhang)
+  touchy = smoothstep(0.2, 0.4, rating.r)
   doubtful = smoothstep(0.2, 0.4, rating.g) * (1 - touchy)
   stripes = smoothstep(0.24, 0.14, abs(fract((spot.x + spot.y) * 0.4 - light.air.time * 0.3) - 0.5))
   dots = smoothstep(0.25, 0.15, (spot.rotate(vec2(0.42, 0.42)).map(fract) - 0.5).length())

@@ -1,0 +1,25 @@
+import random
+import ../game { put_yeti }
+
+test "in a rescue, the map never knows a cell that's out of reach of every unfilled pit" {
+  set_time_limit(5m)
+  var game = Game(1, :rescue), ratings = Ratings {}, rng = random.new(1), known = List<Int>()
+  for _ in 0..10 {
+    put_yeti(edit game, vec2(F32(rng.float()), F32(rng.float())) * terrain.far_corner)
+    game.obey(:dig)
+    game.obey(:peek)
+    game.obey(:rest)
+    for _ in 0..30 {
+      for _ in 0..3 { game.step(1.0 / 60.0) }
+      ratings.sweep(game, 3.0 / 60.0)
+      for cell, rating in ratings.cells {
+        expect rating == 0 or game.pits.any(pit => (terrain.spot_of(cell) - pit).length() <= 26)
+      }
+
+      known.push(ratings.cells.count(rating => rating != 0))
+    }
+  }
+
+  // A storm came, and filled in some pits.
+  expect known.find_where(count => count > 1000) is some(dug) and known[dug..].has(0)
+}
