@@ -1119,3 +1119,22 @@ test "in a rescue, marks stop at the pit's reach, even after P" {
     if cells > 26.3 { expect marked[k] == plain[k] }
   }
 }
+
+test "on a phone, a pit highlights the frost that its verdict names, and that stomp costs a heart" {
+  set_time_limit(10m)
+  tab = open_world(address: "/?winter=1")
+  walk_to(tab, vec2(62, 72))
+  tab.resize(390, 800)
+  tab.click("Dig")
+  wait(2s)
+  expect tab.has_text(css(".pit p"), "the frost of 3 Jan")
+  frosts = tab.texts(css(".pit .grain-frost"))
+  expect frosts is [upper, lower] and upper.contains("10 Jan") and lower.contains(" 3 Jan")
+  expect tab.texts(css(".pit .named")) == frosts[1..]
+  (pit, row) = (tab.bounding_box(css(".pit")), tab.bounding_box(css(".pit .named")))
+  expect row.y + row.height <= pit.y + pit.height
+
+  tab.click("Stomp")
+  expect becomes_true(6s, () => tab.has_text(css(".toasts"), "The yeti is swept away!"))
+  expect standing(tab) is [_, _, "2 hearts"]
+}

@@ -20,6 +20,8 @@ i { align-self: stretch; border-radius: 0 4px 4px 0; border-bottom: 1px solid #0
 .grain-crushed i { width: 60%; background: #a98a9e; }
 .grain-frost i { width: 45%; background: repeating-linear-gradient(100deg, var(--frost) 0 2px, transparent 2px 4px); }
 .grain-frost { color: #ff9dbb; }
+.named { color: white; font-weight: 700; background: #a8204f; border-radius: 4px; box-shadow: 0 0 0 1px var(--frost); }
+.named small { color: inherit; opacity: 1; }
 
 ol.folded { display: none; }
 

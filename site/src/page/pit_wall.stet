@@ -1,6 +1,7 @@
 // The wall of the open pit, from the surface down to the ground.
 import ../avalanche { Forecast }
 import ../game { Danger, Pit }
+import ../rules/column { Layer }
 import ../weather { date }
 
 fn centimeters(units: Int) -> Text { "{units / 10}.{units % 10} cm" }
@@ -38,6 +39,11 @@ expect verdict(:touchy(31), none) == "Touchy! One step would crack the frost of 
 expect verdict(:touchy(31), Forecast { frost_day: 2, is_underfoot: true, would_slide: false })
   == "Touchy! One step would crack the frost of 1 Feb. A stomp would crack the frost of 3 Jan under the yeti, but nothing would slide."
 
+// Whether this is a frost that the verdict names. Other snow may have the same date.
+fn is_named(layer: Layer, danger: Danger, stomp: Forecast?) -> Bool {
+  layer.grain == :frost and (danger == :touchy(layer.day) or stomp?.frost_day == layer.day)
+}
+
 pub view PitWall(pit: Pit, is_on_left: Bool) {
   var is_folded = false
 
@@ -51,7 +57,11 @@ pub view PitWall(pit: Pit, is_on_left: Bool) {
     <p>{verdict(pit.danger, pit.stomp)}</p>
     <ol class.folded={@is_folded}>
       for band in pit.bands key band.top {
-        <li class="grain-{band.layer.grain.name}" style.flex-grow="{band.layer.depth}">
+        <li
+          class="grain-{band.layer.grain.name}"
+          class.named={is_named(band.layer, pit.danger, pit.stomp)}
+          style.flex-grow="{band.layer.depth}"
+        >
           <i></i>
           <span>"{band.layer.grain.label} "</span>
           <small>"{date(band.layer.day)} "</small>

@@ -125,3 +125,15 @@ test "wherever and whenever a pit is read, a stomp does what it said" {
 
   expect compared >= 30
 }
+
+test "a layer is highlighted just when it's a frost whose date is in the verdict" {
+  danger = each(Danger.solid, Danger.doubtful, Danger.touchy(2), Danger.touchy(9))
+  forecast = Forecast { frost_day: 2, is_underfoot: each(true, false), would_slide: true }
+  stomp = each(none, some(forecast))
+  for day in [2, 9, 17] {
+    for grain in column.Grain.all {
+      expect is_named(Layer { grain, day, depth: 20 }, danger, stomp)
+        == (grain == :frost and verdict(danger, stomp).contains("frost of {date(day)}"))
+    }
+  }
+}
