@@ -27,7 +27,8 @@ header p, .standing { width: fit-content; max-width: 26rem; margin: 0.3rem 0 0; 
 header p, .standing { font-size: 0.9rem; line-height: 1.3; background: rgb(12 20 46 / 0.6); border-radius: 8px; }
 .standing { display: flex; flex-wrap: wrap; align-items: center; gap: 0 0.6em; background: rgb(12 20 46 / 0.86); }
 .hearts { display: flex; gap: 1px; color: #ff5a6e; }
-.hearts svg { display: block; width: 1.1em; height: 1.1em; fill: currentColor; }
+.hearts i { width: 1.15em; }
+.hearts svg { display: block; width: 100%; height: auto; fill: currentColor; }
 .hearts .lost svg { fill: none; color: #8793b8; }
 
 .diary { inset: 0.75rem 0.75rem auto auto; width: 20rem; padding: 0.5rem 0.75rem; }
@@ -58,10 +59,21 @@ header p, .standing { font-size: 0.9rem; line-height: 1.3; background: rgb(12 20
   header { inset: 0.6rem 0.75rem auto; }
   header h1 { font-size: 1.25rem; }
   header p { margin: 0; font-size: 0.75rem; }
-  .standing { margin: 0 0 2px; font-size: min(0.8rem, 3.3vw); }
+  .standing { margin: 0 0 2px; font-size: min(0.8rem, 3.2vw); }
   .toasts { --toasts-inset: calc(var(--under-header) - 0.3rem) 0.75rem auto auto; }
+  /* News lies over a pit's layers, and leaves room above for the longest verdict. */
+  main:has(.pit) .toasts { --toasts-inset: calc(var(--under-header) + 7.6rem) 0.75rem auto auto; }
   .diary { inset: var(--under-header) 0.75rem auto; width: auto; }
   .controls button { padding: 0.35rem 0.3rem; font-size: 0.62rem; }
+}
+
+/* In a short window, news is set small, and stands beside a pit if there's room. */
+@media (max-height: 540px) {
+  .toast { margin: 0 0 2px; padding: 3px 3px 3px 0.6rem; font-size: 0.75rem; line-height: 1.2; }
+}
+
+@media (max-height: 540px) and (760px < width <= 1200px) {
+  main:has(.pit:not(.left)) .toasts { --toasts-inset: auto 18rem 4.6rem auto; }
 }
 
 /* In a very short window, the title gives up its room. */
@@ -72,4 +84,5 @@ header p, .standing { font-size: 0.9rem; line-height: 1.3; background: rgb(12 20
 
 @media (max-height: 420px) and (max-width: 760px) {
   :root { --under-header: 5.1rem; }
+  main:has(.pit) .toasts { --toasts-inset: 8.3rem 0.75rem auto auto; }
 }

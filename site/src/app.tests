@@ -1138,3 +1138,66 @@ test "on a phone, a pit highlights the frost that its verdict names, and that st
   expect becomes_true(6s, () => tab.has_text(css(".toasts"), "The yeti is swept away!"))
   expect standing(tab) is [_, _, "2 hearts"]
 }
+
+test "on a phone, the snow's answer and the pit's verdict can be read at once" {
+  set_time_limit(10m)
+  tab = open_world(address: "/?winter=1")
+  walk_to(tab, vec2(30, 78))
+  tab.resize(390, 800)
+  tab.click("Dig")
+  wait(2s)
+  tab.click("Stomp")
+  wait(1s)
+  expect tab.has_text(css(".toast"), "The snow holds.") and tab.has_text(css(".pit p"), "Solid.")
+  expect not tab.bounding_box(css(".toast")).overlaps(tab.bounding_box(css(".pit p")))
+}
+
+// These are on both sides of each width and height at which the layout changes.
+const window_widths = [320, 760, 761, 1200, 1201]
+const window_heights = [320, 420, 421, 540, 541, 900]
+
+fn is_inside(box: BoundingBox, outer: BoundingBox) -> Bool {
+  outer.x <= box.x <= outer.x + outer.width - box.width
+    and outer.y <= box.y <= outer.y + outer.height - box.height
+}
+
+// The first pit has a long verdict, and the second has its panel on the left.
+test "in any window, three pieces of news leave the verdict, the standing and the buttons clear" {
+  set_time_limit(20m)
+  tab = open_world(address: "/?winter=1")
+  spot = each(vec2(70, 36), vec2(150, 95))
+  dig_at(tab, spot)
+  for _ in 0..3 {
+    tab.click("Throw")
+    tap(tab, vec2(66, 105))
+  }
+
+  expect becomes_true(5s, () => tab.count(css(".toast")) == 3)
+  for width in window_widths {
+    for height in window_heights {
+      tab.resize(width, height)
+      (window, pit) = (tab.bounding_box(css("canvas")), tab.bounding_box(css(".pit")))
+      (verdict, status) = (tab.bounding_box(css(".pit p")), tab.bounding_box(css(".standing")))
+      expect is_inside(verdict, pit) and is_inside(pit, window) and is_inside(status, window)
+      expect not status.overlaps(pit) and not status.overlaps(tab.bounding_box(css(".diary")))
+
+      // The very longest verdict takes another line.
+      longest = BoundingBox { ..verdict, height: verdict.height + 17.0 }
+      expect tab.count(css(".toast")) == 3
+      for toast in tab.bounding_boxes(css(".toast")) {
+        expect is_inside(toast, window) and not toast.overlaps(longest)
+        expect not toast.overlaps(status) and not toast.overlaps(tab.bounding_box(css(".controls")))
+      }
+    }
+  }
+}
+
+test "the longest winter's number and the deadline fit the narrowest window" {
+  set_time_limit(10m)
+  tab = open_world(address: "/?winter=999999999", width: 320, height: each(320, 700))
+  tab.press("s")
+  wait(400ms)
+  (status, diary) = (tab.bounding_box(css(".standing")), tab.bounding_box(css(".diary")))
+  expect status.height < 25.0 and is_inside(status, tab.bounding_box(css("canvas")))
+  expect not tab.bounding_box(css("header p")).overlaps(diary)
+}

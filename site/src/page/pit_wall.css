@@ -29,3 +29,9 @@ ol.folded { display: none; }
   .pit, .pit.left { inset: var(--under-header) 0.75rem auto; width: auto; max-height: 45dvh; background: #121c3c; }
   ol { min-height: 28dvh; }
 }
+
+/* Here the pit covers the hint too, so that three pieces of news fit under its verdict. */
+@media (max-width: 760px) and (max-height: 420px) {
+  .pit, .pit.left { top: 2.3rem; max-height: calc(45dvh + 2.6rem); padding-top: 0.3rem; }
+  p { font-size: 0.75rem; line-height: 1.2; }
+}
