@@ -22,7 +22,7 @@ canvas.aiming { cursor: crosshair; }
 
 header { position: fixed; inset: 0.8rem 22rem auto 1.2rem; pointer-events: none; }
 header { color: white; text-shadow: 0 1px 3px #0a1438, 0 0 16px #0a1438aa; }
-header h1 { margin: 0; font: italic 600 1.7rem/1.2 Georgia, serif; }
+header h1 { width: fit-content; margin: 0; font: italic 600 1.7rem/1.2 Georgia, serif; }
 header p, .standing { width: fit-content; max-width: 26rem; margin: 0.3rem 0 0; padding: 0.25rem 0.6rem; }
 header p, .standing { font-size: 0.9rem; line-height: 1.3; background: rgb(12 20 46 / 0.6); border-radius: 8px; }
 .standing { display: flex; flex-wrap: wrap; align-items: center; gap: 0 0.6em; background: rgb(12 20 46 / 0.86); }
@@ -79,7 +79,7 @@ header p, .standing { font-size: 0.9rem; line-height: 1.3; background: rgb(12 20
 /* In a very short window, the title gives up its room. */
 @media (max-height: 420px) {
   :root { --under-header: 6.8rem; }
-  header h1 { position: absolute; height: 1px; overflow: hidden; opacity: 0; }
+  header h1 { position: absolute; width: 1px; height: 1px; overflow: hidden; opacity: 0; }
 }
 
 @media (max-height: 420px) and (max-width: 760px) {

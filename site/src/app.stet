@@ -5,6 +5,7 @@ import shading { vec2 }
 import extra/gestures
 import widgets/toasts
 import widgets/tooltips
+import ./page/arrows { Arrows }
 import ./page/controls { Controls }
 import ./page/diary { Diary }
 import ./page/ending { Ending }
@@ -119,6 +120,7 @@ view Page() {
       <PitWall pit={pit} is_on_left={play.status.is_past_halfway}/>
     }
     <Controls/>
+    <Arrows arrows={play.shown_arrows}/>
     if play.is_aiming and play.crosshair_pixel is some(at) {
       <div class="crosshair" style.left="{at.x}px" style.top="{at.y}px">
         <Icon name={icons.crosshair}/>

@@ -1201,3 +1201,50 @@ test "the longest winter's number and the deadline fit the narrowest window" {
   expect status.height < 25.0 and is_inside(status, tab.bounding_box(css("canvas")))
   expect not tab.bounding_box(css("header p")).overlaps(diary)
 }
+
+fn arrows(tab: BrowserTab) -> List<Text> {
+  ["cub in yellow", "cub in green", "cub in purple", "cave"]
+    .filter(name => tab.count(role(:img, "Arrow to the {name}")) == 1)
+    .map(name => Text(name))
+}
+
+test "on a phone, an arrow points right to the cave while a cub follows, until the cave shows" {
+  set_time_limit(10m)
+  tab = open_world(address: "/?winter=1")
+  tap(tab, vec2(33, 34))
+  tab.resize(390, 800)
+  wait(2s)
+  expect arrows(tab).is_empty()
+  expect becomes_true(15s, () => tab.has_text(css("header p"), "Now lead"))
+  wait(2s)
+  expect arrows(tab) == ["cave"] and tab.bounding_box(css(".arrow")).x > 350.0
+  expect tab.attribute(css(".arrow i"), "style") == "rotate: 0rad;"
+
+  for _ in 0..3 { drag_left(tab) }
+  wait(400ms)
+  expect arrows(tab).is_empty()
+}
+
+test "in free play, an arrow points to each cub that's off the screen or behind the pit's panel" {
+  set_time_limit(10m)
+  tab = open_world()
+  expect arrows(tab).is_empty()
+  tab.click("Dig")
+  wait(9s)
+  expect arrows(tab) == ["cub in purple"]
+  expect not tab.bounding_box(css(".arrow")).overlaps(tab.bounding_box(css(".pit")))
+
+  // Even the most crowded window has room for them.
+  tab.resize(320, 320)
+  for _ in 0..3 {
+    tab.click("Stomp")
+    wait(800ms)
+  }
+
+  expect arrows(tab) == ["cub in yellow", "cub in green", "cub in purple"]
+  for arrow in tab.bounding_boxes(css(".arrow")) {
+    expect is_inside(arrow, tab.bounding_box(css("canvas")))
+    expect not tab.bounding_boxes(css(".standing, .pit p, .controls, .toast"))
+      .any(box => box.overlaps(arrow))
+  }
+}

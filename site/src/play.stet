@@ -5,6 +5,7 @@ import graphics
 import router
 import shading { Vec2, vec2 }
 import extra/gestures { Motion }
+import ./page/arrows { Arrow }
 import ./page/news
 import ./page/records
 import ./terrain
@@ -74,6 +75,8 @@ var crosshair: Vec2? = none
 
 // Where the last frame had the crosshair, in CSS pixels.
 pub var crosshair_pixel: Vec2? = none
+
+pub var shown_arrows: List<Arrow> = []
 
 pub live is_aiming = @crosshair is not none
 
@@ -185,6 +188,7 @@ fn play_on_this_gpu(edit game: Game, canvas: HTMLCanvasElement) {
     scene.follow(game, not (@is_aiming and scene.camera.is_on_crosshair), F32(seconds))
     @crosshair_pixel =
       @crosshair.map(spot => scene.camera.pixel_of(game.mountain.land.place_of(spot)))
+    point_arrows(game, scene)
     scene.draw(game, @is_aiming, canvas)
     if game.season.is_over() {
       news.tell("Spring has come and gone, and a new winter begins.")
@@ -197,7 +201,8 @@ fn pass_input(edit game: Game, edit scene: Scene, canvas: HTMLCanvasElement) {
   graphics.resize_to_display(canvas, most_pixels: 3_000_000)
   scene.camera.fit(
     vec2(F32(max(canvas.client_width, 1)), F32(max(canvas.client_height, 1))),
-    measure_panels(),
+    // These come in the page's order, which ends with the buttons.
+    measure("main > header, .diary, .pit, .controls"),
   )
   for input in replace(edit @inputs, []) {
     match input {
@@ -227,9 +232,16 @@ fn move_crosshair(game: Game, edit scene: Scene, seconds: F32) {
   scene.camera.follow_crosshair(game.mountain.land.place_of(spot), seconds)
 }
 
-// These come in the page's order, which ends with the buttons.
-fn measure_panels() -> List<Rect> {
-  document.query_selector_all("main > header, .diary, .pit, .controls").map(panel => {
+// In a crowded window, an arrow may lie over the first of these, but keeps off the rest.
+fn point_arrows(game: Game, scene: Scene) {
+  panels = measure("main > header > :is(h1, p), .diary, .pit")
+    + measure(".standing, .pit p, .controls, .toast")
+  found = arrows.find(game, scene.camera, panels)
+  if @shown_arrows != found { @shown_arrows = found }
+}
+
+fn measure(selector: Str) -> List<Rect> {
+  document.query_selector_all(selector).map(panel => {
     box = panel.get_bounding_client_rect()
     Rect {
       top_left: vec2(F32(box.left), F32(box.top)),

@@ -19,7 +19,11 @@ fn Rect.moved(self, by: Vec2) -> Rect {
   Rect { top_left: @top_left + by, bottom_right: @bottom_right + by }
 }
 
-fn Rect.overlaps(self, other: Rect) -> Bool {
+pub fn Rect.has(self, point: Vec2) -> Bool {
+  @top_left.x <= point.x <= @bottom_right.x and @top_left.y <= point.y <= @bottom_right.y
+}
+
+pub fn Rect.overlaps(self, other: Rect) -> Bool {
   shared = @bottom_right.min(other.bottom_right) - @top_left.max(other.top_left)
   shared.x > 0 and shared.y > 0
 }
@@ -41,7 +45,7 @@ const picture = Rect {
 pub type Camera {
   center: Vec2 = vec2(0, -8),
   zoom: F32 = 1,
-  window: Vec2 = vec2(1280, 800),
+  pub readonly window: Vec2 = vec2(1280, 800),
   panels: List<Rect> = [],
   bounds: Rect = picture,
   seeking_for: F32 = seeking_seconds,

@@ -19,7 +19,13 @@ pub const snow_color = rgb(0.94, 0.96, 1)
 const apron = 1000
 
 // Each row of cells is one strip of triangles, and the apron adds a row and two columns.
-pub fn draw(edit pass: RenderPass, surface: Surface, danger_map: Texture, reach: Reach, light: Light) {
+pub fn draw(
+  edit pass: RenderPass,
+  surface: Surface,
+  danger_map: Texture,
+  reach: Reach,
+  light: Light,
+) {
   camera = pass.camera
   pass.draw(
     :triangle_strip,
@@ -61,7 +67,8 @@ fn color_at(spot: Vec2, surface: Surface, danger_map: Texture, reach: Reach, lig
   color = danger.tint(color.mix(rock, smoothstep(0, 0.025, jut)), spot, danger_map, light)
 
   haze = 0.02 + light.air.snowfall * mix(0.36, 0.06, spot.y / terrain.far_corner.y)
-  reach.tint(color.mix(light.horizon, haze), spot).with_alpha(light.coverage((0.95 - crag.r) * 2.4 - spot.y))
+  reach.tint(color.mix(light.horizon, haze), spot)
+    .with_alpha(light.coverage((0.95 - crag.r) * 2.4 - spot.y))
 }
 
 // How squarely ground that falls this way faces the sun. Snow scatters some light round the edge.

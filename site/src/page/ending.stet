@@ -11,7 +11,9 @@ pub view Ending(outcome: Outcome) {
     <h2>{title}</h2>
     <p>
       match outcome {
-        :won(win) => "Everyone is home, with {win.hearts.with_noun("heart", "hearts")} left. The cubs were out for {win.hours.with_noun("hour", "hours")}."
+        :won(
+          win
+        ) => "Everyone is home, with {win.hearts.with_noun("heart", "hearts")} left. The cubs were out for {win.hours.with_noun("hour", "hours")}."
         :out_of_hearts => "The yeti was swept away for the third time, and has no hearts left."
         :out_of_time => "The cub's time ran out before it got home."
       }
@@ -23,8 +25,12 @@ pub view Ending(outcome: Outcome) {
       </p>
     }
     <div class="row">
-      <button class.primary={outcome is not :won(_)} on.click={play.start_afresh(:rescue)}>"Try again"</button>
-      <button class.primary={outcome is :won(_)} on.click={play.next_winter()}>"Next winter"</button>
+      <button class.primary={outcome is not :won(_)} on.click={play.start_afresh(:rescue)}>
+        "Try again"
+      </button>
+      <button class.primary={outcome is :won(_)} on.click={play.next_winter()}>
+        "Next winter"
+      </button>
       <button on.click={play.stay_and_play()}>"Stay and play"</button>
     </div>
   </dialog.Dialog>
