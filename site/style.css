@@ -50,6 +50,9 @@ header p, .standing { font-size: 0.9rem; line-height: 1.3; background: rgb(12 20
 .controls button[aria-pressed="true"] { background: #3d74c8; }
 .glyph { display: flex; align-items: center; gap: 3px; height: 1.2rem; font-size: 0.95rem; }
 
+/* These have the focus as Help opens, and would scroll it to its end. */
+.help-buttons { position: sticky; bottom: -1.5rem; padding: 0.75rem 0; background: inherit; }
+
 @media (max-width: 1200px) {
   .toasts { --toasts-inset: auto 0.75rem 4.6rem auto; }
 }

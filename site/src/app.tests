@@ -1248,3 +1248,13 @@ test "in free play, an arrow points to each cub that's off the screen or behind 
       .any(box => box.overlaps(arrow))
   }
 }
+
+test "Help opens at its beginning with its buttons showing, even where it's too long to fit" {
+  tab = open_tab("/")
+  tab.resize(320, each(320, 800))
+  tab.press("?")
+  wait(1s)
+  help = tab.bounding_box(css("dialog"))
+  expect is_inside(tab.bounding_box(css("dialog h2")), help)
+  expect is_inside(tab.bounding_box("Restart in free play"), help)
+}

@@ -119,7 +119,7 @@ view Help() {
       "three cubs at once, and can't be lost."
     </p>
     <shortcuts.Sheet commands={commands}/>
-    <div class="row">
+    <div class="row help-buttons">
       <button class="primary" on.click={@shows_help = false}>"Got it"</button>
       <button on.click={switch_kind()}>
         if play.kind == :rescue { "Restart in free play" } else { "Restart as a rescue" }
