@@ -56,7 +56,15 @@ pub fn Family.strand(edit self) {
   }
 }
 
+spec fn can_become(was: Plight, now: Plight) -> Bool {
+  now == was or (was, now) is (:stranded, :following) | (:following, :stranded | :home)
+}
+
 pub fn Family.step(edit self, yeti: Yeti, land: Terrain, seconds: F32) {
+  // Only a cub that's following gets home, and it stays there. An absent one stays away.
+  claim @cubs.size == old @cubs.size
+  claim every k, was in old @cubs { can_become(was.plight, @cubs[k].plight) }
+
   var leader = yeti.spot
   for k, edit cub in @cubs {
     match cub.plight {

@@ -105,7 +105,6 @@ pub type Game {
     @mountain.pack.columns.sum(stack => stack.depth) == @mountain.pack.fallen
   }
   claim @avalanche.carries(@mountain.pack) and @mountain.pack.airborne == 0
-  claim if @rescue is not none { not @is_peeking }
   // "Below" goes by the terrain's own heights.
   claim @mountain.pack.altitudes == @mountain.land.altitudes()
   // A forecast that's kept is the one that this revision of the snow would give.
@@ -127,6 +126,31 @@ pub type Game {
     @revision > old @revision
       or (@revision == old @revision and identical(@mountain, old @mountain))
   }
+  // A rescue has no peeking, and none of its snowballs flies more than 40 cells.
+  claim if @rescue is not none {
+    not @is_peeking
+      and every flight in @snowballs.flying { not ((flight.to - flight.from).length() > 40) }
+  }
+  // Until a rescue is lost, its score is true of the yeti and the cubs.
+  claim if @rescue is some(rescue) and rescue.outcome is none | some(:won(_)) {
+    keeps_turns(@family, rescue, @season.day)
+      and (rescue.outcome is not none or rescue.hearts == 3 - @tumbles)
+  }
+  claim if @rescue?.outcome == :out_of_hearts { @tumbles >= 3 }
+  // A rescue ends once, and nothing afterwards changes its result.
+  claim every method except [play_freely] {
+    (@rescue is none) == (old @rescue is none)
+      and if (old @rescue)?.outcome is not none { identical(@rescue, old @rescue) }
+  }
+
+// The cubs come left, right and middle. Those on the score are home, and no other is on the
+// mountain before its turn and its day.
+spec fn keeps_turns(family: Family, rescue: Rescue, day: Int) -> Bool {
+  family.cubs is [left, middle, right] and every turn, cub in [left, right, middle] {
+    (cub.plight == :home) == (turn < rescue.homecomings.size)
+      and (cub.plight == :absent or (turn <= rescue.homecomings.size and day >= 40 + 4 * turn))
+  }
+}
 
 pub fn Game.new(seed: Int, kind: Kind = :free) -> Game {
   mountain = Mountain(seed)
@@ -146,6 +170,12 @@ pub fn Game.next_cubs_day(self) -> Int? {
 
 // Goes on from a rescue that has ended, on the snow as it lies.
 pub fn Game.play_freely(edit self) {
+  claim if old @has_ended() {
+    @rescue is none and every cub in @family.cubs { cub.plight is :home | :stranded }
+  } else {
+    identical(self, old self)
+  }
+
   if not @has_ended() { return }
   @rescue = none
   @family.strand()
@@ -160,6 +190,8 @@ pub fn Game.can_throw(self) -> Bool { @snowballs.left > 0 and not @yeti.is_caugh
 
 // Where a snowball would land, if the yeti threw it now.
 fn Game.landing(self, aim: Vec2) -> Vec2 {
+  claim if @rescue is none or (aim - @yeti.spot).length() <= 40 { identical(result, aim) }
+
   if @rescue is none { aim } else { snowballs.within_reach(@yeti.spot, aim) }
 }
 
@@ -252,6 +284,15 @@ spec fn has_lined_up(before: Game, after: Game) -> Bool {
     and identical(after.blows, before.blows + blows_dealt(before, after))
 }
 
+// A rescue that's still on has time left, and has a cub out from that cub's sunrise.
+spec fn Game.is_on_schedule(self) -> Bool {
+  if @rescue is some(rescue) and rescue.outcome is none {
+    turn = rescue.homecomings.size
+    @season.day < 44 + 4 * turn
+      and (@season.day < 40 + 4 * turn or @family.cubs[[0, 2, 1][turn]].plight != :absent)
+  }
+}
+
 pub fn Game.step(edit self, seconds: F32) {
   claim if @mountain.today == old @mountain.today { loses_only_cracked_snow(old self, self) }
 
@@ -288,6 +329,13 @@ pub fn Game.step(edit self, seconds: F32) {
     last.spot == @yeti.spot and last.is_true_of(@mountain)
   }
 
+  claim @is_on_schedule()
+
+  // A rescue is lost to the clock only once a cub's four days are really up.
+  claim if not old @has_ended() and @rescue is some(rescue) and rescue.outcome == :out_of_time {
+    @season.day >= 44 + 4 * rescue.homecomings.size
+  }
+
   // The calendar stops with a rescue, or spring would come and take its result away unread.
   yesterday = @season.day
   if not @has_ended() { @season.step(seconds) }
@@ -311,6 +359,8 @@ pub fn Game.step(edit self, seconds: F32) {
 }
 
 fn Game.call_cub(edit self) {
+  claim @is_on_schedule()
+
   if edit @rescue is some(rescue) {
     rescue.pass_time(@season.now())
     if rescue.is_cub_out(@season.day) { @family.turn_up(rescue.homecomings.size) }
@@ -318,6 +368,13 @@ fn Game.call_cub(edit self) {
 }
 
 fn Game.move_family(edit self, seconds: F32) {
+  claim if (old self).is_on_schedule() { @is_on_schedule() }
+
+  // A cub goes on the score at the very time that it gets home.
+  claim if old @rescue is some(was) and @rescue is some(now) {
+    now.homecomings == was.homecomings or now.homecomings == was.homecomings + [@season.now()]
+  }
+
   @family.step(@yeti, @mountain.land, seconds)
   if edit @rescue is some(rescue) and @family.count(:home) > rescue.homecomings.size {
     rescue.bring_home(@season.now())
@@ -431,6 +488,13 @@ fn Game.move_yeti(edit self, seconds: F32) {
   // The yeti cracks and moves snow only by its blows, and digging deals none.
   claim identical(@mountain, old @mountain) and identical(@avalanche, old @avalanche)
   claim if old @yeti.pose == :digging { identical(@blows, old @blows) }
+
+  // Each time that it's swept away is one tumble, and in a rescue that's never by the cave.
+  claim @tumbles
+    == old @tumbles + (if @yeti.is_caught() and not old @yeti.is_caught() { 1 } else { 0 })
+  claim if @rescue is not none and (old @yeti.spot - @family.cave).length() <= 7 {
+    @tumbles == old @tumbles
+  }
 
   // Whatever is cracking, a stomp deals the very blow that the pit forecast, and each new stride
   // weighs on its own cell.
