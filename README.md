@@ -1,6 +1,6 @@
 # The Slope Remembers Winter
 
-Six weeks of made-up weather pile snow on a mountain while you watch. Clear nights leave frost, storms bury it, and wind moves snow from the ridges into the gullies. Then you lead a yeti across, to fetch three stranded cubs and bring them home to a cave. One wrong step sends a crack through the buried frost, and the slab above it carries the yeti down into a fan of debris. The weather goes on, a day to the minute, and slopes also slide by themselves.
+Six weeks of made-up weather pile snow on a mountain while you watch. Clear nights leave frost, storms bury it, and wind moves snow from the ridges into the gullies. Then you lead a yeti across, to fetch three stranded cubs and bring them home to a cave, in time and with a heart to spare. One wrong step sends a crack through the buried frost, and the slab above it carries the yeti down into a fan of debris. The weather goes on, a day to the minute, and slopes also slide by themselves.
 
 | To | Do this |
 |-|-|
@@ -8,7 +8,7 @@ Six weeks of made-up weather pile snow on a mountain while you watch. Clear nigh
 | See the layers underfoot, what a stomp would do, and the marks around | Dig (D) |
 | Set off a slope on purpose | Stomp (S) beside it, or Throw (T) one of the day's three snowballs |
 | Aim a snowball | Tap a slope, or move the crosshair with the arrow keys and press Enter. Escape or Throw again keeps the snowball |
-| See the marks everywhere | Peek (P) |
+| See the marks everywhere, in free play | Peek (P) |
 | Skip to the next sunrise, or the next mountain | Rest (R), New winter (N) |
 | Look closer | Scroll or pinch, and drag |
 
@@ -18,7 +18,7 @@ Red stripes mark frost that's too weak for a footstep, and amber dots mark frost
     stet prove
     stet test
 
-Any other order cuts a rest short. A storm fills in the pits, and their marks go with them. Once the cubs are home, snowballs never run out. After 28 February a new winter begins, whether they're home or not.
+Any other order cuts a rest short. A storm fills in the pits, and their marks go with them. Once the cubs are home, snowballs never run out. In free play, a new winter begins after 28 February, whether they're home or not.
 
 While you aim, the arrow keys don't steer the yeti. The crosshair starts at the yeti, keeps three cells inside the mountain's edges, and crosses it either way in about four seconds, with the view following. A view that you've dragged away waits for an arrow key. Enter throws and does nothing else, so an arrow that's still held has to be pressed again to steer. A new winter ends the aiming. Zooming, looking around and reading the diary's past dates need a pointer.
 
@@ -28,16 +28,32 @@ An address such as `/?winter=7` always gives the same mountain and weather, for 
 
 The page opens on a rescue, which can be lost. Free play, at an address such as `/?winter=7&play=free`, has all three cubs out at once, and no hearts, deadlines or bests. A button in Help starts this winter afresh in the other kind. New winter keeps the kind, and the address always gives the present winter and kind. These rules are a rescue's alone:
 
-- **One cub at a time.** The left cub turns up at sunrise on 10 February, the right one on the 14th, and the middle one on the 18th. Each must be home before sunrise four days later. With no cub out, Rest lasts until the next one's sunrise, at three seconds a day.
+- **One cub at a time.** The left cub turns up at sunrise on 10 February, the right one on the 14th, and the middle one on the 18th. Each must be home before sunrise four days later. With no cub out, Rest lasts until the next one's sunrise, at three seconds a day. The whole game then runs at double speed, slides and all.
 - **Three hearts.** The yeti loses one each time it's swept away, and never regains any. No slide can catch it within seven cells of the cave, though one that has caught it elsewhere may carry it there.
 - **Only what the yeti has learned.** Peek is disabled. A snowball that's aimed more than 40 cells away lands at 40, on the same line, and a ring shows that reach while you aim.
 - **The end.** It's won when the third cub gets home, and lost at the third tumble or when a cub's time runs out. A win gives the hearts left, and the hours that the cubs were out since their sunrises, added up and then rounded down. The calendar stands still behind that dialog, while slides finish.
 - **Stay and play,** or closing the dialog, goes on in free play, and the address says so. Each cub that isn't home is then on the ridge where it last waited, or on its usual one. The next winter is a rescue again.
 - **The best.** The browser keeps each winter's best win: most hearts, then fewest hours. A tie isn't a new best. If bests can't be read or saved, the game plays on without them.
 
-In both kinds, in any window of 320 by 320 or more, the winter's number shows, and news never covers the pit's verdict. An arrow points to each stranded cub, and to the cave while a cub follows, whenever that's off the screen or behind a panel. The pit highlights each frost that its verdict names, unless that frost is missing or already crushed there.
+In both kinds, in any window of 320 by 320 or more, the winter's number shows, and news never covers the pit's verdict, though on a phone it lies over the layers. A very short window hides the title. An arrow points to each stranded cub, and to the cave while a cub follows, whenever that's off the screen or behind a panel. The pit highlights each frost that its verdict names, unless that frost is missing or already crushed there.
 
 ## The rules
+
+**A rescue ends once, and nothing afterwards changes its result. It's won just when all three cubs got home in time with a heart left.**
+- Proved: no step or order changes a result, and only going on in free play puts it away. The cubs come left, right and middle, each on its own day. One counts just when it's home within its four days. A rescue is lost only at the third tumble, or once a cub's days are up, and never goes on past either. A win has the hearts that are left, and the hours from the cubs' sunrises to their homecomings, added up and then rounded down.
+- Proved: each time that the yeti is swept away costs one heart, none comes back, and it's never swept away within seven cells of the cave.
+- Only tested: that a cub follows the yeti and gets home at the cave, the time of day that goes into the hours, the long rest, and all that the page says and does about the result.
+
+**Only a better win of the same winter replaces a best.**
+- Proved: a win becomes its winter's best just when it's the first, or has more hearts, or as many in fewer hours. No other winter's best changes.
+- Only tested: that the page records each win once and nothing else, and the saving and reading. Saved bests that can't be read count as none, and the next win starts them again. If a win can't be saved, the dialog gives no best.
+
+**During a rescue, no mark shows beyond the reach of the yeti's unfilled pits, and no snowball flies more than 40 cells.**
+- Proved: Peek is never on, no snowball in the air is bound more than 40 cells from where it was thrown, and one that's aimed within 40 goes just where it's aimed.
+- Only tested: that a far one lands at 40 on the same line, the ring, and where marks are drawn.
+
+**The same weather and blows do the same to the snow in both kinds of play.**
+- The proofs below are about both kinds. That the two leave the very same snow is only tested, by playing them side by side, as is that a long rest has the same slides as a rest on each of its days.
 
 **Every unit of snow that leaves the slope arrives somewhere below.**
 - Proved: all the snow that has fallen is lying somewhere or sliding, and once the mountain is still, all of it is lying. None slides for more than twelve seconds. Slides and wind make no snow, and the wind drops all it lifts.
@@ -81,7 +97,7 @@ In both kinds, in any window of 320 by 320 or more, the winter's number shows, a
 
 **A throw that's aimed while the yeti digs or stomps is made as soon as it finishes.**
 - Only one throw waits, and a later one replaces it. A snowball is spent only when it flies. While the yeti is caught in a slide, Throw is disabled, and being caught ends any aiming and drops a waiting throw. The aiming also ends if a waiting throw takes the last snowball.
-- Proved: with a snowball left, a free yeti throws at once, and a busy one keeps the latest throw for just as long as it digs or stomps. No order spends a snowball without sending it to its spot.
+- Proved: with a snowball left, a free yeti throws at once, and a busy one keeps the latest throw for just as long as it digs or stomps. No order spends a snowball without sending it to its spot, or in a rescue, to a spot within reach.
 - Only tested: that the game makes the waiting throw on the very step when the yeti is free, the button, and the aiming.
 
 **The whole yeti shows, clear of the buttons, when a winter begins and when the window changes size.**
@@ -89,10 +105,10 @@ In both kinds, in any window of 320 by 320 or more, the winter's number shows, a
 - A player can drag the view away from a standing yeti, even in those two seconds, and it stays there. Moving the crosshair takes the view away too.
 - All of this is only tested.
 
-The proofs are about the game's state, and say nothing of a step that panics, as on an overflow. The making of the weather and the terrain, the yeti's movement, the cubs, the keys and the picture are only tested. The page's tests use a software GPU, and it hasn't been run on a real one.
+The proofs are about the game's state, and say nothing of a step that panics, as on an overflow. The making of the weather and the terrain, the yeti's and the cubs' movement, the keys, the address, the layout, the arrows, the pit's highlights and the picture are only tested. The page's tests use a software GPU, and it hasn't been run on a real one.
 
 ## The code
 
-It's all in site/src. rules/ has the snow and the cracks, in whole numbers. game.stet ties them to the terrain, the weather and the creatures, and never draws. draw/ has the shaders, beginning at scene.stet, and page/ has the panels and buttons. play.stet runs the game for each frame.
+It's all in site/src. rules/ has the snow, the cracks, a rescue's score and the bests, in whole numbers. game.stet ties them to the terrain, the weather and the creatures, and never draws. draw/ has the shaders, beginning at scene.stet, and page/ has the panels and buttons. play.stet runs the game for each frame.
 
-The page uses Stet's look, icons, dialog, toasts, tooltips, shortcuts and extra/gestures. It leaves out extra/zoomable, which scales markup where this needs the GPU's camera, and extra/data_table, since a pit's wall is a drawing whose rows are as tall as their layers and must never be sorted.
+The page uses Stet's look, icons, dialog, toasts, tooltips, shortcuts, storage and extra/gestures. It leaves out extra/zoomable, which scales markup where this needs the GPU's camera, and extra/data_table, since a pit's wall is a drawing whose rows are as tall as their layers and must never be sorted.
