@@ -1258,3 +1258,19 @@ test "Help opens at its beginning with its buttons showing, even where it's too 
   expect is_inside(tab.bounding_box(css("dialog h2")), help)
   expect is_inside(tab.bounding_box("Restart in free play"), help)
 }
+
+test "an arrow key that's let go behind the dialog doesn't steer the next try" {
+  set_time_limit(20m)
+  tab = open_world(address: "/?winter=1")
+  for _ in 0..3 {
+    tab.press("r")
+    wait(6s)
+  }
+
+  tab.key_down("left")
+  expect becomes_true(61s, () => has_dialog(tab))
+  tab.key_up("left")
+  tab.click("Try again")
+  wait(1s)
+  expect tab.has_text(css("header p"), "Six weeks")
+}

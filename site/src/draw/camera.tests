@@ -1,7 +1,7 @@
 import random
 import ./figure
 
-// This is how site/style.css lays out the header, the diary and the buttons.
+// This is roughly how site/style.css lays out the header, the diary and the buttons.
 fn panels_in(window: Vec2) -> List<Rect> {
   (middle, right) = (window.x / 2, window.x - 12)
   half = if window.x <= 760 { 129 } else { 199 }
