@@ -1,6 +1,6 @@
 # The Slope Remembers Winter
 
-Six weeks of made-up weather pile snow on a mountain while you watch. Clear nights leave frost, storms bury it, and wind moves snow from the ridges into the gullies. Then you lead a yeti across, to fetch three stranded cubs and bring them home to a cave, in time and with a heart to spare. One wrong step sends a crack through the buried frost, and the slab above it carries the yeti down into a fan of debris. The weather goes on, a day to the minute, and slopes also slide by themselves.
+Six weeks of made-up weather pile snow on a mountain while you watch. Clear nights leave frost, storms bury it, and wind moves snow from the ridges into the gullies. Then you lead a yeti across, to fetch three stranded cubs and carry them home to a cave, in time and with a heart to spare. One wrong step sends a crack through the buried frost, and the slab above it carries the yeti down into a fan of debris. The weather goes on, a day to the minute, and slopes also slide by themselves.
 
 | To | Do this |
 |-|-|
@@ -24,6 +24,20 @@ While you aim, the arrow keys don't steer the yeti. The crosshair starts at the 
 
 An address such as `/?winter=7` always gives the same mountain and weather, for any number from 0 to 999,999,999, after which comes 0 again.
 
+## Carrying the cubs
+
+In a rescue and in free play alike, a cub climbs onto a yeti that stands or walks within seven cells of it. It stays on while the yeti digs, stomps, throws or rests, and all three can ride at once, each with its face and scarf showing. It gets off within seven cells of the cave, where it's home, or when the yeti is swept away. It then runs to a ridge from where the yeti was caught.
+
+**Riders make the yeti heavier,** as the hint says, so the way out may not bear the way home.
+
+| Presses like this much snow | No rider | One | Two | Three |
+|-|-|-|-|-|
+| A footstep | 12.5 cm | 15.5 cm | 18.5 cm | 21.5 cm |
+| A stomp | 22 cm | 25 cm | 28 cm | 31 cm |
+| A snowball | 22 cm | 22 cm | 22 cm | 22 cm |
+
+Climbing on or off is no footstep, and cracks nothing. The yeti walks as fast with riders, and its stomp reaches as far. The pit's verdict and the marks are for the yeti as heavy as it is now, so they change as a cub climbs on or off: the verdict at once, and the marks within about half a second. Snow that holds a snowball may not hold a stomp with a rider.
+
 ## A rescue, and free play
 
 The page opens on a rescue, which can be lost. Free play, at an address such as `/?winter=7&play=free`, has all three cubs out at once, and no hearts, deadlines or bests. A button in Help starts this winter afresh in the other kind. New winter keeps the kind, and the address always gives the present winter and kind. These rules are a rescue's alone:
@@ -32,10 +46,10 @@ The page opens on a rescue, which can be lost. Free play, at an address such as 
 - **Three hearts.** The yeti loses one each time it's swept away, and never regains any. No slide can catch it within seven cells of the cave, though one that has caught it elsewhere may carry it there.
 - **Only what the yeti has learned.** Peek is disabled. A snowball that's aimed more than 40 cells away lands at 40, on the same line, and a ring shows that reach while you aim.
 - **The end.** It's won when the third cub gets home, and lost at the third tumble or when a cub's time runs out. A win gives the hearts left, and the hours that the cubs were out since their sunrises, added up and then rounded down. The calendar stands still behind that dialog, while slides finish.
-- **Stay and play,** or closing the dialog, goes on in free play, and the address says so. Each cub that isn't home is then on the ridge where it last waited, or on its usual one. The next winter is a rescue again.
+- **Stay and play,** or closing the dialog, goes on in free play, and the address says so. Each cub that isn't home is then on the ridge where it last waited, or on its usual one. That goes for a cub that was riding as its time ran out, too. The next winter is a rescue again.
 - **The best.** The browser keeps each winter's best win: most hearts, then fewest hours. A tie isn't a new best. If bests can't be read or saved, the game plays on without them.
 
-In both kinds, in any window of 320 by 320 or more, the winter's number shows, and news never covers the pit's verdict, though on a phone it lies over the layers. A very short window hides the title. An arrow points to each stranded cub, and to the cave while a cub follows, whenever that's off the screen or behind a panel. The pit highlights each frost that its verdict names, unless that frost is missing or already crushed there.
+In both kinds, in any window of 320 by 320 or more, the winter's number shows, and news never covers the pit's verdict, though on a phone it lies over the layers. A very short window hides the title. An arrow points to each stranded cub, and to the cave while a cub rides, whenever that's off the screen or behind a panel. The pit highlights each frost that its verdict names, unless that frost is missing or already crushed there.
 
 ## The rules
 
