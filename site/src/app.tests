@@ -1208,7 +1208,7 @@ fn arrows(tab: BrowserTab) -> List<Text> {
     .map(name => Text(name))
 }
 
-test "on a phone, an arrow points right to the cave while a cub follows, until the cave shows" {
+test "on a phone, an arrow points right to the cave while a cub rides, until the cave shows" {
   set_time_limit(10m)
   tab = open_world(address: "/?winter=1")
   tap(tab, vec2(33, 34))
@@ -1273,4 +1273,72 @@ test "an arrow key that's let go behind the dialog doesn't steer the next try" {
   tab.click("Try again")
   wait(1s)
   expect tab.has_text(css("header p"), "Six weeks")
+}
+
+// ## Carrying the cubs
+
+// Waits at the trailhead for twenty seconds, and then walks to each stop in a straight line. A twin
+// of the page's game tells when the yeti gets there.
+fn walk_through(tab: BrowserTab, winter: Int, stops: [Vec2]) {
+  var twin = game.walk_through(winter, :free, [])
+  tap(tab, vec2(14, 84), winter: winter)
+  wait(20s)
+  for stop in stops {
+    place = twin.mountain.land.place_of(stop)
+    tab.point_at(css("canvas"), F64(place.x * 4), F64((place.y + 75) * 4))
+    tab.pointer_down()
+    tab.pointer_up()
+    twin.obey(:walk_to(stop))
+    while twin.yeti.goal is not none {
+      _ = game.run(edit twin, 1)
+      wait(1s)
+    }
+  }
+}
+
+// Whether each cub's scarf shows at the height of the yeti's head, with its blue face just above.
+// The yeti is facing right.
+fn riders_seen(tab: BrowserTab, winter: Int, spot: Vec2) -> List<Bool> {
+  redraw(tab)
+  tab.set_gpu_drawing(false)
+  (x, y) = pixel_of(spot, winter: winter)
+  var seen = List<Bool>()
+  for k, (across, up) in [(-11, 26), (0, 36), (13, 28)] {
+    has_scarf = colors_in(tab, x + across - 2, y - up - 3, 4, 6, 1).any(color => match k {
+      0 => color.g > color.b + 60 and color.r > color.g
+      1 => color.g > color.r + 60 and color.g > color.b + 30
+      else => color.b > color.g + 80 and color.r > color.g + 40
+    })
+
+    has_face =
+      colors_in(tab, x + across - 1, y - up - 6, 3, 3, 1).any(color => color.b > color.r + 60)
+    seen.push(has_scarf and has_face)
+  }
+
+  seen
+}
+
+test "a fetched cub is on the yeti's back, and no longer on its ridge" {
+  set_time_limit(10m)
+  tab = open_world(address: "/?winter=1")
+  walk_through(tab, 1, [vec2(33, 34), vec2(36, 62)])
+  expect riders_seen(tab, 1, vec2(36, 62)) == [true, false, false]
+  expect cubs_seen(tab) == [false, false, false]
+}
+
+test "two riders can both be seen, even at night" {
+  set_time_limit(10m)
+  tab = open_world(address: "/?winter=6&play=free")
+  walk_through(tab, 6, [vec2(41, 34), vec2(78, 34), vec2(86, 14), vec2(82, 36), vec2(122, 70)])
+  expect riders_seen(tab, 6, vec2(122, 70)) == [true, true, false]
+}
+
+test "three riders can all be seen" {
+  set_time_limit(10m)
+  tab = open_world()
+  walk_through(tab, 1, [
+    vec2(33, 34), vec2(66, 46), vec2(73, 14), vec2(70, 45), vec2(66, 76), vec2(130, 72),
+    vec2(139, 33),
+  ])
+  expect riders_seen(tab, 1, vec2(139, 33)) == [true, true, true]
 }

@@ -1,5 +1,5 @@
 // Three cubs who are stranded on the ridges, and the cave that they want to get home to. They're
-// too light to crack the snow, and too timid to cross it alone.
+// too light to crack the snow by themselves, and too timid to cross it, so the yeti carries them.
 import shading { Vec2, sign, vec2 }
 import ./terrain { Terrain }
 import ./yeti { Yeti }
@@ -8,23 +8,16 @@ pub const cub_count = 3
 
 // These are in cells and seconds.
 const greeting_distance = 7
-const following_gap = 5.5
 const cub_speed = 11
 
 // The cubs are listed from left to right, and a rescue takes them in this order.
 const turns = [0, 2, 1]
 
 // An absent cub is nowhere on the mountain yet.
-pub type Plight = absent | stranded | following | home
+pub type Plight = absent | stranded | riding | home
 
-// `perch` is where it goes when it has nobody to follow.
-pub data Cub {
-  spot: Vec2,
-  perch: Vec2,
-  plight: Plight = :stranded,
-  facing: F32 = -1,
-  strides: F32 = 0,
-}
+// `perch` is where it goes when it isn't riding. A rider's `spot` is the yeti's.
+pub data Cub { spot: Vec2, perch: Vec2, plight: Plight = :stranded, facing: F32 = -1 }
 
 pub type Family { pub readonly cubs: List<Cub>, pub readonly cave: Vec2 }
 
@@ -57,41 +50,34 @@ pub fn Family.strand(edit self) {
 }
 
 spec fn can_become(was: Plight, now: Plight) -> Bool {
-  now == was or (was, now) is (:stranded, :following) | (:following, :stranded | :home)
+  now == was or (was, now) is (:stranded, :riding) | (:riding, :stranded | :home)
 }
 
 pub fn Family.step(edit self, yeti: Yeti, land: Terrain, seconds: F32) {
-  // Only a cub that's following gets home, and it stays there. An absent one stays away.
+  // Only a cub that's riding gets home, and it stays there. An absent one stays away.
   claim @cubs.size == old @cubs.size
   claim every k, was in old @cubs { can_become(was.plight, @cubs[k].plight) }
 
-  var leader = yeti.spot
   for k, edit cub in @cubs {
     match cub.plight {
-      :stranded if yeti.is_free() and is_near(yeti, cub.spot) => cub.plight = :following
-      :following if yeti.is_caught() =>
-        (cub.plight, cub.perch) = (:stranded, ridge_near(cub.spot, land))
-      :following if is_near(yeti, @cave) =>
+      :stranded if yeti.is_free() and is_near(yeti, cub.spot) => cub.plight = :riding
+      :riding if yeti.is_caught() =>
+        (cub.plight, cub.perch) = (:stranded, ridge_near(yeti.spot, land))
+      :riding if is_near(yeti, @cave) =>
         (cub.plight, cub.perch) = (:home, @cave + vec2(F32(k - 1) * 5, 4))
       else => {}
     }
 
-    if cub.plight == :following {
-      cub.approach(leader, following_gap, seconds)
-      leader = cub.spot
-    } else {
-      cub.approach(copy cub.perch, 0.1, seconds)
-    }
+    if cub.plight == :riding { cub.spot = yeti.spot } else { cub.run_to_perch(seconds) }
   }
 }
 
 fn is_near(yeti: Yeti, spot: Vec2) -> Bool { (yeti.spot - spot).length() < greeting_distance }
 
-fn Cub.approach(edit self, goal: Vec2, gap: F32, seconds: F32) {
-  way = goal - @spot
-  distance = min(way.length() - gap, cub_speed * seconds)
+fn Cub.run_to_perch(edit self, seconds: F32) {
+  way = @perch - @spot
+  distance = min(way.length() - 0.1, cub_speed * seconds)
   if distance <= 0 { return }
   @spot += way.normalize_or_zero() * distance
-  @strides += distance
   if way.x.abs() > 0.5 { @facing = sign(way.x) }
 }

@@ -399,7 +399,7 @@ fn plights(game: Game) -> List<Plight> { game.family.cubs.map(cub => cub.plight)
 // returns the whole seconds until each time that the yeti was swept away, and then until the end.
 fn fetch_blindly(edit game: Game) -> List<Int> {
   var steps = 0, seconds = List<Int>()
-  while game.family.cubs.first_where(cub => cub.plight is :stranded | :following) is some(cub)
+  while game.family.cubs.first_where(cub => cub.plight is :stranded | :riding) is some(cub)
       and not game.has_ended() {
     game.obey(:walk_to(if cub.plight == :stranded { cub.spot } else { game.family.cave }))
     game.step(1.0 / 60.0)
@@ -430,7 +430,7 @@ test "the first cub turns up after the six weeks, and its time runs out at sunri
 
 test "the third tumble loses a rescue, and free play goes on with every cub on a ridge" {
   var game = start_rescue(2)
-  expect fetch_blindly(edit game) == [6, 25, 41, 41]
+  expect fetch_blindly(edit game) == [6, 25, 40, 40]
   expect game.rescue?.outcome == :out_of_hearts
 
   snow = game.mountain.pack
@@ -439,7 +439,7 @@ test "the third tumble loses a rescue, and free play goes on with every cub on a
   expect game.family.cubs.all(cub => cub.plight == :stranded and cub.spot == cub.perch)
 }
 
-test "a cub that's following when its time runs out goes back to its ridge for free play" {
+test "a cub that's riding when its time runs out goes back to its ridge for free play" {
   var game = start_rescue(1)
   put_yeti(edit game, vec2(33, 34))
   _ = run(edit game, 1)
@@ -449,7 +449,7 @@ test "a cub that's following when its time runs out goes back to its ridge for f
     _ = run(edit game, 1)
   }
 
-  expect plights(game) == [:following, :absent, :absent]
+  expect plights(game) == [:riding, :absent, :absent]
   game.play_freely()
   _ = run(edit game, 1)
   expect plights(game) == [:stranded, :stranded, :stranded]
@@ -632,4 +632,64 @@ test "the same weather and blows do the same to the snow in both kinds of play" 
   }
 
   expect slides >= 2
+}
+
+// ## Carrying the cubs
+
+// Waits at the trailhead for twenty seconds, and then walks to each stop in a straight line. A
+// slide ends the walk where it catches the yeti.
+pub fn walk_through(seed: Int, kind: Kind, stops: [Vec2]) -> Game {
+  var game = Game(seed, kind)
+  game.obey(:halt)
+  _ = run(edit game, 20)
+  for stop in stops {
+    game.obey(:walk_to(stop))
+    while game.yeti.goal is not none { game.step(1.0 / 60.0) }
+  }
+
+  game
+}
+
+// These cubs climb on, wherever the yeti is.
+pub fn put_riders(edit game: Game, cubs: [Int]) {
+  for k in cubs {
+    game.family.step(Yeti(game.family.cubs[k].spot), game.mountain.land, 0)
+  }
+
+  game.family.step(game.yeti, game.mountain.land, 0)
+}
+
+test "a cub stays on while the yeti walks, digs, stomps, throws and rests" {
+  var game = walk_through(1, each(Kind.rescue, Kind.free), [vec2(33, 34)])
+  orders: List<Order> = [:walk_to(vec2(36, 62)), :dig, :stomp, :throw_at(trailhead), :rest]
+  for order in orders {
+    game.obey(order)
+    for _ in 0..4 * 60 {
+      game.step(1.0 / 60.0)
+      expect game.family.cubs[0].plight == :riding and game.family.cubs[0].spot == game.yeti.spot
+    }
+  }
+
+  expect game.season.day == 41 and game.snowballs.left == 3
+}
+
+test "riders get off where the yeti is caught, and run to a ridge while it's carried away" {
+  var game = walk_through(1, :free, [vec2(62, 72)])
+  put_riders(edit game, [0, 1, 2])
+  game.obey(:stomp)
+  while not game.yeti.is_caught() {
+    expect game.family.count(:riding) == 3
+    game.step(1.0 / 60.0)
+  }
+
+  caught_at = game.yeti.spot
+  expect game.family.cubs.all(
+    cub => cub.plight == :stranded and (cub.spot - caught_at).length() < 0.2
+  )
+  _ = run(edit game, 3)
+  for cub in game.family.cubs {
+    expect cub.plight == :stranded and (cub.spot - cub.perch).length() < 0.2
+    expect cub.perch.y == caught_at.y and (cub.perch - caught_at).length() <= 16
+    expect (game.yeti.spot - cub.spot).length() > 5
+  }
 }

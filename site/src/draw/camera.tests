@@ -17,6 +17,9 @@ fn panels_in(window: Vec2) -> List<Rect> {
 }
 
 test "from any view, a new window shows the whole yeti clear of the buttons, even as it moves" {
+  // It's 8 cells tall, or 11 with riders, and leaps another 5 to stomp.
+  (room, side, top) =
+    each((figure.yeti_room, F32(5), F32(13.5)), (figure.laden_room, F32(6.5), F32(16.2)))
   var rng = random.new(1)
   land = terrain.Terrain(1)
   for _ in 0..5000 {
@@ -40,14 +43,13 @@ test "from any view, a new window shows the whole yeti clear of the buttons, eve
       place = land.place_of(spot)
       camera.fit(window, panels)
       camera.keep_in_view(place, 0.25)
-      camera.seek(place, figure.yeti_room, 0.25)
+      camera.seek(place, room, 0.25)
 
-      // It's 8 cells tall, and leaps another 5 to stomp.
       shown = camera.view()
       scale = window.x / shown.size.x
       (least, most) = (
-        (place - vec2(5, 13.5) - shown.top_left) * scale,
-        (place + vec2(5, 1) - shown.top_left) * scale,
+        (place - vec2(side, top) - shown.top_left) * scale,
+        (place + vec2(side, 1) - shown.top_left) * scale,
       )
       expect least.x >= 0 and least.y >= 0 and most.x <= window.x and most.y <= window.y
       buttons = panels[2]

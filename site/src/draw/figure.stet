@@ -19,12 +19,17 @@ const skin = rgb(0.14, 0.36, 0.72)
 const cub_scarves = [rgb(1.5, 0.8, 0.02), rgb(0.04, 0.9, 0.15), rgb(0.8, 0.08, 1.3)]
 const red_scarf = rgb(1.2, 0.06, 0.04)
 
-// All that the yeti covers around its place, in any pose.
+// All that the yeti covers around its place, in any pose, alone and with riders.
 pub const yeti_room = Rect { top_left: vec2(-6, -14), bottom_right: vec2(6, 1.5) }
+pub const laden_room = Rect { top_left: vec2(-7, -16.5), bottom_right: vec2(7, 1.5) }
+
+// Where each cub's belly is as it rides, in the yeti's own units: on its back, astride its neck,
+// and on its front shoulder. Each keeps its own seat, whoever else climbs on.
+const seats = [vec2(-0.36, -0.3), vec2(-0.04, -0.6), vec2(0.39, -0.37)]
 
 // `place` is the ground under it. `swing` moves its limbs as it walks, `reach` raises its arms by
 // that angle, and `lift` is how far it's above the snow, or below it. `beacon` rings it with its
-// scarf's color.
+// scarf's color. A rider casts no shadow of its own.
 data Figure {
   place: Vec2,
   size: F32,
@@ -35,13 +40,17 @@ data Figure {
   tilt: F32 = 0,
   lift: F32 = 0,
   beacon: F32 = 0,
+  shadow: F32 = 0.5,
 }
 
 pub fn draw(edit pass: RenderPass, game: Game, light: Light) {
-  var figures: List<Figure> = [of_yeti(game.yeti, game.mountain.land)]
+  carrier = of_yeti(game.yeti, game.mountain.land)
+  var figures: List<Figure> = [carrier]
   for k, cub in game.family.cubs {
-    figure = of_cub(cub, cub_scarves[k], game.mountain.land, light.air.time + F32(k)) else continue
-    figures.push(figure)
+    figure = of_cub(cub, k, carrier, game.mountain.land, light.air.time + F32(k)) else continue
+
+    // The sort leaves the yeti's head in front of the cub that's astride its neck.
+    if cub.plight == :riding and k == 1 { figures.insert(0, figure) } else { figures.push(figure) }
   }
 
   figures.sort_by(figure => figure.place.y)
@@ -73,8 +82,14 @@ fn of_yeti(yeti: Yeti, land: Terrain) -> Figure {
 }
 
 // A stranded cub hops and waves for help, and one that's home dances.
-fn of_cub(cub: Cub, scarf: Rgb, land: Terrain, time: F32) -> Figure? {
-  still = Figure { place: land.place_of(cub.spot), size: 5, scarf, facing: cub.facing }
+fn of_cub(cub: Cub, k: Int, carrier: Figure, land: Terrain, time: F32) -> Figure? {
+  still = Figure {
+    place: land.place_of(cub.spot),
+    size: 5,
+    scarf: cub_scarves[k],
+    facing: cub.facing,
+  }
+
   match cub.plight {
     :absent => none
     :stranded => Figure {
@@ -83,8 +98,23 @@ fn of_cub(cub: Cub, scarf: Rgb, land: Terrain, time: F32) -> Figure? {
       lift: max(sin(time * 4.5), 0) * 0.3,
       beacon: 1,
     }
-    :following => Figure { ..still, swing: sin(cub.strides * 3) }
+    :riding => carrier.carry(still, seats[k])
     :home => Figure { ..still, reach: 1.3, swing: sin(time * 5), tilt: sin(time * 5) * 0.2 }
+  }
+}
+
+// A rider turns, leans and leaps with the yeti.
+fn Figure.carry(self, rider: Figure, seat: Vec2) -> Figure {
+  belly = @belly() + seat.rotate(direction(@tilt)) * vec2(@facing, 1) * @size
+  Figure {
+    ..rider,
+    place: vec2(belly.x, @place.y),
+    lift: (@place.y - belly.y) / rider.size - 0.44,
+    facing: @facing,
+    tilt: @tilt,
+    reach: @reach * 0.25,
+    swing: @swing * 0.4,
+    shadow: 0,
   }
 }
 
@@ -102,7 +132,7 @@ fn Figure.color_at(self, place: Vec2, light: Light) -> Rgba {
   // It's kept a little brighter than its surroundings, so that it can be found at night.
   glow = light.on(shading.white, 0.4) * 0.7 + shading.gray(0.35)
   body = painted * glow.opaque() * above_snow
-  shadow = smoothstep(0.05, -0.06, oval(from_feet, vec2(0, 0.02), vec2(0.42, 0.12))) * 0.5
+  shadow = smoothstep(0.05, -0.06, oval(from_feet, vec2(0, 0.02), vec2(0.42, 0.12))) * @shadow
   ripple = fract(light.air.time * 0.6)
   ring =
     smoothstep(0.1, 0.04, abs(at.length() - 0.7 - ripple * 0.6)) * (1 - ripple * ripple) * @beacon

@@ -60,7 +60,8 @@ pub fn Scene.follow(edit self, game: Game, follows_yeti: Bool, seconds: F32) {
 
   place = game.mountain.land.place_of(game.yeti.spot)
   if follows_yeti and game.yeti.pose != :standing { @camera.keep_in_view(place, seconds) }
-  @camera.seek(place, figure.yeti_room, seconds)
+  room = if game.family.count(:riding) == 0 { figure.yeti_room } else { figure.laden_room }
+  @camera.seek(place, room, seconds)
 }
 
 pub fn Scene.draw(self, game: Game, is_aiming: Bool, canvas: HTMLCanvasElement) {

@@ -20,7 +20,7 @@ pub data Arrow { key target: Target, at: Vec2, way: Vec2 }
 
 fn targets(game: Game) -> List<(Target, Vec2)> {
   var wanted = List<(Target, Vec2)>()
-  if game.family.count(:following) > 0 { wanted.push((:cave, game.family.cave)) }
+  if game.family.count(:riding) > 0 { wanted.push((:cave, game.family.cave)) }
   for k, cub in game.family.cubs {
     if cub.plight == :stranded { wanted.push((Target.all[k], cub.spot)) }
   }
