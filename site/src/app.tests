@@ -557,7 +557,7 @@ test "the yeti can fetch all three cubs and bring them home" {
   var from = vec2(14, 84)
   for stop in [
     vec2(33, 34), vec2(66, 46), vec2(73, 14), vec2(70, 45), vec2(66, 76), vec2(140, 72),
-    vec2(139, 33), vec2(146, 62), vec2(180, 58), vec2(177, 20),
+    vec2(139, 33), vec2(146, 62), vec2(180, 58), vec2(182, 42), vec2(177, 20),
   ] {
     (x, y) = pixel_of(stop)
     tab.point_at(css("canvas"), F64(x * 2), F64(y * 2))
@@ -966,87 +966,88 @@ test "after the third tumble, Stay and play has Peek and three cubs, who save no
   expect tab.address() == "/?winter=3"
 }
 
-fn fetch_in_winter_5(tab: BrowserTab, cub: Int) {
-  family = Family(Terrain(5))
-  tap(tab, family.cubs[cub].spot, winter: 5)
+// In this winter, the straight way to each cub and on to the cave bears them both.
+fn fetch_in_winter_13(tab: BrowserTab, cub: Int) {
+  family = Family(Terrain(13))
+  tap(tab, family.cubs[cub].spot, winter: 13)
   expect becomes_true(30s, () => tab.has_text(css("header p"), "Now lead"))
-  tap(tab, family.cave, winter: 5)
+  tap(tab, family.cave, winter: 13)
   expect becomes_true(30s, () => not tab.has_text(css("header p"), "Now lead"))
 }
 
 test "once a cub is home, one Rest brings the next one's sunrise" {
   set_time_limit(20m)
-  tab = open_world(address: "/?winter=5")
-  fetch_in_winter_5(tab, 0)
-  expect standing(tab) == ["Winter 5", "Next cub: sunrise on 14 Feb", "3 hearts"]
+  tab = open_world(address: "/?winter=13")
+  fetch_in_winter_13(tab, 0)
+  expect standing(tab) == ["Winter 13", "Next cub: sunrise on 14 Feb", "3 hearts"]
   expect tab.has_text(css("header p"), "Rest until the next one comes")
   tab.click("Rest")
   wait(10s)
   expect tab.has_text(css(".diary strong"), "13 Feb")
   wait(1s)
   expect tab.has_text(css(".diary strong"), "14 Feb") and tab.count(css(".days [data-tip]")) == 45
-  expect standing(tab) == ["Winter 5", "Deadline: sunrise on 18 Feb", "3 hearts"]
+  expect standing(tab) == ["Winter 13", "Deadline: sunrise on 18 Feb", "3 hearts"]
 }
 
-fn win_winter_5(tab: BrowserTab) {
+fn win_winter_13(tab: BrowserTab) {
   for cub in [0, 2, 1] {
     if cub != 0 {
       tab.click("Rest")
       wait(12s)
     }
 
-    fetch_in_winter_5(tab, cub)
+    fetch_in_winter_13(tab, cub)
   }
 }
 
-// The cubs are out for about 12.6, 3.1 and 7.8 hours.
-const winter_5_win = "Everyone is home, with 3 hearts left. The cubs were out for 23 hours."
-const winter_5_best = "The best for winter 5 is 3 hearts and 23 hours."
+// The cubs are out for about 12.4, 4.9 and 7.6 hours.
+const winter_13_win = "Everyone is home, with 3 hearts left. The cubs were out for 24 hours."
+const winter_13_best = "The best for winter 13 is 3 hearts and 24 hours."
 
 test "a win gives its hearts and hours in one dialog only, and is a new best only once" {
   set_time_limit(20m)
-  tab = open_world(address: "/?winter=5")
-  win_winter_5(tab)
+  tab = open_world(address: "/?winter=13")
+  win_winter_13(tab)
   expect tab.texts(css("dialog h2, dialog p"))
-    == ["The rescue is won", winter_5_win, "A new best! {winter_5_best}"]
+    == ["The rescue is won", winter_13_win, "A new best! {winter_13_best}"]
   tab.click("Stay and play")
   wait(1s)
   expect not has_dialog(tab) and tab.has_text(css("header p"), "the mountain is yours")
-  expect tab.stored(:local, "bests") == `{"wins":[[5,{"hearts":3,"hours":23}]]}`
+  expect tab.stored(:local, "bests") == `{"wins":[[13,{"hearts":3,"hours":24}]]}`
 
-  tab.visit("/?winter=5")
+  tab.visit("/?winter=13")
   tab.set_gpu_drawing(false)
   wait(600ms)
-  win_winter_5(tab)
-  expect tab.texts(css("dialog p")) == [winter_5_win, winter_5_best]
+  win_winter_13(tab)
+  expect tab.texts(css("dialog p")) == [winter_13_win, winter_13_best]
   tab.click("Next winter")
-  expect not has_dialog(tab) and standing(tab) is ["Winter 6", _, "3 hearts"]
+  expect not has_dialog(tab) and standing(tab) is ["Winter 14", _, "3 hearts"]
 }
 
 test "a win is measured against its own winter's best, and needs no bests that can be read" {
   set_time_limit(20m)
-  is_new = "A new best! {winter_5_best}"
+  is_new = "A new best! {winter_13_best}"
   (saved, said) = each(
-    (`{"wins":[[5,{"hearts":2,"hours":9}],[6,{"hearts":3,"hours":9}]]}`, is_new),
-    (`{"wins":[[5,{"hearts":3,"hours":22}]]}`, "The best for winter 5 is 3 hearts and 22 hours."),
-    (`{"wins":[[5,{"hearts":99,"hours":-1}]]}`, is_new),
+    (`{"wins":[[13,{"hearts":2,"hours":9}],[14,{"hearts":3,"hours":9}]]}`, is_new),
+    (`{"wins":[[13,{"hearts":3,"hours":23}]]}`, "The best for winter 13 is 3 hearts and 23 hours."),
+    (`{"wins":[[13,{"hearts":99,"hours":-1}]]}`, is_new),
     ("nonsense", is_new),
   )
-  tab = open_world(address: "/?winter=5")
+  tab = open_world(address: "/?winter=13")
   tab.store(:local, "bests", saved)
   tab.reload()
   tab.set_gpu_drawing(false)
   wait(600ms)
-  win_winter_5(tab)
-  expect tab.texts(css("dialog p")) == [winter_5_win, said]
+  win_winter_13(tab)
+  expect tab.texts(css("dialog p")) == [winter_13_win, said]
 }
 
 test "a win that can't be saved is still a win, with no best and no complaint" {
   set_time_limit(20m)
-  tab = open_world(address: "/?winter=5")
+  tab = open_world(address: "/?winter=13")
   tab.set_storage_full(true)
-  win_winter_5(tab)
-  expect tab.texts(css("dialog p")) == [winter_5_win] and tab.count(role(:alert)) == 0
+  win_winter_13(tab)
+  expect tab.texts(css("dialog p")) == [winter_13_win] and tab.count(role(:alert)) == 0
 }
 
 test "a loss gives the winter's best too, and leaves it as it was" {

@@ -15,9 +15,11 @@ import ./yeti { Yeti }
 
 pub const trailhead = vec2(14, 84)
 
-// Loads are in units of snow, and a reach is in cells.
+// Loads are in units of snow, and a reach is in cells. Each rider adds to a footstep and a stomp.
 pub const footstep_load = 125
 pub const stomp_load = 220
+const rider_load = 30
+const snowball_load = 220
 const stomp_reach = 8
 const snowball_reach = 4
 
@@ -33,18 +35,20 @@ const seconds_between_forecasts = 0.5
 // A rescue can be lost, and free play can't.
 pub type Kind = rescue | free
 
-// The lightest load that a cell's own frost can't bear: none of them, a stomp or a footstep. A
-// stomp on a solid cell may still crack a weaker one nearby, and that crack may run back under it.
+// The lightest load that a cell's own frost can't bear: none of them, a stomp or a footstep, with
+// whoever is riding now. A stomp on a solid cell may still crack a weaker one nearby, and that
+// crack may run back under it.
 pub type Danger = solid | doubtful | touchy(frost_day: Int)
 
 // `stomp` is what a stomp in the pit would do, and is none if it would crack nothing.
 pub data Pit { bands: List<Band>, depth: Int, danger: Danger, stomp: Forecast? }
 
-// The forecast for the open pit, with the `revision` of the snow that it was made from.
-data Reading { stomp: Forecast?, spot: Vec2, revision: Int, age: F32 = 0 }
+// The forecast for the open pit, with the stomp's `load` and the `revision` of the snow that it was
+// made for.
+data Reading { stomp: Forecast?, spot: Vec2, load: Size, revision: Int, age: F32 = 0 }
 
 spec fn Reading.is_true_of(self, mountain: Mountain) -> Bool {
-  if avalanche.forecast(mountain, @spot, stomp_reach, stomp_load) returns fresh { @stomp == fresh }
+  if avalanche.forecast(mountain, @spot, stomp_reach, @load) returns fresh { @stomp == fresh }
 }
 
 // Something that the player should see or be told.
@@ -57,13 +61,20 @@ pub type Event =
   | held
   | swept_away
 
-// A footstep, a stomp or a snowball. It loads the weakest snow within `reach` of its spot.
+// A footstep, a stomp or a snowball. It loads the weakest snow within `reach` of its spot. Its
+// `load` is fixed as it's made, whoever climbs on or off while it waits.
 data Blow { spot: Vec2, reach: Int, load: Size, needs_answer: Bool }
 
-spec fn blow_of(event: Event) -> Blow? {
+// Riders weigh on a footstep and a stomp, and never on a snowball.
+spec fn blow_of(event: Event, footstep: Size, stomp: Size) -> Blow? {
   match event {
-    :footstep(spot) => Blow { spot, reach: 0, load: footstep_load, needs_answer: false }
-    :thump(spot, reach) => Blow { spot, reach, load: stomp_load, needs_answer: true }
+    :footstep(spot) => Blow { spot, reach: 0, load: footstep, needs_answer: false }
+    :thump(spot, reach) => Blow {
+      spot,
+      reach,
+      load: if reach == snowball_reach { 220 } else { stomp },
+      needs_answer: true,
+    }
     else => none
   }
 }
@@ -180,11 +191,19 @@ pub fn Game.play_freely(edit self) {
   @rescue = none
   @family.strand()
   @season.wake()
+  @read_pit(0)
 }
 
 pub fn Game.day(self) -> Day { @mountain.winter[@season.day] }
 
 fn Game.is_still(self) -> Bool { @avalanche.is_still() and @blows.is_empty() }
+
+// What a footstep or a stomp comes to, with the cubs that are riding now.
+fn Game.laden(self, load: Size) -> Size {
+  claim result == load + 30 * @family.cubs.count(cub => cub.plight == :riding)
+
+  load + rider_load * @family.count(:riding)
+}
 
 pub fn Game.can_throw(self) -> Bool { @snowballs.left > 0 and not @yeti.is_caught() }
 
@@ -199,13 +218,13 @@ pub fn Game.take_events(edit self) -> List<Event> { replace(edit @events, []) }
 
 pub fn Game.danger_at(self, cell: Cell) -> Danger {
   spec frosts = @mountain.weaknesses(cell)
-  claim (result == :solid) == every weak in frosts { weak.load + stomp_load <= weak.strength }
-  claim (result is :touchy(_)) == any weak in frosts { weak.load + footstep_load > weak.strength }
+  claim (result == :solid) == every weak in frosts { weak.load + @laden(220) <= weak.strength }
+  claim (result is :touchy(_)) == any weak in frosts { weak.load + @laden(125) > weak.strength }
   claim if result is :touchy(day) { @mountain.weakest(cell)?.day == day }
 
   weak = @mountain.weakest(cell) else return :solid
-  if weak.margin() < footstep_load { return :touchy(weak.day) }
-  if weak.margin() < stomp_load { :doubtful } else { :solid }
+  if weak.margin() < @laden(footstep_load) { return :touchy(weak.day) }
+  if weak.margin() < @laden(stomp_load) { :doubtful } else { :solid }
 }
 
 // The pit that the yeti is standing in. Its layers are read afresh each time.
@@ -275,7 +294,8 @@ spec fn loses_only_cracked_snow(before: Game, after: Game) -> Bool {
 }
 
 spec fn blows_dealt(before: Game, after: Game) -> [Blow] {
-  after.events[before.events.size..].filter_map(blow_of)
+  (footstep, stomp) = (before.laden(125), before.laden(220))
+  after.events[before.events.size..].filter_map(event => blow_of(event, footstep, stomp))
 }
 
 // The line has gained just the blows that the new events show.
@@ -325,6 +345,7 @@ pub fn Game.step(edit self, seconds: F32) {
 
   // A pit is open just where one was dug, and on a still mountain its forecast is never stale.
   claim (@reading is not none) == @pits.has(@yeti.spot)
+  claim if @reading is some(last) { last.load == @laden(220) }
   claim if @avalanche.is_still() and @reading is some(last) {
     last.spot == @yeti.spot and last.is_true_of(@mountain)
   }
@@ -458,7 +479,7 @@ fn Game.throw_when_free(edit self) {
 // This footstep or thump has been shown, and its blow has joined the end of the line.
 spec fn has_dealt(before: Game, after: Game, event: Event) -> Bool {
   identical(after.events, before.events + [event])
-    and blow_of(event) is some(blow)
+    and blow_of(event, before.laden(125), before.laden(220)) is some(blow)
     and identical(after.blows, before.blows + [blow])
 }
 
@@ -474,7 +495,7 @@ fn Game.move_snowballs(edit self, seconds: F32) {
   claim identical(@avalanche, old @avalanche)
 
   @snowballs.fly(seconds)
-  if @snowballs.take_landed() is some(spot) { @thump(spot, snowball_reach) }
+  if @snowballs.take_landed() is some(spot) { @thump(spot, snowball_reach, snowball_load) }
 }
 
 // A yeti that's already caught is carried on past the cave, as past anywhere else.
@@ -511,9 +532,14 @@ fn Game.move_yeti(edit self, seconds: F32) {
   match deed {
     :stepped => {
       @events.push(:footstep(@yeti.spot))
-      @blows.push(Blow { spot: @yeti.spot, reach: 0, load: footstep_load, needs_answer: false })
+      @blows.push(Blow {
+        spot: @yeti.spot,
+        reach: 0,
+        load: @laden(footstep_load),
+        needs_answer: false,
+      })
     }
-    :stomped => @thump(@yeti.spot, stomp_reach)
+    :stomped => @thump(@yeti.spot, stomp_reach, @laden(stomp_load))
     :dug => if not @pits.has(@yeti.spot) { @pits.push(@yeti.spot) }
     :fell => {
       @events.push(:swept_away)
@@ -523,9 +549,9 @@ fn Game.move_yeti(edit self, seconds: F32) {
   }
 }
 
-fn Game.thump(edit self, spot: Vec2, reach: Int) {
+fn Game.thump(edit self, spot: Vec2, reach: Int, load: Size) {
   @events.push(:thump(spot, reach))
-  @blows.push(Blow { spot, reach, load: stomp_load, needs_answer: true })
+  @blows.push(Blow { spot, reach, load, needs_answer: true })
 }
 
 // Blows have left this line only from its front, and each has struck the snow as it now lies. The
@@ -582,12 +608,13 @@ fn Game.read_pit(edit self, seconds: F32) {
     return
   }
 
-  if edit @reading is some(last) and last.spot == @yeti.spot {
+  load = @laden(stomp_load)
+  if edit @reading is some(last) and last.spot == @yeti.spot and last.load == load {
     last.age += seconds
     can_wait = not @avalanche.is_still() and last.age < seconds_between_forecasts
     if last.revision == @revision or can_wait { return }
   }
 
-  stomp = avalanche.forecast(@mountain, @yeti.spot, stomp_reach, stomp_load)
-  @reading = Reading { stomp, spot: @yeti.spot, revision: @revision }
+  stomp = avalanche.forecast(@mountain, @yeti.spot, stomp_reach, load)
+  @reading = Reading { stomp, spot: @yeti.spot, load, revision: @revision }
 }

@@ -125,12 +125,14 @@ test "an open pit makes no forecasts while the snow is still, and two a second w
 }
 
 test "a cell's mark says whether its own frost would bear a footstep or a stomp" {
-  game = set_out()
+  var game = set_out()
+  (riders, footstep, stomp) = each((0, 125, 220), (1, 155, 250), (2, 185, 280), (3, 215, 310))
+  put_riders(edit game, [0, 1, 2][..riders])
   for cell in 0..grid.cell_count by 307 {
     spot = terrain.spot_of(cell)
     expect (game.danger_at(cell) is :touchy(_))
-      == (game.mountain.strike(spot, 0, footstep_load) is not none)
-    expect (game.danger_at(cell) == :solid) == (game.mountain.strike(spot, 0, stomp_load) is none)
+      == (game.mountain.strike(spot, 0, footstep) is not none)
+    expect (game.danger_at(cell) == :solid) == (game.mountain.strike(spot, 0, stomp) is none)
   }
 }
 
@@ -174,7 +176,7 @@ test "a stomp that lands while a footstep's small crack is running doesn't make 
   settle(edit game)
   game.avalanche.strike(game.mountain, vec2(165, 1), 0, footstep_load)
   expect game.avalanche.fracture is not none
-  game.thump(vec2(90, 105), stomp_reach)
+  game.thump(vec2(90, 105), stomp_reach, stomp_load)
   expect run(edit game, 2) is [:thump(_, _), :held]
 }
 
@@ -285,17 +287,18 @@ test "a slide that stops in a narrow gully spreads out, and doesn't stand in a t
   expect 0 < tallest_wall(game.mountain) < 4000
 }
 
-// A plain model of the blows, which knows only what was seen to be made. `is_heeded` says that a
-// stomp or a snowball began the running crack.
-data Ledger { line: List<Event> = [], is_heeded: Bool = false, longest_line: Int = 0 }
+// A plain model of the blows, which knows only what was seen to be made, and how many cubs were
+// riding then. `is_heeded` says that a stomp or a snowball began the running crack.
+data Ledger { line: List<(Event, Int)> = [], is_heeded: Bool = false, longest_line: Int = 0 }
 
 fn Ledger.step_and_check(edit self, edit game: Game) {
   ending = game.avalanche.fracture.map(
     running => (running.crack.front_size() == 0, running.crack.breaks.size >= 12)
   )
+  riders = game.family.count(:riding)
   game.step(1.0 / 60.0)
   events = game.take_events()
-  @line += events.filter(event => event is :footstep(_) | :thump(_, _))
+  @line += events.filter(event => event is :footstep(_) | :thump(_, _)).map(blow => (blow, riders))
 
   var reports = 0, holds = 0
   if ending is some((true, is_large)) {
@@ -307,10 +310,12 @@ fn Ledger.step_and_check(edit self, edit game: Game) {
   if (game.avalanche.fracture?.crack.thrown else 0) == 0 {
     var fracture: mountain.Fracture? = none
     while fracture is none and not @line.is_empty() {
-      match @line.remove(0) {
-        :footstep(spot) => fracture = game.mountain.strike(spot, 0, 125)
+      (blow, carried) = @line.remove(0)
+      match blow {
+        :footstep(spot) => fracture = game.mountain.strike(spot, 0, 125 + 30 * carried)
         :thump(spot, reach) => {
-          fracture = game.mountain.strike(spot, reach, 220)
+          fracture =
+            game.mountain.strike(spot, reach, if reach == 8 { 220 + 30 * carried } else { 220 })
           if fracture is none { holds += 1 } else { @is_heeded = true }
         }
         else => panic("only blows wait")
@@ -329,7 +334,12 @@ test "however blows crowd together, each strikes once in its turn, and gets the 
   set_time_limit(5m)
   seed = each(0..8)
   var game = Game(seed), rng = random.new(seed), ledger = Ledger {}
+  var cubs_rng = each(none, some(random.new(seed + 100)))
   for _ in 0..300 {
+    if edit cubs_rng is some(luck) and game.yeti.is_free() and luck.chance(0.2) {
+      draw_riders(edit game, edit luck)
+    }
+
     spot = vec2(F32(rng.float()), F32(rng.float() * 0.7)) * terrain.far_corner
     if game.yeti.is_free() and rng.chance(0.2) { put_yeti(edit game, spot) }
     game.snowballs.refill()
@@ -509,7 +519,7 @@ test "in a rescue no slide catches the yeti within seven cells of the cave, but 
     game.obey(:halt)
     _ = run(edit game, 1)
     for side in [-8, 0, 8] {
-      game.thump(game.family.cave + vec2(F32(side), -8), stomp_reach)
+      game.thump(game.family.cave + vec2(F32(side), -8), stomp_reach, stomp_load)
     }
 
     for _ in 0..4 * 60 {
@@ -525,8 +535,13 @@ test "in a rescue no slide catches the yeti within seven cells of the cave, but 
   expect tried >= 2
 }
 
-test "with no cub out, a rest lasts until the next one's sunrise, with all the weather" {
+test "in winter 5, the straight way home is too weak for the yeti and a cub" {
   var game = start_rescue(5)
+  expect fetch_blindly(edit game) == [25, 47]
+}
+
+test "with no cub out, a rest lasts until the next one's sunrise, with all the weather" {
+  var game = start_rescue(13)
   expect fetch_blindly(edit game) == [25]
   expect plights(game) == [:home, :absent, :absent] and game.next_cubs_day() == 44
 
@@ -541,7 +556,7 @@ test "with no cub out, a rest lasts until the next one's sunrise, with all the w
 }
 
 test "any other order cuts a long rest short" {
-  var game = start_rescue(5)
+  var game = start_rescue(13)
   _ = fetch_blindly(edit game)
   game.obey(:rest)
   _ = run(edit game, 3 * game.season.speed())
@@ -606,7 +621,8 @@ test "any throw in a rescue lands on its line, at its aim or at forty cells" {
   }
 }
 
-// The free yeti is put wherever the other stands, since only one of them has shelter by the cave.
+// The free yeti is put wherever the other stands, with the same riders, since only one of them has
+// shelter by the cave, and the cubs come at different times.
 test "the same weather and blows do the same to the snow in both kinds of play" {
   set_time_limit(5m)
   seed = each(0..4)
@@ -621,7 +637,7 @@ test "the same weather and blows do the same to the snow in both kinds of play" 
     game.obey(order)
     for _ in 0..rng.below(180) {
       if game.has_ended() { break }
-      free.yeti = game.yeti
+      (free.yeti, free.family) = (game.yeti, game.family)
       free.step(1.0 / 60.0)
       game.step(1.0 / 60.0)
     }
@@ -650,13 +666,24 @@ pub fn walk_through(seed: Int, kind: Kind, stops: [Vec2]) -> Game {
   game
 }
 
-// These cubs climb on, wherever the yeti is.
+// Just these cubs are riding, wherever the yeti is. Any others that aren't home are on their
+// ridges.
 pub fn put_riders(edit game: Game, cubs: [Int]) {
+  game.family.strand()
   for k in cubs {
     game.family.step(Yeti(game.family.cubs[k].spot), game.mountain.land, 0)
   }
 
   game.family.step(game.yeti, game.mountain.land, 0)
+}
+
+// The rescue ends, with no weather between.
+pub fn run_out_of_time(edit game: Game) {
+  if edit game.rescue is some(score) { score.pass_time(score.deadline_day() * rescue.day_length) }
+}
+
+pub fn draw_riders(edit game: Game, edit rng: random.Rng) {
+  put_riders(edit game, [0, 1, 2][..rng.below(4)])
 }
 
 test "a cub stays on while the yeti walks, digs, stomps, throws and rests" {
@@ -692,4 +719,37 @@ test "riders get off where the yeti is caught, and run to a ridge while it's car
     expect cub.perch.y == caught_at.y and (cub.perch - caught_at).length() <= 16
     expect (game.yeti.spot - cub.spot).length() > 5
   }
+}
+
+test "riders add to a footstep and a stomp, but not to a snowball, a stomp's reach or the pace" {
+  (riders, footstep, stomp) = each((0, 125, 220), (1, 155, 250), (2, 185, 280), (3, 215, 310))
+  var game = set_out(), alone = copy game.yeti
+  put_riders(edit game, [0, 1, 2][..riders])
+  game.obey(:walk_to(vec2(30, 84)))
+  alone.lead_to(vec2(30, 84))
+
+  // Nothing strikes here, so the blows stay in line.
+  game.move_yeti(0.3)
+  _ = alone.step(game.mountain.land, none, 0.3)
+  expect game.yeti == alone
+  game.obey(:throw_at(trailhead))
+  game.obey(:stomp)
+  game.move_yeti(1)
+  game.move_snowballs(2)
+  expect game.blows.map(blow => (blow.load, blow.reach)) == [(footstep, 0), (stomp, 8), (220, 4)]
+}
+
+// The yeti stands in its pit on snow that bears its footstep, but wouldn't with a rider.
+test "a cub that climbs on cracks nothing, though the open pit turns touchy at once" {
+  var game = set_out()
+  settle(edit game)
+  cell = terrain.cells_around(game.family.cubs[0].spot, 6)
+      .first_where(near => 125 <= (game.mountain.weakest(near)?.margin() else 9999) < 155)
+    else panic("there's no such snow")
+  put_yeti(edit game, terrain.spot_of(cell))
+  game.obey(:dig)
+  while game.yeti.pose == :digging { game.step(1.0 / 60.0) }
+  snow = game.mountain.pack
+  expect game.family.count(:riding) == 1 and game.open_pit()?.danger is some(:touchy(_))
+  expect run(edit game, 2).is_empty() and game.mountain.pack == snow
 }

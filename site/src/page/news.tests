@@ -1,7 +1,7 @@
 import random
 import shading { Vec2, vec2 }
 import ../avalanche
-import ../game { Game, put_yeti, run, set_out, settle, walk_to }
+import ../game { Game, Order, trailhead, put_yeti, run, set_out, settle, walk_through, walk_to }
 
 fn draw_spot(edit rng: random.Rng) -> Vec2 {
   vec2(F32(rng.float()), F32(rng.float())) * terrain.far_corner
@@ -105,4 +105,60 @@ test "a stomp on solid snow is answered once while a crack runs far away" {
   var game = during_far_crack(vec2(30, 78))
   game.obey(:stomp)
   expect brief_news(edit game) == ["Avalanche! The frost of 26 Jan", "The snow holds."]
+}
+
+// ## Carrying the cubs
+
+fn news_after(edit game: Game, order: Order) -> List<Text> {
+  _ = game.take_events()
+  game.obey(order)
+  run(edit game, 6).filter_map(headline)
+}
+
+test "tracks that bore the yeti alone give way as it carries a cub back along them" {
+  var game = walk_through(6, :rescue, [vec2(41, 34)])
+  expect game.tumbles == 0
+  _ = game.take_events()
+  game.obey(:walk_to(trailhead))
+  while game.yeti.goal is not none { game.step(1.0 / 60.0) }
+  expect game.take_events().filter_map(headline)
+    == ["Avalanche! The frost of 24 Jan let go of 992 m³ of snow.", "The yeti is swept away!"]
+  caught_at = game.yeti.spot
+  expect (caught_at - vec2(32, 50)).length() < 1 and game.rescue?.hearts == 2
+
+  _ = run(edit game, 10)
+  cub = game.family.cubs[0]
+  expect cub.plight == :stranded
+    and (cub.spot - cub.perch).length() < 0.2
+    and cub.perch.y == caught_at.y
+}
+
+test "a stomp with a rider cracks snow that holds without one" {
+  var laden = walk_through(1, :rescue, [vec2(33, 34), vec2(36, 62)])
+  expect news_after(edit laden, :stomp)
+    == ["The frost of 3 Feb cracked a little, and nothing slid."]
+  var alone = walk_through(1, :rescue, [vec2(36, 62)])
+  expect news_after(edit alone, :stomp) == ["The snow holds."]
+}
+
+test "a snowball hits no harder for a rider" {
+  var game = walk_through(1, :rescue, [vec2(33, 34)])
+  expect game.family.count(:riding) == 1 and game.mountain.strike(vec2(34, 56), 4, 250) is not none
+  expect news_after(edit game, :throw_at(vec2(34, 56))) == ["The snow holds."]
+}
+
+test "a stomp with two riders cracks snow that holds with one" {
+  var two =
+    walk_through(6, :free, [vec2(41, 34), vec2(78, 34), vec2(86, 14), vec2(82, 36), vec2(122, 70)])
+  expect two.family.count(:riding) == 2
+  expect news_after(edit two, :stomp) == ["The frost of 30 Jan cracked a little, and nothing slid."]
+  var one = walk_through(6, :free, [vec2(41, 34), vec2(78, 34), vec2(82, 36), vec2(122, 70)])
+  expect one.family.count(:riding) == 1
+  expect news_after(edit one, :stomp) == ["The snow holds."]
+}
+
+test "in a rescue, a stomp with no rider releases the slab that it always did" {
+  var game = walk_through(1, :rescue, [vec2(62, 72)])
+  expect news_after(edit game, :stomp)
+    == ["Avalanche! The frost of 3 Jan let go of 6,424 m³ of snow.", "The yeti is swept away!"]
 }

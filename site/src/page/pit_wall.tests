@@ -1,6 +1,9 @@
 import random
 import shading { vec2 }
-import ../game { Game, dig_at, footstep_load, put_yeti, run, set_out, settle }
+import ../game {
+  Game, dig_at, draw_riders, put_riders, put_yeti, run, run_out_of_time, walk_through, set_out,
+  settle,
+}
 import ../terrain
 import ./news
 
@@ -55,6 +58,22 @@ test "a touchy pit names the frost that a step would crack" {
   expect verdict_in(dig_at(vec2(86, 30))) == "Touchy! One step would crack the frost of 26 Jan."
 }
 
+test "an open pit changes its verdict as a cub climbs on, and as free play takes it off again" {
+  var game = walk_through(1, :rescue, [vec2(36, 62)])
+  game.obey(:dig)
+  _ = run(edit game, 2)
+  alone = verdict_in(game)
+  expect alone == "Solid. A stomp here would crack nothing."
+  put_riders(edit game, [0])
+  game.step(1.0 / 60.0)
+  expect verdict_in(game)
+    == "Doubtful. A stomp would crack the frost of 3 Feb nearby, but nothing would slide."
+
+  run_out_of_time(edit game)
+  game.play_freely()
+  expect verdict_in(game) == alone
+}
+
 // What a real stomp was seen to do.
 data Seen { frost_day: Int, is_underfoot: Bool, has_slid: Bool }
 
@@ -95,11 +114,13 @@ fn expect_true(said: Str, step_day: Int?, stomp: Seen?) {
   expect said.contains("nothing would slide") == not seen.has_slid
 }
 
-// The yeti often stays in its pit through a stomp, a slide or a night, and then reads it again.
+// The yeti often stays in its pit through a stomp, a slide, a night or a change of riders, and then
+// reads it again.
 test "wherever and whenever a pit is read, a stomp does what it said" {
   set_time_limit(5m)
   seed = each(0..12)
   var game = set_out(seed), rng = random.new(seed), compared = 0
+  var cubs_rng = each(none, some(random.new(seed + 100)))
   for _ in 0..40 {
     settle(edit game)
     if game.open_pit() is none or rng.chance(0.5) {
@@ -114,9 +135,16 @@ test "wherever and whenever a pit is read, a stomp does what it said" {
     }
 
     settle(edit game)
+    if edit cubs_rng is some(luck) {
+      draw_riders(edit game, edit luck)
+      game.step(1.0 / 60.0)
+      settle(edit game)
+    }
+
     if game.open_pit() is none { continue }
     (said, today) = (verdict_in(game), game.mountain.today)
-    step_day = game.mountain.strike(game.yeti.spot, 0, footstep_load)?.frost_day
+    footstep = 125 + 30 * game.family.count(:riding)
+    step_day = game.mountain.strike(game.yeti.spot, 0, footstep)?.frost_day
     stomp = watch_stomp(edit game)
     if game.mountain.today != today { continue }
     expect_true(said, step_day, stomp)
