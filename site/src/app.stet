@@ -18,7 +18,22 @@ import ./play
 var pointers = gestures.Pointers()
 var held_keys = Set<Text>()
 
-live hint: Text = if play.is_aiming and play.kind == :rescue {
+live hint: Text = if play.status.cubs_riding > 0 { @laden_hint } else { @unladen_hint }
+
+// A phone has room for only two lines, so these say the rest more briefly.
+live laden_hint: Text = if play.is_aiming and play.kind == :rescue {
+  "The yeti is heavier. Tap within the ring, or use the arrow keys: Enter throws, Escape cancels."
+} else if play.is_aiming {
+  "The yeti is heavier. Tap a slope, or use the arrow keys: Enter throws, Escape cancels."
+} else if play.status.rescue is some(rescue) and rescue.outcome is none {
+  "The yeti is heavier. Now carry the cub home in time. No slide can catch the yeti by the cave."
+} else if play.status.cubs_stranded > 0 {
+  "The yeti is heavier. Lead it to the cave, or to {play.status.cubs_stranded.with_noun("stranded cub", "stranded cubs")}. Dig before you cross a gully."
+} else {
+  "The yeti is heavier. Now carry the {if play.status.cubs_riding == 1 { "cub" } else { "cubs" }} home to the cave."
+}
+
+live unladen_hint: Text = if play.is_aiming and play.kind == :rescue {
   "Tap a slope within the ring, or aim with the arrow keys: Enter throws, Escape cancels."
 } else if play.is_aiming {
   "Tap the slope that the snowball should hit. Or aim with the arrow keys: Enter throws, Escape cancels."
@@ -27,8 +42,6 @@ live hint: Text = if play.is_aiming and play.kind == :rescue {
 } else if play.status.rescue is some(rescue) and rescue.outcome is none {
   if play.status.cubs_stranded > 0 {
     "Tap the snow to fetch the cub in time. Slides cost hearts, so dig before you cross a gully."
-  } else if rescue.is_cub_out(play.status.day) {
-    "Now lead the cub home before its time runs out. No slide can catch the yeti by the cave."
   } else {
     "The cub is safe. Rest until the next one comes. No slide can catch the yeti by the cave."
   }

@@ -209,6 +209,7 @@ test "the help opens from the keyboard, and closes" {
   tab.press("?")
   expect tab.has_text(css("dialog"), "rock is the safest footing")
   expect tab.has_text(css("dialog"), "Unmarked snow can break too")
+  expect tab.has_text(css("dialog"), "each rider adds 3 cm to both")
   expect tab.has_text(
     css("dialog"),
     "move the crosshair with the arrow keys and press Enter. Escape",
@@ -970,9 +971,9 @@ test "after the third tumble, Stay and play has Peek and three cubs, who save no
 fn fetch_in_winter_13(tab: BrowserTab, cub: Int) {
   family = Family(Terrain(13))
   tap(tab, family.cubs[cub].spot, winter: 13)
-  expect becomes_true(30s, () => tab.has_text(css("header p"), "Now lead"))
+  expect becomes_true(30s, () => tab.has_text(css("header p"), "Now carry"))
   tap(tab, family.cave, winter: 13)
-  expect becomes_true(30s, () => not tab.has_text(css("header p"), "Now lead"))
+  expect becomes_true(30s, () => not tab.has_text(css("header p"), "Now carry"))
 }
 
 test "once a cub is home, one Rest brings the next one's sunrise" {
@@ -1216,7 +1217,7 @@ test "on a phone, an arrow points right to the cave while a cub rides, until the
   tab.resize(390, 800)
   wait(2s)
   expect arrows(tab).is_empty()
-  expect becomes_true(15s, () => tab.has_text(css("header p"), "Now lead"))
+  expect becomes_true(15s, () => tab.has_text(css("header p"), "Now carry"))
   wait(2s)
   expect arrows(tab) == ["cave"] and tab.bounding_box(css(".arrow")).x > 350.0
   expect tab.attribute(css(".arrow i"), "style") == "rotate: 0rad;"
@@ -1319,12 +1320,17 @@ fn riders_seen(tab: BrowserTab, winter: Int, spot: Vec2) -> List<Bool> {
   seen
 }
 
-test "a fetched cub is on the yeti's back, and no longer on its ridge" {
+fn is_heavier(tab: BrowserTab) -> Bool { tab.has_text(css("header p"), "The yeti is heavier") }
+
+test "a fetched cub is on the yeti's back, and no longer on its ridge, and adds to its stomp" {
   set_time_limit(10m)
   tab = open_world(address: "/?winter=1")
   walk_through(tab, 1, [vec2(33, 34), vec2(36, 62)])
   expect riders_seen(tab, 1, vec2(36, 62)) == [true, false, false]
-  expect cubs_seen(tab) == [false, false, false]
+  expect cubs_seen(tab) == [false, false, false] and is_heavier(tab)
+  tab.click("Stomp")
+  wait(2s)
+  expect tab.has_text(css(".toasts"), "The frost of 3 Feb cracked a little, and nothing slid.")
 }
 
 test "two riders can both be seen, even at night" {
@@ -1332,6 +1338,10 @@ test "two riders can both be seen, even at night" {
   tab = open_world(address: "/?winter=6&play=free")
   walk_through(tab, 6, [vec2(41, 34), vec2(78, 34), vec2(86, 14), vec2(82, 36), vec2(122, 70)])
   expect riders_seen(tab, 6, vec2(122, 70)) == [true, true, false]
+  expect is_heavier(tab) and tab.has_text(css("header p"), "1 stranded cub.")
+  tab.click("Stomp")
+  wait(2s)
+  expect tab.has_text(css(".toasts"), "The frost of 30 Jan cracked a little, and nothing slid.")
 }
 
 test "three riders can all be seen" {
@@ -1342,4 +1352,33 @@ test "three riders can all be seen" {
     vec2(139, 33),
   ])
   expect riders_seen(tab, 1, vec2(139, 33)) == [true, true, true]
+  expect tab.texts(css("header p")) == ["The yeti is heavier. Now carry the cubs home to the cave."]
+}
+
+test "the hint says that the yeti is heavier from when a cub climbs on until a slide drops it" {
+  set_time_limit(10m)
+  tab = open_world(address: "/?winter=6")
+  walk_through(tab, 6, [vec2(34, 47)])
+  expect not is_heavier(tab)
+  tap(tab, vec2(41, 34), winter: 6)
+  wait(4s)
+  expect is_heavier(tab)
+  tap(tab, vec2(14, 84), winter: 6)
+  expect becomes_true(6s, () => tab.has_text(css(".toasts"), "The yeti is swept away!"))
+  expect not is_heavier(tab) and tab.has_text(css("header p"), "fetch the cub")
+  expect standing(tab) is [_, _, "2 hearts"]
+}
+
+test "the hint of a rider stays while aiming, and fits the narrowest window" {
+  set_time_limit(10m)
+  tab = open_world(address: each("/?winter=1", "/?winter=1&play=free"))
+  walk_through(tab, 1, [vec2(33, 34)])
+  for height in [320, 700] {
+    tab.resize(320, height)
+    for _ in 0..2 {
+      tab.press("t")
+      expect is_heavier(tab) and tab.has_text(css("header p"), "Enter throws") == is_aiming(tab)
+      expect not tab.bounding_box(css("header p")).overlaps(tab.bounding_box(css(".diary")))
+    }
+  }
 }

@@ -35,6 +35,7 @@ pub data Status {
   pit: Pit? = none,
   rescue: Rescue? = none,
   cubs_stranded: Int = cub_count,
+  cubs_riding: Int = 0,
   cubs_home: Int = 0,
   tumbles: Int = 0,
   snowballs: Int = 0,
@@ -50,6 +51,7 @@ fn Status.of(game: Game) -> Status {
     pit: game.open_pit(),
     rescue: game.rescue,
     cubs_stranded: game.family.count(:stranded),
+    cubs_riding: game.family.count(:riding),
     cubs_home: game.family.count(:home),
     tumbles: game.tumbles,
     snowballs: game.snowballs.left,

@@ -8,7 +8,7 @@ table Control | label: Str   | key: shortcuts.Keys | tip: Str {
   dig         | "Dig"        | "d"                 | "Dig a pit, to see the layers here and what a stomp would do."
   peek        | "Peek"       | "p"                 | "See the red and amber marks on the whole mountain without digging."
   stomp       | "Stomp"      | "s"                 | "Try to crack the weakest snow nearby. Dig first, to learn what would happen."
-  throw       | "Throw"      | "t"                 | "Hit a slope with a snowball, as hard as a stomp. There are three a day."
+  throw       | "Throw"      | "t"                 | "Hit a slope with a snowball, as hard as a stomp with no rider. There are three a day."
   rest        | "Rest"       | "r"                 | "Wait for the next sunrise."
   new_winter  | "New winter" | "n"                 | "Start again on another mountain."
   help        | "Help"       | "?"                 | "Read how to play."
@@ -19,7 +19,7 @@ fn tip_of(control: Control, is_rescue: Bool) -> Str {
     :peek if is_rescue =>
       "There's no peeking in a rescue: the yeti knows only what its pits have shown."
     :throw if is_rescue =>
-      "Hit a slope up to 40 cells away with a snowball, as hard as a stomp. There are three a day."
+      "Hit a slope up to 40 cells away with a snowball, as hard as a stomp with no rider. There are three a day."
     :rest if is_rescue => "Wait for the next sunrise, or with no cub out, for the next cub."
     else => control.tip
   }
@@ -106,6 +106,12 @@ view Help() {
       "Dig a pit to see the layers, and what a stomp there would do. Around it, red stripes mark "
       "frost that's too weak for a footstep, and amber dots mark frost that's too weak for a stomp. "
       "Unmarked snow can break too, since a stomp cracks the weakest snow nearby, and cracks spread."
+    </p>
+    <p>
+      "A cub climbs on when the yeti comes near, and rides until it's home or the yeti is swept away. "
+      "Each rider makes the yeti heavier. A footstep presses like 12.5 cm of snow and a stomp like 22 cm, "
+      "and each rider adds 3 cm to both, so your own tracks may not bear you back. The pit and the marks "
+      "count whoever is riding now. A snowball hits no harder."
     </p>
     <p>
       "In a rescue, a cub turns up at sunrise on 10, 14 and 18 Feb, and each must be home before "
