@@ -47,7 +47,13 @@ pub fn draw(edit pass: RenderPass, game: Game, light: Light) {
   carrier = of_yeti(game.yeti, game.mountain.land)
   var figures: List<Figure> = [carrier]
   for k, cub in game.family.cubs {
-    figure = of_cub(cub, k, carrier, game.mountain.land, light.air.time + F32(k)) else continue
+    figure = of_cub(
+      set_apart(game.family.cubs, k),
+      k,
+      carrier,
+      game.mountain.land,
+      light.air.time + F32(k),
+    ) else continue
 
     // The sort leaves the yeti's head in front of the cub that's astride its neck.
     if cub.plight == :riding and k == 1 { figures.insert(0, figure) } else { figures.push(figure) }
@@ -79,6 +85,14 @@ fn of_yeti(yeti: Yeti, land: Terrain) -> Figure {
     :tumbling => Figure { ..still, swing: 1, reach: 1.7, tilt: time * 7 }
     :buried => Figure { ..still, swing: sin(time * 14), tilt: pi, lift: -0.38 }
   }
+}
+
+// Riders who are dropped together run to the same ridge, where one would hide the others.
+fn set_apart(cubs: [Cub], k: Int) -> Cub {
+  cub = cubs[k]
+  if cub.plight != :stranded { return cub }
+  earlier = cubs[..k].count(other => other.plight == :stranded and other.perch == cub.perch)
+  Cub { ..cub, spot: cub.spot + vec2(F32([0, 4, -4][earlier]), 0) }
 }
 
 // A stranded cub hops and waves for help, and one that's home dances.
