@@ -9,6 +9,7 @@ pub const cub_count = 3
 // These are in cells and seconds.
 const greeting_distance = 7
 const cub_speed = 11
+const hop_seconds = 0.3
 
 // The cubs are listed from left to right, and a rescue takes them in this order.
 const turns = [0, 2, 1]
@@ -16,8 +17,17 @@ const turns = [0, 2, 1]
 // An absent cub is nowhere on the mountain yet.
 pub type Plight = absent | stranded | riding | home
 
+// A cub's leap onto the yeti, which is only for show. `progress` goes from 0 to 1.
+pub data Hop { from: Vec2, progress: F32 = 0 }
+
 // `perch` is where it goes when it isn't riding. A rider's `spot` is the yeti's.
-pub data Cub { spot: Vec2, perch: Vec2, plight: Plight = :stranded, facing: F32 = -1 }
+pub data Cub {
+  spot: Vec2,
+  perch: Vec2,
+  plight: Plight = :stranded,
+  facing: F32 = -1,
+  hop: Hop? = none,
+}
 
 pub type Family { pub readonly cubs: List<Cub>, pub readonly cave: Vec2 }
 
@@ -60,7 +70,8 @@ pub fn Family.step(edit self, yeti: Yeti, land: Terrain, seconds: F32) {
 
   for k, edit cub in @cubs {
     match cub.plight {
-      :stranded if yeti.is_free() and is_near(yeti, cub.spot) => cub.plight = :riding
+      :stranded if yeti.is_free() and is_near(yeti, cub.spot) =>
+        (cub.plight, cub.hop) = (:riding, Hop { from: cub.spot })
       :riding if yeti.is_caught() =>
         (cub.plight, cub.perch) = (:stranded, ridge_near(yeti.spot, land))
       :riding if is_near(yeti, @cave) =>
@@ -68,11 +79,16 @@ pub fn Family.step(edit self, yeti: Yeti, land: Terrain, seconds: F32) {
       else => {}
     }
 
-    if cub.plight == :riding { cub.spot = yeti.spot } else { cub.run_to_perch(seconds) }
+    if cub.plight == :riding { cub.ride(yeti, seconds) } else { cub.run_to_perch(seconds) }
   }
 }
 
 fn is_near(yeti: Yeti, spot: Vec2) -> Bool { (yeti.spot - spot).length() < greeting_distance }
+
+fn Cub.ride(edit self, yeti: Yeti, seconds: F32) {
+  @spot = yeti.spot
+  if edit @hop is some(hop) { hop.progress = min(hop.progress + seconds / hop_seconds, 1) }
+}
 
 fn Cub.run_to_perch(edit self, seconds: F32) {
   way = @perch - @spot

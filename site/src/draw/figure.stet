@@ -6,7 +6,7 @@ import math { pi }
 import shading {
   Quad, Rgb, Rgba, Vec2, abs, direction, fract, rgb, saturate, sin, smoothstep, transparent, vec2,
 }
-import ../family { Cub }
+import ../family { Cub, Hop }
 import ../game { Game }
 import ../terrain { Terrain }
 import ../yeti { Yeti }
@@ -112,7 +112,7 @@ fn of_cub(cub: Cub, k: Int, carrier: Figure, land: Terrain, time: F32) -> Figure
       lift: max(sin(time * 4.5), 0) * 0.3,
       beacon: 1,
     }
-    :riding => carrier.carry(still, seats[k])
+    :riding => carrier.carry(still, seats[k]).hopping(cub.hop, land)
     :home => Figure { ..still, reach: 1.3, swing: sin(time * 5), tilt: sin(time * 5) * 0.2 }
   }
 }
@@ -129,6 +129,17 @@ fn Figure.carry(self, rider: Figure, seat: Vec2) -> Figure {
     reach: @reach * 0.25,
     swing: @swing * 0.4,
     shadow: 0,
+  }
+}
+
+// A rider, as far along the way to its seat as it has got.
+fn Figure.hopping(self, hop: Hop?, land: Terrain) -> Figure {
+  leap = hop else return self
+  if leap.progress == 1 { return self }
+  Figure {
+    ..self,
+    place: land.place_of(leap.from).mix(@place, leap.progress),
+    lift: @lift * leap.progress + sin(leap.progress * pi) * 0.4,
   }
 }
 

@@ -1,4 +1,4 @@
-import ../game { put_riders, run, walk_through }
+import ../game { put_riders, put_yeti, run, walk_through }
 
 test "cubs who are dropped together stand side by side, and any other on its own spot" {
   var game = walk_through(1, :free, [vec2(62, 72)])
@@ -12,4 +12,21 @@ test "cubs who are dropped together stand side by side, and any other on its own
     expect cub.plight == :stranded and (spots[k] - cub.spot).length() < 4.01
     expect spots[..k].all(other => (other - spots[k]).length() > 3.5)
   }
+}
+
+test "a cub hops from where it stood, and is in its seat within a third of a second" {
+  var game = walk_through(1, :free, [])
+  (land, waiting) = (game.mountain.land, game.family.cubs[0])
+  put_yeti(edit game, waiting.spot + vec2(-6, 0))
+  carrier = of_yeti(game.yeti, land)
+  var bellies = List<Vec2>()
+  for _ in 0..20 {
+    game.step(1.0 / 60.0)
+    rider = of_cub(game.family.cubs[0], 0, carrier, land, 0) else panic("the cub is gone")
+    bellies.push(rider.belly())
+  }
+
+  expect (bellies[0] - land.place_of(waiting.spot)).length() < 3.5
+  expect (bellies[19] - carrier.belly() - seats[0] * carrier.size).length() < 0.01
+  for k in 1..20 { expect (bellies[k] - bellies[k - 1]).length() < 1.2 }
 }
