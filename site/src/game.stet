@@ -1,7 +1,7 @@
 // One winter on one mountain. Nothing here draws, so it can all be tested without a GPU.
 import shading { Vec2, vec2 }
 import ./avalanche { Avalanche, Forecast }
-import ./family { Family }
+import ./family { Cub, Family }
 import ./mountain { Mountain }
 import ./rules/column { is_topped }
 import ./rules/grid { Cell, cell_count }
@@ -137,6 +137,12 @@ pub type Game {
     @revision > old @revision
       or (@revision == old @revision and identical(@mountain, old @mountain))
   }
+  // No order, blow or weather puts a cub on the yeti, or takes one off.
+  claim every method except [step, move_family, play_freely] {
+    @family.cubs.size == old @family.cubs.size and every k, was in old @family.cubs {
+      (@family.cubs[k].plight == :riding) == (was.plight == :riding)
+    }
+  }
   // A rescue has no peeking, and none of its snowballs flies more than 40 cells.
   claim if @rescue is not none {
     not @is_peeking
@@ -182,7 +188,9 @@ pub fn Game.next_cubs_day(self) -> Int? {
 // Goes on from a rescue that has ended, on the snow as it lies.
 pub fn Game.play_freely(edit self) {
   claim if old @has_ended() {
-    @rescue is none and every cub in @family.cubs { cub.plight is :home | :stranded }
+    @rescue is none
+      and every cub in @family.cubs { cub.plight is :home | :stranded }
+      and if @reading is some(last) { last.load == 220 }
   } else {
     identical(self, old self)
   }
@@ -350,6 +358,21 @@ pub fn Game.step(edit self, seconds: F32) {
     last.spot == @yeti.spot and last.is_true_of(@mountain)
   }
 
+  // A cub rides just from when it's fetched until it's home or the yeti is swept away. One that
+  // turns up in this step may be fetched in it too.
+  claim every k, was in old @family.cubs {
+    now = @family.cubs[k]
+    waiting = if was.plight == :absent and now.plight != :absent {
+      Cub { ..was, plight: :stranded }
+    } else {
+      was
+    }
+
+    now.plight == family.next_plight(waiting, @yeti, @family.cave)
+  }
+
+  claim @family.keeps_up_with(@yeti)
+
   claim @is_on_schedule()
 
   // A rescue is lost to the clock only once a cub's four days are really up.
@@ -390,6 +413,10 @@ fn Game.call_cub(edit self) {
 
 fn Game.move_family(edit self, seconds: F32) {
   claim if (old self).is_on_schedule() { @is_on_schedule() }
+
+  // Climbing on or off is no footstep, and cracks nothing.
+  claim identical(self, Game { ..old self, family: @family, rescue: @rescue })
+  claim @family.keeps_up_with(@yeti)
 
   // A cub goes on the score at the very time that it gets home.
   claim if old @rescue is some(was) and @rescue is some(now) {

@@ -18,8 +18,7 @@ fn tip_of(control: Control, is_rescue: Bool) -> Str {
   match control {
     :peek if is_rescue =>
       "There's no peeking in a rescue: the yeti knows only what its pits have shown."
-    :throw if is_rescue =>
-      "Hit a slope up to 40 cells away with a snowball, as hard as a stomp with no rider. There are three a day."
+    :throw if is_rescue => "Hit a slope up to 40 cells away with a snowball, as hard as a stomp with no rider. There are three a day."
     :rest if is_rescue => "Wait for the next sunrise, or with no cub out, for the next cub."
     else => control.tip
   }
