@@ -12,7 +12,7 @@ Six weeks of made-up weather pile snow on a mountain while you watch. Clear nigh
 | Skip to the next sunrise, or the next mountain | Rest (R), New winter (N) |
 | Look closer | Scroll or pinch, and drag |
 
-Red stripes mark frost that's too weak for a footstep, and amber dots mark frost that's too weak for a stomp. A mark speaks only for its own cell. Unmarked snow can break too, since a stomp cracks the weakest snow nearby and cracks spread, and a slide can run over it.
+Red stripes mark frost that's too weak for a footstep, and amber dots mark frost that's too weak for a stomp, with whoever is riding now. A mark speaks only for its own cell. Unmarked snow can break too, since a stomp cracks the weakest snow nearby and cracks spread, and a slide can run over it.
 
     stet run      # serves it at http://127.0.0.1:8080, for a browser that has WebGPU
     stet prove
@@ -56,7 +56,16 @@ In both kinds, in any window of 320 by 320 or more, the winter's number shows, a
 **A rescue ends once, and nothing afterwards changes its result. It's won just when all three cubs got home in time with a heart left.**
 - Proved: no step or order changes a result, and only going on in free play puts it away. The cubs come left, right and middle, each on its own day. One counts just when it's home within its four days. A rescue is lost only at the third tumble, or once a cub's days are up, and never goes on past either. A win has the hearts that are left, and the hours from the cubs' sunrises to their homecomings, added up and then rounded down.
 - Proved: each time that the yeti is swept away costs one heart, none comes back, and it's never swept away within seven cells of the cave.
-- Only tested: that a cub follows the yeti and gets home at the cave, the time of day that goes into the hours, the long rest, and all that the page says and does about the result.
+- Only tested: the time of day that goes into the hours, the long rest, and all that the page says and does about the result.
+
+**A cub rides just from when it's fetched until it's home or the yeti is swept away.**
+- The one exception is Stay and play after a cub's time has run out, which puts it back on its ridge.
+- Proved: in each step, a stranded cub climbs on just when the yeti stands or walks within seven cells of it. A rider is at the yeti's spot, and gets off just when the yeti is swept away or is within seven cells of the cave. No order puts a cub on or takes one off, and climbing on or off leaves the snow, its cracks and the waiting blows as they were.
+- Only tested: the run to a ridge, the hint, and that each rider's face and scarf show. Cubs who are dropped together share a ridge, and are drawn side by side.
+
+**Each rider adds 3 cm to a footstep and a stomp, and nothing to a snowball.**
+- Proved: each footstep presses like 12.5 cm and each stomp like 22 cm, with 3 cm more for each cub that's riding as it's made. Each snowball presses like 22 cm. So with no rider, all three are as they always were. A blow that has to wait keeps its load, whoever climbs on or off meanwhile.
+- Only tested: that the yeti walks as fast with riders.
 
 **Only a better win of the same winter replaces a best.**
 - Proved: a win becomes its winter's best just when it's the first, or has more hearts, or as many in fewer hours. No other winter's best changes.
@@ -87,11 +96,11 @@ In both kinds, in any window of 320 by 320 or more, the winter's number shows, a
 - Proved: the open pit lists every layer of the column under the yeti once, as it is now, from the surface to the ground. New snow goes on top of its own column, and joins the top layer only if that has the same grain and day. Weather takes nothing but storm snow from the top, and leaves every other layer in its place, with its grain and date.
 - Only tested: that the dates run in order and agree with the diary, that debris has the date of its slide, and that the page prints the pit correctly, the right way up, and keeps it up to date.
 
-**On a still mountain, with no weather or other crack between, a stomp does what the open pit said it would.**
+**On a still mountain, with no weather, other crack or change of riders between, a stomp does what the open pit said it would.**
 - A stomp cracks the weakest snow within eight cells, if that can't bear it. The pit says "Solid" only if nothing would crack. Otherwise it gives the date of the frost, whether the crack would run under the yeti or only nearby, and whether snow would slide. A slide that starts nearby can still reach the yeti.
 - Where one footstep would crack the spot, it says "Touchy!" with that frost's date. It goes on to tell of a stomp, unless that too would crack this frost under the yeti and slide.
 - While snow is moving, the verdict is for the snow as it lies, and what it says of a stomp may be half a second old.
-- Proved: the forecast and the stomp strike the same blow, so they agree on whether snow cracks, and which frost. On a still mountain the forecast is never stale, and making one always ends. A cell is rated touchy just when one of its frosts can't bear a footstep, and solid just when all can bear a stomp.
+- Proved: the forecast and the stomp strike the same blow, riders and all, so they agree on whether snow cracks, and which frost. On a still mountain the forecast is never stale, and making one always ends. A cell is rated touchy just when one of its frosts can't bear a footstep, and solid just when all can bear a stomp, with whoever is riding now.
 - Only tested, against real stomps at drawn spots in a dozen winters: whether the crack runs under the yeti, whether snow slides, and the pit's words. Drawing the ratings as marks is only tested too. They're drawn over rock as well as snow, though a fir, a figure or the cave can stand in front of one.
 
 **Digging and reading a pit never crack or move any snow.**
@@ -115,7 +124,7 @@ In both kinds, in any window of 320 by 320 or more, the winter's number shows, a
 - Only tested: that the game makes the waiting throw on the very step when the yeti is free, the button, and the aiming.
 
 **The whole yeti shows, clear of the buttons, when a winter begins and when the window changes size.**
-- That goes for any window of 320 by 320 or more. The view finds the yeti at once, and holds it for two seconds. It also keeps it from behind the other panels if there's room, and may pass the picture's edges to do so. It never zooms so close that the yeti wouldn't fit.
+- That goes for any window of 320 by 320 or more, and for its riders too. The view finds the yeti at once, and holds it for two seconds. It also keeps it from behind the other panels if there's room, and may pass the picture's edges to do so. It never zooms so close that the yeti wouldn't fit.
 - A player can drag the view away from a standing yeti, even in those two seconds, and it stays there. Moving the crosshair takes the view away too.
 - All of this is only tested.
 

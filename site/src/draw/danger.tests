@@ -1,5 +1,5 @@
 import random
-import ../game { put_yeti }
+import ../game { put_riders, put_yeti, set_out }
 
 test "in a rescue, the map never knows a cell that's out of reach of every unfilled pit" {
   set_time_limit(5m)
@@ -22,4 +22,18 @@ test "in a rescue, the map never knows a cell that's out of reach of every unfil
 
   // A storm came, and filled in some pits.
   expect known.find_where(count => count > 1000) is some(dug) and known[dug..].has(0)
+}
+
+test "within half a second of a cub's climbing on or off, the marks are for the new weight" {
+  var game = set_out(), ratings = Ratings {}
+  game.obey(:peek)
+  for (riders, footstep, stomp) in [(0, 125, 220), (2, 185, 280), (0, 125, 220)] {
+    put_riders(edit game, [0, 1][..riders])
+    for _ in 0..31 { ratings.sweep(game, 1.0 / 60.0) }
+    for cell, rating in ratings.cells {
+      margin = game.mountain.weakest(cell)?.margin() else 9999
+      mark = Rgba.from_bytes(rating)
+      expect (mark.r > 0.5) == (margin < footstep) and (mark.g > 0.5) == (margin < stomp)
+    }
+  }
 }
