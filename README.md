@@ -53,64 +53,72 @@ In both kinds, in any window of 320 by 320 or more, the winter's number shows, a
 
 ## The rules
 
+A *cell* is two meters square. A *blow* is a footstep, a stomp or a snowball. The mountain is *still* when nothing is cracking or sliding, and no blow is waiting.
+
+The proofs are about the game's state, in both kinds of play, and don't rule out a crash, as on an overflow. Under every rule, these are only tested:
+- **The world:** the making of the weather and the terrain, the pace of the clock, and which cell is under a spot.
+- **The creatures:** how the yeti and the cubs move, that the yeti walks, digs and stomps when it's told to, how often it takes a footstep, and which slides catch it.
+- **The page:** the keys, the address, the words, the layout, the arrows, the pit's highlights and the picture. Its tests use a software GPU, and it hasn't been run on a real one.
+
 **A rescue ends once, and nothing afterwards changes its result. It's won just when all three cubs got home in time with a heart left.**
-- Proved: no step or order changes a result, and only going on in free play puts it away. The cubs come left, right and middle, each on its own day. One counts just when it's home within its four days. A rescue is lost only at the third tumble, or once a cub's days are up, and never goes on past either. A win has the hearts that are left, and the hours from the cubs' sunrises to their homecomings, added up and then rounded down.
+- Proved: a result never changes, and only going on in free play puts it away. The cubs come left, right and middle, each on its own day. One counts just when it's home within its four days. A rescue is lost only at the third tumble, or once a cub's days are up, and never goes on past either. A win has the hearts that are left, and the hours from the cubs' sunrises to their homecomings, added up and then rounded down.
 - Proved: each time that the yeti is swept away costs one heart, none comes back, and it's never swept away within seven cells of the cave.
-- Only tested: the time of day that goes into the hours, the long rest, and all that the page says and does about the result.
+- Only tested: the time of day that goes into the hours, how long a rest lasts, and all that the page says and does about the result.
 
 **A cub rides just from when it's fetched until it's home or the yeti is swept away.**
 - The one exception is Stay and play after a cub's time has run out, which puts it back on its ridge.
-- Proved: in each step, a stranded cub climbs on just when the yeti stands or walks within seven cells of it. A rider is at the yeti's spot, and gets off just when the yeti is swept away or is within seven cells of the cave. No order puts a cub on or takes one off, and climbing on or off leaves the snow, its cracks and the waiting blows as they were.
+- Proved: a stranded cub climbs on just when the yeti stands or walks within seven cells of it. A rider is at the yeti's spot, and gets off just when the yeti is swept away or is within seven cells of the cave. No order puts a cub on or takes one off, and climbing on or off leaves the snow, its cracks and the waiting blows as they were.
 - Only tested: the run to a ridge, the hint, and that each rider's face and scarf show. Cubs who are dropped together share a ridge, and are drawn side by side.
 
 **Each rider adds 3 cm to a footstep and a stomp, and nothing to a snowball.**
-- Proved: each footstep presses like 12.5 cm and each stomp like 22 cm, with 3 cm more for each cub that's riding as it's made. Each snowball presses like 22 cm. So with no rider, all three are as they always were. A blow that has to wait keeps its load, whoever climbs on or off meanwhile.
+- Proved: each footstep presses like 12.5 cm and each stomp like 22 cm, with 3 cm more for each cub that's riding as it's made. Each snowball presses like 22 cm. A blow that has to wait keeps its load, whoever climbs on or off meanwhile.
 - Only tested: that the yeti walks as fast with riders.
 
 **Only a better win of the same winter replaces a best.**
 - Proved: a win becomes its winter's best just when it's the first, or has more hearts, or as many in fewer hours. No other winter's best changes.
-- Only tested: that the page records each win once and nothing else, and the saving and reading. Saved bests that can't be read count as none, and the next win starts them again. If a win can't be saved, the dialog gives no best.
+- Only tested: that the page records each win once and nothing else, and the saving and reading. If any saved best can't be read, they all count as none, and the next win starts them again. If a win can't be saved, the dialog gives no best.
 
 **During a rescue, no mark shows beyond the reach of the yeti's unfilled pits, and no snowball flies more than 40 cells.**
 - Proved: Peek is never on, no snowball in the air is bound more than 40 cells from where it was thrown, and one that's aimed within 40 goes just where it's aimed.
 - Only tested: that a far one lands at 40 on the same line, the ring, and where marks are drawn.
 
 **The same weather and blows do the same to the snow in both kinds of play.**
-- The proofs below are about both kinds. That the two leave the very same snow is only tested, by playing them side by side, as is that a long rest has the same slides as a rest on each of its days.
+- Only tested: that the two, played side by side, leave the very same snow, and that a long rest has the same slides as a rest on each of its days.
 
 **Every unit of snow that leaves the slope arrives somewhere below.**
 - Proved: all the snow that has fallen is lying somewhere or sliding, and once the mountain is still, all of it is lying. None slides for more than twelve seconds. Slides and wind make no snow, and the wind drops all it lifts.
 - Proved of where a slide lands: on lower ground than it left, and with every unit lower than it lay, counting the snow that's already heaped there. Snow that finds no such room rolls on down. Only at the foot of the mountain would it have to land without any.
 - Proved of its heaps: debris doesn't land where the snow is over a meter deeper and higher than on the next cell, if it could lie there instead. A thick block that lands whole, or a later slide, can still leave a wall of several meters.
-- Only tested: that the whole-number altitudes in the proof follow the terrain's heights, that there's lower ground below every cell but those at the foot, and where the snow goes: into a fan, or from ridges into gullies.
+- Only tested: that the heights in the proof are the terrain's, that there's lower ground below every cell but those at the foot, and where the snow goes: into a fan, or from ridges into gullies.
 - "Below" is about slides. Wind may carry snow uphill and build deep drifts at the crest, as real wind does. Powder clouds, snowballs and the holes of pits are for show, and move no snow.
 
 **A crack spreads only through connected weak snow loaded past its strength.**
-- Proved of its start: a crack begins in the weakest frost within reach. It's given each cell's own load and strength for that night's frost, and the blow is added only where it begins. A frost's load comes from the snow that's really on it, and no frost under 12 cm or more is overlooked. Unless a column has two frosts of one night, the snow holds just when all the frost within reach can bear the blow.
+- Proved of its start: a crack begins in the weakest frost within the blow's reach, and keeps to that night's frost. Each cell has its own strength, and its load comes from the snow that's really on it. The blow adds to that only where the crack begins. Every frost that's buried 12 cm or more counts. The snow holds just when all the frost within reach can bear the blow, so long as no cell has two frosts of one night.
 - Proved of its spread: each broken cell bears more than its strength, breaks only once, and shares a side with one that broke earlier, unless it's the first. A failed cell shares its whole load evenly among its unbroken neighbors, if it has any, and each that's then past its strength does break.
 - Proved of its end: only cracked cells let go, once the crack has stopped. Each one's slab leaves at the frost that cracked, if the crack has twelve cells or more and the ground there is steep and has lower ground below. Otherwise just that frost is crushed. Every other cell can only gain debris.
-- Only tested: the formula for strength, the slope and the date that the formulas are given, which cell is under a spot, and that no column has two frosts of one night.
+- Only tested: how strong a frost is, the slope and the date that go into its strength and load, how far a blow reaches, and that no cell has two frosts of one night.
 - A running crack keeps the loads and strengths that it began with, even if weather or debris arrives. A cell whose slab the wind has meanwhile stripped is left as it is.
 
 **A pit always shows the true layers in order.**
-- Proved: the open pit lists every layer of the column under the yeti once, as it is now, from the surface to the ground. New snow goes on top of its own column, and joins the top layer only if that has the same grain and day. Weather takes nothing but storm snow from the top, and leaves every other layer in its place, with its grain and date.
+- Proved: the open pit lists every layer under the yeti once, as it is now, from the surface to the ground. New snow goes on top, and joins the top layer only if that has the same grain and day. Weather takes nothing but storm snow from the top, and leaves every other layer in its place, with its grain and date.
 - Only tested: that the dates run in order and agree with the diary, that debris has the date of its slide, and that the page prints the pit correctly, the right way up, and keeps it up to date.
 
 **On a still mountain, with no weather, other crack or change of riders between, a stomp does what the open pit said it would.**
 - A stomp cracks the weakest snow within eight cells, if that can't bear it. The pit says "Solid" only if nothing would crack. Otherwise it gives the date of the frost, whether the crack would run under the yeti or only nearby, and whether snow would slide. A slide that starts nearby can still reach the yeti.
 - Where one footstep would crack the spot, it says "Touchy!" with that frost's date. It goes on to tell of a stomp, unless that too would crack this frost under the yeti and slide.
 - While snow is moving, the verdict is for the snow as it lies, and what it says of a stomp may be half a second old.
-- Proved: the forecast and the stomp strike the same blow, riders and all, so they agree on whether snow cracks, and which frost. On a still mountain the forecast is never stale, and making one always ends. A cell is rated touchy just when one of its frosts can't bear a footstep, and solid just when all can bear a stomp, with whoever is riding now.
+- Proved: the pit's forecast uses the same blow as the real stomp, riders and all, so they agree on whether snow cracks, and which frost. On a still mountain the forecast is never stale, and making one always ends. A cell is rated touchy just when one of its frosts can't bear a footstep, and solid just when all can bear a stomp, with whoever is riding now.
 - Only tested, against real stomps at drawn spots in a dozen winters: whether the crack runs under the yeti, whether snow slides, and the pit's words. Drawing the ratings as marks is only tested too. They're drawn over rock as well as snow, though a fir, a figure or the cave can stand in front of one.
 
 **Digging and reading a pit never crack or move any snow.**
-- Proved: no order cracks or moves snow by itself, the yeti's digging leaves the snow, cracks and slides as they were, and working out the forecast changes nothing else in the game. A mountain that has finished sliding stays as it is until there's weather, a footstep, a stomp or a snowball. A storm or a wind that comes during a slide may start its own once that has ended.
-- Only tested: that a yeti who stands in a pit takes no footsteps. Any order, even Dig, skips what's left of the first six weeks, whose weather then arrives at once.
+- Proved: no order cracks or moves snow by itself, the yeti's digging leaves the snow, cracks and slides as they were, and working out the forecast changes nothing else in the game. Once the cracks and slides that follow a storm or a wind are over, a still mountain stays as it is until there's weather or a blow.
+- Only tested: that those cracks and slides come to an end, and that a yeti who stands in a pit takes no footsteps.
+- Snow may still slide by itself while the yeti digs, and a storm's slide waits for any that's already running. Any order, even Dig, skips what's left of the first six weeks, whose weather then arrives at once.
 
 **No footstep, stomp or snowball is lost, and none strikes twice.**
 - One crack runs at a time. A blow that comes meanwhile leaves its footprint or its puff at once, and waits. Waiting blows strike where they were made, in the order in which they came, on the snow as it then lies, as soon as the cracks before them have stopped. The yeti goes on walking, and the mountain isn't still while a blow waits.
-- A snowball comes when it lands, and a stomp when the yeti's feet do, so a yeti that's swept away in mid-jump hasn't stomped. A new winter leaves the old mountain's blows behind.
-- Proved: each stride, each finished stomp and each snowball that leaves the air joins the line once, with its own spot, load and reach. Blows leave the line only from its front, each by striking the snow, and one waits only while a crack is running.
+- A snowball comes when it lands, and a stomp when the yeti's feet do, so a yeti that's swept away in mid-jump hasn't stomped. Pressing Stomp does nothing while the yeti is digging, stomping or caught. A new winter leaves the old mountain's blows behind.
+- Proved: each footstep, each finished stomp and each snowball that lands takes one place in line, with its own spot and load. Blows leave the line only by striking the snow, oldest first, and one waits only while a crack is running.
 - Only tested: that a snowball does land, and that the game runs each crack until it stops, so that the line moves on.
 
 **Every stomp and every snowball gets one piece of news about the snow, whatever else is cracking.**
@@ -121,14 +129,12 @@ In both kinds, in any window of 320 by 320 or more, the winter's number shows, a
 **A throw that's aimed while the yeti digs or stomps is made as soon as it finishes.**
 - Only one throw waits, and a later one replaces it. A snowball is spent only when it flies. While the yeti is caught in a slide, Throw is disabled, and being caught ends any aiming and drops a waiting throw. The aiming also ends if a waiting throw takes the last snowball.
 - Proved: with a snowball left, a free yeti throws at once, and a busy one keeps the latest throw for just as long as it digs or stomps. No order spends a snowball without sending it to its spot, or in a rescue, to a spot within reach.
-- Only tested: that the game makes the waiting throw on the very step when the yeti is free, the button, and the aiming.
+- Only tested: that the waiting throw is made the moment that the yeti is free, the button, and the aiming.
 
 **The whole yeti shows, clear of the buttons, when a winter begins and when the window changes size.**
 - That goes for any window of 320 by 320 or more, and for its riders too. The view finds the yeti at once, and holds it for two seconds. It also keeps it from behind the other panels if there's room, and may pass the picture's edges to do so. It never zooms so close that the yeti wouldn't fit.
 - A player can drag the view away from a standing yeti, even in those two seconds, and it stays there. Moving the crosshair takes the view away too.
 - All of this is only tested.
-
-The proofs are about the game's state, and say nothing of a step that panics, as on an overflow. The making of the weather and the terrain, the yeti's and the cubs' movement, the keys, the address, the layout, the arrows, the pit's highlights and the picture are only tested. The page's tests use a software GPU, and it hasn't been run on a real one.
 
 ## The code
 
