@@ -17,9 +17,11 @@ fn open_world(
   address: Str = "/?winter=1&play=free",
   width: Int = 764,
   height: Int = 480,
+  has_touch_screen: Bool = false,
 ) -> BrowserTab {
   tab = open_blank_tab()
   tab.add_gpu()
+  if has_touch_screen { tab.add_touch_screen() }
   tab.resize(width, height)
   tab.set_frame_rate(5)
   tab.visit(address)
@@ -1380,5 +1382,37 @@ test "the hint of a rider stays while aiming, and fits the narrowest window" {
       expect is_heavier(tab) and tab.has_text(css("header p"), "Enter throws") == is_aiming(tab)
       expect not tab.bounding_box(css("header p")).overlaps(tab.bounding_box(css(".diary")))
     }
+  }
+}
+
+// ## Pinching
+
+// Two fingers land on either side of a point of the window, and slide until they're `to` apart.
+// A test's browser forgets its zoom as they lift, so this looks at the page just before that.
+fn pinch_keeps_page(tab: BrowserTab, x: F64, y: F64, from: F64, to: F64) -> Bool {
+  (page, essentials) = (css("html"), css(".controls, .standing"))
+  before = tab.bounding_boxes(essentials)
+  tab.finger_down(page, x - from / 2, y)
+  tab.finger_down(page, x + from / 2, y, finger: 2)
+  tab.finger_move(page, x - to / 2, y)
+  tab.finger_move(page, x + to / 2, y, finger: 2)
+  after = tab.bounding_boxes(essentials)
+  tab.finger_up()
+  tab.finger_up(finger: 2)
+  after == before
+}
+
+test "spreading two fingers on a panel leaves the buttons, the hearts and the winter's number" {
+  set_time_limit(10m)
+  tab = open_world(address: "/?winter=13", width: 390, height: 664, has_touch_screen: true)
+  tab.tap("Dig")
+  panel = css(each(".pit ol", ".diary", ".controls", ".toast"))
+  expect becomes_true(5s, () => tab.count(panel) > 0)
+  box = tab.bounding_box(panel)
+  expect pinch_keeps_page(tab, box.x + box.width / 2, box.y + box.height / 2, 50.0, 200.0)
+  expect pinch_keeps_page(tab, 195.0, 500.0, 200.0, 50.0)
+  expect standing(tab) is ["Winter 13", _, "3 hearts"]
+  for shown in tab.bounding_boxes(css(".controls button, .standing")) {
+    expect is_inside(shown, BoundingBox { x: 0.0, y: 0.0, width: 390.0, height: 664.0 })
   }
 }
