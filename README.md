@@ -131,6 +131,10 @@ The proofs are about the game's state, in both kinds of play, and don't rule out
 - Proved: with a snowball left, a free yeti throws at once, and a busy one keeps the latest throw for just as long as it digs or stomps. No order spends a snowball without sending it to its spot, or in a rescue, to a spot within reach.
 - Only tested: that the waiting throw is made the moment that the yeti is free, the button, and the aiming.
 
+**No pinch takes the buttons, the hearts or the winter's number off the screen.**
+- A pinch on the snow zooms the view. On a panel, a dialog or a piece of news it zooms nothing, whether it's made on a touch screen or a trackpad. Nor does the wheel with Ctrl held, which is how a trackpad's pinch arrives. The browser's own keys and menu still enlarge the page, and a long pit and Help still scroll.
+- This is only tested, in Chromium with emulated touch, and hasn't been tried on a real phone.
+
 **The whole yeti shows, clear of the buttons, when a winter begins and when the window changes size.**
 - That goes for any window of 320 by 320 or more, and for its riders too. The view finds the yeti at once, and holds it for two seconds. It also keeps it from behind the other panels if there's room, and may pass the picture's edges to do so. It never zooms so close that the yeti wouldn't fit.
 - A player can drag the view away from a standing yeti, even in those two seconds, and it stays there. Moving the crosshair takes the view away too.

@@ -12,6 +12,8 @@
 }
 
 html, body { margin: 0; height: 100%; overflow: hidden; background: #1a2145; }
+/* No pinch may zoom the page, since one on the snow moves the view and couldn't undo it. */
+*, ::backdrop { touch-action: pan-x pan-y; }
 canvas { position: fixed; inset: 0; width: 100%; height: 100%; touch-action: none; cursor: pointer; }
 canvas.aiming { cursor: crosshair; }
 .crosshair { position: fixed; translate: -50% -50%; pointer-events: none; color: #e8241a; }

@@ -101,6 +101,12 @@ fn listen_for_escape() {
   )
 }
 
+// A trackpad's pinch comes as a turn of the wheel with Ctrl held. If it zoomed the page, the
+// buttons would leave the window, and a pinch on the snow couldn't bring them back.
+fn keep_page_size(event: PointerEvent) {
+  if event.ctrl { event.prevent_default() }
+}
+
 view Page() {
   <main
     class="dark"
@@ -111,6 +117,7 @@ view Page() {
       controls.press(event)
     }
     on.keyup={hold(event, false)}
+    on.wheel={keep_page_size(event)}
   >
     <canvas
       role="img"
