@@ -753,3 +753,11 @@ test "a cub that climbs on cracks nothing, though the open pit turns touchy at o
   expect game.family.count(:riding) == 1 and game.open_pit()?.danger is some(:touchy(_))
   expect run(edit game, 2).is_empty() and game.mountain.pack == snow
 }
+
+// ## Shelter, and one tumble to a slide
+
+test "a player who only watches a rescue's first slides keeps the yeti and its three hearts" {
+  var game = Game(each(9, 51, 73), :rescue)
+  expect run(edit game, 40).any(event => event is :avalanche(_, _))
+  expect game.yeti.spot == vec2(14, 84) and game.rescue?.hearts == 3
+}
