@@ -154,6 +154,14 @@ pub type Game {
       and (rescue.outcome is not none or rescue.hearts == 3 - @tumbles)
   }
   claim if @rescue?.outcome == :out_of_hearts { @tumbles >= 3 }
+  // Nothing sweeps a rescue's yeti away within seven cells of the trailhead or the cave.
+  claim every method {
+    if old @rescue is not none
+        and ((old @yeti.spot - vec2(14, 84)).length() <= 7
+          or (old @yeti.spot - old @family.cave).length() <= 7) {
+      @tumbles == old @tumbles and (old @yeti.is_caught() or not @yeti.is_caught())
+    }
+  }
   // A rescue ends once, and nothing afterwards changes its result.
   claim every method except [play_freely] {
     (@rescue is none) == (old @rescue is none)
@@ -537,12 +545,9 @@ fn Game.move_yeti(edit self, seconds: F32) {
   claim identical(@mountain, old @mountain) and identical(@avalanche, old @avalanche)
   claim if old @yeti.pose == :digging { identical(@blows, old @blows) }
 
-  // Each time that it's swept away is one tumble, and in a rescue that's never by the cave.
+  // Each time that it's swept away is one tumble.
   claim @tumbles
     == old @tumbles + (if @yeti.is_caught() and not old @yeti.is_caught() { 1 } else { 0 })
-  claim if @rescue is not none and (old @yeti.spot - @family.cave).length() <= 7 {
-    @tumbles == old @tumbles
-  }
 
   // Whatever is cracking, a stomp deals the very blow that the pit forecast, and each new stride
   // weighs on its own cell.

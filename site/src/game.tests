@@ -496,12 +496,13 @@ test "the cubs come left, right and middle, and the third one home wins" {
   expect game.rescue?.outcome == :won(Win { hearts: 2, hours: 37 })
 }
 
-// A spot at this distance from the cave where sliding snow would topple a yeti, if there's one now.
-fn slide_near_cave(game: Game, least: F32, most: F32) -> Vec2? {
+// A spot at this distance from a shelter where sliding snow would topple a yeti, if there's one
+// now.
+fn slide_near(game: Game, shelter: Vec2, least: F32, most: F32) -> Vec2? {
   game.avalanche.blocks
     .map(block => block.spot)
     .first_where(
-      spot => least <= (spot - game.family.cave).length() <= most
+      spot => least <= (spot - shelter).length() <= most
         and (game.avalanche.flow_at(spot)?.length() else 0) > 4
     )
 }
@@ -524,7 +525,7 @@ test "in a rescue no slide catches the yeti within seven cells of the cave, but 
 
     for _ in 0..4 * 60 {
       game.step(1.0 / 60.0)
-      put_yeti(edit game, slide_near_cave(game, F32(least), F32(most)) else continue)
+      put_yeti(edit game, slide_near(game, game.family.cave, F32(least), F32(most)) else continue)
       game.move_yeti(1.0 / 60.0)
       expect game.yeti.is_caught() == is_caught
       tried += 1
@@ -760,4 +761,37 @@ test "a player who only watches a rescue's first slides keeps the yeti and its t
   var game = Game(each(9, 51, 73), :rescue)
   expect run(edit game, 40).any(event => event is :avalanche(_, _))
   expect game.yeti.spot == vec2(14, 84) and game.rescue?.hearts == 3
+}
+
+// In these winters, the first morning's slide runs over the trailhead.
+test "in a rescue no slide catches the yeti within seven cells of the trailhead, but only there" {
+  (kind, least, most, is_caught) = each(
+    (Kind.rescue, 0.0, 6.7, false),
+    (Kind.rescue, 6.7, 7.0, false),
+    (Kind.rescue, 7.01, 7.3, true),
+    (Kind.free, 0.0, 7.0, true),
+  )
+  var game = Game(each(9, 51, 73), kind)
+  game.obey(:halt)
+  for _ in 0..20 * 60 {
+    game.step(1.0 / 60.0)
+    put_yeti(edit game, slide_near(game, vec2(14, 84), F32(least), F32(most)) else continue)
+    game.move_yeti(1.0 / 60.0)
+    expect game.yeti.is_caught() == is_caught
+    return
+  }
+
+  panic("no slide came by")
+}
+
+test "a slide that catches the yeti above the trailhead carries it on through the shelter" {
+  var game = start_rescue(9)
+  put_yeti(edit game, vec2(15, 74))
+  var carried = List<Vec2>()
+  for _ in 0..20 * 60 {
+    game.step(1.0 / 60.0)
+    if game.yeti.pose == :tumbling { carried.push(game.yeti.spot) }
+  }
+
+  expect carried.any(spot => (spot - trailhead).length() < 4) and game.rescue?.hearts == 2
 }
