@@ -849,6 +849,7 @@ test "the page opens on a rescue, with hearts and a deadline, and Peek says why 
   expect tab.has_text(role(:tooltip), "There's no peeking in a rescue")
   tab.press("?")
   expect tab.has_text(css("dialog"), "each must be home before sunrise four days later")
+  expect tab.has_text(css("dialog"), "within seven cells of the cave or of the trailhead")
 }
 
 test "a rescue's first cub is alone on the mountain" {

@@ -26,7 +26,7 @@ const snowball_reach = 4
 // A pit tells the yeti about the snow this far around it.
 pub const pit_reach = 26
 
-// In a rescue, no slide can catch the yeti this close to the cave.
+// In a rescue, no slide can catch the yeti this close to the trailhead or the cave.
 const shelter_reach = 7
 
 // Sliding snow changes at every step, and a forecast is too slow to make that often.
@@ -533,11 +533,11 @@ fn Game.move_snowballs(edit self, seconds: F32) {
   if @snowballs.take_landed() is some(spot) { @thump(spot, snowball_reach, snowball_load) }
 }
 
-// A yeti that's already caught is carried on past the cave, as past anywhere else.
+// A yeti that's already caught is carried on through a shelter, as through anywhere else.
 fn Game.is_sheltered(self) -> Bool {
   @rescue is not none
     and not @yeti.is_caught()
-    and (@yeti.spot - @family.cave).length() <= shelter_reach
+    and [trailhead, @family.cave].any(shelter => (@yeti.spot - shelter).length() <= shelter_reach)
 }
 
 fn Game.move_yeti(edit self, seconds: F32) {

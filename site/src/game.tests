@@ -623,7 +623,7 @@ test "any throw in a rescue lands on its line, at its aim or at forty cells" {
 }
 
 // The free yeti is put wherever the other stands, with the same riders, since only one of them has
-// shelter by the cave, and the cubs come at different times.
+// any shelter, and the cubs come at different times.
 test "the same weather and blows do the same to the snow in both kinds of play" {
   set_time_limit(5m)
   seed = each(0..4)

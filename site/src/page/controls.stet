@@ -115,8 +115,8 @@ view Help() {
     <p>
       "In a rescue, a cub turns up at sunrise on 10, 14 and 18 Feb, and each must be home before "
       "sunrise four days later. With no cub out, Rest lasts until the next. The yeti loses one of its "
-      "three hearts each time it's swept away, but no slide can catch it within seven cells of the cave. "
-      "There's no peeking, and a snowball flies 40 cells at most."
+      "three hearts each time it's swept away, but no slide can catch it within seven cells of the cave "
+      "or of the trailhead, where it starts. There's no peeking, and a snowball flies 40 cells at most."
     </p>
     <p>
       "The third cub home wins. The third tumble loses, and so does a cub that's late. A winter's best "
