@@ -795,3 +795,36 @@ test "a slide that catches the yeti above the trailhead carries it on through th
 
   expect carried.any(spot => (spot - trailhead).length() < 4) and game.rescue?.hearts == 2
 }
+
+test "in free play, the slide that runs over the trailhead sweeps the yeti away just once" {
+  var game = Game(each(9, 51), :free)
+  expect run(edit game, 40).count(event => event == :swept_away) == 1
+}
+
+test "a yeti that climbs out into the slide that caught it stays on its feet" {
+  var game = walk_through(31, :rescue, [vec2(57, 71)])
+  game.obey(:stomp)
+  expect run(edit game, 25).count(event => event == :swept_away) == 1
+  expect game.yeti.pose == :standing and game.rescue?.hearts == 2
+}
+
+// Walks straight to a cub and then toward the cave, and gives the spot where a slide ends the walk.
+fn carry_until_caught(edit game: Game, cub: Vec2) -> Vec2 {
+  for stop in [cub, vec2(176, 18)] {
+    game.obey(:walk_to(stop))
+    while game.yeti.goal is not none { game.step(1.0 / 60.0) }
+  }
+
+  expect game.yeti.is_caught()
+  game.yeti.spot
+}
+
+test "a new slide sweeps the yeti away again" {
+  var game = walk_through(1, :rescue, [])
+  expect (carry_until_caught(edit game, vec2(33, 34)) - vec2(64, 31)).length() < 1.5
+  _ = run(edit game, 20)
+  expect (game.family.cubs[0].spot - vec2(69, 31)).length() < 1.5
+  expect (carry_until_caught(edit game, vec2(69, 31)) - vec2(89, 28)).length() < 1.5
+  _ = run(edit game, 20)
+  expect game.rescue?.hearts == 1
+}
