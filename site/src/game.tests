@@ -828,3 +828,58 @@ test "a new slide sweeps the yeti away again" {
   _ = run(edit game, 20)
   expect game.rescue?.hearts == 1
 }
+
+// Whether these blocks would topple a yeti that stood at this spot.
+fn would_topple(blocks: [avalanche.Block], spot: Vec2) -> Bool {
+  near = blocks.filter(block => (block.spot - spot).length_squared() <= 1.6 * 1.6)
+  var push = Vec2.zero()
+  for block in near { push += block.velocity }
+  near.size >= 4 and (push / F32(near.size)).length() > 3
+}
+
+// The yeti is put in the way of some sliding snow whenever it's free, and new slides keep coming.
+// `spent` says of each parcel whether it was sliding when the yeti was last caught.
+test "sliding snow catches the yeti just when it has let go since the yeti was last caught" {
+  set_time_limit(5m)
+  kind = each(Kind.rescue, Kind.free)
+  var spared = 0, caught_among_spent = 0
+  for seed in 0..8 {
+    var game = Game(seed, kind), rng = random.new(seed), spent = Map<Int, Bool>()
+    game.obey(:halt)
+    for tick in 0..40 * 60 {
+      if tick % 60 == 0 {
+        spot = vec2(F32(rng.float()), F32(rng.float() * 0.5)) * terrain.far_corner
+        game.thump(spot, stomp_reach, stomp_load)
+      }
+
+      if game.yeti.is_free() and rng.choice(game.avalanche.blocks) is some(block) {
+        put_yeti(edit game, block.spot)
+      }
+
+      (before, tumbles) = (game.yeti, game.tumbles)
+      game.step(1.0 / 60.0)
+      blocks = game.avalanche.blocks
+      for block in blocks {
+        if block.age == 0 { spent[block.parcel] = false }
+      }
+
+      is_sheltered = kind == :rescue
+        and min((before.spot - trailhead).length(), (before.spot - game.family.cave).length()) <= 7
+      if before.is_caught() or is_sheltered {
+        expect game.tumbles == tumbles
+        continue
+      }
+
+      fresh = blocks.filter(block => spent.get(block.parcel) != true)
+      expect (game.tumbles > tumbles) == would_topple(fresh, before.spot)
+      if game.tumbles > tumbles {
+        if fresh.size < blocks.size { caught_among_spent += 1 }
+        for block in blocks { spent[block.parcel] = true }
+      } else if would_topple(blocks, before.spot) {
+        spared += 1
+      }
+    }
+  }
+
+  expect spared >= 100 and caught_among_spent >= 5
+}
