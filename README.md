@@ -57,13 +57,18 @@ A *cell* is two meters square. A *blow* is a footstep, a stomp or a snowball. Th
 
 The proofs are about the game's state, in both kinds of play, and don't rule out a crash, as on an overflow. Under every rule, these are only tested:
 - **The world:** the making of the weather and the terrain, the pace of the clock, and which cell is under a spot.
-- **The creatures:** how the yeti and the cubs move, that the yeti walks, digs and stomps when it's told to, how often it takes a footstep, and which slides catch it.
+- **The creatures:** how the yeti and the cubs move, that the yeti walks, digs and stomps when it's told to, how often it takes a footstep, and how much sliding snow it takes to catch it.
 - **The page:** the keys, the address, the words, the layout, the arrows, the pit's highlights and the picture. Its tests use a software GPU, and it hasn't been run on a real one.
 
 **A rescue ends once, and nothing afterwards changes its result. It's won just when all three cubs got home in time with a heart left.**
 - Proved: a result never changes, and only going on in free play puts it away. The cubs come left, right and middle, each on its own day. One counts just when it's home within its four days. A rescue is lost only at the third tumble, or once a cub's days are up, and never goes on past either. A win has the hearts that are left, and the hours from the cubs' sunrises to their homecomings, added up and then rounded down.
 - Proved: each time that the yeti is swept away costs one heart, none comes back, and it's never swept away within seven cells of the trailhead or the cave.
 - Only tested: the time of day that goes into the hours, how long a rest lasts, and all that the page says and does about the result.
+
+**One slide sweeps the yeti away once at most.**
+- In both kinds of play, no snow that was already sliding when the yeti was caught can catch it again, even if it's from another slide. A slide that lets go later can. Any snow carries a yeti that's still tumbling.
+- Proved: the yeti is swept away only with snow beside it that has let go since it was last caught.
+- Only tested: that it takes enough of that snow, moving fast enough, and that such snow does catch it.
 
 **A cub rides just from when it's fetched until it's home or the yeti is swept away.**
 - The one exception is Stay and play after a cub's time has run out, which puts it back on its ridge.

@@ -18,10 +18,11 @@ const longest_slide = 12
 pub const smallest_slab = 12
 const gentlest_slide = 0.45
 
-// One cell's worth of slab. `parcel` is its number in the Snowpack, and `swerve` is how hard the
-// blocks around it shoulder it to one side.
+// One cell's worth of slab. `parcel` is its number in the Snowpack, `slide_number` says which slide
+// it's part of, and `swerve` is how hard the blocks around it shoulder it to one side.
 pub data Block {
   parcel: Size,
+  slide_number: Int,
   spot: Vec2,
   velocity: Vec2 = Vec2.zero(),
   friction: F32,
@@ -38,11 +39,15 @@ pub data Forecast { frost_day: Int, is_underfoot: Bool, would_slide: Bool }
 // What the last crack or slide has left on a cell's surface.
 pub type Mark = whole | cracked | bare
 
+// Each crack that stops takes the next slide's number, counting from 1, even if no snow leaves.
 pub type Avalanche {
   pub readonly marks: List<Mark>,
   pub readonly fracture: Fracture? = none,
   pub readonly blocks: List<Block> = [],
+  pub readonly latest_slide: Int = 0,
 }
+  claim every block in @blocks { block.slide_number <= @latest_slide }
+  claim every method { @latest_slide >= old @latest_slide }
   // Every slide ends within twelve seconds.
   claim every block in @blocks { not (block.age > 12) }
 
@@ -86,7 +91,9 @@ pub spec fn has_failed_at(before: Column, after: Column, frost_day: Int) -> Bool
 
 pub spec fn has_aged(block: Block, before: [Block], seconds: F32) -> Bool {
   any was in before {
-    was.parcel == block.parcel and identical(block.age, was.age + seconds)
+    was.parcel == block.parcel
+      and was.slide_number == block.slide_number
+      and identical(block.age, was.age + seconds)
   }
 }
 
@@ -126,7 +133,8 @@ pub fn Avalanche.step(edit self, edit mountain: Mountain, day: Int, seconds: F32
   // Sliding snow is never abandoned, and each block gets older until its slide ends.
   claim if (old self).carries((old mountain).pack) { @carries(mountain.pack) }
   claim every block in @blocks {
-    has_aged(block, old @blocks, seconds) or (result is not none and block.age == 0)
+    has_aged(block, old @blocks, seconds)
+      or (result is not none and block.age == 0 and block.slide_number > old @latest_slide)
   }
 
   @slide_blocks(edit mountain, day, seconds)
@@ -150,6 +158,7 @@ fn Avalanche.slide_blocks(edit self, edit mountain: Mountain, day: Int, seconds:
   for k, edit block in @blocks {
     invariant every j in 0..k {
       @blocks[j].parcel == (old @blocks)[j].parcel
+        and @blocks[j].slide_number == (old @blocks)[j].slide_number
         and identical(@blocks[j].age, (old @blocks)[j].age + seconds)
     }
 
@@ -211,6 +220,7 @@ fn Avalanche.let_go(edit self, edit mountain: Mountain, fracture: Fracture) -> R
   claim if (old self).carries((old mountain).pack) { @carries(mountain.pack) }
 
   cells = fracture.crack.breaks.map(broken => broken.cell)
+  @latest_slide += 1
   var units = 0
   for k, cell in cells {
     invariant every other in 0..cell_count {
@@ -228,7 +238,7 @@ fn Avalanche.let_go(edit self, edit mountain: Mountain, fracture: Fracture) -> R
     if can_slide(mountain.land, cell, cells.size)
         and mountain.pack.release(cell, weak.level, below) is some(parcel) {
       units += mountain.pack.sliding[parcel].amount
-      @blocks.push(Block.new(parcel, cell))
+      @blocks.push(Block.new(parcel, @latest_slide, cell))
       @marks[cell] = :bare
     } else {
       mountain.pack.crush(cell, weak.level)
@@ -265,14 +275,16 @@ pub fn forecast(mountain: Mountain, spot: Vec2, radius: Int, load: Size) -> Fore
 }
 
 // Neighbors have nearly the same friction, so the slab tears into rafts before it crumbles.
-fn Block.new(parcel: Size, cell: Cell) -> Block {
+fn Block.new(parcel: Size, slide_number: Int, cell: Cell) -> Block {
   spot = spot_of(cell)
   friction = 0.19 + noise(spot * 0.3) * 0.16 + random(cell) * 0.06
-  Block { parcel, spot, friction, swerve: random(cell + 50_000) - random(cell + 90_000) }
+  swerve = random(cell + 50_000) - random(cell + 90_000)
+  Block { parcel, slide_number, spot, friction, swerve }
 }
 
 fn Block.slide(edit self, land: Terrain, seconds: F32) {
-  claim @parcel == old @parcel and identical(@age, old @age + seconds)
+  claim @parcel == old @parcel and @slide_number == old @slide_number
+  claim identical(@age, old @age + seconds)
 
   downhill = land.downhill(@spot)
   speed = @velocity.length()
@@ -302,11 +314,21 @@ fn Block.shedding(self, amount: Int, land: Terrain) -> Int {
   if amount > 200 { 1 } else { 0 }
 }
 
-// The mean velocity of the snow that's sliding past a spot, if there's enough of it to push.
-pub fn Avalanche.flow_at(self, spot: Vec2) -> Vec2? {
+// Snow from a slide after the one numbered `after` is within 1.6 cells of the spot.
+pub spec fn Avalanche.has_snow_at(self, spot: Vec2, after: Int) -> Bool {
+  any block in @blocks {
+    block.slide_number > after and not ((block.spot - spot).length_squared() > 1.6 * 1.6)
+  }
+}
+
+// The mean velocity of the snow that's sliding past a spot, if there's enough of it to push. Only
+// the slides after the one numbered `after` count.
+pub fn Avalanche.flow_at(self, spot: Vec2, after: Int = 0) -> Vec2? {
+  claim if result is not none { @has_snow_at(spot, after) }
+
   var sum = Vec2.zero(), count = 0
   for block in @blocks {
-    if (block.spot - spot).length_squared() > 1.6 * 1.6 { continue }
+    if block.slide_number <= after or (block.spot - spot).length_squared() > 1.6 * 1.6 { continue }
     sum += block.velocity
     count += 1
   }

@@ -60,7 +60,7 @@ test "blocks that come down one gully spread into a fan" {
   land = Terrain(1)
   gully = terrain.cells_around(vec2(96, 30), 20).min_by(cell => land.exposures[cell])
     else panic("no cells")
-  var blocks = terrain.cells_around(spot_of(gully), 3).map(cell => Block.new(0, cell))
+  var blocks = terrain.cells_around(spot_of(gully), 3).map(cell => Block.new(0, 1, cell))
   for _ in 0..12 * 60 {
     for edit block in blocks { block.slide(land, 1.0 / 60.0) }
   }

@@ -90,7 +90,8 @@ spec fn is_news_of(event: Event, frost_day: Int) -> Bool {
 // latest snow has to slide under its own weight. `is_answer_due` says that a stomp or a snowball
 // began the running crack, which is then news however small it is. `blows` are waiting for that
 // crack to stop, with the oldest first. `next_throw` waits while the yeti digs or stomps.
-// `rescue` is none in free play.
+// `rescue` is none in free play. `spent_slides` had let go by the time that the yeti was last
+// caught, and can't catch it again.
 pub type Game {
   pub readonly seed: Int,
   pub readonly mountain: Mountain,
@@ -105,6 +106,7 @@ pub type Game {
   pub readonly pits: List<Vec2> = [],
   pub readonly is_peeking: Bool = false,
   unrest: Int = 0,
+  spent_slides: Int = 0,
   is_answer_due: Bool = false,
   blows: List<Blow> = [],
   next_throw: Vec2? = none,
@@ -160,6 +162,17 @@ pub type Game {
         and ((old @yeti.spot - vec2(14, 84)).length() <= 7
           or (old @yeti.spot - old @family.cave).length() <= 7) {
       @tumbles == old @tumbles and (old @yeti.is_caught() or not @yeti.is_caught())
+    }
+  }
+  // Only a slide that's at the yeti and isn't spent sweeps it away. All the snow that's sliding is
+  // then spent for good, and none that lets go later is.
+  claim @spent_slides <= @avalanche.latest_slide
+  claim every method {
+    if @tumbles == old @tumbles {
+      @spent_slides == old @spent_slides
+    } else {
+      @avalanche.has_snow_at(old @yeti.spot, old @spent_slides)
+        and every block in @avalanche.blocks { block.slide_number <= @spent_slides }
     }
   }
   // A rescue ends once, and nothing afterwards changes its result.
@@ -353,10 +366,12 @@ pub fn Game.step(edit self, seconds: F32) {
     if @yeti.pose is :digging | :stomping { old @next_throw } else { none },
   )
 
-  // Slides keep the game's time, so their twelve seconds are the player's.
+  // Slides keep the game's time, so their twelve seconds are the player's. A new one isn't spent.
   claim every block in @avalanche.blocks {
     avalanche.has_aged(block, (old @avalanche).blocks, seconds)
-      or (old @avalanche.fracture is not none and block.age == 0)
+      or (old @avalanche.fracture is not none
+        and block.age == 0
+        and block.slide_number > old @spent_slides)
   }
 
   // A pit is open just where one was dug, and on a still mountain its forecast is never stale.
@@ -533,11 +548,15 @@ fn Game.move_snowballs(edit self, seconds: F32) {
   if @snowballs.take_landed() is some(spot) { @thump(spot, snowball_reach, snowball_load) }
 }
 
-// A yeti that's already caught is carried on through a shelter, as through anywhere else.
 fn Game.is_sheltered(self) -> Bool {
   @rescue is not none
-    and not @yeti.is_caught()
     and [trailhead, @family.cave].any(shelter => (@yeti.spot - shelter).length() <= shelter_reach)
+}
+
+// A yeti that's already caught is carried on by any snow, even through a shelter.
+fn Game.flow_at_yeti(self) -> Vec2? {
+  if @yeti.is_caught() { return @avalanche.flow_at(@yeti.spot) }
+  if @is_sheltered() { none } else { @avalanche.flow_at(@yeti.spot, after: @spent_slides) }
 }
 
 fn Game.move_yeti(edit self, seconds: F32) {
@@ -559,8 +578,7 @@ fn Game.move_yeti(edit self, seconds: F32) {
     identical(@blows, old @blows)
   }
 
-  flow = if @is_sheltered() { none } else { @avalanche.flow_at(@yeti.spot) }
-  deed = @yeti.step(@mountain.land, flow, seconds) else return
+  deed = @yeti.step(@mountain.land, @flow_at_yeti(), seconds) else return
   match deed {
     :stepped => {
       @events.push(:footstep(@yeti.spot))
@@ -576,6 +594,7 @@ fn Game.move_yeti(edit self, seconds: F32) {
     :fell => {
       @events.push(:swept_away)
       @tumbles += 1
+      @spent_slides = @avalanche.latest_slide
       if edit @rescue is some(rescue) { rescue.lose_heart() }
     }
   }

@@ -1,4 +1,4 @@
-// The yeti, who walks where it's led, and is carried off by any slide that it stands in.
+// The yeti, who walks where it's led, and is carried off by the snow that slides past it.
 import shading { Vec2, sign }
 import ./terrain { Terrain }
 
