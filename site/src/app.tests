@@ -979,6 +979,19 @@ fn fetch_in_winter_13(tab: BrowserTab, cub: Int) {
   expect becomes_true(30s, () => not tab.has_text(css("header p"), "Now carry"))
 }
 
+test "Rest while the weather piles up wakes the yeti with the first cub, and not a day later" {
+  set_time_limit(10m)
+  tab = open_world(address: "/?winter=1")
+  wait(1400ms)
+  tab.click("Rest")
+  wait(10s)
+  expect tab.has_text(css(".diary strong"), "10 Feb")
+  expect standing(tab) == ["Winter 1", "Deadline: sunrise on 14 Feb", "3 hearts"]
+  tab.click("Rest")
+  wait(10s)
+  expect tab.has_text(css(".diary strong"), "11 Feb")
+}
+
 test "once a cub is home, one Rest brings the next one's sunrise" {
   set_time_limit(20m)
   tab = open_world(address: "/?winter=13")

@@ -586,8 +586,21 @@ test "a long rest has the very slides that a rest on each of its days has in fre
     and slides == free.take_events().filter(event => event is :avalanche(_, _))
 }
 
-test "with a cub out, a rest ends at the next sunrise, even as the first order" {
+test "a rescue's first Rest only brings the first cub's morning, and the next lasts until sunrise" {
   var game = Game(1, :rescue)
+  _ = run(edit game, 2)
+  game.obey(:rest)
+  _ = run(edit game, 10)
+  expect weather.date(game.season.day) == "10 Feb" and game.rescue?.deadline_day() == 44
+  expect plights(game) == [:stranded, :absent, :absent]
+
+  game.obey(:rest)
+  while game.season.is_resting { game.step(1.0 / 60.0) }
+  expect weather.date(game.season.day) == "11 Feb" and game.season.hour == 0
+}
+
+test "in free play, a rest ends at the next sunrise, even as the first order" {
+  var game = Game(1, :free)
   game.obey(:rest)
   _ = run(edit game, 5)
   expect weather.date(game.season.day) == "10 Feb"
