@@ -292,6 +292,18 @@ pub fn Game.obey(edit self, order: Order) {
     identical(@next_throw, old @next_throw) and identical(@snowballs, old @snowballs)
   }
 
+  // With no cub out, a rescue's rest ends on the day that the next one turns up. Any other rest
+  // ends at the next sunrise.
+  claim if order == :rest {
+    if old @rescue is some(rescue)
+        and rescue.outcome is none
+        and old @season.day < 40 + 4 * rescue.homecomings.size {
+      @season.waking_day() == 40 + 4 * rescue.homecomings.size
+    } else {
+      @season.waking_day() == @season.day + 1
+    }
+  }
+
   if order == :peek and @rescue is not none { return }
   @season.skip_rush()
   @call_cub()

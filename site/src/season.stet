@@ -39,6 +39,11 @@ pub fn Season.skip_rush(edit self) {
 // Hurries time along until the next sunrise, or until that of a given day.
 pub fn Season.rest(edit self, until: Int? = none) { (@is_resting, @wakes_on) = (true, until) }
 
+// The day on which the yeti will be awake, if no order cuts its rest short.
+pub spec fn Season.waking_day(self) -> Int {
+  if @is_resting { @wakes_on else (@day + 1) } else { @day }
+}
+
 pub fn Season.wake(edit self) { (@is_resting, @wakes_on) = (false, none) }
 
 // How many of the game's seconds pass in one of the player's. A long rest is played at double
@@ -48,6 +53,11 @@ pub fn Season.speed(self) -> Int {
 }
 
 pub fn Season.step(edit self, seconds: F32) {
+  // A rest ends neither before its day nor after it.
+  claim if not old @is_rushing() and old @day < old @waking_day() {
+    @waking_day() == old @waking_day() and @is_resting == (@day < @waking_day())
+  }
+
   if @is_rushing() {
     // All those weeks are shown in one slow sunrise, since forty nights would only flicker.
     @rushed_days += seconds * rushed_days_per_second
