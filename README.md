@@ -42,7 +42,7 @@ Climbing on or off is no footstep, and cracks nothing. The yeti walks as fast wi
 
 The page opens on a rescue, which can be lost. Free play, at an address such as `/?winter=7&play=free`, has all three cubs out at once, and no hearts, deadlines or bests. A button in Help starts this winter afresh in the other kind. New winter keeps the kind, and the address always gives the present winter and kind. These rules are a rescue's alone:
 
-- **One cub at a time.** The left cub turns up at sunrise on 10 February, the right one on the 14th, and the middle one on the 18th. Each must be home before sunrise four days later. With no cub out, Rest lasts until the next one's sunrise, at three seconds a day. The whole game then runs at double speed, slides and all.
+- **One cub at a time.** The left cub turns up at sunrise on 10 February, the right one on the 14th, and the middle one on the 18th. Each must be home before sunrise four days later. With no cub out, Rest lasts until the next one's sunrise, at three seconds a day. The whole game then runs at double speed, slides and all. In the first six weeks, Rest only skips to the morning of 10 February, as any other order does.
 - **Three hearts.** The yeti loses one each time it's swept away, and never regains any. No slide can catch it within seven cells of the cave or of the trailhead, where it starts, though one that has caught it elsewhere may carry it there.
 - **Only what the yeti has learned.** Peek is disabled. A snowball that's aimed more than 40 cells away lands at 40, on the same line, and a ring shows that reach while you aim.
 - **The end.** It's won when the third cub gets home, and lost at the third tumble or when a cub's time runs out. A win gives the hearts left, and the hours that the cubs were out since their sunrises, added up and then rounded down. The calendar stands still behind that dialog, while slides finish.
@@ -63,7 +63,11 @@ The proofs are about the game's state, in both kinds of play, and don't rule out
 **A rescue ends once, and nothing afterwards changes its result. It's won just when all three cubs got home in time with a heart left.**
 - Proved: a result never changes, and only going on in free play puts it away. The cubs come left, right and middle, each on its own day. One counts just when it's home within its four days. A rescue is lost only at the third tumble, or once a cub's days are up, and never goes on past either. A win has the hearts that are left, and the hours from the cubs' sunrises to their homecomings, added up and then rounded down.
 - Proved: each time that the yeti is swept away costs one heart, none comes back, and it's never swept away within seven cells of the trailhead or the cave.
-- Only tested: the time of day that goes into the hours, how long a rest lasts, and all that the page says and does about the result.
+- Only tested: the time of day that goes into the hours, and all that the page says and does about the result.
+
+**In a rescue, a rest that's asked for with no cub out ends on the day that the next cub turns up.**
+- Proved: Rest is set to end on that day, and any other rest on the next day. As time passes, a rest ends on the day that it was set for, and no sooner.
+- Only tested: that it ends at sunrise, how long that takes, and that another order cuts it short.
 
 **One slide sweeps the yeti away once at most.**
 - In both kinds of play, no snow that was already sliding when the yeti was caught can catch it again, even if it's from another slide. A slide that lets go later can. Any snow carries a yeti that's still tumbling.

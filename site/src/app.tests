@@ -1280,7 +1280,7 @@ test "Help opens at its beginning with its buttons showing, even where it's too 
 test "an arrow key that's let go behind the dialog doesn't steer the next try" {
   set_time_limit(20m)
   tab = open_world(address: "/?winter=1")
-  for _ in 0..3 {
+  for _ in 0..4 {
     tab.press("r")
     wait(6s)
   }

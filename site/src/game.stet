@@ -305,6 +305,7 @@ pub fn Game.obey(edit self, order: Order) {
   }
 
   if order == :peek and @rescue is not none { return }
+  awaited_day = @next_cubs_day()
   @season.skip_rush()
   @call_cub()
   @season.wake()
@@ -318,7 +319,8 @@ pub fn Game.obey(edit self, order: Order) {
     :dig => @yeti.dig()
     :peek => @is_peeking = not @is_peeking
     :stomp => @yeti.stomp()
-    :rest => @season.rest(until: @next_cubs_day())
+    // Skipping the first weeks may have brought the cub already.
+    :rest => if awaited_day != @season.day { @season.rest(until: awaited_day) }
   }
 }
 
