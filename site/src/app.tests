@@ -668,6 +668,43 @@ fn hold_key(tab: BrowserTab, key: Str, time: Duration) {
   tab.key_up(key)
 }
 
+// It may be too dark to find the scarf, but a new crosshair is at the yeti's feet.
+fn find_feet(tab: BrowserTab) -> (F64, F64) {
+  tab.press("t")
+  wait(200ms)
+  box = tab.bounding_box(css(".crosshair"))
+  tab.press("t")
+  (box.x + box.width / 2, box.y + box.height / 2)
+}
+
+test "a yeti that walks along the foot of the mountain shows above the buttons, and follows a tap" {
+  set_time_limit(20m)
+  (width, height) = each((390, 800), (844, 330), (1146, 720))
+  tab = open_world(address: "/?winter=1", width: width, height: height)
+  tab.press("d")
+  wait(20s)
+  hold_key(tab, "down", 8s)
+  hold_key(tab, "right", 10s)
+  wait(800ms)
+  (x, y) = find_feet(tab)
+  scale = max(F64(width) / 191, F64(height) / 135)
+  expect y + scale <= tab.bounding_box(css(".controls")).y and y >= 9 * scale
+  expect 5 * scale <= x <= F64(width) - 5 * scale
+
+  // The view is still catching up during the first of these walks, and is at rest for the second.
+  for (across, down) in [(-50.0, -12.0), (15.0, -12.0)] {
+    (from_x, from_y) = find_feet(tab)
+    tab.point_at(css("canvas"), from_x + across, from_y + down)
+    tab.pointer_down()
+    tab.pointer_up()
+    wait(3s)
+    (to_x, to_y) = find_feet(tab)
+    if across > 0 {
+      expect (to_x - from_x - across).abs() < 3 and (to_y - from_y - down).abs() < 3
+    }
+  }
+}
+
 fn crosshair_is_at(tab: BrowserTab, spot: Vec2) -> Bool {
   (box, (x, y)) = (tab.bounding_box(css(".crosshair")), pixel_of(spot))
   (box.x + box.width / 2 - F64(x)).abs() < 3 and (box.y + box.height / 2 - F64(y)).abs() < 3
