@@ -102,9 +102,14 @@ pub fn Camera.follow_crosshair(edit self, place: Vec2, seconds: F32) {
   @uncover(Rect { top_left: place - half, bottom_right: place + half }, [])
 }
 
+// `room` is what the yeti and its riders take up around its place.
+pub fn Camera.follow_yeti(edit self, place: Vec2, room: Rect, is_moving: Bool, seconds: F32) {
+  if is_moving { @keep_in_view(place, seconds) }
+  @seek(place, room, seconds)
+}
+
 // Holds a figure in full view for the first seconds in each window, unless the player looks away.
-// `room` is what the figure takes up around its place.
-pub fn Camera.seek(edit self, place: Vec2, room: Rect, seconds: F32) {
+fn Camera.seek(edit self, place: Vec2, room: Rect, seconds: F32) {
   if @seeking_for <= 0 { return }
   @seeking_for -= seconds
   @bounds = picture

@@ -1,4 +1,5 @@
 import random
+import ../yeti { Yeti }
 import ./figure
 
 // This is roughly how site/style.css lays out the header, the diary and the buttons.
@@ -16,46 +17,113 @@ fn panels_in(window: Vec2) -> List<Rect> {
   ]
 }
 
+// The yeti's room, and how far it really reaches to the side and upward. It's 8 cells tall, or 11
+// with riders, and leaps another 5 to stomp.
+const figures = [(figure.yeti_room, vec2(5, 13.5)), (figure.laden_room, vec2(6.5, 16.2))]
+
+fn shows_whole(camera: Camera, place: Vec2, reach: Vec2) -> Bool {
+  (shown, window, buttons) = (camera.view(), camera.window, camera.panels[2])
+  scale = window.x / shown.size.x
+  least = (place - reach - shown.top_left) * scale
+  most = (place + vec2(reach.x, 1) - shown.top_left) * scale
+  least.x >= 0
+    and least.y >= 0
+    and most.x <= window.x
+    and most.y <= window.y
+    and (most.y <= buttons.top_left.y
+      or most.x <= buttons.top_left.x
+      or least.x >= buttons.bottom_right.x)
+}
+
+fn any_look(edit rng: random.Rng) -> Motion {
+  Motion {
+    x: 640.0,
+    y: 400.0,
+    dx: rng.float() * 4000.0 - 2000.0,
+    dy: rng.float() * 2000.0 - 1000.0,
+    scale: 0.5 + rng.float() * 3.0,
+  }
+}
+
+fn any_window(edit rng: random.Rng) -> Vec2 {
+  vec2(320, 320) + vec2(F32(rng.float()).powi(4) * 8000, F32(rng.float()).powi(4) * 3000)
+}
+
 test "from any view, a new window shows the whole yeti clear of the buttons, even as it moves" {
-  // It's 8 cells tall, or 11 with riders, and leaps another 5 to stomp.
-  (room, side, top) =
-    each((figure.yeti_room, F32(5), F32(13.5)), (figure.laden_room, F32(6.5), F32(16.2)))
+  (room, reach) = figures[each(0, 1)]
   var rng = random.new(1)
   land = terrain.Terrain(1)
   for _ in 0..5000 {
     var camera = Camera()
-    camera.look(Motion {
-      x: 640.0,
-      y: 400.0,
-      dx: rng.float() * 4000.0 - 2000.0,
-      dy: rng.float() * 2000.0 - 1000.0,
-      scale: 0.5 + rng.float() * 3.0,
-    })
-
-    window = vec2(320, 320) + vec2(F32(rng.float()).powi(4) * 8000, F32(rng.float()).powi(4) * 3000)
-    panels = panels_in(window)
+    camera.look(any_look(edit rng))
+    window = any_window(edit rng)
     var spot = vec2(F32(rng.float()), F32(rng.float())) * far_corner
     for _ in 0..8 {
       spot = terrain.keep_inside(
         spot + vec2(F32(rng.float()) * 8 - 4, F32(rng.float()) * 8 - 3),
         margin: 3,
       )
-      place = land.place_of(spot)
-      camera.fit(window, panels)
-      camera.keep_in_view(place, 0.25)
-      camera.seek(place, room, 0.25)
-
-      shown = camera.view()
-      scale = window.x / shown.size.x
-      (least, most) = (
-        (place - vec2(side, top) - shown.top_left) * scale,
-        (place + vec2(side, 1) - shown.top_left) * scale,
-      )
-      expect least.x >= 0 and least.y >= 0 and most.x <= window.x and most.y <= window.y
-      buttons = panels[2]
-      expect most.y <= buttons.top_left.y
-        or most.x <= buttons.top_left.x
-        or least.x >= buttons.bottom_right.x
+      camera.fit(window, panels_in(window))
+      camera.follow_yeti(land.place_of(spot), room, true, 0.25)
+      expect shows_whole(camera, land.place_of(spot), reach)
     }
   }
+}
+
+// Half of these are along the foot of the mountain.
+fn any_spot(edit rng: random.Rng) -> Vec2 {
+  down = if rng.chance(0.5) { 0.8 + rng.float() * 0.3 } else { rng.float() }
+  terrain.keep_inside(vec2(F32(rng.float()), F32(down)) * far_corner, margin: 3)
+}
+
+// A trip may be as short as one frame. Each has a slide or a walk, and the yeti stands after it.
+test "in any window, a yeti that walks or is carried shows whole within a second, and stays so" {
+  set_time_limit(2m)
+  (room, reach) = figures[each(0, 1)]
+  frame_rate = each(4, 60)
+  seconds = 1 / F32(frame_rate)
+  var rng = random.new(1)
+  land = terrain.Terrain(1)
+  for _ in 0..500 {
+    var camera = Camera(), yeti = Yeti(any_spot(edit rng)), hidden_for = 0
+    window = any_window(edit rng)
+    camera.fit(window, panels_in(window))
+    camera.look(any_look(edit rng))
+    yeti.lead_to(yeti.spot + shading.direction(F32(rng.float()) * 7) * 50)
+    flow: Vec2? = if rng.chance(0.3) {
+      shading.direction(F32(rng.float()) * 3.1) * 20
+    } else {
+      none
+    }
+
+    trip = 1 + rng.below(frame_rate * (if rng.chance(0.3) { 1 } else { 6 }))
+    for frame in 0..12 * frame_rate {
+      if frame == trip { yeti.lead_to(none) }
+      _ = yeti.step(land, if frame < trip { flow } else { none }, seconds)
+      place = land.place_of(yeti.spot)
+      camera.follow_yeti(place, room, yeti.pose != :standing, seconds)
+      hidden_for = if shows_whole(camera, place, reach) { 0 } else { hidden_for + 1 }
+      expect hidden_for < frame_rate
+
+      // Only a slide is fast enough to take it behind the buttons' ends for a moment.
+      if frame >= frame_rate and flow is none { expect hidden_for == 0 }
+    }
+  }
+}
+
+test "a drag or the crosshair takes the view from a yeti that has walked to the foot and stands" {
+  (place, window) = (terrain.Terrain(1).place_of(vec2(90, 108)), vec2(390, 664))
+  (room, reach) = figures[0]
+  var camera = Camera()
+  camera.fit(window, panels_in(window))
+  for _ in 0..30 { camera.follow_yeti(place, room, true, 0.1) }
+  if each(true, false) {
+    camera.look(Motion { x: 0.0, y: 300.0, dx: -390.0 })
+  } else {
+    camera.follow_crosshair(vec2(180, 0), 0.1)
+  }
+
+  taken = camera.view().top_left
+  for _ in 0..30 { camera.follow_yeti(place, room, false, 0.1) }
+  expect camera.view().top_left == taken and not shows_whole(camera, place, reach)
 }

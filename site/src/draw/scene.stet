@@ -59,9 +59,8 @@ pub fn Scene.follow(edit self, game: Game, follows_yeti: Bool, seconds: F32) {
   @powder.follow(game, @air, seconds)
 
   place = game.mountain.land.place_of(game.yeti.spot)
-  if follows_yeti and game.yeti.pose != :standing { @camera.keep_in_view(place, seconds) }
   room = if game.family.count(:riding) == 0 { figure.yeti_room } else { figure.laden_room }
-  @camera.seek(place, room, seconds)
+  @camera.follow_yeti(place, room, follows_yeti and game.yeti.pose != :standing, seconds)
 }
 
 pub fn Scene.draw(self, game: Game, is_aiming: Bool, canvas: HTMLCanvasElement) {
