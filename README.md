@@ -144,8 +144,10 @@ The proofs are about the game's state, in both kinds of play, and don't rule out
 - A pinch on the snow zooms the view. On a panel, a dialog or a piece of news it zooms nothing, whether it's made on a touch screen or a trackpad. Nor does the wheel with Ctrl held, which is how a trackpad's pinch arrives. The browser's own keys and menu still enlarge the page, and a long pit and Help still scroll.
 - This is only tested, in Chromium with emulated touch, and hasn't been tried on a real phone.
 
-**The whole yeti shows, clear of the buttons, when a winter begins and when the window changes size.**
-- That goes for any window of 320 by 320 or more, and for its riders too. The view finds the yeti at once, and holds it for two seconds. It also keeps it from behind the other panels if there's room, and may pass the picture's edges to do so. It never zooms so close that the yeti wouldn't fit.
+**The whole yeti shows, clear of the buttons, when a winter begins, when the window changes size, and wherever it walks or is carried.**
+- That goes for any window of 320 by 320 or more, and for its riders too. The view may pass the picture's edges to show them, and never zooms so close that they wouldn't fit.
+- In a new winter or window, the view finds the yeti at once, and holds it for two seconds. It also keeps it from behind the other panels if there's room.
+- A yeti that moves shows within a second, and stays so when it stops. Along the foot of the mountain the view rises to lift it over the buttons, and settles back as it leaves.
 - A player can drag the view away from a standing yeti, even in those two seconds, and it stays there. Moving the crosshair takes the view away too.
 - All of this is only tested.
 

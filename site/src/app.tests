@@ -3,6 +3,8 @@ import test_tabs {
 }
 
 import shading { Vec2, vec2 }
+import ./draw/camera { Camera, Rect }
+import ./draw/figure
 import ./family { Family }
 import ./game { Game, set_out }
 import ./mountain { Mountain }
@@ -106,6 +108,9 @@ fn tap(tab: BrowserTab, spot: Vec2, winter: Int = 1) {
 
 fn is_red(color: TestColor) -> Bool { color.r > 170 and color.g < 110 and color.b < 110 }
 
+// Where a yeti at (3, 84) is seen, since the view moves three cells to show all of it.
+const left_edge = vec2(6, 84)
+
 // This looks for its scarf.
 fn yeti_is_at(tab: BrowserTab, spot: Vec2) -> Bool {
   (x, y) = pixel_of(spot)
@@ -129,7 +134,7 @@ test "the yeti walks to a tap, leaving footprints, and then follows an arrow key
   pass_time(tab, 6s)
   tab.key_up("left")
   redraw(tab)
-  expect yeti_is_at(tab, vec2(3, 84))
+  expect yeti_is_at(tab, left_edge)
 }
 
 test "the game carries on after the GPU is lost" {
@@ -691,18 +696,20 @@ test "a yeti that walks along the foot of the mountain shows above the buttons, 
   expect y + scale <= tab.bounding_box(css(".controls")).y and y >= 9 * scale
   expect 5 * scale <= x <= F64(width) - 5 * scale
 
-  // The view is still catching up during the first of these walks, and is at rest for the second.
-  for (across, down) in [(-50.0, -12.0), (15.0, -12.0)] {
-    (from_x, from_y) = find_feet(tab)
-    tab.point_at(css("canvas"), from_x + across, from_y + down)
-    tab.pointer_down()
-    tab.pointer_up()
-    wait(3s)
-    (to_x, to_y) = find_feet(tab)
-    if across > 0 {
-      expect (to_x - from_x - across).abs() < 3 and (to_y - from_y - down).abs() < 3
-    }
-  }
+  tab.point_at(css("canvas"), x - 10 * scale, y - 18 * scale)
+  tab.pointer_down()
+  tab.pointer_up()
+  wait(7s)
+
+  // A twin tells where the walk along the foot ended, and the usual window where the yeti is now.
+  var twin = game.walk_through(1, :rescue, [vec2(14, 108)])
+  twin.obey(:walk_to(vec2(188, 108)))
+  _ = game.run(edit twin, 10)
+  land = twin.mountain.land
+  tab.resize(764, 480)
+  tab.press("t")
+  wait(200ms)
+  expect crosshair_is_at(tab, land.spot_at(land.place_of(twin.yeti.spot) - vec2(10, 18)))
 }
 
 fn crosshair_is_at(tab: BrowserTab, spot: Vec2) -> Bool {
@@ -759,7 +766,7 @@ test "Escape or Throw again keeps the snowball, and gives the arrow keys back to
   expect tab.has_text("Throw", "3")
   tab.press("t")
   wait(200ms)
-  expect crosshair_is_at(tab, vec2(3, 84))
+  expect crosshair_is_at(tab, left_edge)
 }
 
 test "an Enter that throws presses no button, however long it's held, and sets no yeti walking" {
@@ -955,15 +962,27 @@ test "a rescue is lost when the cub's time runs out, and closing the dialog goes
 }
 
 // Taps each cub and then the cave, as a twin of the page's game shows them, until a dialog opens.
+// The view moves while a slide has the yeti behind the buttons, so it has a twin too.
 fn play_blindly(tab: BrowserTab, edit twin: Game) {
+  (land, box) = (twin.mountain.land, tab.bounding_box(css(".controls")))
+  corner = vec2(F32(box.x), F32(box.y))
+  buttons = Rect { top_left: corner, bottom_right: corner + vec2(F32(box.width), F32(box.height)) }
+  var camera = Camera()
+  camera.fit(vec2(764, 480), [buttons])
   for _ in 0..200 {
     cub = twin.family.cubs.first_where(cub => cub.plight == :stranded)
-    goal = cub?.perch else twin.family.cave
-    tap(tab, goal, winter: twin.seed)
-    (x, y) = pixel_of(goal, winter: twin.seed)
-    twin.obey(:walk_to(twin.mountain.land.spot_at(vec2(F32(x) / 4, F32(y) / 4 - 75))))
+    pixel = camera.pixel_of(land.place_of(cub?.perch else twin.family.cave)).map(shading.floor)
+    tab.point_at(css("canvas"), F64(pixel.x), F64(pixel.y))
+    tab.pointer_down()
+    tab.pointer_up()
+    twin.obey(:walk_to(land.spot_at(camera.place_at(pixel / camera.window))))
     wait(1s)
-    _ = game.run(edit twin, 1)
+    for _ in 0..5 {
+      for _ in 0..12 { twin.step(1.0 / 60.0) }
+      room = if twin.family.count(:riding) == 0 { figure.yeti_room } else { figure.laden_room }
+      camera.follow_yeti(land.place_of(twin.yeti.spot), room, twin.yeti.pose != :standing, 0.2)
+    }
+
     if has_dialog(tab) { return }
   }
 }

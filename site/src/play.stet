@@ -187,7 +187,7 @@ fn play_on_this_gpu(edit game: Game, canvas: HTMLCanvasElement) {
 
     report(edit game, edit scene)
     move_crosshair(game, edit scene, F32(seconds))
-    scene.follow(game, not (@is_aiming and scene.camera.is_on_crosshair), F32(seconds))
+    scene.follow(game, not (@is_aiming and scene.camera.is_on_crosshair()), F32(seconds))
     @crosshair_pixel =
       @crosshair.map(spot => scene.camera.pixel_of(game.mountain.land.place_of(spot)))
     point_arrows(game, scene)
@@ -224,7 +224,7 @@ fn pass_input(edit game: Game, edit scene: Scene, canvas: HTMLCanvasElement) {
 
 // The view waits for an arrow key, so that a player who has dragged it to a slope can tap there.
 fn move_crosshair(game: Game, edit scene: Scene, seconds: F32) {
-  if @steering == Vec2.zero() and not scene.camera.is_on_crosshair { return }
+  if @steering == Vec2.zero() and not scene.camera.is_on_crosshair() { return }
   from = @crosshair else return
   spot = terrain.keep_inside(
     from + @steering * terrain.far_corner * (seconds / crossing_seconds),

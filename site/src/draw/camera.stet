@@ -13,6 +13,9 @@ const smallest_view = vec2(14, 24)
 const seeking_seconds = 2
 const crosshair_pixels = 40
 
+// The view starts to lift the yeti over the buttons when it's this many cells from their ends.
+const run_up = vec2(4, 0)
+
 pub data Rect { top_left: Vec2, bottom_right: Vec2 }
 
 fn Rect.moved(self, by: Vec2) -> Rect {
@@ -38,10 +41,13 @@ const picture = Rect {
   bottom_right: vec2(far_corner.x, bottom),
 }
 
-// `window` is the window's size, and `panels` are what the page lays over it, in CSS pixels. The
-// view keeps within `bounds`, which pass the picture's edges only as far as `uncover` has needed.
-// `seeking_for` counts down from the start, and from each change of window. `is_on_crosshair` says
-// that the crosshair was the last thing to move the view.
+// What the view is following. It follows neither after a gesture or a change of window, until one
+// of them moves.
+type Lead = yeti | crosshair
+
+// `window` is the window's size, and `panels` are what the page lays over it, in CSS pixels, with
+// the buttons last. The view keeps within `bounds`, which pass the picture's edges only as far as
+// `move_to` has needed. `seeking_for` counts down from the start, and from each change of window.
 pub type Camera {
   center: Vec2 = vec2(0, -8),
   zoom: F32 = 1,
@@ -49,13 +55,15 @@ pub type Camera {
   panels: List<Rect> = [],
   bounds: Rect = picture,
   seeking_for: F32 = seeking_seconds,
-  pub readonly is_on_crosshair: Bool = false,
+  lead: Lead? = none,
 }
 
 pub fn Camera.new() -> Camera { Camera {} }
 
+pub fn Camera.is_on_crosshair(self) -> Bool { @lead == :crosshair }
+
 pub fn Camera.fit(edit self, window: Vec2, take panels: List<Rect>) {
-  if window != @window { (@seeking_for, @is_on_crosshair) = (seeking_seconds, false) }
+  if window != @window { (@seeking_for, @lead) = (seeking_seconds, none) }
   (@window, @panels) = (window, panels)
 }
 
@@ -80,7 +88,7 @@ pub fn Camera.look(edit self, motion: Motion) {
   held = @place_at(at - vec2(F32(motion.dx), F32(motion.dy)) / @window)
   @zoom = (@zoom * F32(motion.scale)).clamp(1, most_zoom)
   @center = held - (at - 0.5) * @view().size
-  (@seeking_for, @is_on_crosshair) = (0, false)
+  (@seeking_for, @lead) = (0, none)
 }
 
 // The nearest center that keeps a place away from the window's edges.
@@ -91,21 +99,39 @@ fn Camera.center_for(self, place: Vec2) -> Vec2 {
 
 pub fn Camera.keep_in_view(edit self, place: Vec2, seconds: F32) {
   @center = @place_at(vec2(0.5, 0.5)).mix(@center_for(place), 1 - exp(-seconds * 3))
-  @is_on_crosshair = false
 }
 
 // The crosshair is too fast for a drift alone to keep it in the window.
 pub fn Camera.follow_crosshair(edit self, place: Vec2, seconds: F32) {
   @keep_in_view(place, seconds)
-  (@seeking_for, @is_on_crosshair) = (0, true)
+  (@seeking_for, @lead) = (0, :crosshair)
   half = @view().size / @window * (crosshair_pixels / 2)
-  @uncover(Rect { top_left: place - half, bottom_right: place + half }, [])
+  @move_to(@view_to_uncover(Rect { top_left: place - half, bottom_right: place + half }, []))
 }
 
 // `room` is what the yeti and its riders take up around its place.
 pub fn Camera.follow_yeti(edit self, place: Vec2, room: Rect, is_moving: Bool, seconds: F32) {
-  if is_moving { @keep_in_view(place, seconds) }
+  if is_moving {
+    @keep_in_view(place, seconds)
+    @lead = :yeti
+  }
+
+  if @lead == :yeti { @keep_off_buttons(room.moved(place), seconds) }
   @seek(place, room, seconds)
+}
+
+// Brings an area into the window and clear of the buttons, passing the picture's edges only for as
+// long as that needs. Unlike a drift, this gets all the way there within a second, from anywhere on
+// the mountain, and then keeps up with a slide.
+fn Camera.keep_off_buttons(edit self, area: Rect, seconds: F32) {
+  buttons = @panels.last() else return
+  reach = run_up / @view().size * @window
+  widened = Rect { top_left: buttons.top_left - reach, bottom_right: buttons.bottom_right + reach }
+  from = @view().top_left
+  @bounds = picture
+  way = @view_to_uncover(area, [widened]) - from
+  speed = 40 + way.length() * 4
+  @move_to(from + way.normalize_or_zero() * min(way.length(), speed * seconds))
 }
 
 // Holds a figure in full view for the first seconds in each window, unless the player looks away.
@@ -114,12 +140,12 @@ fn Camera.seek(edit self, place: Vec2, room: Rect, seconds: F32) {
   @seeking_for -= seconds
   @bounds = picture
   @center = @center_for(place)
-  @uncover(room.moved(place), copy @panels)
+  @move_to(@view_to_uncover(room.moved(place), @panels))
 }
 
-// Moves just far enough to have all of an area in the window, and out from behind the panels. If it
-// can't clear them all, it clears the last.
-fn Camera.uncover(edit self, area: Rect, panels: [Rect]) {
+// The top left corner of the nearest view that has all of an area in the window, and out from
+// behind the panels. If it can't clear them all, it clears the last.
+fn Camera.view_to_uncover(self, area: Rect, panels: [Rect]) -> Vec2 {
   seen = Rect { top_left: @pixel_of(area.top_left), bottom_right: @pixel_of(area.bottom_right) }
   var wanted = seen.within(@window)
   for panel in panels {
@@ -134,8 +160,12 @@ fn Camera.uncover(edit self, area: Rect, panels: [Rect]) {
     wanted = wanted.moved(vec2(0, drop)).within(@window)
   }
 
+  @place_at((seen.top_left - wanted.top_left) / @window)
+}
+
+// This may take the view past the picture's edges.
+fn Camera.move_to(edit self, top_left: Vec2) {
   size = @view().size
-  top_left = @place_at((seen.top_left - wanted.top_left) / @window)
   @center = top_left + size / 2
   @bounds = Rect {
     top_left: picture.top_left.min(top_left),

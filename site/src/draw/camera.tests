@@ -127,3 +127,16 @@ test "a drag or the crosshair takes the view from a yeti that has walked to the 
   for _ in 0..30 { camera.follow_yeti(place, room, false, 0.1) }
   expect camera.view().top_left == taken and not shows_whole(camera, place, reach)
 }
+
+test "the view comes back inside the picture once the yeti has left the foot" {
+  (land, window) = (terrain.Terrain(1), vec2(1146, 720))
+  var camera = Camera()
+  camera.fit(window, panels_in(window))
+  for (spot, is_lifted) in [(vec2(90, 108), true), (vec2(90, 70), false)] {
+    for _ in 0..30 {
+      camera.follow_yeti(land.place_of(spot), figure.yeti_room, true, 0.1)
+    }
+
+    expect (camera.place_at(vec2(0, 1)).y > bottom + 0.01) == is_lifted
+  }
+}
