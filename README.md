@@ -18,6 +18,8 @@ Red stripes mark frost that's too weak for a footstep, and amber dots mark frost
     stet prove
     stet test
 
+Help doesn't stop the clock, New winter doesn't ask first, and a stomp doesn't wait for digging to end. A held key repeats its button, and any mouse button leads the yeti.
+
 Any other order cuts a rest short. A storm fills in the pits, and their marks go with them. Once the cubs are home, snowballs never run out. In free play, a new winter begins after 28 February, whether they're home or not.
 
 While you aim, the arrow keys don't steer the yeti. The crosshair starts at the yeti, keeps three cells inside the mountain's edges, and crosses it either way in about four seconds, with the view following. A view that you've dragged away waits for an arrow key. Enter throws and does nothing else, so an arrow that's still held has to be pressed again to steer. A new winter ends the aiming. Zooming, looking around and reading the diary's past dates need a pointer.
@@ -26,7 +28,7 @@ An address such as `/?winter=7` always gives the same mountain and weather, for 
 
 ## Carrying the cubs
 
-In a rescue and in free play alike, a cub climbs onto a yeti that stands or walks within seven cells of it. It stays on while the yeti digs, stomps, throws or rests, and all three can ride at once, each with its face and scarf showing. It gets off within seven cells of the cave, where it's home, or when the yeti is swept away. It then runs to a ridge from where the yeti was caught.
+In a rescue and in free play alike, a cub climbs onto a yeti that stands or walks within seven cells of it. It stays on while the yeti digs, stomps, throws or rests, and all three can ride at once, each with its face and scarf showing. It gets off within seven cells of the cave, where it's home, or when the yeti is swept away. A dropped cub runs to the most ridge-like ground within 16 cells to either side of where the yeti was caught. That may be a gully's floor, another cub's spot or the cave's mouth, and it still has to be fetched.
 
 **Riders make the yeti heavier,** as the hint says, so the way out may not bear the way home.
 
@@ -45,9 +47,9 @@ The page opens on a rescue, which can be lost. Free play, at an address such as 
 - **One cub at a time.** The left cub turns up at sunrise on 10 February, the right one on the 14th, and the middle one on the 18th. Each must be home before sunrise four days later. With no cub out, Rest lasts until the next one's sunrise, at three seconds a day. The whole game then runs at double speed, slides and all. In the first six weeks, Rest only skips to the morning of 10 February, as any other order does.
 - **Three hearts.** The yeti loses one each time it's swept away, and never regains any. No slide can catch it within seven cells of the cave or of the trailhead, where it starts, though one that has caught it elsewhere may carry it there.
 - **Only what the yeti has learned.** Peek is disabled. A snowball that's aimed more than 40 cells away lands at 40, on the same line, and a ring shows that reach while you aim.
-- **The end.** It's won when the third cub gets home, and lost at the third tumble or when a cub's time runs out. A win gives the hearts left, and the hours that the cubs were out since their sunrises, added up and then rounded down. The calendar stands still behind that dialog, while slides finish.
+- **The end.** It's won when the third cub gets home, and lost at the third tumble or when a cub's time runs out. A win gives the hearts left, and the hours that the cubs were out since their sunrises, added up and then rounded down. The calendar stands still behind that dialog, while slides finish. A tap beside the dialog closes it, and news may lie over it.
 - **Stay and play,** or closing the dialog, goes on in free play, and the address says so. Each cub that isn't home is then on the ridge where it last waited, or on its usual one. That goes for a cub that was riding as its time ran out, too. The next winter is a rescue again.
-- **The best.** The browser keeps each winter's best win: most hearts, then fewest hours. A tie isn't a new best. If bests can't be read or saved, the game plays on without them.
+- **The best.** The browser keeps each winter's best win: most hearts, then fewest hours. A tie isn't a new best. If bests can't be read or saved, the game plays on without them, and one damaged best loses them all.
 
 In both kinds, in any window of 320 by 320 or more, the winter's number shows, and news never covers the pit's verdict, though on a phone it lies over the layers. A very short window hides the title. An arrow points to each stranded cub, and to the cave while a cub rides, whenever that's off the screen or behind a panel. The pit highlights each frost that its verdict names, unless that frost is missing or already crushed there.
 
@@ -58,7 +60,7 @@ A *cell* is two meters square. A *blow* is a footstep, a stomp or a snowball. Th
 The proofs are about the game's state, in both kinds of play, and don't rule out a crash, as on an overflow. Under every rule, these are only tested:
 - **The world:** the making of the weather and the terrain, the pace of the clock, and which cell is under a spot.
 - **The creatures:** how the yeti and the cubs move, that the yeti walks, digs and stomps when it's told to, how often it takes a footstep, and how much sliding snow it takes to catch it.
-- **The page:** the keys, the address, the words, the layout, the arrows, the pit's highlights and the picture. Its tests use a software GPU, and it hasn't been run on a real one.
+- **The page:** the keys, the pointer, the address, the words, the layout, the arrows, the pit's highlights and the picture. Its tests use a software GPU, and it hasn't been run on a real one.
 
 **A rescue ends once, and nothing afterwards changes its result. It's won just when all three cubs got home in time with a heart left.**
 - Proved: a result never changes, and only going on in free play puts it away. The cubs come left, right and middle, each on its own day. One counts just when it's home within its four days. A rescue is lost only at the third tumble, or once a cub's days are up, and never goes on past either. A win has the hearts that are left, and the hours from the cubs' sunrises to their homecomings, added up and then rounded down.
@@ -77,7 +79,7 @@ The proofs are about the game's state, in both kinds of play, and don't rule out
 **A cub rides just from when it's fetched until it's home or the yeti is swept away.**
 - The one exception is Stay and play after a cub's time has run out, which puts it back on its ridge.
 - Proved: a stranded cub climbs on just when the yeti stands or walks within seven cells of it. A rider is at the yeti's spot, and gets off just when the yeti is swept away or is within seven cells of the cave. No order puts a cub on or takes one off, and climbing on or off leaves the snow, its cracks and the waiting blows as they were.
-- Only tested: the run to a ridge, the hint, and that each rider's face and scarf show. Cubs who are dropped together share a ridge, and are drawn side by side.
+- Only tested: where a dropped cub runs, the hint, and that each rider's face and scarf show. Cubs who are dropped together share a ridge, and are drawn side by side.
 
 **Each rider adds 3 cm to a footstep and a stomp, and nothing to a snowball.**
 - Proved: each footstep presses like 12.5 cm and each stomp like 22 cm, with 3 cm more for each cub that's riding as it's made. Each snowball presses like 22 cm. A blow that has to wait keeps its load, whoever climbs on or off meanwhile.

@@ -1,5 +1,7 @@
 # Reviews
 
+Nothing below is still open. The bugs in Rest and in pinching are fixed, the trailhead is a shelter, and one slide costs one heart. The owner has settled the rest as the game plays, and README.md gives those rules.
+
 ## 8 January 2027, at 6ab35c6
 
 **Tried on the page,** with the software GPU: keys behind Help, two dialogs at once, a finger held down as a dialog opens, odd addresses, another tab's best, a damaged best, random clicks and keys, and three riders standing, digging and stomping, in windows down to 320 by 320.
