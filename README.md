@@ -68,8 +68,8 @@ The proofs are about the game's state, in both kinds of play, and don't rule out
 - Only tested: the time of day that goes into the hours, and all that the page says and does about the result.
 
 **In a rescue, a rest that's asked for with no cub out ends on the day that the next cub turns up.**
-- Proved: Rest is set to end on that day, and any other rest on the next day. As time passes, a rest ends on the day that it was set for, and no sooner.
-- Only tested: that it ends at sunrise, how long that takes, and that another order cuts it short.
+- Proved: Rest is set to end on that day, and any other rest on the next day. The calendar ends a rest on the day that it was set for, and no sooner.
+- Only tested: that it ends at sunrise, how long that takes, and that another order cuts it short and nothing else in the game does.
 
 **One slide sweeps the yeti away once at most.**
 - In both kinds of play, no snow that was already sliding when the yeti was caught can catch it again, even if it's from another slide. A slide that lets go later can. Any snow carries a yeti that's still tumbling.
@@ -79,7 +79,7 @@ The proofs are about the game's state, in both kinds of play, and don't rule out
 **A cub rides just from when it's fetched until it's home or the yeti is swept away.**
 - The one exception is Stay and play after a cub's time has run out, which puts it back on its ridge.
 - Proved: a stranded cub climbs on just when the yeti stands or walks within seven cells of it. A rider is at the yeti's spot, and gets off just when the yeti is swept away or is within seven cells of the cave. No order puts a cub on or takes one off, and climbing on or off leaves the snow, its cracks and the waiting blows as they were.
-- Only tested: where a dropped cub runs, the hint, and that each rider's face and scarf show. Cubs who are dropped together share a ridge, and are drawn side by side.
+- Only tested: where a dropped cub runs, the hint, and that each rider's face and scarf show. Cubs who are dropped together share a spot, and are drawn side by side.
 
 **Each rider adds 3 cm to a footstep and a stomp, and nothing to a snowball.**
 - Proved: each footstep presses like 12.5 cm and each stomp like 22 cm, with 3 cm more for each cub that's riding as it's made. Each snowball presses like 22 cm. A blow that has to wait keeps its load, whoever climbs on or off meanwhile.
