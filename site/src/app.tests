@@ -99,9 +99,9 @@ fn pixel_of(spot: Vec2, winter: Int = 1) -> (Int, Int) {
   ((place.x * 4).to_int_clamped(), ((place.y + 75) * 4).to_int_clamped())
 }
 
-fn tap(tab: BrowserTab, spot: Vec2, winter: Int = 1) {
+fn tap(tab: BrowserTab, spot: Vec2, winter: Int = 1, scale: Int = 1) {
   (x, y) = pixel_of(spot, winter: winter)
-  tab.point_at(css("canvas"), F64(x), F64(y))
+  tab.point_at(css("canvas"), F64(x * scale), F64(y * scale))
   tab.pointer_down()
   tab.pointer_up()
 }
@@ -1527,4 +1527,170 @@ test "a long pit and Help scroll, by the wheel and by a finger" {
     tab.finger_move(panel, 6.0, 50.0)
     tab.finger_up()
   })
+}
+
+// ## The hint, the tips and the ways that a winter ends
+
+fn hint_of(tab: BrowserTab) -> Text { tab.texts(css("header p")).join("") }
+
+// The hint that shows between two presses of T.
+fn hint_while_aiming(tab: BrowserTab) -> Text {
+  tab.press("t")
+  words = hint_of(tab)
+  tab.press("t")
+  words
+}
+
+test "a rescue's hint tells of the ring while aiming, and of the cave once a cub rides" {
+  set_time_limit(10m)
+  tab = open_world(address: "/?winter=13")
+  expect hint_while_aiming(tab)
+    == "Tap a slope within the ring, or aim with the arrow keys: Enter throws, Escape cancels."
+  tap(tab, vec2(48, 34), winter: 13)
+  wait(14s)
+  expect hint_of(tab)
+    == "The yeti is heavier. Now carry the cub home in time. No slide can catch the yeti by the cave."
+  expect hint_while_aiming(tab)
+    == "The yeti is heavier. Tap within the ring, or use the arrow keys: Enter throws, Escape cancels."
+}
+
+test "in free play, the hint counts the cubs until all are home, and then snowballs never run out" {
+  set_time_limit(20m)
+  (left, middle, cave) = (vec2(48, 34), vec2(89, 14), vec2(169, 18))
+  tab = open_world(address: "/?winter=13&play=free")
+  tap(tab, vec2(14, 84), winter: 13)
+  wait(20s)
+  tap(tab, left, winter: 13)
+  wait(15s)
+  expect hint_of(tab)
+    == "The yeti is heavier. Lead it to the cave, or to 2 stranded cubs. Dig before you cross a gully."
+
+  // The right cub climbs on along the way.
+  tap(tab, cave, winter: 13)
+  wait(25s)
+  expect hint_of(tab)
+    == "Tap the snow to lead the yeti to 1 stranded cub. Dig before you cross a gully."
+  tap(tab, middle, winter: 13)
+  wait(15s)
+  expect hint_of(tab) == "The yeti is heavier. Now carry the cub home to the cave."
+  expect hint_while_aiming(tab)
+    == "The yeti is heavier. Tap a slope, or use the arrow keys: Enter throws, Escape cancels."
+
+  // A slide drops this cub, which climbs on again on the second way to the cave.
+  tap(tab, cave, winter: 13)
+  wait(25s)
+  tap(tab, middle, winter: 13)
+  wait(15s)
+  tap(tab, cave, winter: 13)
+  expect becomes_true(30s, () => has_dialog(tab))
+  expect tab.texts(css("dialog h2, dialog p"))
+    == ["Everyone is home", "It only took 1 tumble down the mountain."]
+
+  // In the usual window, the buttons cover this spot.
+  tab.click("Stay and play")
+  tab.resize(1528, 960)
+  for _ in 0..5 {
+    tab.click("Throw")
+    tap(tab, vec2(60, 105), winter: 13, scale: 2)
+    wait(400ms)
+    expect not has_dialog(tab) and not is_aiming(tab) and tab.has_text("Throw", "3")
+  }
+}
+
+// Presses Rest about once a day, until this is so.
+fn rest_until(tab: BrowserTab, is_done: fn() -> Bool) {
+  while not is_done() {
+    tab.press("r")
+    _ = becomes_true(6s, is_done)
+  }
+}
+
+fn rest_until_spring(tab: BrowserTab) {
+  rest_until(
+    tab,
+    () => tab.has_text(css(".toasts"), "Spring has come and gone, and a new winter begins."),
+  )
+}
+
+test "after 28 February, free play goes on to the next winter" {
+  set_time_limit(20m)
+  tab = open_world(address: "/?winter=1&play=free")
+  rest_until(tab, () => tab.has_text(css(".diary strong"), "28 Feb"))
+  expect standing(tab) == ["Winter 1", "Free play"]
+  rest_until_spring(tab)
+  expect standing(tab) == ["Winter 2", "Free play"] and tab.address() == "/?winter=2&play=free"
+}
+
+test "a rescue that's lost with a cub riding goes on with three stranded, and spring brings a rescue" {
+  set_time_limit(20m)
+  tab = open_world(address: "/?winter=1")
+  tap(tab, vec2(33, 34))
+  wait(14s)
+  tap(tab, vec2(14, 84))
+  wait(14s)
+  rest_until(tab, () => has_dialog(tab))
+  expect hint_of(tab) == "The yeti is heavier. Now carry the cub home to the cave."
+  tab.click("Stay and play")
+  wait(400ms)
+  expect hint_of(tab)
+    == "Tap the snow to lead the yeti to 3 stranded cubs. Dig before you cross a gully."
+  rest_until_spring(tab)
+  expect standing(tab) is ["Winter 2", _, "3 hearts"] and tab.address() == "/?winter=2"
+}
+
+test "the tips of Rest and Throw are those of the kind of play" {
+  (address, rest, throw) = each(
+    (
+      "/?winter=1",
+      "Wait for the next sunrise, or with no cub out, for the next cub.",
+      "Hit a slope up to 40 cells away with a snowball, as hard as a stomp with no rider. There are three a day.",
+    ),
+    (
+      "/?winter=1&play=free",
+      "Wait for the next sunrise.",
+      "Hit a slope with a snowball, as hard as a stomp with no rider. There are three a day.",
+    ),
+  )
+  tab = open_tab(address)
+  expect tab.attribute("Rest", "data-tip") == rest and tab.attribute("Throw", "data-tip") == throw
+}
+
+test "on a touch screen, a tap beside a rescue's last dialog goes on in free play" {
+  set_time_limit(20m)
+  tab = open_world(address: "/?winter=13", width: 390, height: 664, has_touch_screen: true)
+  tab.tap("Dig")
+  rest_until(tab, () => has_dialog(tab))
+  expect tab.has_text(css("dialog"), "The cub's time ran out") and tab.address() == "/?winter=13"
+  wait(1s)
+  box = tab.bounding_box(css("dialog"))
+  expect box.y + box.height < 560.0
+  tab.finger_down(css("dialog"), 195.0 - box.x, 560.0 - box.y)
+  tab.finger_up()
+  wait(400ms)
+  expect not has_dialog(tab) and tab.address() == "/?winter=13&play=free"
+}
+
+// The third cub's time runs out a few strides from the cave, and the yeti walks on.
+test "a last cub that gets home too late brings no second dialog" {
+  set_time_limit(20m)
+  tab = open_world(address: "/?winter=13")
+  for cub in [0, 2] {
+    fetch_in_winter_13(tab, cub)
+    tab.click("Rest")
+    wait(12s)
+  }
+
+  tap(tab, vec2(89, 14), winter: 13)
+  expect becomes_true(30s, () => is_heavier(tab))
+  tap(tab, vec2(150, 17), winter: 13)
+  wait(12s)
+  rest_until(tab, () => tab.has_text(css(".diary strong"), "21 Feb"))
+  wait(59s)
+  tap(tab, vec2(169, 18), winter: 13)
+  wait(4s)
+  expect tab.texts(css("dialog h2")) == ["The rescue is lost"]
+  expect hint_of(tab) == "The cubs are safe, and the mountain is yours."
+  tab.click("Stay and play")
+  wait(1s)
+  expect not has_dialog(tab)
 }
