@@ -1,6 +1,8 @@
 // One winter on one mountain. Nothing here draws, so it can all be tested without a GPU.
 import shading { Vec2, vec2 }
 import ./avalanche { Avalanche, Forecast }
+import ./blows { Blow, Cause, Line, blow_of, has_struck_in_turn }
+import ./event { Event }
 import ./family { Cub, Family }
 import ./mountain { Mountain }
 import ./rules/column { is_topped }
@@ -14,14 +16,6 @@ import ./weather { Day }
 import ./yeti { Yeti }
 
 pub const trailhead = vec2(14, 84)
-
-// Loads are in units of snow, and a reach is in cells. Each rider adds to a footstep and a stomp.
-pub const footstep_load = 125
-pub const stomp_load = 220
-const rider_load = 30
-const snowball_load = 220
-const stomp_reach = 8
-const snowball_reach = 4
 
 // A pit tells the yeti about the snow this far around it.
 pub const pit_reach = 26
@@ -48,35 +42,7 @@ pub data Pit { bands: List<Band>, depth: Int, danger: Danger, stomp: Forecast? }
 data Reading { stomp: Forecast?, spot: Vec2, load: Size, revision: Int, age: F32 = 0 }
 
 spec fn Reading.is_true_of(self, mountain: Mountain) -> Bool {
-  if avalanche.forecast(mountain, @spot, stomp_reach, @load) returns fresh { @stomp == fresh }
-}
-
-// Something that the player should see or be told.
-pub type Event =
-  | footstep(spot: Vec2)
-  | thump(spot: Vec2, reach: Int)
-  | avalanche(frost_day: Int, units: Int)
-  | whumpf(frost_day: Int)
-  | small_crack(frost_day: Int)
-  | held
-  | swept_away
-
-// A footstep, a stomp or a snowball. It loads the weakest snow within `reach` of its spot. Its
-// `load` is fixed as it's made, whoever climbs on or off while it waits.
-data Blow { spot: Vec2, reach: Int, load: Size, needs_answer: Bool }
-
-// Riders weigh on a footstep and a stomp, and never on a snowball.
-spec fn blow_of(event: Event, footstep: Size, stomp: Size) -> Blow? {
-  match event {
-    :footstep(spot) => Blow { spot, reach: 0, load: footstep, needs_answer: false }
-    :thump(spot, reach) => Blow {
-      spot,
-      reach,
-      load: if reach == snowball_reach { 220 } else { stomp },
-      needs_answer: true,
-    }
-    else => none
-  }
+  if avalanche.forecast(mountain, @spot, Cause.stomp.reach, @load) returns fresh { @stomp == fresh }
 }
 
 spec fn is_news_of(event: Event, frost_day: Int) -> Bool {
@@ -87,9 +53,7 @@ spec fn is_news_of(event: Event, frost_day: Int) -> Bool {
 }
 
 // `revision` goes up whenever the snow may have changed. `unrest` is how many more chances the
-// latest snow has to slide under its own weight. `is_answer_due` says that a stomp or a snowball
-// began the running crack, which is then news however small it is. `blows` are waiting for that
-// crack to stop, with the oldest first. `next_throw` waits while the yeti digs or stomps.
+// latest snow has to slide under its own weight. `next_throw` waits while the yeti digs or stomps.
 // `rescue` is none in free play. `spent_slides` had let go by the time that the yeti was last
 // caught, and can't catch it again.
 pub type Game {
@@ -107,8 +71,7 @@ pub type Game {
   pub readonly is_peeking: Bool = false,
   unrest: Int = 0,
   spent_slides: Int = 0,
-  is_answer_due: Bool = false,
-  blows: List<Blow> = [],
+  line: Line = Line(),
   next_throw: Vec2? = none,
   reading: Reading? = none,
   events: List<Event> = [],
@@ -125,13 +88,13 @@ pub type Game {
     last.revision < @revision or (last.revision == @revision and last.is_true_of(@mountain))
   }
   // An answer that's due has a crack to wait for, and is given only as snow moves.
-  claim if @is_answer_due { @avalanche.fracture is not none }
+  claim @line.is_true_of(@avalanche)
   claim every method except [step, move_snow] {
-    if old @is_answer_due { @is_answer_due }
+    if old @line.is_answer_due { @line.is_answer_due }
   }
   // Nothing else drops a waiting blow, or makes one up.
-  claim every method except [step, move_snowballs, move_yeti, thump, strike_blows] {
-    identical(@blows, old @blows)
+  claim every method except [step, move_snowballs, move_yeti, deal, strike_blows] {
+    identical(@line.waiting, old @line.waiting)
   }
   // Only the weather and the slides change the snow, and never without a new revision.
   claim every method except [step, bring_weather, move_snow] { identical(@mountain, old @mountain) }
@@ -225,13 +188,12 @@ pub fn Game.play_freely(edit self) {
 
 pub fn Game.day(self) -> Day { @mountain.winter[@season.day] }
 
-fn Game.is_still(self) -> Bool { @avalanche.is_still() and @blows.is_empty() }
+fn Game.is_still(self) -> Bool { @avalanche.is_still() and @line.waiting.is_empty() }
 
-// What a footstep or a stomp comes to, with the cubs that are riding now.
-fn Game.laden(self, load: Size) -> Size {
-  claim result == load + 30 * @family.cubs.count(cub => cub.plight == :riding)
+pub fn Game.riders(self) -> Size {
+  claim result == @family.cubs.count(cub => cub.plight == :riding)
 
-  load + rider_load * @family.count(:riding)
+  @family.count(:riding)
 }
 
 pub fn Game.can_throw(self) -> Bool { @snowballs.left > 0 and not @yeti.is_caught() }
@@ -247,13 +209,15 @@ pub fn Game.take_events(edit self) -> List<Event> { replace(edit @events, []) }
 
 pub fn Game.danger_at(self, cell: Cell) -> Danger {
   spec frosts = @mountain.weaknesses(cell)
-  claim (result == :solid) == every weak in frosts { weak.load + @laden(220) <= weak.strength }
-  claim (result is :touchy(_)) == any weak in frosts { weak.load + @laden(125) > weak.strength }
+  claim (result == :solid)
+    == every weak in frosts { weak.load + 220 + 30 * @riders() <= weak.strength }
+  claim (result is :touchy(_))
+    == any weak in frosts { weak.load + 125 + 30 * @riders() > weak.strength }
   claim if result is :touchy(day) { @mountain.weakest(cell)?.day == day }
 
   weak = @mountain.weakest(cell) else return :solid
-  if weak.margin() < @laden(footstep_load) { return :touchy(weak.day) }
-  if weak.margin() < @laden(stomp_load) { :doubtful } else { :solid }
+  if weak.margin() < Cause.footstep.load_with(@riders()) { return :touchy(weak.day) }
+  if weak.margin() < Cause.stomp.load_with(@riders()) { :doubtful } else { :solid }
 }
 
 // The pit that the yeti is standing in. Its layers are read afresh each time.
@@ -337,14 +301,14 @@ spec fn loses_only_cracked_snow(before: Game, after: Game) -> Bool {
 }
 
 spec fn blows_dealt(before: Game, after: Game) -> [Blow] {
-  (footstep, stomp) = (before.laden(125), before.laden(220))
-  after.events[before.events.size..].filter_map(event => blow_of(event, footstep, stomp))
+  riders = before.riders()
+  after.events[before.events.size..].filter_map(event => blow_of(event, riders))
 }
 
 // The line has gained just the blows that the new events show.
 spec fn has_lined_up(before: Game, after: Game) -> Bool {
   after.events.size >= before.events.size
-    and identical(after.blows, before.blows + blows_dealt(before, after))
+    and identical(after.line.waiting, before.line.waiting + blows_dealt(before, after))
 }
 
 // A rescue that's still on has time left, and has a cub out from that cub's sunrise.
@@ -359,7 +323,7 @@ spec fn Game.is_on_schedule(self) -> Bool {
 pub fn Game.step(edit self, seconds: F32) {
   claim if @mountain.today == old @mountain.today { loses_only_cracked_snow(old self, self) }
 
-  // A mountain at rest stays so, unless there's a footstep or a thump. An open pit is neither.
+  // A mountain at rest stays so, unless there's a blow. An open pit isn't one.
   claim if @mountain.today == old @mountain.today and old @is_still() and old @unrest == 0 {
     identical(@mountain, old @mountain)
       and @unrest == 0
@@ -367,11 +331,15 @@ pub fn Game.step(edit self, seconds: F32) {
   }
 
   // No footstep, stomp or snowball is lost, none strikes twice, and they keep their order.
-  claim has_struck_in_turn(old @blows + blows_dealt(old self, self), self)
+  claim has_struck_in_turn(
+    old @line.waiting + blows_dealt(old self, self),
+    @line.waiting,
+    @mountain,
+    @avalanche,
+  )
 
   // Nothing else in a step, such as the morning's refill, takes a snowball out of the air.
-  claim @snowballs.flying.size
-      + blows_dealt(old self, self).count(blow => blow.reach == snowball_reach)
+  claim @snowballs.flying.size + blows_dealt(old self, self).count(blow => blow.cause == :snowball)
     >= old @snowballs.flying.size
 
   // A throw waits just as long as the yeti digs or stomps.
@@ -390,7 +358,7 @@ pub fn Game.step(edit self, seconds: F32) {
 
   // A pit is open just where one was dug, and on a still mountain its forecast is never stale.
   claim (@reading is not none) == @pits.has(@yeti.spot)
-  claim if @reading is some(last) { last.load == @laden(220) }
+  claim if @reading is some(last) { last.load == 220 + 30 * @riders() }
   claim if @avalanche.is_still() and @reading is some(last) {
     last.spot == @yeti.spot and last.is_true_of(@mountain)
   }
@@ -432,9 +400,9 @@ pub fn Game.step(edit self, seconds: F32) {
   @move_yeti(seconds)
   prove has_lined_up(old self, self)
   @throw_when_free()
-  spec line = @blows
+  spec lined_up = @line.waiting
   @strike_blows()
-  prove identical(line, old @blows + blows_dealt(old self, self))
+  prove identical(lined_up, old @line.waiting + blows_dealt(old self, self))
   @move_family(seconds)
   @read_pit(seconds)
 }
@@ -501,7 +469,7 @@ fn Game.move_snow(edit self, seconds: F32) {
 
   // A crack gets one piece of news as it stops, unless it's small and nobody is waiting to hear.
   claim if old @avalanche.fracture is some(was) and @avalanche.fracture is none {
-    if old @is_answer_due or was.crack.breaks.size >= avalanche.smallest_slab {
+    if old @line.is_answer_due or was.crack.breaks.size >= avalanche.smallest_slab {
       @events.last() is some(news)
         and identical(@events, old @events + [news])
         and is_news_of(news, was.frost_day)
@@ -509,22 +477,14 @@ fn Game.move_snow(edit self, seconds: F32) {
       identical(@events, old @events)
     }
   } else {
-    identical(@events, old @events) and @is_answer_due == old @is_answer_due
+    identical(@events, old @events) and @line.is_answer_due == old @line.is_answer_due
   }
 
   if @avalanche.is_still() { return }
   @revision += 1
   release = @avalanche.step(edit @mountain, @season.day, seconds) else return
-  if release.units > 0 {
-    @events.push(:avalanche(release.frost_day, release.units))
-    @unrest = 0
-  } else if release.cells.size >= avalanche.smallest_slab {
-    @events.push(:whumpf(release.frost_day))
-  } else if @is_answer_due {
-    @events.push(:small_crack(release.frost_day))
-  }
-
-  @is_answer_due = false
+  if release.units > 0 { @unrest = 0 }
+  if @line.answer(release) is some(news) { @events.push(news) }
 }
 
 fn Game.throw_when_free(edit self) {
@@ -540,26 +500,26 @@ fn Game.throw_when_free(edit self) {
   }
 }
 
-// This footstep or thump has been shown, and its blow has joined the end of the line.
+// This blow has been shown, and has joined the end of the line.
 spec fn has_dealt(before: Game, after: Game, event: Event) -> Bool {
   identical(after.events, before.events + [event])
-    and blow_of(event, before.laden(125), before.laden(220)) is some(blow)
-    and identical(after.blows, before.blows + [blow])
+    and blow_of(event, before.riders()) is some(blow)
+    and identical(after.line.waiting, before.line.waiting + [blow])
 }
 
 fn Game.move_snowballs(edit self, seconds: F32) {
   // A snowball leaves the air only as one blow, at the spot where it was aimed.
   spec was = (old @snowballs).targets()
-  claim (identical(@snowballs.targets(), was) and identical(@blows, old @blows))
+  claim (identical(@snowballs.targets(), was) and identical(@line.waiting, old @line.waiting))
     or any k, spot in was {
       identical(@snowballs.targets(), was[..k] + was[k + 1..])
-        and has_dealt(old self, self, :thump(spot, snowball_reach))
+        and has_dealt(old self, self, :blow(:snowball, spot))
     }
 
   claim identical(@avalanche, old @avalanche)
 
   @snowballs.fly(seconds)
-  if @snowballs.take_landed() is some(spot) { @thump(spot, snowball_reach, snowball_load) }
+  if @snowballs.take_landed() is some(spot) { @deal(:snowball, spot) }
 }
 
 fn Game.is_sheltered(self) -> Bool {
@@ -576,7 +536,7 @@ fn Game.flow_at_yeti(self) -> Vec2? {
 fn Game.move_yeti(edit self, seconds: F32) {
   // The yeti cracks and moves snow only by its blows, and digging deals none.
   claim identical(@mountain, old @mountain) and identical(@avalanche, old @avalanche)
-  claim if old @yeti.pose == :digging { identical(@blows, old @blows) }
+  claim if old @yeti.pose == :digging { identical(@line.waiting, old @line.waiting) }
 
   // Each time that it's swept away is one tumble.
   claim @tumbles
@@ -585,25 +545,17 @@ fn Game.move_yeti(edit self, seconds: F32) {
   // Whatever is cracking, a stomp deals the very blow that the pit forecast, and each new stride
   // weighs on its own cell.
   claim if old @yeti.pose == :stomping and @yeti.pose == :standing {
-    has_dealt(old self, self, :thump(old @yeti.spot, stomp_reach))
+    has_dealt(old self, self, :blow(:stomp, old @yeti.spot))
   } else if @yeti.strides.floor() > old @yeti.strides.floor() {
-    has_dealt(old self, self, :footstep(@yeti.spot))
+    has_dealt(old self, self, :blow(:footstep, @yeti.spot))
   } else {
-    identical(@blows, old @blows)
+    identical(@line.waiting, old @line.waiting)
   }
 
   deed = @yeti.step(@mountain.land, @flow_at_yeti(), seconds) else return
   match deed {
-    :stepped => {
-      @events.push(:footstep(@yeti.spot))
-      @blows.push(Blow {
-        spot: @yeti.spot,
-        reach: 0,
-        load: @laden(footstep_load),
-        needs_answer: false,
-      })
-    }
-    :stomped => @thump(@yeti.spot, stomp_reach, @laden(stomp_load))
+    :stepped => @deal(:footstep, @yeti.spot)
+    :stomped => @deal(:stomp, @yeti.spot)
     :dug => if not @pits.has(@yeti.spot) { @pits.push(@yeti.spot) }
     :fell => {
       @events.push(:swept_away)
@@ -614,53 +566,15 @@ fn Game.move_yeti(edit self, seconds: F32) {
   }
 }
 
-fn Game.thump(edit self, spot: Vec2, reach: Int, load: Size) {
-  @events.push(:thump(spot, reach))
-  @blows.push(Blow { spot, reach, load, needs_answer: true })
+fn Game.deal(edit self, cause: Cause, spot: Vec2) {
+  @events.push(:blow(cause, spot))
+  @line.join(Blow { cause, spot, load: cause.load_with(@riders()) })
 }
 
-// Blows have left this line only from its front, and each has struck the snow as it now lies. The
-// snow held, or else that blow began the running crack, for which all the rest are waiting.
-spec fn has_struck_in_turn(line: [Blow], game: Game) -> Bool {
-  struck = line.size - game.blows.size
-  struck >= 0
-    and identical(game.blows, line[struck..])
-    and (game.blows.is_empty() or game.avalanche.fracture is not none)
-    and every k, blow in line[..struck] {
-      begun = game.mountain.strike(blow.spot, blow.reach, blow.load)
-      begun is none or (k == struck - 1 and identical(game.avalanche.fracture, begun))
-    }
-}
-
-// Only one crack runs at a time, so the blows behind one that cracks the snow go on waiting.
 fn Game.strike_blows(edit self) {
-  claim has_struck_in_turn(old @blows, self)
-  claim if old @avalanche.fracture is not none or old @blows.is_empty() {
-    identical(self, old self)
-  }
-
-  // A stomp or a snowball is answered at once if the snow holds, and otherwise when its own crack
-  // stops. A footstep asks for no answer.
-  claim identical(@events[..old @events.size], old @events)
-  claim every event in @events[old @events.size..] { event == :held }
   claim blows_dealt(old self, self).is_empty()
-  claim if old @avalanche.fracture is none {
-    struck = (old @blows)[..old @blows.size - @blows.size]
-    @events.size - old @events.size + (if @is_answer_due { 1 } else { 0 })
-        == struck.count(blow => blow.needs_answer)
-      and if @avalanche.fracture is not none {
-        struck.last() is some(blow)
-          and identical(@avalanche.fracture, @mountain.strike(blow.spot, blow.reach, blow.load))
-          and @is_answer_due == blow.needs_answer
-      }
-  }
 
-  while @avalanche.fracture is none and not @blows.is_empty() {
-    blow = @blows.remove(0)
-    @avalanche.strike(@mountain, blow.spot, blow.reach, blow.load)
-    if not blow.needs_answer { continue }
-    if @avalanche.fracture is none { @events.push(:held) } else { @is_answer_due = true }
-  }
+  @line.strike(edit @avalanche, @mountain, edit @events)
 }
 
 // On a still mountain, this leaves the reading up to date.
@@ -673,13 +587,13 @@ fn Game.read_pit(edit self, seconds: F32) {
     return
   }
 
-  load = @laden(stomp_load)
+  load = Cause.stomp.load_with(@riders())
   if edit @reading is some(last) and last.spot == @yeti.spot and last.load == load {
     last.age += seconds
     can_wait = not @avalanche.is_still() and last.age < seconds_between_forecasts
     if last.revision == @revision or can_wait { return }
   }
 
-  stomp = avalanche.forecast(@mountain, @yeti.spot, stomp_reach, load)
+  stomp = avalanche.forecast(@mountain, @yeti.spot, Cause.stomp.reach, load)
   @reading = Reading { stomp, spot: @yeti.spot, load, revision: @revision }
 }

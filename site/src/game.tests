@@ -54,21 +54,21 @@ fn spot_with_margin(game: Game, least: Int, most: Int) -> Vec2 {
 
 test "one footstep on touchy snow releases buried frost, and sweeps the yeti down" {
   var game = set_out()
-  start = spot_with_margin(game, 0, footstep_load)
+  start = spot_with_margin(game, 0, Cause.footstep.load)
   game.yeti = Yeti(start)
   game.obey(:walk_to(start + vec2(2, 0)))
-  expect run(edit game, 15) is [:footstep(_), :avalanche(day, _), :swept_away] and day < 40
+  expect run(edit game, 15) is [:blow(:footstep, _), :avalanche(day, _), :swept_away] and day < 40
   expect game.yeti.spot.y > start.y + 20
 }
 
 test "firmer snow bears a footstep, but not a stomp" {
   var game = set_out()
-  start = spot_with_margin(game, footstep_load, stomp_load)
+  start = spot_with_margin(game, Cause.footstep.load, Cause.stomp.load)
   game.yeti = Yeti(start)
   game.obey(:walk_to(start + vec2(2, 0)))
-  expect run(edit game, 2) is [:footstep(_)]
+  expect run(edit game, 2) is [:blow(:footstep, _)]
   game.obey(:stomp)
-  expect run(edit game, 4) is [:thump(_, _), :avalanche(_, _), ..]
+  expect run(edit game, 4) is [:blow(:stomp, _), :avalanche(_, _), ..]
 }
 
 test "left alone, the mountain slides after storms until the winter ends" {
@@ -154,15 +154,15 @@ test "a stomp reaches eight cells, and no farther" {
 
 test "a snowball releases a slab far from the yeti" {
   var game = set_out()
-  game.obey(:throw_at(spot_with_margin(game, 0, footstep_load)))
-  expect run(edit game, 15) is [:thump(_, _), :avalanche(_, _)]
+  game.obey(:throw_at(spot_with_margin(game, 0, Cause.footstep.load)))
+  expect run(edit game, 15) is [:blow(:snowball, _), :avalanche(_, _)]
 }
 
 test "debris has the date of its slide, even before that day's weather has come" {
   var game = Game(1)
   game.obey(:halt)
   _ = run(edit game, 1)
-  game.obey(:throw_at(spot_with_margin(game, 0, footstep_load)))
+  game.obey(:throw_at(spot_with_margin(game, 0, Cause.footstep.load)))
   _ = run(edit game, 15)
   expect game.season.day == 40 and game.mountain.today == 39
 
@@ -174,16 +174,16 @@ test "debris has the date of its slide, even before that day's weather has come"
 test "a stomp that lands while a footstep's small crack is running doesn't make it news" {
   var game = set_out(2)
   settle(edit game)
-  game.avalanche.strike(game.mountain, vec2(165, 1), 0, footstep_load)
+  game.avalanche.strike(game.mountain, vec2(165, 1), 0, Cause.footstep.load)
   expect game.avalanche.fracture is not none
-  game.thump(vec2(90, 105), stomp_reach, stomp_load)
-  expect run(edit game, 2) is [:thump(_, _), :held]
+  game.deal(:stomp, vec2(90, 105))
+  expect run(edit game, 2) is [:blow(:stomp, _), :held]
 }
 
 test "there are three snowballs each day" {
   var game = set_out()
   for _ in 0..5 { game.obey(:throw_at(trailhead)) }
-  expect run(edit game, 3).count(event => event is :thump(_, _)) == 3
+  expect run(edit game, 3).count(event => event is :blow(:snowball, _)) == 3
   game.obey(:rest)
   _ = run(edit game, 6)
   expect game.snowballs.left == 3
@@ -298,7 +298,7 @@ fn Ledger.step_and_check(edit self, edit game: Game) {
   riders = game.family.count(:riding)
   game.step(1.0 / 60.0)
   events = game.take_events()
-  @line += events.filter(event => event is :footstep(_) | :thump(_, _)).map(blow => (blow, riders))
+  @line += events.filter(event => event is :blow(_, _)).map(blow => (blow, riders))
 
   var reports = 0, holds = 0
   if ending is some((true, is_large)) {
@@ -310,16 +310,15 @@ fn Ledger.step_and_check(edit self, edit game: Game) {
   if (game.avalanche.fracture?.crack.thrown else 0) == 0 {
     var fracture: mountain.Fracture? = none
     while fracture is none and not @line.is_empty() {
-      (blow, carried) = @line.remove(0)
-      match blow {
-        :footstep(spot) => fracture = game.mountain.strike(spot, 0, 125 + 30 * carried)
-        :thump(spot, reach) => {
-          fracture =
-            game.mountain.strike(spot, reach, if reach == 8 { 220 + 30 * carried } else { 220 })
-          if fracture is none { holds += 1 } else { @is_heeded = true }
-        }
-        else => panic("only blows wait")
+      (:blow(cause, spot), carried) = @line.remove(0) else panic("only blows wait")
+      fracture = match cause {
+        :footstep => game.mountain.strike(spot, 0, 125 + 30 * carried)
+        :stomp => game.mountain.strike(spot, 8, 220 + 30 * carried)
+        :snowball => game.mountain.strike(spot, 4, 220)
       }
+
+      if cause == :footstep { continue }
+      if fracture is none { holds += 1 } else { @is_heeded = true }
     }
 
     expect game.avalanche.fracture == fracture
@@ -384,7 +383,7 @@ test "every throw flies as soon as the yeti is free, unless it's replaced or the
       }
 
       for event in game.take_events() {
-        if event is :thump(target, 4) { landed.push(target) }
+        if event is :blow(:snowball, target) { landed.push(target) }
       }
 
       expect landed + game.snowballs.flying.map(flight => flight.to) == thrown
@@ -482,7 +481,7 @@ fn fetch_in(edit game: Game, hours: F32) {
 test "the cubs come left, right and middle, and the third one home wins" {
   set_time_limit(2m)
   var game = start_rescue(1)
-  put_yeti(edit game, spot_with_margin(game, 0, footstep_load))
+  put_yeti(edit game, spot_with_margin(game, 0, Cause.footstep.load))
   game.obey(:stomp)
   _ = run(edit game, 15)
   expect game.rescue?.hearts == 2
@@ -519,9 +518,7 @@ test "in a rescue no slide catches the yeti within seven cells of the cave, but 
     var game = Game(seed, kind)
     game.obey(:halt)
     _ = run(edit game, 1)
-    for side in [-8, 0, 8] {
-      game.thump(game.family.cave + vec2(F32(side), -8), stomp_reach, stomp_load)
-    }
+    for side in [-8, 0, 8] { game.deal(:stomp, game.family.cave + vec2(F32(side), -8)) }
 
     for _ in 0..4 * 60 {
       game.step(1.0 / 60.0)
@@ -619,7 +616,8 @@ test "a far throw lands at forty cells in a rescue, even one that waits for the 
   _ = run(edit game, 20)
   game.obey(each(Order.halt, Order.dig))
   game.obey(:throw_at(vec2(150, 30)))
-  expect run(edit game, 10) is [:thump(spot, _), :held] and spot.map(shading.round) == vec2(51, 69)
+  expect run(edit game, 10) is [:blow(:snowball, spot), :held]
+    and spot.map(shading.round) == vec2(51, 69)
   expect game.snowballs.left == 2
 }
 
@@ -750,7 +748,8 @@ test "riders add to a footstep and a stomp, but not to a snowball, a stomp's rea
   game.obey(:stomp)
   game.move_yeti(1)
   game.move_snowballs(2)
-  expect game.blows.map(blow => (blow.load, blow.reach)) == [(footstep, 0), (stomp, 8), (220, 4)]
+  expect game.line.waiting.map(blow => (blow.load, blow.cause.reach))
+    == [(footstep, 0), (stomp, 8), (220, 4)]
 }
 
 // The yeti stands in its pit on snow that bears its footstep, but wouldn't with a rider.
@@ -862,7 +861,7 @@ test "sliding snow catches the yeti just when it has let go since the yeti was l
     for tick in 0..40 * 60 {
       if tick % 60 == 0 {
         spot = vec2(F32(rng.float()), F32(rng.float() * 0.5)) * terrain.far_corner
-        game.thump(spot, stomp_reach, stomp_load)
+        game.deal(:stomp, spot)
       }
 
       if game.yeti.is_free() and rng.choice(game.avalanche.blocks) is some(block) {

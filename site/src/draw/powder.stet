@@ -4,7 +4,8 @@ import gpu
 import graphics { RenderPass }
 import random { Rng }
 import shading { Quad, Rgba, Vec2, direction, noise, saturate, smoothstep, sqrt, vec2 }
-import ../game { Event, Game }
+import ../event { Event }
+import ../game { Game }
 import ../rules/grid { cell_count }
 import ../terrain
 import ./light { Air, Light }
@@ -20,7 +21,7 @@ pub type Powder { puffs: List<Puff> = [], rng: Rng = random.new(1) }
 pub fn Powder.new() -> Powder { Powder {} }
 
 pub fn Powder.notice(edit self, event: Event, game: Game) {
-  :thump(spot, _) = event else return
+  :blow(:stomp | :snowball, spot) = event else return
   for k in 0..12 {
     @add(game.mountain.land.place_of(spot), direction(F32(k)) * vec2(7, 3), 2.5, 0.6)
   }

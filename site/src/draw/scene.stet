@@ -2,7 +2,8 @@
 import browser
 import graphics { Frame, RenderPass }
 import shading { black, smoothstep, transparent }
-import ../game { Event, Game }
+import ../event { Event }
+import ../game { Game }
 import ./camera { Camera }
 import ./cave
 import ./danger { DangerMap }

@@ -2,7 +2,8 @@
 import gpu
 import graphics { RenderPass }
 import shading { Quad, Rgba, Vec2, abs, rgb, saturate, sin, vec2 }
-import ../game { Event, Game }
+import ../event { Event }
+import ../game { Game }
 import ../rules/grid { Cell }
 import ../terrain
 import ./light { Light }
@@ -26,14 +27,15 @@ pub type Tracks { all: List<Track> = [], side: F32 = 1 }
 pub fn Tracks.new() -> Tracks { Tracks {} }
 
 pub fn Tracks.notice(edit self, event: Event, game: Game) {
-  if event is :avalanche(_, _) {
-    @all.retain(track => track.kind != :footprint or game.avalanche.marks[track.cell] != :bare)
-  }
-
-  if event is :thump(spot, reach) { @all.push(Track(:shockwave, spot, F32(reach), game)) }
-  if event is :footstep(spot) {
-    @side = -@side
-    @all.push(Track(:footprint, spot + vec2(0.3, 0.45) * @side, 0.6, game))
+  match event {
+    :avalanche(_, _) =>
+      @all.retain(track => track.kind != :footprint or game.avalanche.marks[track.cell] != :bare)
+    :blow(:footstep, spot) => {
+      @side = -@side
+      @all.push(Track(:footprint, spot + vec2(0.3, 0.45) * @side, 0.6, game))
+    }
+    :blow(cause, spot) => @all.push(Track(:shockwave, spot, F32(cause.reach), game))
+    else => {}
   }
 }
 

@@ -1,6 +1,6 @@
 // The game's events, in words.
 import widgets/toasts
-import ../game { Event }
+import ../event { Event }
 import ../terrain { cell_meters }
 import ../weather { date }
 
@@ -30,7 +30,7 @@ pub fn headline(event: Event) -> Text? {
     :small_crack(day) => "The frost of {date(day)} cracked a little, and nothing slid."
     :held => "The snow holds."
     :swept_away => "The yeti is swept away!"
-    :footstep(_) | :thump(_, _) => none
+    :blow(_, _) => none
   }
 }
 
