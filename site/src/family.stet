@@ -47,6 +47,12 @@ fn ridge_near(spot: Vec2, land: Terrain) -> Vec2 {
 
 pub fn Family.count(self, plight: Plight) -> Int { @cubs.count(cub => cub.plight == plight) }
 
+pub fn Family.riders(self) -> Size {
+  claim result == @cubs.count(cub => cub.plight == :riding)
+
+  @count(:riding)
+}
+
 pub fn Family.turn_up(edit self, turn: Int) {
   edit cub = @cubs[turns[turn]]
   if cub.plight == :absent { cub.plight = :stranded }

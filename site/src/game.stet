@@ -1,49 +1,27 @@
 // One winter on one mountain. Nothing here draws, so it can all be tested without a GPU.
 import shading { Vec2, vec2 }
-import ./avalanche { Avalanche, Forecast }
+import ./avalanche { Avalanche }
 import ./blows { Blow, Cause, Line, blow_of, has_struck_in_turn }
 import ./event { Event }
 import ./family { Cub, Family }
 import ./mountain { Mountain }
 import ./rules/column { is_topped }
 import ./rules/grid { Cell, cell_count }
-import ./rules/pit { Band }
 import ./rules/rescue { Rescue }
 import ./season { Season }
 import ./snowballs { Snowballs, has_thrown }
+import ./survey { Danger, Pit, Survey }
 import ./terrain
 import ./weather { Day }
 import ./yeti { Yeti }
 
 pub const trailhead = vec2(14, 84)
 
-// A pit tells the yeti about the snow this far around it.
-pub const pit_reach = 26
-
 // In a rescue, no slide can catch the yeti this close to the trailhead or the cave.
 const shelter_reach = 7
 
-// Sliding snow changes at every step, and a forecast is too slow to make that often.
-const seconds_between_forecasts = 0.5
-
 // A rescue can be lost, and free play can't.
 pub type Kind = rescue | free
-
-// The lightest load that a cell's own frost can't bear: none of them, a stomp or a footstep, with
-// whoever is riding now. A stomp on a solid cell may still crack a weaker one nearby, and that
-// crack may run back under it.
-pub type Danger = solid | doubtful | touchy(frost_day: Int)
-
-// `stomp` is what a stomp in the pit would do, and is none if it would crack nothing.
-pub data Pit { bands: List<Band>, depth: Int, danger: Danger, stomp: Forecast? }
-
-// The forecast for the open pit, with the stomp's `load` and the `revision` of the snow that it was
-// made for.
-data Reading { stomp: Forecast?, spot: Vec2, load: Size, revision: Int, age: F32 = 0 }
-
-spec fn Reading.is_true_of(self, mountain: Mountain) -> Bool {
-  if avalanche.forecast(mountain, @spot, Cause.stomp.reach, @load) returns fresh { @stomp == fresh }
-}
 
 spec fn is_news_of(event: Event, frost_day: Int) -> Bool {
   match event {
@@ -67,13 +45,11 @@ pub type Game {
   pub readonly snowballs: Snowballs = Snowballs(),
   pub readonly tumbles: Int = 0,
   pub readonly revision: Int = 0,
-  pub readonly pits: List<Vec2> = [],
-  pub readonly is_peeking: Bool = false,
+  pub readonly survey: Survey = Survey(),
   unrest: Int = 0,
   spent_slides: Int = 0,
   line: Line = Line(),
   next_throw: Vec2? = none,
-  reading: Reading? = none,
   events: List<Event> = [],
 }
   // Once the mountain is still, every unit of snow that has fallen is lying on it.
@@ -83,10 +59,7 @@ pub type Game {
   claim @avalanche.carries(@mountain.pack) and @mountain.pack.airborne == 0
   // "Below" goes by the terrain's own heights.
   claim @mountain.pack.altitudes == @mountain.land.altitudes()
-  // A forecast that's kept is the one that this revision of the snow would give.
-  claim if @reading is some(last) {
-    last.revision < @revision or (last.revision == @revision and last.is_true_of(@mountain))
-  }
+  claim @survey.is_true_of(@mountain, @revision)
   // An answer that's due has a crack to wait for, and is given only as snow moves.
   claim @line.is_true_of(@avalanche)
   claim every method except [step, move_snow] {
@@ -110,7 +83,7 @@ pub type Game {
   }
   // A rescue has no peeking, and none of its snowballs flies more than 40 cells.
   claim if @rescue is not none {
-    not @is_peeking
+    not @survey.is_peeking
       and every flight in @snowballs.flying { not ((flight.to - flight.from).length() > 40) }
   }
   // Until a rescue is lost, its score is true of the yeti and the cubs.
@@ -174,7 +147,7 @@ pub fn Game.play_freely(edit self) {
   claim if old @has_ended() {
     @rescue is none
       and every cub in @family.cubs { cub.plight is :home | :stranded }
-      and if @reading is some(last) { last.load == 220 }
+      and if @survey.reading is some(last) { last.load == 220 }
   } else {
     identical(self, old self)
   }
@@ -190,12 +163,6 @@ pub fn Game.day(self) -> Day { @mountain.winter[@season.day] }
 
 fn Game.is_still(self) -> Bool { @avalanche.is_still() and @line.waiting.is_empty() }
 
-pub fn Game.riders(self) -> Size {
-  claim result == @family.cubs.count(cub => cub.plight == :riding)
-
-  @family.count(:riding)
-}
-
 pub fn Game.can_throw(self) -> Bool { @snowballs.left > 0 and not @yeti.is_caught() }
 
 // Where a snowball would land, if the yeti threw it now.
@@ -207,36 +174,9 @@ fn Game.landing(self, aim: Vec2) -> Vec2 {
 
 pub fn Game.take_events(edit self) -> List<Event> { replace(edit @events, []) }
 
-pub fn Game.danger_at(self, cell: Cell) -> Danger {
-  spec frosts = @mountain.weaknesses(cell)
-  claim (result == :solid)
-    == every weak in frosts { weak.load + 220 + 30 * @riders() <= weak.strength }
-  claim (result is :touchy(_))
-    == any weak in frosts { weak.load + 125 + 30 * @riders() > weak.strength }
-  claim if result is :touchy(day) { @mountain.weakest(cell)?.day == day }
+pub fn Game.danger_at(self, cell: Cell) -> Danger { survey.danger_at(cell, @mountain, @family) }
 
-  weak = @mountain.weakest(cell) else return :solid
-  if weak.margin() < Cause.footstep.load_with(@riders()) { return :touchy(weak.day) }
-  if weak.margin() < Cause.stomp.load_with(@riders()) { :doubtful } else { :solid }
-}
-
-// The pit that the yeti is standing in. Its layers are read afresh each time.
-pub fn Game.open_pit(self) -> Pit? {
-  spec underfoot = terrain.cell_under(@yeti.spot)
-  claim (result is none) == (@reading is none)
-  claim if result is some(open) {
-    open.bands.map(band => band.layer) == @mountain.pack.columns[underfoot].layers.reversed()
-      and open.depth == @mountain.pack.columns[underfoot].depth
-      and open.danger == @danger_at(underfoot)
-      and @reading is some(last)
-      and open.stomp == last.stomp
-  }
-
-  stomp = (try @reading).stomp
-  cell = terrain.cell_under(@yeti.spot)
-  column = @mountain.pack.columns[cell]
-  Pit { bands: pit.dig(column), depth: column.depth, danger: @danger_at(cell), stomp }
-}
+pub fn Game.open_pit(self) -> Pit? { @survey.open_pit(@mountain, @yeti, @family) }
 
 // What the player can ask for.
 pub type Order = walk_to(spot: Vec2) | throw_at(spot: Vec2) | halt | dig | peek | stomp | rest
@@ -281,7 +221,7 @@ pub fn Game.obey(edit self, order: Order) {
     }
     :halt => @yeti.lead_to(none)
     :dig => @yeti.dig()
-    :peek => @is_peeking = not @is_peeking
+    :peek => @survey.toggle_peek()
     :stomp => @yeti.stomp()
     // Skipping the first weeks may have brought the cub already.
     :rest => if awaited_day != @season.day { @season.rest(until: awaited_day) }
@@ -301,7 +241,7 @@ spec fn loses_only_cracked_snow(before: Game, after: Game) -> Bool {
 }
 
 spec fn blows_dealt(before: Game, after: Game) -> [Blow] {
-  riders = before.riders()
+  riders = before.family.riders()
   after.events[before.events.size..].filter_map(event => blow_of(event, riders))
 }
 
@@ -356,12 +296,7 @@ pub fn Game.step(edit self, seconds: F32) {
         and block.slide_number > old @spent_slides)
   }
 
-  // A pit is open just where one was dug, and on a still mountain its forecast is never stale.
-  claim (@reading is not none) == @pits.has(@yeti.spot)
-  claim if @reading is some(last) { last.load == 220 + 30 * @riders() }
-  claim if @avalanche.is_still() and @reading is some(last) {
-    last.spot == @yeti.spot and last.is_true_of(@mountain)
-  }
+  claim @survey.is_up_to_date(@mountain, @avalanche, @yeti, @family)
 
   // A cub rides just from when it's fetched until it's home or the yeti is swept away. One that
   // turns up in this step may be fetched in it too.
@@ -443,7 +378,7 @@ fn Game.bring_weather(edit self) {
     sky = @mountain.winter[@mountain.today].sky
     if sky == :storm {
       @avalanche.bury_marks()
-      @pits.clear()
+      @survey.fill_pits()
     }
 
     if sky is :storm | :wind { @unrest = 6 }
@@ -503,7 +438,7 @@ fn Game.throw_when_free(edit self) {
 // This blow has been shown, and has joined the end of the line.
 spec fn has_dealt(before: Game, after: Game, event: Event) -> Bool {
   identical(after.events, before.events + [event])
-    and blow_of(event, before.riders()) is some(blow)
+    and blow_of(event, before.family.riders()) is some(blow)
     and identical(after.line.waiting, before.line.waiting + [blow])
 }
 
@@ -556,7 +491,7 @@ fn Game.move_yeti(edit self, seconds: F32) {
   match deed {
     :stepped => @deal(:footstep, @yeti.spot)
     :stomped => @deal(:stomp, @yeti.spot)
-    :dug => if not @pits.has(@yeti.spot) { @pits.push(@yeti.spot) }
+    :dug => @survey.add_pit(@yeti.spot)
     :fell => {
       @events.push(:swept_away)
       @tumbles += 1
@@ -568,7 +503,7 @@ fn Game.move_yeti(edit self, seconds: F32) {
 
 fn Game.deal(edit self, cause: Cause, spot: Vec2) {
   @events.push(:blow(cause, spot))
-  @line.join(Blow { cause, spot, load: cause.load_with(@riders()) })
+  @line.join(Blow { cause, spot, load: cause.load_with(@family.riders()) })
 }
 
 fn Game.strike_blows(edit self) {
@@ -577,23 +512,9 @@ fn Game.strike_blows(edit self) {
   @line.strike(edit @avalanche, @mountain, edit @events)
 }
 
-// On a still mountain, this leaves the reading up to date.
 fn Game.read_pit(edit self, seconds: F32) {
   // Reading a pit never cracks or moves any snow.
-  claim identical(self, Game { ..old self, reading: @reading })
+  claim identical(self, Game { ..old self, survey: @survey })
 
-  if not @pits.has(@yeti.spot) {
-    @reading = none
-    return
-  }
-
-  load = Cause.stomp.load_with(@riders())
-  if edit @reading is some(last) and last.spot == @yeti.spot and last.load == load {
-    last.age += seconds
-    can_wait = not @avalanche.is_still() and last.age < seconds_between_forecasts
-    if last.revision == @revision or can_wait { return }
-  }
-
-  stomp = avalanche.forecast(@mountain, @yeti.spot, Cause.stomp.reach, load)
-  @reading = Reading { stomp, spot: @yeti.spot, load, revision: @revision }
+  @survey.read(@mountain, @revision, @avalanche, @yeti, @family, seconds)
 }

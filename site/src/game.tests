@@ -107,7 +107,7 @@ fn count_forecasts(edit game: Game, seconds: Int) -> Int {
   var count = 0
   for _ in 0..seconds * 60 {
     game.step(1.0 / 60.0)
-    if game.reading?.age == 0 { count += 1 }
+    if game.survey.reading?.age == 0 { count += 1 }
   }
 
   count
@@ -608,7 +608,7 @@ test "in free play, a rest ends at the next sunrise, even as the first order" {
 test "a rescue has no peeking, and asking for it isn't even an order" {
   var game = Game(1, :rescue)
   game.obey(:peek)
-  expect not game.is_peeking and game.season.is_rushing()
+  expect not game.survey.is_peeking and game.season.is_rushing()
 }
 
 test "a far throw lands at forty cells in a rescue, even one that waits for the yeti" {

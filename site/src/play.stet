@@ -13,8 +13,9 @@ import ./weather { Day }
 import ./draw/camera { Rect }
 import ./draw/scene { Scene }
 import ./family { cub_count }
-import ./game { Game, Kind, Order, Pit }
+import ./game { Game, Kind, Order }
 import ./rules/rescue { Rescue }
+import ./survey { Pit }
 
 const step_seconds = 1.0 / 60.0
 const winter_count = 1_000_000_000
@@ -46,7 +47,7 @@ fn Status.of(game: Game) -> Status {
   Status {
     day: game.season.day,
     is_rushing: game.season.is_rushing(),
-    is_peeking: game.is_peeking,
+    is_peeking: game.survey.is_peeking,
     is_past_halfway: game.yeti.spot.x > terrain.far_corner.x / 2,
     pit: game.open_pit(),
     rescue: game.rescue,

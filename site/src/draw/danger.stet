@@ -2,8 +2,9 @@
 import gpu
 import graphics { Texture, create_writable_texture }
 import shading { Rgb, Rgba, Vec2, abs, fract, rgb, rgba, smoothstep, vec2 }
-import ../game { Game, pit_reach }
+import ../game { Game }
 import ../rules/grid { Cell, cell_count }
+import ../survey { pit_reach }
 import ../terrain
 import ./light { Light }
 import ./surface { uv_of }
@@ -21,8 +22,8 @@ type Ratings {
 
 fn Ratings.sweep(edit self, game: Game, seconds: F32) {
   // The marks of a pit that a storm has filled don't wait for their turn to go.
-  if not game.pits.starts_with(@pits) and not game.is_peeking { @cells.fill(0) }
-  @pits = game.pits
+  if not game.survey.pits.starts_with(@pits) and not game.survey.is_peeking { @cells.fill(0) }
+  @pits = game.survey.pits
   for _ in 0..(seconds * sweeps_per_second * F32(cell_count)).to_int_clamped(0, cell_count / 8) {
     @cells[@next] = rate(@next, game)
     @next = (@next + 1) % cell_count
@@ -43,8 +44,8 @@ pub fn DangerMap.follow(edit self, game: Game, seconds: F32) {
 }
 
 fn rate(cell: Cell, game: Game) -> u32 {
-  var known: F32 = if game.is_peeking { 1 } else { 0 }
-  for pit in game.pits {
+  var known: F32 = if game.survey.is_peeking { 1 } else { 0 }
+  for pit in game.survey.pits {
     known = max(known, smoothstep(pit_reach, pit_reach - 4, (terrain.spot_of(cell) - pit).length()))
   }
 

@@ -13,7 +13,8 @@ test "in a rescue, the map never knows a cell that's out of reach of every unfil
       for _ in 0..3 { game.step(1.0 / 60.0) }
       ratings.sweep(game, 3.0 / 60.0)
       for cell, rating in ratings.cells {
-        expect rating == 0 or game.pits.any(pit => (terrain.spot_of(cell) - pit).length() <= 26)
+        expect rating == 0
+          or game.survey.pits.any(pit => (terrain.spot_of(cell) - pit).length() <= 26)
       }
 
       known.push(ratings.cells.count(rating => rating != 0))

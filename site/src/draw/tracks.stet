@@ -46,7 +46,7 @@ pub fn Tracks.follow(edit self, seconds: F32) {
 
 pub fn Tracks.draw(self, edit pass: RenderPass, game: Game, light: Light) {
   var tracks = copy @all
-  for pit in game.pits { tracks.push(Track(:pit, pit, 3, game)) }
+  for pit in game.survey.pits { tracks.push(Track(:pit, pit, 3, game)) }
   if game.yeti.goal is some(goal) { tracks.push(Track(:goal, goal, 2, game)) }
   pass.draw_quads(
     gpu.Buffer.of(tracks),

@@ -1,7 +1,7 @@
 // The wall of the open pit, from the surface down to the ground.
 import ../avalanche { Forecast }
-import ../game { Danger, Pit }
 import ../rules/column { Layer }
+import ../survey { Danger, Pit }
 import ../weather { date }
 
 fn centimeters(units: Int) -> Text { "{units / 10}.{units % 10} cm" }
