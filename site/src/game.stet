@@ -1,5 +1,5 @@
 // One winter on one mountain. Nothing here draws, so it can all be tested without a GPU.
-import shading { Vec2, vec2 }
+import shading { Vec2 }
 import ./avalanche { Avalanche }
 import ./blows { Blow, Cause, Line, blow_of, has_struck_in_turn }
 import ./event { Event }
@@ -12,13 +12,9 @@ import ./season { Season }
 import ./snowballs { Snowballs, has_thrown }
 import ./survey { Danger, Pit, Survey }
 import ./terrain
+import ./tumbles { Tumbles, is_by_trailhead_or_cave, is_fair, is_sheltered }
 import ./weather { Day }
-import ./yeti { Yeti }
-
-pub const trailhead = vec2(14, 84)
-
-// In a rescue, no slide can catch the yeti this close to the trailhead or the cave.
-const shelter_reach = 7
+import ./yeti { Yeti, trailhead }
 
 // A rescue can be lost, and free play can't.
 pub type Kind = rescue | free
@@ -32,8 +28,7 @@ spec fn is_news_of(event: Event, frost_day: Int) -> Bool {
 
 // `revision` goes up whenever the snow may have changed. `unrest` is how many more chances the
 // latest snow has to slide under its own weight. `next_throw` waits while the yeti digs or stomps.
-// `rescue` is none in free play. `spent_slides` had let go by the time that the yeti was last
-// caught, and can't catch it again.
+// `rescue` is none in free play.
 pub type Game {
   pub readonly seed: Int,
   pub readonly mountain: Mountain,
@@ -43,11 +38,10 @@ pub type Game {
   pub readonly family: Family,
   pub readonly rescue: Rescue? = none,
   pub readonly snowballs: Snowballs = Snowballs(),
-  pub readonly tumbles: Int = 0,
+  pub readonly tumbles: Tumbles = Tumbles(),
   pub readonly revision: Int = 0,
   pub readonly survey: Survey = Survey(),
   unrest: Int = 0,
-  spent_slides: Int = 0,
   line: Line = Line(),
   next_throw: Vec2? = none,
   events: List<Event> = [],
@@ -89,28 +83,18 @@ pub type Game {
   // Until a rescue is lost, its score is true of the yeti and the cubs.
   claim if @rescue is some(rescue) and rescue.outcome is none | some(:won(_)) {
     keeps_turns(@family, rescue, @season.day)
-      and (rescue.outcome is not none or rescue.hearts == 3 - @tumbles)
+      and (rescue.outcome is not none or rescue.hearts == 3 - @tumbles.count)
   }
-  claim if @rescue?.outcome == :out_of_hearts { @tumbles >= 3 }
+  claim if @rescue?.outcome == :out_of_hearts { @tumbles.count >= 3 }
   // Nothing sweeps a rescue's yeti away within seven cells of the trailhead or the cave.
   claim every method {
-    if old @rescue is not none
-        and ((old @yeti.spot - vec2(14, 84)).length() <= 7
-          or (old @yeti.spot - old @family.cave).length() <= 7) {
-      @tumbles == old @tumbles and (old @yeti.is_caught() or not @yeti.is_caught())
+    if old @rescue is not none and is_by_trailhead_or_cave(old @yeti.spot, old @family.cave) {
+      @tumbles.count == old @tumbles.count and (old @yeti.is_caught() or not @yeti.is_caught())
     }
   }
-  // Only a slide that's at the yeti and isn't spent sweeps it away. All the snow that's sliding is
-  // then spent for good, and none that lets go later is.
-  claim @spent_slides <= @avalanche.latest_slide
-  claim every method {
-    if @tumbles == old @tumbles {
-      @spent_slides == old @spent_slides
-    } else {
-      @avalanche.has_snow_at(old @yeti.spot, old @spent_slides)
-        and every block in @avalanche.blocks { block.slide_number <= @spent_slides }
-    }
-  }
+  // No slide sweeps the yeti away twice, and none is spent before it has let go.
+  claim every method { is_fair(old @tumbles, @tumbles, old @yeti.spot, @avalanche) }
+  claim @tumbles.spent_slides <= @avalanche.latest_slide
   // A rescue ends once, and nothing afterwards changes its result.
   claim every method except [play_freely] {
     (@rescue is none) == (old @rescue is none)
@@ -293,7 +277,7 @@ pub fn Game.step(edit self, seconds: F32) {
     avalanche.has_aged(block, (old @avalanche).blocks, seconds)
       or (old @avalanche.fracture is not none
         and block.age == 0
-        and block.slide_number > old @spent_slides)
+        and block.slide_number > old @tumbles.spent_slides)
   }
 
   claim @survey.is_up_to_date(@mountain, @avalanche, @yeti, @family)
@@ -457,25 +441,14 @@ fn Game.move_snowballs(edit self, seconds: F32) {
   if @snowballs.take_landed() is some(spot) { @deal(:snowball, spot) }
 }
 
-fn Game.is_sheltered(self) -> Bool {
-  @rescue is not none
-    and [trailhead, @family.cave].any(shelter => (@yeti.spot - shelter).length() <= shelter_reach)
-}
-
-// A yeti that's already caught is carried on by any snow, even through a shelter.
-fn Game.flow_at_yeti(self) -> Vec2? {
-  if @yeti.is_caught() { return @avalanche.flow_at(@yeti.spot) }
-  if @is_sheltered() { none } else { @avalanche.flow_at(@yeti.spot, after: @spent_slides) }
-}
-
 fn Game.move_yeti(edit self, seconds: F32) {
   // The yeti cracks and moves snow only by its blows, and digging deals none.
   claim identical(@mountain, old @mountain) and identical(@avalanche, old @avalanche)
   claim if old @yeti.pose == :digging { identical(@line.waiting, old @line.waiting) }
 
   // Each time that it's swept away is one tumble.
-  claim @tumbles
-    == old @tumbles + (if @yeti.is_caught() and not old @yeti.is_caught() { 1 } else { 0 })
+  claim @tumbles.count
+    == old @tumbles.count + (if @yeti.is_caught() and not old @yeti.is_caught() { 1 } else { 0 })
 
   // Whatever is cracking, a stomp deals the very blow that the pit forecast, and each new stride
   // weighs on its own cell.
@@ -487,15 +460,16 @@ fn Game.move_yeti(edit self, seconds: F32) {
     identical(@line.waiting, old @line.waiting)
   }
 
-  deed = @yeti.step(@mountain.land, @flow_at_yeti(), seconds) else return
+  has_shelter = @rescue is not none and is_sheltered(@yeti, @family.cave)
+  flow = @tumbles.flow_at(@yeti, @avalanche, has_shelter)
+  deed = @yeti.step(@mountain.land, flow, seconds) else return
   match deed {
     :stepped => @deal(:footstep, @yeti.spot)
     :stomped => @deal(:stomp, @yeti.spot)
     :dug => @survey.add_pit(@yeti.spot)
     :fell => {
       @events.push(:swept_away)
-      @tumbles += 1
-      @spent_slides = @avalanche.latest_slide
+      @tumbles.add(@avalanche)
       if edit @rescue is some(rescue) { rescue.lose_heart() }
     }
   }

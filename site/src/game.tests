@@ -1,4 +1,5 @@
 import random
+import shading { vec2 }
 import ./family { Plight }
 import ./rules/column
 import ./rules/rescue { Win }
@@ -868,7 +869,7 @@ test "sliding snow catches the yeti just when it has let go since the yeti was l
         put_yeti(edit game, block.spot)
       }
 
-      (before, tumbles) = (game.yeti, game.tumbles)
+      (before, tumbles) = (game.yeti, game.tumbles.count)
       game.step(1.0 / 60.0)
       blocks = game.avalanche.blocks
       for block in blocks {
@@ -878,13 +879,13 @@ test "sliding snow catches the yeti just when it has let go since the yeti was l
       is_sheltered = kind == :rescue
         and min((before.spot - trailhead).length(), (before.spot - game.family.cave).length()) <= 7
       if before.is_caught() or is_sheltered {
-        expect game.tumbles == tumbles
+        expect game.tumbles.count == tumbles
         continue
       }
 
       fresh = blocks.filter(block => spent.get(block.parcel) != true)
-      expect (game.tumbles > tumbles) == would_topple(fresh, before.spot)
-      if game.tumbles > tumbles {
+      expect (game.tumbles.count > tumbles) == would_topple(fresh, before.spot)
+      if game.tumbles.count > tumbles {
         if fresh.size < blocks.size { caught_among_spent += 1 }
         for block in blocks { spent[block.parcel] = true }
       } else if would_topple(blocks, before.spot) {

@@ -54,7 +54,7 @@ fn Status.of(game: Game) -> Status {
     cubs_stranded: game.family.count(:stranded),
     cubs_riding: game.family.count(:riding),
     cubs_home: game.family.count(:home),
-    tumbles: game.tumbles,
+    tumbles: game.tumbles.count,
     snowballs: game.snowballs.left,
     can_throw: game.can_throw() and not game.has_ended(),
   }

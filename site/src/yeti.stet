@@ -1,6 +1,9 @@
 // The yeti, who walks where it's led, and is carried off by the snow that slides past it.
-import shading { Vec2, sign }
+import shading { Vec2, sign, vec2 }
 import ./terrain { Terrain }
+
+// The yeti sets out from here.
+pub const trailhead = vec2(14, 84)
 
 // These are in cells and seconds.
 const level_speed = 8

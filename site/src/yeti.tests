@@ -1,5 +1,3 @@
-import shading { vec2 }
-
 fn run(edit yeti: Yeti, seconds: Int, flow: Vec2? = none) -> List<Deed> {
   land = Terrain(1)
   var deeds = List<Deed>()

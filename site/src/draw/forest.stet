@@ -5,8 +5,9 @@ import random
 import shading {
   Quad, Rgba, Vec2, abs, direction, fract, noise, rgb, saturate, sin, smoothstep, vec2,
 }
-import ../game { Game, trailhead }
+import ../game { Game }
 import ../terrain { Terrain, cell_under, far_corner }
+import ../yeti { trailhead }
 import ./light { Light }
 import ./slope { snow_color }
 import ./surface { Surface }

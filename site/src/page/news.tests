@@ -1,7 +1,8 @@
 import random
 import shading { Vec2, vec2 }
 import ../avalanche
-import ../game { Game, Order, trailhead, put_yeti, run, set_out, settle, walk_through, walk_to }
+import ../game { Game, Order, put_yeti, run, set_out, settle, walk_through, walk_to }
+import ../yeti { trailhead }
 
 fn draw_spot(edit rng: random.Rng) -> Vec2 {
   vec2(F32(rng.float()), F32(rng.float())) * terrain.far_corner
@@ -117,7 +118,7 @@ fn news_after(edit game: Game, order: Order) -> List<Text> {
 
 test "tracks that bore the yeti alone give way as it carries a cub back along them" {
   var game = walk_through(6, :rescue, [vec2(41, 34)])
-  expect game.tumbles == 0
+  expect game.tumbles.count == 0
   _ = game.take_events()
   game.obey(:walk_to(trailhead))
   while game.yeti.goal is not none { game.step(1.0 / 60.0) }
