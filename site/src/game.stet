@@ -193,9 +193,6 @@ pub fn Game.obey(edit self, order: Order) {
   }
 
   if order == :peek and @rescue is not none { return }
-  awaited_day = @next_cubs_day()
-  @season.skip_rush()
-  @call_cub()
   @season.wake()
   match order {
     :walk_to(spot) => @yeti.lead_to(spot)
@@ -207,9 +204,11 @@ pub fn Game.obey(edit self, order: Order) {
     :dig => @yeti.dig()
     :peek => @survey.toggle_peek()
     :stomp => @yeti.stomp()
-    // Skipping the first weeks may have brought the cub already.
-    :rest => if awaited_day != @season.day { @season.rest(until: awaited_day) }
+    :rest => @season.rest(until: @next_cubs_day())
   }
+
+  @season.skip_rush()
+  @call_cub()
 }
 
 // Snow has left a cell only at the frost that a crack had broken there. Any other cell has gained

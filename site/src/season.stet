@@ -32,8 +32,11 @@ pub fn Season.now(self) -> Int {
   @day * day_length + (F64(@hour) * F64(day_length)).to_int_clamped(0, day_length - 1)
 }
 
+// Skips to the first morning, which ends a rest that was waiting for that day.
 pub fn Season.skip_rush(edit self) {
-  if @is_rushing() { (@day, @hour) = (first_lived_day, morning) }
+  if not @is_rushing() { return }
+  (@day, @hour) = (first_lived_day, morning)
+  if @wakes_on == @day { @wake() }
 }
 
 // Hurries time along until the next sunrise, or until that of a given day.
