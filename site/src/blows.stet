@@ -23,8 +23,9 @@ pub fn Cause.load_with(self, riders: Size) -> Size {
   @load + @rider_load * riders
 }
 
-// A footstep weighs only on its own cell.
+// A footstep weighs only on its own cell, and is the only blow that asks for no answer.
 claim Cause.footstep.reach == 0
+claim every cause: Cause { cause.needs_answer == (cause != :footstep) }
 
 // The `load` is fixed as the blow is made, whoever climbs on or off while it waits.
 pub data Blow { cause: Cause, spot: Vec2, load: Size }
@@ -90,15 +91,17 @@ pub fn Line.strike(
   claim if old avalanche.fracture is none {
     struck = (old @waiting)[..old @waiting.size - @waiting.size]
     events.size - old events.size + (if @is_answer_due { 1 } else { 0 })
-        == struck.count(blow => blow.cause != :footstep)
+        == struck.count(blow => blow.cause.needs_answer)
       and if avalanche.fracture is not none {
         struck.last() is some(blow)
           and identical(avalanche.fracture, mountain.strike(blow.spot, blow.cause.reach, blow.load))
-          and @is_answer_due == (blow.cause != :footstep)
+          and @is_answer_due == blow.cause.needs_answer
       }
   }
 
   while avalanche.fracture is none and not @waiting.is_empty() {
+    invariant avalanche.fracture is not none or not @is_answer_due
+
     blow = @waiting.remove(0)
     avalanche.strike(mountain, blow.spot, blow.cause.reach, blow.load)
     if not blow.cause.needs_answer { continue }
