@@ -6,7 +6,7 @@ import shading { Vec2, vec2 }
 import ./draw/camera { Camera, Rect }
 import ./draw/figure
 import ./family { Family }
-import ./game { Game, set_out }
+import ./game { Game, after_first_slides }
 import ./mountain { Mountain }
 import ./page/news
 import ./rules/grid
@@ -325,7 +325,7 @@ test "peeking colors touchy snow red and doubtful snow amber, until it's turned 
 test "a rock doesn't hide the red mark of the touchy snow that it stands in" {
   set_time_limit(10m)
   spot = vec2(128, 11)
-  expect set_out().danger_at(terrain.cell_under(spot)) is :touchy(_)
+  expect after_first_slides().danger_at(terrain.cell_under(spot)) is :touchy(_)
 
   tab = open_world()
   tab.click("Peek")
@@ -357,7 +357,7 @@ fn redness(tab: BrowserTab, place: Vec2) -> Int {
 test "peeking reddens every touchy cell, whatever its surface looks like" {
   set_time_limit(20m)
   winter = each(1, 2, 4)
-  places = touchy_places(set_out(winter))
+  places = touchy_places(after_first_slides(winter))
   expect places.size > 1000
 
   tab = open_world(address: "/?winter={winter}&play=free")
@@ -702,7 +702,7 @@ test "a yeti that walks along the foot of the mountain shows above the buttons, 
   wait(7s)
 
   // A twin tells where the walk along the foot ended, and the usual window where the yeti is now.
-  var twin = game.walk_through(1, :rescue, [vec2(14, 108)])
+  var twin = game.after_walking(1, :rescue, [vec2(14, 108)])
   twin.obey(:walk_to(vec2(188, 108)))
   _ = game.run(edit twin, 10)
   land = twin.mountain.land
@@ -732,7 +732,8 @@ test "the arrow keys move a crosshair and not the yeti, and Enter throws at it" 
   tab.press("enter")
   expect not is_aiming(tab) and tab.count(css(".crosshair")) == 0
 
-  var twin = game.walk_to(vec2(14, 84))
+  var twin = game.after_walking(1, :free, [])
+  _ = game.run(edit twin, 20)
   twin.obey(:throw_at(target))
   expect game.run(edit twin, 5).filter_map(news.headline) is [told]
     and told != "The snow holds."
@@ -1179,7 +1180,7 @@ fn redness_after_keys(spot: Vec2, keys: [Str], places: [Vec2]) -> List<Int> {
 
 test "in a rescue, marks stop at the pit's reach, even after P" {
   set_time_limit(20m)
-  (pit, twin) = (vec2(70, 36), set_out())
+  (pit, twin) = (vec2(70, 36), after_first_slides())
   places = touchy_places(twin)
   distances = places.map(place => (twin.mountain.land.spot_at(place) - pit).length())
   expect distances.count(cells => 10 < cells < 20) > 20
@@ -1354,7 +1355,7 @@ test "an arrow key that's let go behind the dialog doesn't steer the next try" {
 // Waits at the trailhead for twenty seconds, and then walks to each stop in a straight line. A twin
 // of the page's game tells when the yeti gets there.
 fn walk_through(tab: BrowserTab, winter: Int, stops: [Vec2]) {
-  var twin = game.walk_through(winter, :free, [])
+  var twin = game.after_walking(winter, :free, [])
   tap(tab, vec2(14, 84), winter: winter)
   wait(20s)
   for stop in stops {

@@ -1,10 +1,5 @@
+import ./mountain { midwinter }
 import ./rules/grid { cell_count }
-
-fn midwinter(seed: Int) -> Mountain {
-  var mountain = Mountain(seed)
-  mountain.weather_until(40)
-  mountain
-}
 
 // Strikes at each spot in turn, a second and a half apart, and waits for the snow to stop. It
 // returns how much deeper each cell has become.

@@ -3,18 +3,11 @@ import shading { vec2 }
 import ./family { Plight }
 import ./rules/column
 import ./rules/rescue { Win }
+import ./terrain { draw_spot }
 
 pub fn run(edit game: Game, seconds: Int) -> List<Event> {
   for _ in 0..seconds * 60 { game.step(1.0 / 60.0) }
   game.take_events()
-}
-
-// The first morning, once whatever was ready to slide has slid.
-pub fn set_out(seed: Int = 1) -> Game {
-  var game = Game(seed)
-  game.obey(:halt)
-  _ = run(edit game, 15)
-  game
 }
 
 // This stops on the very step in which the mountain becomes still and the yeti is free.
@@ -27,20 +20,42 @@ pub fn settle(edit game: Game) {
 // The yeti gets there without a footstep.
 pub fn put_yeti(edit game: Game, spot: Vec2) { game.yeti = Yeti(spot) }
 
-// Winter 1, just after the yeti has walked straight to a spot and dug there.
-pub fn dig_at(spot: Vec2) -> Game {
-  var game = walk_to(spot)
-  game.obey(:dig)
-  _ = run(edit game, 2)
+// Walks to each stop in a straight line. A slide ends the walk where it catches the yeti.
+pub fn walk(edit game: Game, stops: [Vec2]) {
+  for stop in stops {
+    game.obey(:walk_to(stop))
+    while game.yeti.goal is not none { game.step(1.0 / 60.0) }
+  }
+}
+
+// The first six weeks have been skipped, and their weather will come with the next step.
+pub fn first_morning(seed: Int, kind: Kind = :free) -> Game {
+  var game = Game(seed, kind)
+  game.obey(:halt)
   game
 }
 
-pub fn walk_to(spot: Vec2) -> Game {
-  var game = Game(1)
-  game.obey(:halt)
+// Fifteen seconds into free play's first morning, when whatever was ready to slide has slid.
+pub fn after_first_slides(seed: Int = 1) -> Game {
+  var game = first_morning(seed)
+  _ = run(edit game, 15)
+  game
+}
+
+// The yeti has waited at the trailhead for twenty seconds, and then walked to each stop.
+pub fn after_walking(seed: Int, kind: Kind, stops: [Vec2]) -> Game {
+  var game = first_morning(seed, kind)
   _ = run(edit game, 20)
-  game.obey(:walk_to(spot))
-  _ = run(edit game, 20)
+  walk(edit game, stops)
+  game
+}
+
+// The yeti has walked to a spot in winter 1, let the snow come to rest, and dug there.
+pub fn after_digging_at(spot: Vec2) -> Game {
+  var game = after_walking(1, :free, [spot])
+  settle(edit game)
+  game.obey(:dig)
+  _ = run(edit game, 2)
   game
 }
 
@@ -54,18 +69,18 @@ fn spot_with_margin(game: Game, least: Int, most: Int) -> Vec2 {
 }
 
 test "one footstep on touchy snow releases buried frost, and sweeps the yeti down" {
-  var game = set_out()
+  var game = after_first_slides()
   start = spot_with_margin(game, 0, Cause.footstep.load)
-  game.yeti = Yeti(start)
+  put_yeti(edit game, start)
   game.obey(:walk_to(start + vec2(2, 0)))
   expect run(edit game, 15) is [:blow(:footstep, _), :avalanche(day, _), :swept_away] and day < 40
   expect game.yeti.spot.y > start.y + 20
 }
 
 test "firmer snow bears a footstep, but not a stomp" {
-  var game = set_out()
+  var game = after_first_slides()
   start = spot_with_margin(game, Cause.footstep.load, Cause.stomp.load)
-  game.yeti = Yeti(start)
+  put_yeti(edit game, start)
   game.obey(:walk_to(start + vec2(2, 0)))
   expect run(edit game, 2) is [:blow(:footstep, _)]
   game.obey(:stomp)
@@ -81,7 +96,7 @@ test "left alone, the mountain slides after storms until the winter ends" {
 }
 
 test "an open pit keeps up with the snow, and closes when the yeti leaves" {
-  var game = set_out()
+  var game = after_first_slides()
   game.obey(:dig)
   expect game.open_pit() is none
   _ = run(edit game, 2)
@@ -95,7 +110,8 @@ test "an open pit keeps up with the snow, and closes when the yeti leaves" {
 }
 
 test "digging a pit and leaving it open changes no layer, and makes no news" {
-  var game = walk_to(vec2(62, 72))
+  var game = after_walking(1, :free, [vec2(62, 72)])
+  settle(edit game)
   before = game.mountain.pack
   game.obey(:dig)
   expect run(edit game, 7).is_empty()
@@ -115,7 +131,7 @@ fn count_forecasts(edit game: Game, seconds: Int) -> Int {
 }
 
 test "an open pit makes no forecasts while the snow is still, and two a second while it slides" {
-  var game = dig_at(vec2(70, 36))
+  var game = after_digging_at(vec2(70, 36))
   expect count_forecasts(edit game, 2) == 0
   before = game.open_pit()?.stomp
   game.obey(:stomp)
@@ -126,7 +142,7 @@ test "an open pit makes no forecasts while the snow is still, and two a second w
 }
 
 test "a cell's mark says whether its own frost would bear a footstep or a stomp" {
-  var game = set_out()
+  var game = after_first_slides()
   (riders, footstep, stomp) = each((0, 125, 220), (1, 155, 250), (2, 185, 280), (3, 215, 310))
   put_riders(edit game, [0, 1, 2][..riders])
   for cell in 0..grid.cell_count by 307 {
@@ -146,7 +162,7 @@ test "a stomp reaches eight cells, and no farther" {
 
   (way, is_reached) =
     each((vec2(8, 0), true), (vec2(0, -8), true), (vec2(8, 1), false), (vec2(-6, 6), false))
-  game.yeti = Yeti(terrain.spot_of(cell) + way)
+  put_yeti(edit game, terrain.spot_of(cell) + way)
   game.yeti.stomp()
   game.move_yeti(1)
   game.strike_blows()
@@ -154,14 +170,13 @@ test "a stomp reaches eight cells, and no farther" {
 }
 
 test "a snowball releases a slab far from the yeti" {
-  var game = set_out()
+  var game = after_first_slides()
   game.obey(:throw_at(spot_with_margin(game, 0, Cause.footstep.load)))
   expect run(edit game, 15) is [:blow(:snowball, _), :avalanche(_, _)]
 }
 
 test "debris has the date of its slide, even before that day's weather has come" {
-  var game = Game(1)
-  game.obey(:halt)
+  var game = first_morning(1)
   _ = run(edit game, 1)
   game.obey(:throw_at(spot_with_margin(game, 0, Cause.footstep.load)))
   _ = run(edit game, 15)
@@ -173,7 +188,7 @@ test "debris has the date of its slide, even before that day's weather has come"
 }
 
 test "a stomp that lands while a footstep's small crack is running doesn't make it news" {
-  var game = set_out(2)
+  var game = after_first_slides(2)
   settle(edit game)
   game.avalanche.strike(game.mountain, vec2(165, 1), 0, Cause.footstep.load)
   expect game.avalanche.fracture is not none
@@ -182,7 +197,7 @@ test "a stomp that lands while a footstep's small crack is running doesn't make 
 }
 
 test "there are three snowballs each day" {
-  var game = set_out()
+  var game = after_first_slides()
   for _ in 0..5 { game.obey(:throw_at(trailhead)) }
   expect run(edit game, 3).count(event => event is :blow(:snowball, _)) == 3
   game.obey(:rest)
@@ -221,7 +236,7 @@ test "a reckless player can't lose any snow, muddle its dates, or get the yeti s
   var game = Game(seed), rng = random.new(seed)
   for turn in 0..40 {
     if turn % 10 == 5 { expect_true_dates(game) }
-    spot = vec2(F32(rng.float()), F32(rng.float() * 0.7)) * terrain.far_corner
+    spot = draw_spot(edit rng, down_to: 0.7)
     orders: List<Order> = [:walk_to(spot), :walk_to(spot), :throw_at(spot), :stomp, :dig, :rest]
     game.obey(orders[rng.below(orders.size)])
     _ = run(edit game, rng.below(9))
@@ -247,8 +262,7 @@ fn surfaces(mountain: Mountain) -> List<Int> {
 // On the first morning of these winters, a slide stops in a narrow gully.
 test "snow never lands on a heap that's higher than the slope it left" {
   set_time_limit(5m)
-  var game = Game(each(4, 15, 19))
-  game.obey(:halt)
+  var game = first_morning(each(4, 15, 19))
   game.step(1.0 / 60.0)
   began = surfaces(game.mountain)
   var landings = 0
@@ -283,7 +297,7 @@ fn tallest_wall(mountain: Mountain) -> Int {
 }
 
 test "a slide that stops in a narrow gully spreads out, and doesn't stand in a tower" {
-  var game = set_out(each(4, 11, 15))
+  var game = after_first_slides(each(4, 11, 15))
   settle(edit game)
   expect 0 < tallest_wall(game.mountain) < 4000
 }
@@ -340,7 +354,7 @@ test "however blows crowd together, each strikes once in its turn, and gets the 
       draw_riders(edit game, edit luck)
     }
 
-    spot = vec2(F32(rng.float()), F32(rng.float() * 0.7)) * terrain.far_corner
+    spot = draw_spot(edit rng, down_to: 0.7)
     if game.yeti.is_free() and rng.chance(0.2) { put_yeti(edit game, spot) }
     game.snowballs.refill()
     orders: List<Order> = [:walk_to(spot), :throw_at(spot), :stomp, :dig]
@@ -360,7 +374,7 @@ test "every throw flies as soon as the yeti is free, unless it's replaced or the
     var game = Game(seed), rng = random.new(seed)
     var waiting: Vec2? = none, thrown = List<Vec2>(), landed = List<Vec2>()
     for _ in 0..150 {
-      spot = vec2(F32(rng.float()), F32(rng.float() * 0.7)) * terrain.far_corner
+      spot = draw_spot(edit rng, down_to: 0.7)
       in_harms_way = rng.choice(game.avalanche.blocks).map(block => block.spot + block.velocity)
       if game.yeti.is_free() and rng.chance(0.2) { put_yeti(edit game, in_harms_way else spot) }
       game.snowballs.refill()
@@ -395,13 +409,6 @@ test "every throw flies as soon as the yeti is free, unless it's replaced or the
 }
 
 // ## A rescue
-
-fn start_rescue(seed: Int) -> Game {
-  var game = Game(seed, :rescue)
-  game.obey(:halt)
-  game.step(1.0 / 60.0)
-  game
-}
 
 fn plights(game: Game) -> List<Plight> { game.family.cubs.map(cub => cub.plight) }
 
@@ -439,7 +446,7 @@ test "the first cub turns up after the six weeks, and its time runs out at sunri
 }
 
 test "the third tumble loses a rescue, and free play goes on with every cub on a ridge" {
-  var game = start_rescue(2)
+  var game = first_morning(2, :rescue)
   expect fetch_blindly(edit game) == [6, 25, 40, 40]
   expect game.rescue?.outcome == :out_of_hearts
 
@@ -450,7 +457,7 @@ test "the third tumble loses a rescue, and free play goes on with every cub on a
 }
 
 test "a cub that's riding when its time runs out goes back to its ridge for free play" {
-  var game = start_rescue(1)
+  var game = first_morning(1, :rescue)
   put_yeti(edit game, vec2(33, 34))
   _ = run(edit game, 1)
   put_yeti(edit game, trailhead)
@@ -481,7 +488,8 @@ fn fetch_in(edit game: Game, hours: F32) {
 
 test "the cubs come left, right and middle, and the third one home wins" {
   set_time_limit(2m)
-  var game = start_rescue(1)
+  var game = first_morning(1, :rescue)
+  game.step(1.0 / 60.0)
   put_yeti(edit game, spot_with_margin(game, 0, Cause.footstep.load))
   game.obey(:stomp)
   _ = run(edit game, 15)
@@ -516,8 +524,7 @@ test "in a rescue no slide catches the yeti within seven cells of the cave, but 
   )
   var tried = 0
   for seed in 0..12 {
-    var game = Game(seed, kind)
-    game.obey(:halt)
+    var game = first_morning(seed, kind)
     _ = run(edit game, 1)
     for side in [-8, 0, 8] { game.deal(:stomp, game.family.cave + vec2(F32(side), -8)) }
 
@@ -535,12 +542,12 @@ test "in a rescue no slide catches the yeti within seven cells of the cave, but 
 }
 
 test "in winter 5, the straight way home is too weak for the yeti and a cub" {
-  var game = start_rescue(5)
+  var game = first_morning(5, :rescue)
   expect fetch_blindly(edit game) == [25, 47]
 }
 
 test "with no cub out, a rest lasts until the next one's sunrise, with all the weather" {
-  var game = start_rescue(13)
+  var game = first_morning(13, :rescue)
   expect fetch_blindly(edit game) == [25]
   expect plights(game) == [:home, :absent, :absent] and game.next_cubs_day() == 44
 
@@ -555,7 +562,7 @@ test "with no cub out, a rest lasts until the next one's sunrise, with all the w
 }
 
 test "any other order cuts a long rest short" {
-  var game = start_rescue(13)
+  var game = first_morning(13, :rescue)
   _ = fetch_blindly(edit game)
   game.obey(:rest)
   _ = run(edit game, 3 * game.season.speed())
@@ -568,7 +575,7 @@ test "any other order cuts a long rest short" {
 
 test "a long rest has the very slides that a rest on each of its days has in free play" {
   set_time_limit(2m)
-  var game = start_rescue(each(1, 4, 6))
+  var game = first_morning(each(1, 4, 6), :rescue)
   fetch_in(edit game, 10)
   var free = Game { ..game, rescue: none }
   game.obey(:rest)
@@ -613,7 +620,7 @@ test "a rescue has no peeking, and asking for it isn't even an order" {
 }
 
 test "a far throw lands at forty cells in a rescue, even one that waits for the yeti" {
-  var game = start_rescue(1)
+  var game = first_morning(1, :rescue)
   _ = run(edit game, 20)
   game.obey(each(Order.halt, Order.dig))
   game.obey(:throw_at(vec2(150, 30)))
@@ -625,8 +632,8 @@ test "a far throw lands at forty cells in a rescue, even one that waits for the 
 test "any throw in a rescue lands on its line, at its aim or at forty cells" {
   var rng = random.new(1)
   for _ in 0..20_000 {
-    from = vec2(F32(rng.float()), F32(rng.float())) * terrain.far_corner
-    aim = vec2(F32(rng.float()), F32(rng.float())) * terrain.far_corner
+    from = draw_spot(edit rng)
+    aim = draw_spot(edit rng)
     landing = snowballs.within_reach(from, aim)
     (flown, rest) = ((landing - from).length(), (aim - landing).length())
     expect flown <= 40 and (landing == aim or flown > 39.999)
@@ -641,7 +648,7 @@ test "the same weather and blows do the same to the snow in both kinds of play" 
   seed = each(0..4)
   var game = Game(seed, :rescue), free = Game(seed, :free), rng = random.new(seed), slides = 0
   for _ in 0..40 {
-    spot = vec2(F32(rng.float()), F32(rng.float() * 0.7)) * terrain.far_corner
+    spot = draw_spot(edit rng, down_to: 0.7)
     if rng.chance(0.3) { put_yeti(edit game, spot) }
     orders: List<Order> = [:walk_to(spot), :throw_at(spot), :stomp, :dig, :rest]
     order = orders[rng.below(orders.size)]
@@ -665,20 +672,6 @@ test "the same weather and blows do the same to the snow in both kinds of play" 
 
 // ## Carrying the cubs
 
-// Waits at the trailhead for twenty seconds, and then walks to each stop in a straight line. A
-// slide ends the walk where it catches the yeti.
-pub fn walk_through(seed: Int, kind: Kind, stops: [Vec2]) -> Game {
-  var game = Game(seed, kind)
-  game.obey(:halt)
-  _ = run(edit game, 20)
-  for stop in stops {
-    game.obey(:walk_to(stop))
-    while game.yeti.goal is not none { game.step(1.0 / 60.0) }
-  }
-
-  game
-}
-
 // Just these cubs are riding, wherever the yeti is. Any others that aren't home are on their
 // ridges.
 pub fn put_riders(edit game: Game, cubs: [Int]) {
@@ -700,7 +693,7 @@ pub fn draw_riders(edit game: Game, edit rng: random.Rng) {
 }
 
 test "a cub stays on while the yeti walks, digs, stomps, throws and rests" {
-  var game = walk_through(1, each(Kind.rescue, Kind.free), [vec2(33, 34)])
+  var game = after_walking(1, each(Kind.rescue, Kind.free), [vec2(33, 34)])
   orders: List<Order> = [:walk_to(vec2(36, 62)), :dig, :stomp, :throw_at(trailhead), :rest]
   for order in orders {
     game.obey(order)
@@ -714,7 +707,7 @@ test "a cub stays on while the yeti walks, digs, stomps, throws and rests" {
 }
 
 test "riders get off where the yeti is caught, and run to a ridge while it's carried away" {
-  var game = walk_through(1, :free, [vec2(62, 72)])
+  var game = after_walking(1, :free, [vec2(62, 72)])
   put_riders(edit game, [0, 1, 2])
   game.obey(:stomp)
   while not game.yeti.is_caught() {
@@ -736,7 +729,7 @@ test "riders get off where the yeti is caught, and run to a ridge while it's car
 
 test "riders add to a footstep and a stomp, but not to a snowball, a stomp's reach or the pace" {
   (riders, footstep, stomp) = each((0, 125, 220), (1, 155, 250), (2, 185, 280), (3, 215, 310))
-  var game = set_out(), alone = copy game.yeti
+  var game = after_first_slides(), alone = copy game.yeti
   put_riders(edit game, [0, 1, 2][..riders])
   game.obey(:walk_to(vec2(30, 84)))
   alone.lead_to(vec2(30, 84))
@@ -755,7 +748,7 @@ test "riders add to a footstep and a stomp, but not to a snowball, a stomp's rea
 
 // The yeti stands in its pit on snow that bears its footstep, but wouldn't with a rider.
 test "a cub that climbs on cracks nothing, though the open pit turns touchy at once" {
-  var game = set_out()
+  var game = after_first_slides()
   settle(edit game)
   cell = terrain.cells_around(game.family.cubs[0].spot, 6)
       .first_where(near => 125 <= (game.mountain.weakest(near)?.margin() else 9999) < 155)
@@ -784,8 +777,7 @@ test "in a rescue no slide catches the yeti within seven cells of the trailhead,
     (Kind.rescue, 7.01, 7.3, true),
     (Kind.free, 0.0, 7.0, true),
   )
-  var game = Game(each(9, 51, 73), kind)
-  game.obey(:halt)
+  var game = first_morning(each(9, 51, 73), kind)
   for _ in 0..20 * 60 {
     game.step(1.0 / 60.0)
     put_yeti(edit game, slide_near(game, vec2(14, 84), F32(least), F32(most)) else continue)
@@ -798,7 +790,7 @@ test "in a rescue no slide catches the yeti within seven cells of the trailhead,
 }
 
 test "a slide that catches the yeti above the trailhead carries it on through the shelter" {
-  var game = start_rescue(9)
+  var game = first_morning(9, :rescue)
   put_yeti(edit game, vec2(15, 74))
   var carried = List<Vec2>()
   for _ in 0..20 * 60 {
@@ -815,7 +807,7 @@ test "in free play, the slide that runs over the trailhead sweeps the yeti away 
 }
 
 test "a yeti that climbs out into the slide that caught it stays on its feet" {
-  var game = walk_through(31, :rescue, [vec2(57, 71)])
+  var game = after_walking(31, :rescue, [vec2(57, 71)])
   game.obey(:stomp)
   expect run(edit game, 25).count(event => event == :swept_away) == 1
   expect game.yeti.pose == :standing and game.rescue?.hearts == 2
@@ -823,17 +815,13 @@ test "a yeti that climbs out into the slide that caught it stays on its feet" {
 
 // Walks straight to a cub and then toward the cave, and gives the spot where a slide ends the walk.
 fn carry_until_caught(edit game: Game, cub: Vec2) -> Vec2 {
-  for stop in [cub, vec2(176, 18)] {
-    game.obey(:walk_to(stop))
-    while game.yeti.goal is not none { game.step(1.0 / 60.0) }
-  }
-
+  walk(edit game, [cub, vec2(176, 18)])
   expect game.yeti.is_caught()
   game.yeti.spot
 }
 
 test "a new slide sweeps the yeti away again" {
-  var game = walk_through(1, :rescue, [])
+  var game = after_walking(1, :rescue, [])
   expect (carry_until_caught(edit game, vec2(33, 34)) - vec2(64, 31)).length() < 1.5
   _ = run(edit game, 20)
   expect (game.family.cubs[0].spot - vec2(69, 31)).length() < 1.5
@@ -857,11 +845,10 @@ test "sliding snow catches the yeti just when it has let go since the yeti was l
   kind = each(Kind.rescue, Kind.free)
   var spared = 0, caught_among_spent = 0
   for seed in 0..8 {
-    var game = Game(seed, kind), rng = random.new(seed), spent = Map<Int, Bool>()
-    game.obey(:halt)
+    var game = first_morning(seed, kind), rng = random.new(seed), spent = Map<Int, Bool>()
     for tick in 0..40 * 60 {
       if tick % 60 == 0 {
-        spot = vec2(F32(rng.float()), F32(rng.float() * 0.5)) * terrain.far_corner
+        spot = draw_spot(edit rng, down_to: 0.5)
         game.deal(:stomp, spot)
       }
 

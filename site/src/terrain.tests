@@ -1,3 +1,15 @@
+import random
+
+// A random point between the origin and `most`.
+pub fn draw_point(edit rng: random.Rng, most: Vec2) -> Vec2 {
+  vec2(F32(rng.float()), F32(rng.float())) * most
+}
+
+// A random spot that's no more than this fraction of the way down the mountain.
+pub fn draw_spot(edit rng: random.Rng, down_to: F64 = 1) -> Vec2 {
+  vec2(F32(rng.float()), F32(rng.float() * down_to)) * far_corner
+}
+
 test "every cell has a lower one in the next row" {
   altitudes = Terrain(each(1, 2, 3)).altitudes()
   for cell in 0..cell_count - grid.width { expect altitudes[cell + grid.width] < altitudes[cell] }

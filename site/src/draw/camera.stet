@@ -172,18 +172,3 @@ fn Camera.move_to(edit self, top_left: Vec2) {
     bottom_right: picture.bottom_right.max(top_left + size),
   }
 }
-
-test "a window of any shape shows nothing beyond the picture's sides or bottom" {
-  center = each(vec2(-50, -200), vec2(400, 90))
-  shown = Camera { center, window: each(vec2(390, 900), vec2(1280, 800), vec2(3000, 800)) }.view()
-  corner = shown.top_left + shown.size
-  expect shown.top_left.x > -0.01 and corner.x < 191.01 and corner.y < 45.01
-}
-
-test "zooming keeps the place that's under the pointer" {
-  var camera = Camera()
-  before = camera.place_at(vec2(0.25, 0.5))
-  camera.look(Motion { x: 320.0, y: 400.0, scale: 2.0 })
-  expect (camera.place_at(vec2(0.25, 0.5)) - before).length() < 0.01
-  expect (camera.view().size.x - 95.5).abs() < 0.01
-}

@@ -1,4 +1,5 @@
 import random
+import ../terrain { draw_point, draw_spot }
 import ../yeti { Yeti }
 import ./figure
 
@@ -35,7 +36,7 @@ fn shows_whole(camera: Camera, place: Vec2, reach: Vec2) -> Bool {
       or least.x >= buttons.bottom_right.x)
 }
 
-fn any_look(edit rng: random.Rng) -> Motion {
+fn draw_look(edit rng: random.Rng) -> Motion {
   Motion {
     x: 640.0,
     y: 400.0,
@@ -45,8 +46,29 @@ fn any_look(edit rng: random.Rng) -> Motion {
   }
 }
 
-fn any_window(edit rng: random.Rng) -> Vec2 {
+fn draw_window(edit rng: random.Rng) -> Vec2 {
   vec2(320, 320) + vec2(F32(rng.float()).powi(4) * 8000, F32(rng.float()).powi(4) * 3000)
+}
+
+// Half of these are along the foot of the mountain.
+fn draw_spot_favoring_foot(edit rng: random.Rng) -> Vec2 {
+  down = if rng.chance(0.5) { 0.8 + rng.float() * 0.3 } else { rng.float() }
+  terrain.keep_inside(vec2(F32(rng.float()), F32(down)) * far_corner, margin: 3)
+}
+
+test "a window of any shape shows nothing beyond the picture's sides or bottom" {
+  center = each(vec2(-50, -200), vec2(400, 90))
+  shown = Camera { center, window: each(vec2(390, 900), vec2(1280, 800), vec2(3000, 800)) }.view()
+  corner = shown.top_left + shown.size
+  expect shown.top_left.x > -0.01 and corner.x < 191.01 and corner.y < 45.01
+}
+
+test "zooming keeps the place that's under the pointer" {
+  var camera = Camera()
+  before = camera.place_at(vec2(0.25, 0.5))
+  camera.look(Motion { x: 320.0, y: 400.0, scale: 2.0 })
+  expect (camera.place_at(vec2(0.25, 0.5)) - before).length() < 0.01
+  expect (camera.view().size.x - 95.5).abs() < 0.01
 }
 
 test "from any view, a new window shows the whole yeti clear of the buttons, even as it moves" {
@@ -55,25 +77,16 @@ test "from any view, a new window shows the whole yeti clear of the buttons, eve
   land = terrain.Terrain(1)
   for _ in 0..5000 {
     var camera = Camera()
-    camera.look(any_look(edit rng))
-    window = any_window(edit rng)
-    var spot = vec2(F32(rng.float()), F32(rng.float())) * far_corner
+    camera.look(draw_look(edit rng))
+    window = draw_window(edit rng)
+    var spot = draw_spot(edit rng)
     for _ in 0..8 {
-      spot = terrain.keep_inside(
-        spot + vec2(F32(rng.float()) * 8 - 4, F32(rng.float()) * 8 - 3),
-        margin: 3,
-      )
+      spot = terrain.keep_inside(spot + (draw_point(edit rng, vec2(8, 8)) - vec2(4, 3)), margin: 3)
       camera.fit(window, panels_in(window))
       camera.follow_yeti(land.place_of(spot), room, true, 0.25)
       expect shows_whole(camera, land.place_of(spot), reach)
     }
   }
-}
-
-// Half of these are along the foot of the mountain.
-fn any_spot(edit rng: random.Rng) -> Vec2 {
-  down = if rng.chance(0.5) { 0.8 + rng.float() * 0.3 } else { rng.float() }
-  terrain.keep_inside(vec2(F32(rng.float()), F32(down)) * far_corner, margin: 3)
 }
 
 // A trip may be as short as one frame. Each has a slide or a walk, and the yeti stands after it.
@@ -85,10 +98,10 @@ test "in any window, a yeti that walks or is carried shows whole within a second
   var rng = random.new(1)
   land = terrain.Terrain(1)
   for _ in 0..500 {
-    var camera = Camera(), yeti = Yeti(any_spot(edit rng)), hidden_for = 0
-    window = any_window(edit rng)
+    var camera = Camera(), yeti = Yeti(draw_spot_favoring_foot(edit rng)), hidden_for = 0
+    window = draw_window(edit rng)
     camera.fit(window, panels_in(window))
-    camera.look(any_look(edit rng))
+    camera.look(draw_look(edit rng))
     yeti.lead_to(yeti.spot + shading.direction(F32(rng.float()) * 7) * 50)
     flow: Vec2? = if rng.chance(0.3) {
       shading.direction(F32(rng.float()) * 3.1) * 20

@@ -1,11 +1,12 @@
 import random
-import ../game { put_riders, put_yeti, set_out }
+import ../game { put_riders, put_yeti, after_first_slides }
+import ../terrain { draw_spot }
 
 test "in a rescue, the map never knows a cell that's out of reach of every unfilled pit" {
   set_time_limit(5m)
   var game = Game(1, :rescue), ratings = Ratings {}, rng = random.new(1), known = List<Int>()
   for _ in 0..10 {
-    put_yeti(edit game, vec2(F32(rng.float()), F32(rng.float())) * terrain.far_corner)
+    put_yeti(edit game, draw_spot(edit rng))
     game.obey(:dig)
     game.obey(:peek)
     game.obey(:rest)
@@ -26,7 +27,7 @@ test "in a rescue, the map never knows a cell that's out of reach of every unfil
 }
 
 test "within half a second of a cub's climbing on or off, the marks are for the new weight" {
-  var game = set_out(), ratings = Ratings {}
+  var game = after_first_slides(), ratings = Ratings {}
   game.obey(:peek)
   for (riders, footstep, stomp) in [(0, 125, 220), (2, 185, 280), (0, 125, 220)] {
     put_riders(edit game, [0, 1][..riders])

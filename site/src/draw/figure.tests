@@ -1,7 +1,7 @@
-import ../game { put_riders, put_yeti, run, walk_through }
+import ../game { put_riders, put_yeti, run, after_walking }
 
 test "cubs who are dropped together stand side by side, and any other on its own spot" {
-  var game = walk_through(1, :free, [vec2(62, 72)])
+  var game = after_walking(1, :free, [vec2(62, 72)])
   for k, cub in game.family.cubs { expect set_apart(game.family.cubs, k) == cub }
 
   put_riders(edit game, [0, 1, 2])
@@ -15,7 +15,7 @@ test "cubs who are dropped together stand side by side, and any other on its own
 }
 
 test "a cub hops from where it stood, and is in its seat within a third of a second" {
-  var game = walk_through(1, :free, [])
+  var game = after_walking(1, :free, [])
   (land, waiting) = (game.mountain.land, game.family.cubs[0])
   put_yeti(edit game, waiting.spot + vec2(-6, 0))
   carrier = of_yeti(game.yeti, land)

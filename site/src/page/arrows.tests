@@ -1,9 +1,5 @@
 import random
-import ../terrain
-
-fn draw_point(edit rng: random.Rng, most: Vec2) -> Vec2 {
-  vec2(F32(rng.float()), F32(rng.float())) * most
-}
+import ../terrain { draw_point, draw_spot }
 
 test "each hidden cub has an arrow that's in the window, clear of the panels and the other arrows" {
   var game = Game(1), rng = random.new(1), hidden_by_panels = 0
@@ -11,7 +7,7 @@ test "each hidden cub has an arrow that's in the window, clear of the panels and
     window = vec2(320, 320) + draw_point(edit rng, vec2(1200, 800))
     var camera = Camera()
     camera.fit(window, [])
-    camera.keep_in_view(game.mountain.land.place_of(draw_point(edit rng, terrain.far_corner)), 9)
+    camera.keep_in_view(game.mountain.land.place_of(draw_spot(edit rng)), 9)
     var panels = List<Rect>()
     for _ in 0..3 {
       top_left = draw_point(edit rng, window)

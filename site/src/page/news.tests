@@ -1,12 +1,9 @@
 import random
 import shading { Vec2, vec2 }
 import ../avalanche
-import ../game { Game, Order, put_yeti, run, set_out, settle, walk_through, walk_to }
+import ../game { Game, Order, put_yeti, run, after_first_slides, settle, after_walking, walk }
+import ../terrain { draw_spot }
 import ../yeti { trailhead }
-
-fn draw_spot(edit rng: random.Rng) -> Vec2 {
-  vec2(F32(rng.float()), F32(rng.float())) * terrain.far_corner
-}
 
 fn snow_news(events: [Event]) -> List<Text> {
   events.filter(event => event != :swept_away).filter_map(headline)
@@ -15,7 +12,7 @@ fn snow_news(events: [Event]) -> List<Text> {
 test "each stomp on a still mountain gets one piece of news, by the time that its crack stops" {
   set_time_limit(5m)
   seed = each(0..8)
-  var game = set_out(seed), rng = random.new(seed), counted = 0
+  var game = after_first_slides(seed), rng = random.new(seed), counted = 0
   for _ in 0..30 {
     settle(edit game)
     put_yeti(edit game, draw_spot(edit rng))
@@ -36,7 +33,7 @@ test "each stomp on a still mountain gets one piece of news, by the time that it
 test "snowballs that land together get one piece of news each" {
   set_time_limit(5m)
   seed = each(0..16)
-  var game = set_out(seed), rng = random.new(seed)
+  var game = after_first_slides(seed), rng = random.new(seed)
   settle(edit game)
   for _ in 0..3 { game.obey(:throw_at(draw_spot(edit rng))) }
   expect snow_news(run(edit game, 12)).size == 3
@@ -70,7 +67,8 @@ test "small cracks from footsteps and from the snow's own weight aren't news, ev
 
 // The yeti stands at `spot`, and its snowball has just started a long crack far away.
 fn during_far_crack(spot: Vec2) -> Game {
-  var game = walk_to(spot)
+  var game = after_walking(1, :free, [spot])
+  settle(edit game)
   game.obey(:throw_at(vec2(130, 50)))
   for _ in 0..90 { game.step(1.0 / 60.0) }
   expect game.avalanche.fracture is not none
@@ -117,11 +115,10 @@ fn news_after(edit game: Game, order: Order) -> List<Text> {
 }
 
 test "tracks that bore the yeti alone give way as it carries a cub back along them" {
-  var game = walk_through(6, :rescue, [vec2(41, 34)])
+  var game = after_walking(6, :rescue, [vec2(41, 34)])
   expect game.tumbles.count == 0
   _ = game.take_events()
-  game.obey(:walk_to(trailhead))
-  while game.yeti.goal is not none { game.step(1.0 / 60.0) }
+  walk(edit game, [trailhead])
   expect game.take_events().filter_map(headline)
     == ["Avalanche! The frost of 24 Jan let go of 992 m³ of snow.", "The yeti is swept away!"]
   caught_at = game.yeti.spot
@@ -135,31 +132,31 @@ test "tracks that bore the yeti alone give way as it carries a cub back along th
 }
 
 test "a stomp with a rider cracks snow that holds without one" {
-  var laden = walk_through(1, :rescue, [vec2(33, 34), vec2(36, 62)])
+  var laden = after_walking(1, :rescue, [vec2(33, 34), vec2(36, 62)])
   expect news_after(edit laden, :stomp)
     == ["The frost of 3 Feb cracked a little, and nothing slid."]
-  var alone = walk_through(1, :rescue, [vec2(36, 62)])
+  var alone = after_walking(1, :rescue, [vec2(36, 62)])
   expect news_after(edit alone, :stomp) == ["The snow holds."]
 }
 
 test "a snowball hits no harder for a rider" {
-  var game = walk_through(1, :rescue, [vec2(33, 34)])
+  var game = after_walking(1, :rescue, [vec2(33, 34)])
   expect game.family.count(:riding) == 1 and game.mountain.strike(vec2(34, 56), 4, 250) is not none
   expect news_after(edit game, :throw_at(vec2(34, 56))) == ["The snow holds."]
 }
 
 test "a stomp with two riders cracks snow that holds with one" {
   var two =
-    walk_through(6, :free, [vec2(41, 34), vec2(78, 34), vec2(86, 14), vec2(82, 36), vec2(122, 70)])
+    after_walking(6, :free, [vec2(41, 34), vec2(78, 34), vec2(86, 14), vec2(82, 36), vec2(122, 70)])
   expect two.family.count(:riding) == 2
   expect news_after(edit two, :stomp) == ["The frost of 30 Jan cracked a little, and nothing slid."]
-  var one = walk_through(6, :free, [vec2(41, 34), vec2(78, 34), vec2(82, 36), vec2(122, 70)])
+  var one = after_walking(6, :free, [vec2(41, 34), vec2(78, 34), vec2(82, 36), vec2(122, 70)])
   expect one.family.count(:riding) == 1
   expect news_after(edit one, :stomp) == ["The snow holds."]
 }
 
 test "in a rescue, a stomp with no rider releases the slab that it always did" {
-  var game = walk_through(1, :rescue, [vec2(62, 72)])
+  var game = after_walking(1, :rescue, [vec2(62, 72)])
   expect news_after(edit game, :stomp)
     == ["Avalanche! The frost of 3 Jan let go of 6,424 m³ of snow.", "The yeti is swept away!"]
 }

@@ -1,10 +1,10 @@
 import random
 import shading { vec2 }
 import ../game {
-  Game, dig_at, draw_riders, put_riders, put_yeti, run, run_out_of_time, walk_through, set_out,
-  settle,
+  Game, after_digging_at, draw_riders, put_riders, put_yeti, run, run_out_of_time, after_walking,
+  after_first_slides, settle,
 }
-import ../terrain
+import ../terrain { draw_spot }
 import ./news
 
 fn verdict_in(game: Game) -> Text {
@@ -18,7 +18,7 @@ fn news_of_stomp(edit game: Game) -> List<Text> {
 }
 
 test "a pit warns of a crack that would start nearby and run under the yeti" {
-  var game = dig_at(vec2(62, 72))
+  var game = after_digging_at(vec2(62, 72))
   expect verdict_in(game)
     == "Danger! A stomp would crack the frost of 3 Jan under the yeti, and snow would slide."
   expect news_of_stomp(edit game)
@@ -26,7 +26,7 @@ test "a pit warns of a crack that would start nearby and run under the yeti" {
 }
 
 test "a pit names the frost that would crack, though another is weaker underfoot" {
-  var game = dig_at(vec2(70, 66))
+  var game = after_digging_at(vec2(70, 66))
   expect verdict_in(game)
     == "Danger! A stomp would crack the frost of 18 Jan under the yeti, and snow would slide."
   expect news_of_stomp(edit game)
@@ -34,7 +34,7 @@ test "a pit names the frost that would crack, though another is weaker underfoot
 }
 
 test "a pit with no frost in it warns of a slide nearby" {
-  var game = dig_at(vec2(70, 36))
+  var game = after_digging_at(vec2(70, 36))
   expect game.open_pit() is some(pit) and pit.bands.all(band => band.layer.grain != :frost)
   expect verdict_in(game)
     == "Danger! A stomp would crack the frost of 18 Jan nearby, and snow would slide, perhaps onto the yeti."
@@ -42,24 +42,25 @@ test "a pit with no frost in it warns of a slide nearby" {
 }
 
 test "a pit tells of a small crack nearby, and so does the news" {
-  var game = dig_at(each(vec2(22, 60), vec2(14, 66)))
+  var game = after_digging_at(each(vec2(22, 60), vec2(14, 66)))
   expect verdict_in(game)
     == "Doubtful. A stomp would crack the frost of 26 Jan nearby, but nothing would slide."
   expect news_of_stomp(edit game) == ["The frost of 26 Jan cracked a little, and nothing slid."]
 }
 
 test "a solid pit holds" {
-  var game = dig_at(vec2(30, 78))
+  var game = after_digging_at(vec2(30, 78))
   expect verdict_in(game).starts_with("Solid.")
   expect news_of_stomp(edit game) == ["The snow holds."]
 }
 
 test "a touchy pit names the frost that a step would crack" {
-  expect verdict_in(dig_at(vec2(86, 30))) == "Touchy! One step would crack the frost of 26 Jan."
+  expect verdict_in(after_digging_at(vec2(86, 30)))
+    == "Touchy! One step would crack the frost of 26 Jan."
 }
 
 test "an open pit changes its verdict as a cub climbs on, and as free play takes it off again" {
-  var game = walk_through(1, :rescue, [vec2(36, 62)])
+  var game = after_walking(1, :rescue, [vec2(36, 62)])
   game.obey(:dig)
   _ = run(edit game, 2)
   alone = verdict_in(game)
@@ -119,12 +120,12 @@ fn expect_true(said: Str, step_day: Int?, stomp: Seen?) {
 test "wherever and whenever a pit is read, a stomp does what it said" {
   set_time_limit(5m)
   seed = each(0..12)
-  var game = set_out(seed), rng = random.new(seed), compared = 0
+  var game = after_first_slides(seed), rng = random.new(seed), compared = 0
   var cubs_rng = each(none, some(random.new(seed + 100)))
   for _ in 0..40 {
     settle(edit game)
     if game.open_pit() is none or rng.chance(0.5) {
-      put_yeti(edit game, vec2(F32(rng.float()), F32(rng.float())) * terrain.far_corner)
+      put_yeti(edit game, draw_spot(edit rng))
       game.obey(:dig)
       _ = run(edit game, 2)
     }
