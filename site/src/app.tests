@@ -27,10 +27,12 @@ fn open_world(
   tab.resize(width, height)
   tab.set_frame_rate(5)
   tab.visit(address)
-  tab.set_gpu_drawing(false)
-  wait(600ms)
+  wait_for_game(tab)
   tab
 }
+
+// A page that has just loaded takes a few frames to find its GPU and begin.
+fn wait_for_game(tab: BrowserTab) { pass_time(tab, 600ms) }
 
 // Drawing is slow without a real GPU, so it's only on for the frames that a test looks at.
 fn redraw(tab: BrowserTab) {
@@ -93,17 +95,39 @@ test "the face is rock and snow, and the winter buries much of the rock" {
   expect late.count(color => color.b > 160 and color.b > color.r + 50) > 8
 }
 
-// The window is 4 pixels to a cell, and its top is at -75 in the picture.
+// The usual window is 4 pixels to a cell, and its top is at -75 in the picture.
+fn pixel_at(place: Vec2) -> Vec2 { (place + vec2(0, 75)) * 4 }
+
 fn pixel_of(spot: Vec2, winter: Int = 1) -> (Int, Int) {
-  place = Terrain(winter).place_of(spot)
-  ((place.x * 4).to_int_clamped(), ((place.y + 75) * 4).to_int_clamped())
+  pixel = pixel_at(Terrain(winter).place_of(spot))
+  (pixel.x.to_int_clamped(), pixel.y.to_int_clamped())
 }
 
-fn tap(tab: BrowserTab, spot: Vec2, winter: Int = 1, scale: Int = 1) {
-  (x, y) = pixel_of(spot, winter: winter)
-  tab.point_at(css("canvas"), F64(x * scale), F64(y * scale))
+fn tap_pixel(tab: BrowserTab, x: F64, y: F64) {
+  tab.point_at(css("canvas"), x, y)
   tab.pointer_down()
   tab.pointer_up()
+}
+
+// The window is `scale` times the usual size.
+fn tap(tab: BrowserTab, spot: Vec2, winter: Int = 1, scale: Int = 1) {
+  (x, y) = pixel_of(spot, winter: winter)
+  tap_pixel(tab, F64(x * scale), F64(y * scale))
+}
+
+fn color_of(tab: BrowserTab, spot: Vec2) -> TestColor {
+  (x, y) = pixel_of(spot)
+  tab.color_at(css("canvas"), F64(x), F64(y))
+}
+
+// Whether this is the scarf of the left cub, the middle one or the right one, which are yellow,
+// green and purple.
+fn is_scarf_of(cub: Int, color: TestColor) -> Bool {
+  match cub {
+    0 => color.g > color.b + 80 and color.r > color.g
+    1 => color.g > color.r + 60 and color.g > color.b + 30
+    else => color.b > color.g + 80 and color.r > color.g + 60
+  }
 }
 
 fn is_red(color: TestColor) -> Bool { color.r > 170 and color.g < 110 and color.b < 110 }
@@ -254,8 +278,8 @@ test "a pit lists every layer under the yeti from the top down, and leaves a hol
   expect colors_in(tab, x - 4, y, 8, 0, 4).all(color => color.r < 110)
 }
 
-// The waits let the first slide and the yeti come to rest.
-fn walk_to(tab: BrowserTab, spot: Vec2) {
+// In winter 1, the yeti waits out the first slide, walks to a spot, and comes to rest there.
+fn stand_at(tab: BrowserTab, spot: Vec2) {
   tap(tab, vec2(14, 84))
   wait(20s)
   tap(tab, spot)
@@ -263,7 +287,7 @@ fn walk_to(tab: BrowserTab, spot: Vec2) {
 }
 
 fn dig_at(tab: BrowserTab, spot: Vec2) {
-  walk_to(tab, spot)
+  stand_at(tab, spot)
   tab.click("Dig")
   wait(2s)
 }
@@ -331,8 +355,7 @@ test "a rock doesn't hide the red mark of the touchy snow that it stands in" {
   tab.click("Peek")
   wait(15s)
   redraw(tab)
-  (x, y) = pixel_of(spot)
-  color = tab.color_at(css("canvas"), F64(x), F64(y))
+  color = color_of(tab, spot)
   expect color.r > color.g + 60
 }
 
@@ -350,7 +373,8 @@ fn touchy_places(game: Game) -> List<Vec2> {
 }
 
 fn redness(tab: BrowserTab, place: Vec2) -> Int {
-  color = tab.color_at(css("canvas"), F64(place.x * 4), F64((place.y + 75) * 4))
+  pixel = pixel_at(place)
+  color = tab.color_at(css("canvas"), F64(pixel.x), F64(pixel.y))
   color.r - color.g
 }
 
@@ -376,13 +400,13 @@ test "peeking reddens every touchy cell, whatever its surface looks like" {
 
 // Whether each cub's scarf shows on its ridge.
 fn cubs_seen(tab: BrowserTab) -> List<Bool> {
-  seen = Family(Terrain(1)).cubs
-    .map(cub => colors_in(tab, pixel_of(cub.spot).0, pixel_of(cub.spot).1 - 20, 0, 10, 1))
-  [
-    seen[0].any(color => color.g > color.b + 80 and color.r > color.g),
-    seen[1].any(color => color.g > color.r + 60),
-    seen[2].any(color => color.b > color.g + 80 and color.r > color.g + 60),
-  ]
+  var seen = List<Bool>()
+  for k, cub in Family(Terrain(1)).cubs {
+    (x, y) = pixel_of(cub.spot)
+    seen.push(colors_in(tab, x, y - 20, 0, 10, 1).any(color => is_scarf_of(k, color)))
+  }
+
+  seen
 }
 
 test "the cubs wait on the ridges in their scarves, and a fire burns in the cave" {
@@ -417,7 +441,7 @@ test "a snowball flies, and cracks the slope that it hits" {
 test "a throw that's aimed while the yeti digs is made once the pit is open" {
   set_time_limit(10m)
   tab = open_world()
-  walk_to(tab, vec2(14, 84))
+  stand_at(tab, vec2(14, 84))
   tab.click("Dig")
   wait(200ms)
   tab.click("Throw")
@@ -437,7 +461,7 @@ fn is_aiming(tab: BrowserTab) -> Bool { tab.attribute("Throw", "aria-pressed") =
 test "a slide ends the aiming, and Throw is disabled until the yeti is free" {
   set_time_limit(10m)
   tab = open_world()
-  walk_to(tab, vec2(62, 72))
+  stand_at(tab, vec2(62, 72))
   tab.click("Stomp")
   tab.click("Throw")
   expect is_aiming(tab)
@@ -478,7 +502,7 @@ test "the aiming ends when a waiting throw takes the last snowball" {
 test "news isn't pushed off the page by the answers to the stomps that waited for it" {
   set_time_limit(10m)
   tab = open_world()
-  walk_to(tab, vec2(30, 78))
+  stand_at(tab, vec2(30, 78))
   tab.click("Throw")
   tap(tab, vec2(130, 50))
   wait(1s)
@@ -567,12 +591,8 @@ test "the yeti can fetch all three cubs and bring them home" {
     vec2(33, 34), vec2(66, 46), vec2(73, 14), vec2(70, 45), vec2(66, 76), vec2(140, 72),
     vec2(139, 33), vec2(146, 62), vec2(180, 58), vec2(182, 42), vec2(177, 20),
   ] {
-    (x, y) = pixel_of(stop)
-    tab.point_at(css("canvas"), F64(x * 2), F64(y * 2))
-    tab.pointer_down()
-    tab.pointer_up()
+    tap(tab, stop, scale: 2)
     wait(220ms * (stop - from).length().to_int_clamped())
-
     from = stop
   }
 
@@ -696,9 +716,7 @@ test "a yeti that walks along the foot of the mountain shows above the buttons, 
   expect y + scale <= tab.bounding_box(css(".controls")).y and y >= 9 * scale
   expect 5 * scale <= x <= F64(width) - 5 * scale
 
-  tab.point_at(css("canvas"), x - 10 * scale, y - 18 * scale)
-  tab.pointer_down()
-  tab.pointer_up()
+  tap_pixel(tab, x - 10 * scale, y - 18 * scale)
   wait(7s)
 
   // A twin tells where the walk along the foot ended, and the usual window where the yeti is now.
@@ -720,7 +738,7 @@ fn crosshair_is_at(tab: BrowserTab, spot: Vec2) -> Bool {
 test "the arrow keys move a crosshair and not the yeti, and Enter throws at it" {
   set_time_limit(10m)
   tab = open_world()
-  walk_to(tab, vec2(14, 84))
+  stand_at(tab, vec2(14, 84))
   tab.press("t")
   wait(200ms)
   expect crosshair_is_at(tab, vec2(14, 84))
@@ -886,7 +904,7 @@ test "the page opens on a rescue, with hearts and a deadline, and Peek says why 
   tab.click("Dig")
   wait(400ms)
   expect standing(tab) == ["Winter 1", "Deadline: sunrise on 14 Feb", "3 hearts"]
-  expect tab.has_text(css("header p"), "Slides cost hearts")
+  expect hint_of(tab).contains("Slides cost hearts")
 
   expect tab.is_disabled("Peek") and tab.attribute("Peek", "aria-pressed") == "false"
   tab.hover("Peek")
@@ -912,12 +930,11 @@ test "New winter keeps the kind, Help changes it, and the address follows both" 
   wait(400ms)
   expect standing(tab) == ["Winter 8", "Free play"] and tab.address() == "/?winter=8&play=free"
   tab.reload()
-  tab.set_gpu_drawing(false)
-  wait(600ms)
+  wait_for_game(tab)
   tab.click("Dig")
   wait(400ms)
   expect standing(tab) == ["Winter 8", "Free play"] and tab.is_enabled("Peek")
-  expect tab.has_text(css("header p"), "3 stranded cubs")
+  expect hint_of(tab).contains("3 stranded cubs")
 
   tab.click("Help")
   tab.click("Restart as a rescue")
@@ -956,7 +973,7 @@ test "a rescue is lost when the cub's time runs out, and closing the dialog goes
 
   tab.press("escape")
   wait(400ms)
-  expect not has_dialog(tab) and tab.has_text(css("header p"), "3 stranded cubs")
+  expect not has_dialog(tab) and hint_of(tab).contains("3 stranded cubs")
   expect standing(tab) == ["Winter 1", "Free play"] and tab.address() == "/?winter=1&play=free"
   tab.click("New winter")
   expect standing(tab) is ["Winter 2", _, "3 hearts"] and tab.address() == "/?winter=2"
@@ -973,9 +990,7 @@ fn play_blindly(tab: BrowserTab, edit twin: Game) {
   for _ in 0..200 {
     cub = twin.family.cubs.first_where(cub => cub.plight == :stranded)
     pixel = camera.pixel_of(land.place_of(cub?.perch else twin.family.cave)).map(shading.floor)
-    tab.point_at(css("canvas"), F64(pixel.x), F64(pixel.y))
-    tab.pointer_down()
-    tab.pointer_up()
+    tap_pixel(tab, F64(pixel.x), F64(pixel.y))
     twin.obey(:walk_to(land.spot_at(camera.place_at(pixel / camera.window))))
     wait(1s)
     for _ in 0..5 {
@@ -1018,7 +1033,7 @@ test "after the third tumble, Stay and play has Peek and three cubs, who save no
   wait(1s)
   _ = game.run(edit twin, 1)
   expect tab.attribute("Peek", "aria-pressed") == "true" and tab.has_text(css(".diary"), "10 Feb")
-  expect tab.has_text(css("header p"), "3 stranded cubs")
+  expect hint_of(tab).contains("3 stranded cubs")
 
   tab.click("Peek")
   play_blindly(tab, edit twin)
@@ -1031,9 +1046,9 @@ test "after the third tumble, Stay and play has Peek and three cubs, who save no
 fn fetch_in_winter_13(tab: BrowserTab, cub: Int) {
   family = Family(Terrain(13))
   tap(tab, family.cubs[cub].spot, winter: 13)
-  expect becomes_true(30s, () => tab.has_text(css("header p"), "Now carry"))
+  expect becomes_true(30s, () => hint_of(tab).contains("Now carry"))
   tap(tab, family.cave, winter: 13)
-  expect becomes_true(30s, () => not tab.has_text(css("header p"), "Now carry"))
+  expect becomes_true(30s, () => not hint_of(tab).contains("Now carry"))
 }
 
 test "Rest while the weather piles up wakes the yeti with the first cub, and not a day later" {
@@ -1054,7 +1069,7 @@ test "once a cub is home, one Rest brings the next one's sunrise" {
   tab = open_world(address: "/?winter=13")
   fetch_in_winter_13(tab, 0)
   expect standing(tab) == ["Winter 13", "Next cub: sunrise on 14 Feb", "3 hearts"]
-  expect tab.has_text(css("header p"), "Rest until the next one comes")
+  expect hint_of(tab).contains("Rest until the next one comes")
   tab.click("Rest")
   wait(10s)
   expect tab.has_text(css(".diary strong"), "13 Feb")
@@ -1086,12 +1101,11 @@ test "a win gives its hearts and hours in one dialog only, and is a new best onl
     == ["The rescue is won", winter_13_win, "A new best! {winter_13_best}"]
   tab.click("Stay and play")
   wait(1s)
-  expect not has_dialog(tab) and tab.has_text(css("header p"), "the mountain is yours")
+  expect not has_dialog(tab) and hint_of(tab).contains("the mountain is yours")
   expect tab.stored(:local, "bests") == `{"wins":[[13,{"hearts":3,"hours":24}]]}`
 
   tab.visit("/?winter=13")
-  tab.set_gpu_drawing(false)
-  wait(600ms)
+  wait_for_game(tab)
   win_winter_13(tab)
   expect tab.texts(css("dialog p")) == [winter_13_win, winter_13_best]
   tab.click("Next winter")
@@ -1110,8 +1124,7 @@ test "a win is measured against its own winter's best, and needs no bests that c
   tab = open_world(address: "/?winter=13")
   tab.store(:local, "bests", saved)
   tab.reload()
-  tab.set_gpu_drawing(false)
-  wait(600ms)
+  wait_for_game(tab)
   win_winter_13(tab)
   expect tab.texts(css("dialog p")) == [winter_13_win, said]
 }
@@ -1128,18 +1141,9 @@ test "a loss gives the winter's best too, and leaves it as it was" {
   set_time_limit(20m)
   tab = open_world(address: "/?winter=5")
   tab.store(:local, "bests", `{"wins":[[5,{"hearts":1,"hours":200}]]}`)
-  while not has_dialog(tab) {
-    tab.press("r")
-    wait(6s)
-  }
-
+  rest_until(tab, () => has_dialog(tab))
   expect tab.texts(css("dialog p")).last() == "The best for winter 5 is 1 heart and 200 hours."
   expect tab.stored(:local, "bests") == `{"wins":[[5,{"hearts":1,"hours":200}]]}`
-}
-
-fn brightness_at(tab: BrowserTab, spot: Vec2) -> Int {
-  (x, y) = pixel_of(spot)
-  brightness(tab.color_at(css("canvas"), F64(x), F64(y)))
 }
 
 test "aiming shows a snowball's reach in a rescue, where a far throw falls short, and not in free play" {
@@ -1153,11 +1157,11 @@ test "aiming shows a snowball's reach in a rescue, where a far throw falls short
   wait(19s)
   redraw(tab)
   (near, far) = (vec2(49.5, 70), vec2(53.5, 68.5))
-  (inside, outside) = (brightness_at(tab, near), brightness_at(tab, far))
+  (inside, outside) = (brightness(color_of(tab, near)), brightness(color_of(tab, far)))
   tab.click("Throw")
   redraw(tab)
-  expect (brightness_at(tab, near) - inside).abs() < 10
-  expect (outside - brightness_at(tab, far) > 20) == is_limited
+  expect (brightness(color_of(tab, near)) - inside).abs() < 10
+  expect (outside - brightness(color_of(tab, far)) > 20) == is_limited
 
   tap(tab, vec2(150, 30))
   pass_time(tab, 4s)
@@ -1198,7 +1202,7 @@ test "in a rescue, marks stop at the pit's reach, even after P" {
 test "on a phone, a pit highlights the frost that its verdict names, and that stomp costs a heart" {
   set_time_limit(10m)
   tab = open_world(address: "/?winter=1")
-  walk_to(tab, vec2(62, 72))
+  stand_at(tab, vec2(62, 72))
   tab.resize(390, 800)
   tab.click("Dig")
   wait(2s)
@@ -1217,7 +1221,7 @@ test "on a phone, a pit highlights the frost that its verdict names, and that st
 test "on a phone, the snow's answer and the pit's verdict can be read at once" {
   set_time_limit(10m)
   tab = open_world(address: "/?winter=1")
-  walk_to(tab, vec2(30, 78))
+  stand_at(tab, vec2(30, 78))
   tab.resize(390, 800)
   tab.click("Dig")
   wait(2s)
@@ -1290,7 +1294,7 @@ test "on a phone, an arrow points right to the cave while a cub rides, until the
   tab.resize(390, 800)
   wait(2s)
   expect arrows(tab).is_empty()
-  expect becomes_true(15s, () => tab.has_text(css("header p"), "Now carry"))
+  expect becomes_true(15s, () => hint_of(tab).contains("Now carry"))
   wait(2s)
   expect arrows(tab) == ["cave"] and tab.bounding_box(css(".arrow")).x > 350.0
   expect tab.attribute(css(".arrow i"), "style") == "rotate: 0rad;"
@@ -1347,22 +1351,20 @@ test "an arrow key that's let go behind the dialog doesn't steer the next try" {
   tab.key_up("left")
   tab.click("Try again")
   wait(1s)
-  expect tab.has_text(css("header p"), "Six weeks")
+  expect hint_of(tab).contains("Six weeks")
 }
 
 // ## Carrying the cubs
 
 // Waits at the trailhead for twenty seconds, and then walks to each stop in a straight line. A twin
 // of the page's game tells when the yeti gets there.
-fn walk_through(tab: BrowserTab, winter: Int, stops: [Vec2]) {
+fn walk_via(tab: BrowserTab, winter: Int, stops: [Vec2]) {
   var twin = game.after_walking(winter, :free, [])
   tap(tab, vec2(14, 84), winter: winter)
   wait(20s)
   for stop in stops {
-    place = twin.mountain.land.place_of(stop)
-    tab.point_at(css("canvas"), F64(place.x * 4), F64((place.y + 75) * 4))
-    tab.pointer_down()
-    tab.pointer_up()
+    pixel = pixel_at(twin.mountain.land.place_of(stop))
+    tap_pixel(tab, F64(pixel.x), F64(pixel.y))
     twin.obey(:walk_to(stop))
     while twin.yeti.goal is not none {
       _ = game.run(edit twin, 1)
@@ -1379,12 +1381,8 @@ fn riders_seen(tab: BrowserTab, winter: Int, spot: Vec2) -> List<Bool> {
   (x, y) = pixel_of(spot, winter: winter)
   var seen = List<Bool>()
   for k, (across, up) in [(-11, 26), (0, 36), (13, 28)] {
-    has_scarf = colors_in(tab, x + across - 2, y - up - 3, 4, 6, 1).any(color => match k {
-      0 => color.g > color.b + 60 and color.r > color.g
-      1 => color.g > color.r + 60 and color.g > color.b + 30
-      else => color.b > color.g + 80 and color.r > color.g + 40
-    })
-
+    has_scarf =
+      colors_in(tab, x + across - 2, y - up - 3, 4, 6, 1).any(color => is_scarf_of(k, color))
     has_face =
       colors_in(tab, x + across - 1, y - up - 6, 3, 3, 1).any(color => color.b > color.r + 60)
     seen.push(has_scarf and has_face)
@@ -1393,12 +1391,12 @@ fn riders_seen(tab: BrowserTab, winter: Int, spot: Vec2) -> List<Bool> {
   seen
 }
 
-fn is_heavier(tab: BrowserTab) -> Bool { tab.has_text(css("header p"), "The yeti is heavier") }
+fn is_heavier(tab: BrowserTab) -> Bool { hint_of(tab).contains("The yeti is heavier") }
 
 test "a fetched cub is on the yeti's back, and no longer on its ridge, and adds to its stomp" {
   set_time_limit(10m)
   tab = open_world(address: "/?winter=1")
-  walk_through(tab, 1, [vec2(33, 34), vec2(36, 62)])
+  walk_via(tab, 1, [vec2(33, 34), vec2(36, 62)])
   expect riders_seen(tab, 1, vec2(36, 62)) == [true, false, false]
   expect cubs_seen(tab) == [false, false, false] and is_heavier(tab)
   tab.click("Stomp")
@@ -1409,9 +1407,9 @@ test "a fetched cub is on the yeti's back, and no longer on its ridge, and adds 
 test "two riders can both be seen, even at night" {
   set_time_limit(10m)
   tab = open_world(address: "/?winter=6&play=free")
-  walk_through(tab, 6, [vec2(41, 34), vec2(78, 34), vec2(86, 14), vec2(82, 36), vec2(122, 70)])
+  walk_via(tab, 6, [vec2(41, 34), vec2(78, 34), vec2(86, 14), vec2(82, 36), vec2(122, 70)])
   expect riders_seen(tab, 6, vec2(122, 70)) == [true, true, false]
-  expect is_heavier(tab) and tab.has_text(css("header p"), "1 stranded cub.")
+  expect is_heavier(tab) and hint_of(tab).contains("1 stranded cub.")
   tab.click("Stomp")
   wait(2s)
   expect tab.has_text(css(".toasts"), "The frost of 30 Jan cracked a little, and nothing slid.")
@@ -1420,37 +1418,37 @@ test "two riders can both be seen, even at night" {
 test "three riders can all be seen" {
   set_time_limit(10m)
   tab = open_world()
-  walk_through(tab, 1, [
+  walk_via(tab, 1, [
     vec2(33, 34), vec2(66, 46), vec2(73, 14), vec2(70, 45), vec2(66, 76), vec2(130, 72),
     vec2(139, 33),
   ])
   expect riders_seen(tab, 1, vec2(139, 33)) == [true, true, true]
-  expect tab.texts(css("header p")) == ["The yeti is heavier. Now carry the cubs home to the cave."]
+  expect hint_of(tab) == "The yeti is heavier. Now carry the cubs home to the cave."
 }
 
 test "the hint says that the yeti is heavier from when a cub climbs on until a slide drops it" {
   set_time_limit(10m)
   tab = open_world(address: "/?winter=6")
-  walk_through(tab, 6, [vec2(34, 47)])
+  walk_via(tab, 6, [vec2(34, 47)])
   expect not is_heavier(tab)
   tap(tab, vec2(41, 34), winter: 6)
   wait(4s)
   expect is_heavier(tab)
   tap(tab, vec2(14, 84), winter: 6)
   expect becomes_true(6s, () => tab.has_text(css(".toasts"), "The yeti is swept away!"))
-  expect not is_heavier(tab) and tab.has_text(css("header p"), "fetch the cub")
+  expect not is_heavier(tab) and hint_of(tab).contains("fetch the cub")
   expect standing(tab) is [_, _, "2 hearts"]
 }
 
 test "the hint of a rider stays while aiming, and fits the narrowest window" {
   set_time_limit(10m)
   tab = open_world(address: each("/?winter=1", "/?winter=1&play=free"))
-  walk_through(tab, 1, [vec2(33, 34)])
+  walk_via(tab, 1, [vec2(33, 34)])
   for height in [320, 700] {
     tab.resize(320, height)
     for _ in 0..2 {
       tab.press("t")
-      expect is_heavier(tab) and tab.has_text(css("header p"), "Enter throws") == is_aiming(tab)
+      expect is_heavier(tab) and hint_of(tab).contains("Enter throws") == is_aiming(tab)
       expect not tab.bounding_box(css("header p")).overlaps(tab.bounding_box(css(".diary")))
     }
   }
@@ -1498,10 +1496,7 @@ test "no pinch zooms the page, wherever it lands and whatever is open" {
   expect becomes_true(5s, () => tab.count(css(".toast")) > 0 and tab.count(css(".pit")) > 0)
   match each("no dialog", "Help", "the last dialog") {
     "Help" => tab.tap("Help")
-    "the last dialog" => while not has_dialog(tab) {
-      tab.press("r")
-      wait(6s)
-    }
+    "the last dialog" => rest_until(tab, () => has_dialog(tab))
     else => {}
   }
 
