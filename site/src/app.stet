@@ -21,11 +21,11 @@ var held_keys = Set<Text>()
 live hint: Text = if play.status.cubs_riding > 0 { @laden_hint } else { @unladen_hint }
 
 // A phone has room for only two lines, so these say the rest more briefly.
-live laden_hint: Text = if play.is_aiming and play.kind == :rescue {
+live laden_hint: Text = if play.is_aiming and play.rescue is not none {
   "The yeti is heavier. Tap within the ring, or use the arrow keys: Enter throws, Escape cancels."
 } else if play.is_aiming {
   "The yeti is heavier. Tap a slope, or use the arrow keys: Enter throws, Escape cancels."
-} else if play.status.rescue is some(rescue) and rescue.outcome is none {
+} else if play.rescue is some(rescue) and rescue.outcome is none {
   "The yeti is heavier. Now carry the cub home in time. No slide can catch the yeti by the cave."
 } else if play.status.cubs_stranded > 0 {
   "The yeti is heavier. Lead it to the cave, or to {play.status.cubs_stranded.with_noun("stranded cub", "stranded cubs")}. Dig before you cross a gully."
@@ -33,13 +33,13 @@ live laden_hint: Text = if play.is_aiming and play.kind == :rescue {
   "The yeti is heavier. Now carry the {if play.status.cubs_riding == 1 { "cub" } else { "cubs" }} home to the cave."
 }
 
-live unladen_hint: Text = if play.is_aiming and play.kind == :rescue {
+live unladen_hint: Text = if play.is_aiming and play.rescue is not none {
   "Tap a slope within the ring, or aim with the arrow keys: Enter throws, Escape cancels."
 } else if play.is_aiming {
   "Tap the slope that the snowball should hit. Or aim with the arrow keys: Enter throws, Escape cancels."
 } else if play.status.is_rushing {
   "Six weeks of weather are piling up. Watch where the frost glitters, or tap to set out."
-} else if play.status.rescue is some(rescue) and rescue.outcome is none {
+} else if play.rescue is some(rescue) and rescue.outcome is none {
   if play.status.cubs_stranded > 0 {
     "Tap the snow to fetch the cub in time. Slides cost hearts, so dig before you cross a gully."
   } else {
@@ -132,7 +132,7 @@ view Page() {
     ></canvas>
     <header>
       <h1>"The Slope Remembers Winter"</h1>
-      <Standing winter={play.seed} rescue={play.status.rescue} today={play.status.day}/>
+      <Standing winter={play.seed} rescue={play.rescue} today={play.status.day}/>
       <p>{@hint}</p>
     </header>
     <Diary winter={play.winter} today={play.status.day}/>
@@ -146,8 +146,8 @@ view Page() {
         <Icon name={icons.crosshair}/>
       </div>
     }
-    if play.status.cubs_home == cub_count { <Homecoming tumbles={play.status.tumbles}/> }
-    if play.kind == :rescue and play.status.rescue?.outcome is some(outcome) {
+    if play.shows_homecoming { <Homecoming tumbles={play.status.tumbles}/> }
+    if play.rescue?.outcome is some(outcome) {
       <Ending outcome={outcome}/>
     }
     <toasts.ToastList/>

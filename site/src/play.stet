@@ -27,6 +27,17 @@ const crossing_seconds = 4
 // window.
 pub type Input = tap(at: Vec2, is_throw: Bool) | look(Motion) | order(Order)
 
+// What's being played. The player may stay on after a rescue has ended, and that's free play for
+// the rest of this winter only.
+type Mode = rescue(Rescue) | stayed_on | free
+
+fn Mode.at_start(kind: Kind) -> Mode {
+  match kind {
+    :rescue => :rescue(Rescue())
+    :free => :free
+  }
+}
+
 // What the page shows of the game.
 pub data Status {
   day: Int = 0,
@@ -34,7 +45,6 @@ pub data Status {
   is_peeking: Bool = false,
   is_past_halfway: Bool = false,
   pit: Pit? = none,
-  rescue: Rescue? = none,
   cubs_stranded: Int = cub_count,
   cubs_riding: Int = 0,
   cubs_home: Int = 0,
@@ -50,7 +60,6 @@ fn Status.of(game: Game) -> Status {
     is_peeking: game.survey.is_peeking,
     is_past_halfway: game.yeti.spot.x > terrain.far_corner.x / 2,
     pit: game.open_pit(),
-    rescue: game.rescue,
     cubs_stranded: game.family.count(:stranded),
     cubs_riding: game.family.count(:riding),
     cubs_home: game.family.count(:home),
@@ -64,11 +73,15 @@ pub var status = Status {}
 pub var winter: List<Day> = []
 pub var has_gpu: Bool? = none
 pub var seed = first_seed()
-pub var kind: Kind = if router.query("play") == "free" { :free } else { :rescue }
+var mode = Mode.at_start(if router.query("play") == "free" { :free } else { :rescue })
 var starts = 0
 
-// A rescue that has gone on in free play is still followed by a rescue.
-var next_kind = @kind
+// The rescue that's being played, or none in free play. Views ask this for the kind of play.
+pub live rescue: Rescue? = if @mode is :rescue(score) { score } else { none }
+
+// Whether free play's closing dialog is open.
+pub var shows_homecoming = false
+
 var gpus_found = 0
 var screen: HTMLCanvasElement? = none
 var inputs: List<Input> = []
@@ -90,12 +103,9 @@ fn first_seed() -> Int {
 }
 
 task keep_address {
-  restart on @seed, @kind
+  restart on @seed, @rescue is none
 
-  match @kind {
-    :rescue => router.replace("?winter={@seed}")
-    :free => router.replace("?winter={@seed}&play=free")
-  }
+  router.replace(if @rescue is none { "?winter={@seed}&play=free" } else { "?winter={@seed}" })
 }
 
 pub fn show_on(canvas: HTMLCanvasElement) { @screen = canvas }
@@ -127,17 +137,20 @@ pub fn throw_at_crosshair() {
   if @has_gpu == true and @crosshair.take() is some(spot) { send(:order(:throw_at(spot))) }
 }
 
-pub fn start_afresh(chosen: Kind) {
-  (@kind, @next_kind) = (chosen, chosen)
+pub fn start_afresh(kind: Kind) {
+  @mode = Mode.at_start(kind)
+  @shows_homecoming = false
   @starts += 1
 }
 
 pub fn next_winter() {
   @seed = (@seed + 1) % winter_count
-  start_afresh(@next_kind)
+  start_afresh(if @mode == :free { :free } else { :rescue })
 }
 
-pub fn stay_and_play() { @kind = :free }
+pub fn stay_and_play() { @mode = :stayed_on }
+
+pub fn close_homecoming() { @shows_homecoming = false }
 
 // A browser may take its GPU away, as after a long sleep, and then have none for a while.
 task find_gpu {
@@ -158,7 +171,7 @@ task play_winter {
   run while @screen is some(canvas)
   restart on @starts
 
-  var game = Game(@seed, @kind)
+  var game = Game(@seed, if @rescue is none { :free } else { :rescue })
   (@winter, @yeti_spot, @status) = (game.mountain.winter, game.yeti.spot, Status.of(game))
   stop_aiming()
   loop {
@@ -179,7 +192,7 @@ fn play_on_this_gpu(edit game: Game, canvas: HTMLCanvasElement) {
     seconds = min((now - last_frame) / 1000.0, 0.25)
     last_frame = now
     unspent += seconds
-    if @kind == :free { game.play_freely() }
+    if @mode == :stayed_on { game.play_freely() }
     pass_input(edit game, edit scene, canvas)
     while unspent >= step_seconds {
       unspent -= step_seconds / F64(game.season.speed())
@@ -254,8 +267,14 @@ fn measure(selector: Str) -> List<Rect> {
 }
 
 fn report(edit game: Game, edit scene: Scene) {
-  if @status.rescue?.outcome is none and game.rescue?.outcome is some(:won(win)) {
-    records.record(game.seed, win)
+  if @mode is :rescue(was) and game.rescue is some(now) and now != was {
+    @mode = :rescue(now)
+    if now.outcome is some(:won(win)) { records.record(game.seed, win) }
+  }
+
+  // Cubs who all get home during a rescue have its dialog instead, even if the player then stays.
+  if @status.cubs_home < game.family.count(:home) == cub_count and @rescue is none {
+    @shows_homecoming = true
   }
 
   if @status != Status.of(game) { @status = Status.of(game) }

@@ -57,7 +57,7 @@ pub view Controls() {
     <Tool
       control={:peek}
       aria-pressed={play.status.is_peeking}
-      aria-disabled={play.kind == :rescue}
+      aria-disabled={play.rescue is not none}
     >
       <Icon name={icons.eye}/>
     </Tool>
@@ -72,7 +72,7 @@ view Tool(control: Control, children: view(), ...button) {
   <button
     class="ghost"
     aria-label={control.label}
-    data-tip={tip_of(control, play.kind == :rescue)}
+    data-tip={tip_of(control, play.rescue is not none)}
     data-tip-keys={control.key.upper_ascii()}
     on.click={use(control)}
     ...
@@ -83,7 +83,7 @@ view Tool(control: Control, children: view(), ...button) {
 }
 
 fn switch_kind() {
-  play.start_afresh(if play.kind == :rescue { :free } else { :rescue })
+  play.start_afresh(if play.rescue is none { :rescue } else { :free })
   @shows_help = false
 }
 
@@ -127,7 +127,7 @@ view Help() {
     <div class="row help-buttons">
       <button class="primary" on.click={@shows_help = false}>"Got it"</button>
       <button on.click={switch_kind()}>
-        if play.kind == :rescue { "Restart in free play" } else { "Restart as a rescue" }
+        if play.rescue is none { "Restart as a rescue" } else { "Restart in free play" }
       </button>
     </div>
   </dialog.Dialog>
