@@ -1,6 +1,5 @@
 // The page, which passes the pointer and the keys to the game.
 import browser
-import icons { Icon }
 import shading { vec2 }
 import extra/gestures
 import widgets/toasts
@@ -13,6 +12,9 @@ import ./page/pit_wall { PitWall }
 import ./family { cub_count }
 import ./page/homecoming { Homecoming }
 import ./page/standing { Standing }
+import ./aiming { Crosshair }
+import ./device
+import ./input
 import ./play
 
 var pointers = gestures.Pointers()
@@ -21,9 +23,9 @@ var held_keys = Set<Text>()
 live hint: Text = if play.status.cubs_riding > 0 { @laden_hint } else { @unladen_hint }
 
 // A phone has room for only two lines, so these say the rest more briefly.
-live laden_hint: Text = if play.is_aiming and play.rescue is not none {
+live laden_hint: Text = if aiming.is_on and play.rescue is not none {
   "The yeti is heavier. Tap within the ring, or use the arrow keys: Enter throws, Escape cancels."
-} else if play.is_aiming {
+} else if aiming.is_on {
   "The yeti is heavier. Tap a slope, or use the arrow keys: Enter throws, Escape cancels."
 } else if play.rescue is some(rescue) and rescue.outcome is none {
   "The yeti is heavier. Now carry the cub home in time. No slide can catch the yeti by the cave."
@@ -33,9 +35,9 @@ live laden_hint: Text = if play.is_aiming and play.rescue is not none {
   "The yeti is heavier. Now carry the {if play.status.cubs_riding == 1 { "cub" } else { "cubs" }} home to the cave."
 }
 
-live unladen_hint: Text = if play.is_aiming and play.rescue is not none {
+live unladen_hint: Text = if aiming.is_on and play.rescue is not none {
   "Tap a slope within the ring, or aim with the arrow keys: Enter throws, Escape cancels."
-} else if play.is_aiming {
+} else if aiming.is_on {
   "Tap the slope that the snowball should hit. Or aim with the arrow keys: Enter throws, Escape cancels."
 } else if play.status.is_rushing {
   "Six weeks of weather are piling up. Watch where the frost glitters, or tap to set out."
@@ -55,13 +57,13 @@ live unladen_hint: Text = if play.is_aiming and play.rescue is not none {
 
 fn lift(event: PointerEvent) {
   if not @pointers.lift(event) { return }
-  play.tap(vec2(F32(event.x / max(event.width, 1.0)), F32(event.y / max(event.height, 1.0))))
+  input.tap(vec2(F32(event.x / max(event.width, 1.0)), F32(event.y / max(event.height, 1.0))))
 }
 
 fn hold(event: KeyEvent, is_down: Bool) {
   if not event.key.starts_with("Arrow") { return }
   if is_down { _ = @held_keys.add(event.key) } else { _ = @held_keys.swap_remove(event.key) }
-  play.steer(vec2(pull("ArrowRight") - pull("ArrowLeft"), pull("ArrowDown") - pull("ArrowUp")))
+  input.steer(vec2(pull("ArrowRight") - pull("ArrowLeft"), pull("ArrowDown") - pull("ArrowUp")))
 }
 
 fn pull(key: Str) -> F32 {
@@ -70,7 +72,7 @@ fn pull(key: Str) -> F32 {
 
 fn release_arrows() {
   @held_keys = Set()
-  play.steer(vec2(0, 0))
+  input.steer(vec2(0, 0))
 }
 
 // A key that's let go in another window is never reported.
@@ -85,18 +87,16 @@ task release_keys {
 // the yeti an arrow key that was moving the crosshair. One that's still held from pressing Throw
 // doesn't count.
 fn press_enter(event: KeyEvent) {
-  if event.repeat or not play.is_aiming { return }
+  if event.repeat or not aiming.is_on { return }
   event.prevent_default()
   release_arrows()
-  play.throw_at_crosshair()
+  input.throw_at_crosshair()
 }
 
 // A tooltip, such as Throw's own, would keep Escape from the page's handlers.
 fn listen_for_escape() {
   window.on_keydown(
-    key => if key.key == "Escape" and document.query_selector("dialog") is none {
-      play.stop_aiming()
-    },
+    key => if key.key == "Escape" and document.query_selector("dialog") is none { aiming.cancel() },
     capture: true,
   )
 }
@@ -121,14 +121,14 @@ view Page() {
   >
     <canvas
       role="img"
-      class.aiming={play.is_aiming}
+      class.aiming={aiming.is_on}
       aria-label="A yeti on a snowy mountain. Tap the snow or hold the arrow keys to lead it."
       on.mount={play.show_on(element)}
       on.pointerdown={@pointers.press(event)}
-      on.pointermove={if @pointers.move(event) is some(motion) { play.send(:look(motion)) }}
+      on.pointermove={if @pointers.move(event) is some(motion) { input.send(:look(motion)) }}
       on.pointerup={lift(event)}
       on.pointercancel={@pointers.cancel(event)}
-      on.wheel.prevent={play.send(:look(gestures.wheel(event, always_zooms: true)))}
+      on.wheel.prevent={input.send(:look(gestures.wheel(event, always_zooms: true)))}
     ></canvas>
     <header>
       <h1>"The Slope Remembers Winter"</h1>
@@ -141,17 +141,13 @@ view Page() {
     }
     <Controls/>
     <Arrows arrows={play.shown_arrows}/>
-    if play.is_aiming and play.crosshair_pixel is some(at) {
-      <div class="crosshair" style.left="{at.x}px" style.top="{at.y}px">
-        <Icon name={icons.crosshair}/>
-      </div>
-    }
+    <Crosshair/>
     if play.shows_homecoming { <Homecoming tumbles={play.status.tumbles}/> }
     if play.rescue?.outcome is some(outcome) {
       <Ending outcome={outcome}/>
     }
     <toasts.ToastList/>
     <tooltips.Tooltips/>
-    if play.has_gpu == false { <p class="alert">"This page needs WebGPU."</p> }
+    if device.has_gpu == false { <p class="alert">"This page needs WebGPU."</p> }
   </main>
 }

@@ -2,6 +2,8 @@
 import icons { Icon }
 import widgets/dialog
 import widgets/shortcuts { Command }
+import ../aiming
+import ../input
 import ../play
 
 table Control | label: Str   | key: shortcuts.Keys | tip: Str {
@@ -36,11 +38,11 @@ pub fn press(event: KeyEvent) {
 
 fn use(control: Control) {
   match control {
-    :dig => play.send(:order(:dig))
-    :peek => play.send(:order(:peek))
-    :stomp => play.send(:order(:stomp))
-    :throw => play.toggle_aim()
-    :rest => play.send(:order(:rest))
+    :dig => input.send(:order(:dig))
+    :peek => input.send(:order(:peek))
+    :stomp => input.send(:order(:stomp))
+    :throw => input.toggle_aim()
+    :rest => input.send(:order(:rest))
     :new_winter => play.next_winter()
     :help => @shows_help = true
   }
@@ -50,7 +52,7 @@ pub view Controls() {
   <div class="controls glass">
     <Tool control={:dig}><Icon name={icons.shovel}/></Tool>
     <Tool control={:stomp}><Icon name={icons.footprints}/></Tool>
-    <Tool control={:throw} aria-pressed={play.is_aiming} disabled={not play.status.can_throw}>
+    <Tool control={:throw} aria-pressed={aiming.is_on} disabled={not aiming.can_begin}>
       <Icon name={icons.crosshair}/>"{play.status.snowballs}"
     </Tool>
     // Unlike `disabled`, this lets the keyboard reach the tip that says why.
