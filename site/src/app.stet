@@ -9,7 +9,7 @@ import ./page/controls { Controls }
 import ./page/diary { Diary }
 import ./page/ending { Ending }
 import ./page/pit_wall { PitWall }
-import ./family { cub_count }
+import ./page/hint
 import ./page/homecoming { Homecoming }
 import ./page/standing { Standing }
 import ./aiming { Crosshair }
@@ -19,41 +19,6 @@ import ./play
 
 var pointers = gestures.Pointers()
 var held_keys = Set<Text>()
-
-live hint: Text = if play.status.cubs_riding > 0 { @laden_hint } else { @unladen_hint }
-
-// A phone has room for only two lines, so these say the rest more briefly.
-live laden_hint: Text = if aiming.is_on and play.rescue is not none {
-  "The yeti is heavier. Tap within the ring, or use the arrow keys: Enter throws, Escape cancels."
-} else if aiming.is_on {
-  "The yeti is heavier. Tap a slope, or use the arrow keys: Enter throws, Escape cancels."
-} else if play.rescue is some(rescue) and rescue.outcome is none {
-  "The yeti is heavier. Now carry the cub home in time. No slide can catch the yeti by the cave."
-} else if play.status.cubs_stranded > 0 {
-  "The yeti is heavier. Lead it to the cave, or to {play.status.cubs_stranded.with_noun("stranded cub", "stranded cubs")}. Dig before you cross a gully."
-} else {
-  "The yeti is heavier. Now carry the {if play.status.cubs_riding == 1 { "cub" } else { "cubs" }} home to the cave."
-}
-
-live unladen_hint: Text = if aiming.is_on and play.rescue is not none {
-  "Tap a slope within the ring, or aim with the arrow keys: Enter throws, Escape cancels."
-} else if aiming.is_on {
-  "Tap the slope that the snowball should hit. Or aim with the arrow keys: Enter throws, Escape cancels."
-} else if play.status.is_rushing {
-  "Six weeks of weather are piling up. Watch where the frost glitters, or tap to set out."
-} else if play.rescue is some(rescue) and rescue.outcome is none {
-  if play.status.cubs_stranded > 0 {
-    "Tap the snow to fetch the cub in time. Slides cost hearts, so dig before you cross a gully."
-  } else {
-    "The cub is safe. Rest until the next one comes. No slide can catch the yeti by the cave."
-  }
-} else if play.status.cubs_stranded > 0 {
-  "Tap the snow to lead the yeti to {play.status.cubs_stranded.with_noun("stranded cub", "stranded cubs")}. Dig before you cross a gully."
-} else if play.status.cubs_home < cub_count {
-  "Now lead the cubs home to the cave."
-} else {
-  "The cubs are safe, and the mountain is yours."
-}
 
 fn lift(event: PointerEvent) {
   if not @pointers.lift(event) { return }
@@ -133,7 +98,7 @@ view Page() {
     <header>
       <h1>"The Slope Remembers Winter"</h1>
       <Standing winter={play.seed} rescue={play.rescue} today={play.status.day}/>
-      <p>{@hint}</p>
+      <p>{hint.words(play.status, play.rescue, aiming.is_on)}</p>
     </header>
     <Diary winter={play.winter} today={play.status.day}/>
     if play.status.pit is some(pit) {
