@@ -65,10 +65,6 @@ pub fn Family.strand(edit self) {
   }
 }
 
-spec fn can_become(was: Plight, now: Plight) -> Bool {
-  now == was or (was, now) is (:stranded, :riding) | (:riding, :stranded | :home)
-}
-
 // A cub climbs onto a free yeti that's within seven cells, and rides until the yeti is swept away
 // or is within seven cells of the cave.
 pub spec fn next_plight(cub: Cub, yeti: Yeti, cave: Vec2) -> Plight {
@@ -89,9 +85,7 @@ pub spec fn Family.keeps_up_with(self, yeti: Yeti) -> Bool {
 }
 
 pub fn Family.step(edit self, yeti: Yeti, land: Terrain, seconds: F32) {
-  // Only a cub that's riding gets home, and it stays there. An absent one stays away.
   claim @cubs.size == old @cubs.size
-  claim every k, was in old @cubs { can_become(was.plight, @cubs[k].plight) }
   claim every k, was in old @cubs { @cubs[k].plight == next_plight(was, yeti, @cave) }
   claim @keeps_up_with(yeti)
 

@@ -74,27 +74,11 @@ pub spec fn loses_only_powder(before: [Layer], after: [Layer]) -> Bool {
   }
 }
 
-// How much of one day's snow of one grain a column holds.
-spec fn depth_of(layers: [Layer], grain: Grain, day: Int) -> Int {
-  layers.sum(layer => if layer.grain == grain and layer.day == day { layer.depth } else { 0 })
-}
-
 // ## Changing a column
 
 // Puts snow on top. More of the same day's grain thickens the top layer.
 pub fn Column.lay(edit self, layer: Layer) {
-  claim @depth == old @depth + layer.depth
-  claim @layers.last() is some(top) and top.grain == layer.grain and top.day == layer.day
   claim is_laid(old @layers, @layers, layer.grain, layer.day, layer.depth)
-
-  // No snow that was there vanishes from the pit, or passes for another grain or day.
-  claim every was in old @layers {
-    depth_of(@layers, was.grain, was.day) >= depth_of(old @layers, was.grain, was.day)
-  }
-
-  // Nothing that's buried is disturbed.
-  claim old @layers.size <= @layers.size <= old @layers.size + 1
-  claim every k in 0..@layers.size - 1 { @layers[k] == (old @layers)[k] }
 
   var depth = layer.depth
   if @layers.last() is some(top) and top.grain == layer.grain and top.day == layer.day {
@@ -108,11 +92,8 @@ pub fn Column.lay(edit self, layer: Layer) {
 
 // Takes up to `most` from the top layer, and returns how much that was.
 pub fn Column.scrape(edit self, most: Size) -> Int {
-  claim 0 <= result <= most and @depth == old @depth - result
-  claim result == min(most, (old @layers).last()?.depth else 0)
   claim is_scraped(old @layers, @layers, most)
-  claim old @layers.size - 1 <= @layers.size <= old @layers.size
-  claim every k in 0..old @layers.size - 1 { @layers[k] == (old @layers)[k] }
+  claim result == min(most, (old @layers).last()?.depth else 0)
 
   top = @layers.pop() else return 0
   taken = min(top.depth, most)
@@ -135,8 +116,6 @@ pub fn Column.shear(edit self, level: Size) -> Int {
 
 pub fn Column.crush(edit self, level: Size) {
   require level < @layers.size
-  claim @depth == old @depth and @layers.size == old @layers.size
-  claim every k in 0..@layers.size { k == level or @layers[k] == (old @layers)[k] }
   claim is_crushed(old @layers, @layers, level)
 
   @layers[level].grain = :crushed

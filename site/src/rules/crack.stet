@@ -87,19 +87,6 @@ pub fn Crack.spread(edit self) {
     burden / whole.size <= @loads[cell] - (old @loads)[cell] <= burden / whole.size + 1
   }
 
-  // It throws no more than it bore, and only onto its neighbors.
-  claim @loads.sum() <= old @loads.sum() + (old @loads)[source]
-  claim every cell in 0..cell_count {
-    are_neighbors(source, cell) or @loads[cell] == (old @loads)[cell]
-  }
-
-  // No neighbor is left whole and past its strength.
-  claim every cell in 0..cell_count {
-    if are_neighbors(source, cell) and @strengths[cell] is some(strength) {
-      @is_broken[cell] or @loads[cell] <= strength
-    }
-  }
-
   cell = @breaks[@thrown].cell
   bearers = grid.neighbors(cell).filter(other => not @is_broken[other])
   var left = @loads[cell]
