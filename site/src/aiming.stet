@@ -3,7 +3,7 @@ import icons { Icon }
 import shading { Vec2 }
 import ./draw/camera { Camera }
 import ./game { Game }
-import ./terrain { Terrain }
+import ./terrain { Terrain, edge_margin }
 
 // How long the crosshair takes to cross the mountain, either way.
 const crossing_seconds = 4
@@ -36,7 +36,7 @@ pub fn move(direction: Vec2, land: Terrain, edit camera: Camera, seconds: F32) {
   from = @crosshair else return
   spot = terrain.keep_inside(
     from + direction * terrain.far_corner * (seconds / crossing_seconds),
-    margin: 3,
+    margin: edge_margin,
   )
   @crosshair = spot
   camera.follow_crosshair(land.place_of(spot), seconds)

@@ -18,6 +18,11 @@ const longest_slide = 12
 pub const smallest_slab = 12
 const gentlest_slide = 0.45
 
+// It takes this many blocks, within this many cells of a spot, to push what stands there. A few
+// strays don't.
+const fewest_to_push = 4
+const pushing_reach = 1.6
+
 // One cell's worth of slab. `parcel` is its number in the Snowpack, `slide_number` says which slide
 // it's part of, and `swerve` is how hard the blocks around it shoulder it to one side.
 pub data Block {
@@ -328,10 +333,11 @@ pub fn Avalanche.flow_at(self, spot: Vec2, after: Int = 0) -> Vec2? {
 
   var sum = Vec2.zero(), count = 0
   for block in @blocks {
-    if block.slide_number <= after or (block.spot - spot).length_squared() > 1.6 * 1.6 { continue }
+    if block.slide_number <= after { continue }
+    if (block.spot - spot).length_squared() > pushing_reach * pushing_reach { continue }
     sum += block.velocity
     count += 1
   }
 
-  if count >= 4 { sum / F32(count) } else { none }
+  if count >= fewest_to_push { sum / F32(count) } else { none }
 }

@@ -129,6 +129,9 @@ pub fn cells_around(spot: Vec2, radius: Int) -> List<Cell> {
   cells
 }
 
+// The yeti and the crosshair keep this many cells from the mountain's edges.
+pub const edge_margin = 3
+
 pub fn keep_inside(spot: Vec2, margin: F32 = 0) -> Vec2 {
   spot.max(vec2(margin, margin)).min(far_corner - margin)
 }

@@ -1,6 +1,6 @@
 // The yeti, who walks where it's led, and is carried off by the snow that slides past it.
 import shading { Vec2, sign, vec2 }
-import ./terrain { Terrain }
+import ./terrain { Terrain, edge_margin }
 
 // The yeti sets out from here.
 pub const trailhead = vec2(14, 84)
@@ -9,13 +9,14 @@ pub const trailhead = vec2(14, 84)
 const level_speed = 8
 const stride_length = 1.5
 const toppling_speed = 3
+pub const stomp_seconds = 0.6
 
 // A pose that has `seconds` ends by itself after that long.
 pub table Pose | seconds: F32? {
   standing     | none
   walking      | none
   digging      | 1.2
-  stomping     | 0.6
+  stomping     | stomp_seconds
   tumbling     | none
   buried       | 2.5
 }
@@ -43,7 +44,7 @@ pub fn Yeti.is_caught(self) -> Bool { @pose is :tumbling | :buried }
 
 pub fn Yeti.lead_to(edit self, goal: Vec2?) {
   if not @is_caught() {
-    @goal = goal.map(spot => terrain.keep_inside(spot, margin: 3))
+    @goal = goal.map(spot => terrain.keep_inside(spot, margin: edge_margin))
   }
 }
 
@@ -101,6 +102,6 @@ fn Yeti.tumble(edit self, flow: Vec2?, seconds: F32) {
     @velocity * (1 - seconds * 1.5)
   }
 
-  @spot = terrain.keep_inside(@spot + @velocity * seconds, margin: 3)
+  @spot = terrain.keep_inside(@spot + @velocity * seconds, margin: edge_margin)
   if @velocity.length() < 1 { @stop_for(:buried) }
 }

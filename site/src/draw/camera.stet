@@ -97,13 +97,14 @@ fn Camera.center_for(self, place: Vec2) -> Vec2 {
   @place_at(vec2(0.5, 0.5)).max(place - slack).min(place + slack)
 }
 
-pub fn Camera.keep_in_view(edit self, place: Vec2, seconds: F32) {
+// Eases the view part of the way toward a place, which may still be out of the window afterwards.
+pub fn Camera.drift_toward(edit self, place: Vec2, seconds: F32) {
   @center = @place_at(vec2(0.5, 0.5)).mix(@center_for(place), 1 - exp(-seconds * 3))
 }
 
 // The crosshair is too fast for a drift alone to keep it in the window.
 pub fn Camera.follow_crosshair(edit self, place: Vec2, seconds: F32) {
-  @keep_in_view(place, seconds)
+  @drift_toward(place, seconds)
   (@seeking_for, @lead) = (0, :crosshair)
   half = @view().size / @window * (crosshair_pixels / 2)
   @move_to(@view_to_uncover(Rect { top_left: place - half, bottom_right: place + half }, []))
@@ -112,7 +113,7 @@ pub fn Camera.follow_crosshair(edit self, place: Vec2, seconds: F32) {
 // `room` is what the yeti and its riders take up around its place.
 pub fn Camera.follow_yeti(edit self, place: Vec2, room: Rect, is_moving: Bool, seconds: F32) {
   if is_moving {
-    @keep_in_view(place, seconds)
+    @drift_toward(place, seconds)
     @lead = :yeti
   }
 

@@ -9,7 +9,7 @@ import shading {
 import ../family { Cub, Hop }
 import ../game { Game }
 import ../terrain { Terrain }
-import ../yeti { Yeti }
+import ../yeti { Yeti, stomp_seconds }
 import ./camera { Rect }
 import ./light { Light }
 import ./shapes { disc, limb, oval }
@@ -26,6 +26,7 @@ pub const laden_room = Rect { top_left: vec2(-7, -16.5), bottom_right: vec2(7, 1
 // Where each cub's belly is as it rides, in the yeti's own units: on its back, astride its neck,
 // and on its front shoulder. Each keeps its own seat, whoever else climbs on.
 const seats = [vec2(-0.36, -0.3), vec2(-0.04, -0.6), vec2(0.39, -0.37)]
+const neck_seat = 1
 
 // `place` is the ground under it. `swing` moves its limbs as it walks, `reach` raises its arms by
 // that angle, and `lift` is how far it's above the snow, or below it. `beacon` rings it with its
@@ -45,7 +46,10 @@ data Figure {
 
 pub fn draw(edit pass: RenderPass, game: Game, light: Light) {
   carrier = of_yeti(game.yeti, game.mountain.land)
-  var figures: List<Figure> = [carrier]
+
+  // Each figure has a turn, for those that are level with each other, as the yeti and its riders
+  // are. The cubs come after the yeti, but for the one astride its neck, who sits behind its head.
+  var figures: List<(Figure, Int)> = [(carrier, 0)]
   for k, cub in game.family.cubs {
     figure = of_cub(
       set_apart(game.family.cubs, k),
@@ -55,13 +59,12 @@ pub fn draw(edit pass: RenderPass, game: Game, light: Light) {
       light.air.time + F32(k),
     ) else continue
 
-    // The sort leaves the yeti's head in front of the cub that's astride its neck.
-    if cub.plight == :riding and k == 1 { figures.insert(0, figure) } else { figures.push(figure) }
+    figures.push((figure, if cub.plight == :riding and k == neck_seat { -1 } else { 1 + k }))
   }
 
-  figures.sort_by(figure => figure.place.y)
+  far_to_near = figures.sorted_by(((figure, turn)) => (figure.place.y, turn))
   pass.draw_quads(
-    gpu.Buffer.of(figures),
+    gpu.Buffer.of(far_to_near.map(((figure, _)) => figure)),
     :premultiplied,
     figure => figure.quad(),
     (pixel, figure) => figure.color_at(pixel.position_2d(), light),
@@ -81,7 +84,7 @@ fn of_yeti(yeti: Yeti, land: Terrain) -> Figure {
       tilt: 0.8,
       lift: -0.08 - time * 0.12,
     }
-    :stomping => Figure { ..still, reach: 2.2, lift: sin(time / 0.6 * pi) * 0.6 }
+    :stomping => Figure { ..still, reach: 2.2, lift: sin(time / stomp_seconds * pi) * 0.6 }
     :tumbling => Figure { ..still, swing: 1, reach: 1.7, tilt: time * 7 }
     :buried => Figure { ..still, swing: sin(time * 14), tilt: pi, lift: -0.38 }
   }

@@ -1,6 +1,10 @@
 // The cubs' part in a step, and in a rescue, their turns and its end.
 part of game
 
+// A rescue is for the whole family, and its first cub turns up on the day that the yeti sets out.
+claim rescue.cubs_to_rescue == family.cub_count
+claim rescue.first_cubs_day == weather.first_lived_day
+
 // The cubs come left, right and middle. Those on the score are home, and no other is on the
 // mountain before its turn and its day.
 spec fn keeps_turns(family: Family, rescue: Rescue, day: Int) -> Bool {

@@ -1,6 +1,10 @@
 // How the weather and the slides change the game's snow.
 part of game
 
+// After a storm or a wind, up to this many overloaded frosts crack by themselves, weakest first.
+// The first that lets go of any snow is the last.
+const chances_after_weather = 6
+
 fn Game.bring_weather(edit self) {
   claim weather.is_weathered((old @mountain).pack, @mountain.pack)
   claim @mountain.today > old @mountain.today or identical(self, old self)
@@ -13,7 +17,7 @@ fn Game.bring_weather(edit self) {
       @survey.fill_pits()
     }
 
-    if sky is :storm | :wind { @unrest = 6 }
+    if sky is :storm | :wind { @unrest = chances_after_weather }
     @revision += 1
   }
 }

@@ -7,7 +7,7 @@ test "each hidden cub has an arrow that's in the window, clear of the panels and
     window = vec2(320, 320) + draw_point(edit rng, vec2(1200, 800))
     var camera = Camera()
     camera.fit(window, [])
-    camera.keep_in_view(game.mountain.land.place_of(draw_spot(edit rng)), 9)
+    camera.drift_toward(game.mountain.land.place_of(draw_spot(edit rng)), 9)
     var panels = List<Rect>()
     for _ in 0..3 {
       top_left = draw_point(edit rng, window)

@@ -17,6 +17,10 @@ pub fn Bests.new() -> Bests { Bests {} }
 
 pub fn Bests.of(self, winter: Int) -> Win? { @wins.get(winter) }
 
+fn beats(win: Win, best: Win) -> Bool {
+  if win.hearts != best.hearts { win.hearts > best.hearts } else { win.hours < best.hours }
+}
+
 // Returns whether it's a new best.
 pub fn Bests.record(edit self, winter: Int, win: Win) -> Bool {
   // The most hearts win, and then the fewest hours. A tie isn't new.
@@ -28,10 +32,7 @@ pub fn Bests.record(edit self, winter: Int, win: Win) -> Bool {
   claim if result { @of(winter) == win } else { identical(self, old self) }
   claim every other: Int { other == winter or @of(other) == old @of(other) }
 
-  if @of(winter) is some(best) and (best.hearts, win.hours) >= (win.hearts, best.hours) {
-    return false
-  }
-
+  if @of(winter) is some(best) and not beats(win, best) { return false }
   @wins[winter] = win
   true
 }

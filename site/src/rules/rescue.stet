@@ -3,8 +3,11 @@
 import json { Json }
 
 pub const full_hearts = 3
-const cubs_to_rescue = 3
-const first_cubs_day = 40
+
+// These have to agree with the family and the season, as game/cubs.stet claims.
+pub const cubs_to_rescue = 3
+pub const first_cubs_day = 40
+
 const days_for_each = 4
 const hour_length = 3600
 pub const day_length = 24 * hour_length
