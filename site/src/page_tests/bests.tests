@@ -1,7 +1,7 @@
 // A win, and the best that the browser keeps for each winter.
 import test_tabs { BrowserTab, css, role, wait }
 import ./helpers {
-  fetch_in_winter_13, has_dialog, hint_of, open_world, rest_until, standing, wait_for_game,
+  fetch_cub, has_dialog, hint_of, open_world, rest_until, standing, wait_for_game,
 }
 
 with test_tabs
@@ -13,7 +13,7 @@ fn win_winter_13(tab: BrowserTab) {
       wait(12s)
     }
 
-    fetch_in_winter_13(tab, cub)
+    fetch_cub(tab, cub, 13)
   }
 }
 

@@ -5,7 +5,7 @@ import ../draw/camera { Camera, Rect }
 import ../draw/figure
 import ../game { Game }
 import ./helpers {
-  fetch_in_winter_13, has_dialog, hint_of, is_aiming, is_heavier, open_world, rest_until, standing,
+  fetch_cub, has_dialog, hint_of, is_aiming, is_heavier, open_world, rest_until, standing,
   tap, tap_pixel,
 }
 
@@ -137,7 +137,7 @@ test "a last cub that gets home too late brings no second dialog" {
   set_time_limit(20m)
   tab = open_world(address: "/?winter=13")
   for cub in [0, 2] {
-    fetch_in_winter_13(tab, cub)
+    fetch_cub(tab, cub, 13)
     tab.click("Rest")
     wait(12s)
   }

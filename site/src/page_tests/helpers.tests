@@ -113,12 +113,12 @@ pub fn walk_via(tab: BrowserTab, winter: Int, stops: [Vec2]) {
   }
 }
 
-// In this winter, the straight way to each cub and on to the cave bears them both.
-pub fn fetch_in_winter_13(tab: BrowserTab, cub: Int) {
-  family = Family(Terrain(13))
-  tap(tab, family.cubs[cub].spot, winter: 13)
+// Walks straight to a cub and on to the cave. In winters 13 and 2054, the snow bears them both.
+pub fn fetch_cub(tab: BrowserTab, cub: Int, winter: Int) {
+  family = Family(Terrain(winter))
+  tap(tab, family.cubs[cub].spot, winter: winter)
   expect becomes_true(30s, () => hint_of(tab).contains("Now carry"))
-  tap(tab, family.cave, winter: 13)
+  tap(tab, family.cave, winter: winter)
   expect becomes_true(30s, () => not hint_of(tab).contains("Now carry"))
 }
 

@@ -1,6 +1,6 @@
 // A rescue's hearts, its deadlines and its rests.
-import test_tabs { css, role, wait }
-import ./helpers { fetch_in_winter_13, hint_of, open_world, standing }
+import test_tabs { becomes_true, css, role, wait }
+import ./helpers { fetch_cub, hint_of, open_world, standing }
 
 with test_tabs
 
@@ -40,7 +40,7 @@ test "Rest while the weather piles up wakes the yeti with the first cub, and not
 test "once a cub is home, one Rest brings the next one's sunrise" {
   set_time_limit(20m)
   tab = open_world(address: "/?winter=13")
-  fetch_in_winter_13(tab, 0)
+  fetch_cub(tab, 0, 13)
   expect standing(tab) == ["Winter 13", "Next cub: sunrise on 14 Feb", "3 hearts"]
   expect hint_of(tab).contains("Rest until the next one comes")
   tab.click("Rest")
@@ -49,4 +49,26 @@ test "once a cub is home, one Rest brings the next one's sunrise" {
   wait(1s)
   expect tab.has_text(css(".diary strong"), "14 Feb") and tab.count(css(".days [data-tip]")) == 45
   expect standing(tab) == ["Winter 13", "Deadline: sunrise on 18 Feb", "3 hearts"]
+}
+
+test "README.md's first rescue runs as shown, for a quick player and a slow one" {
+  set_time_limit(20m)
+  pause = each(0s, 30s)
+  tab = open_world(address: "/?winter=2054")
+  wait(pause)
+  tab.click("Dig")
+  wait(2s + pause)
+  expect tab.texts(css(".pit p")) == ["Solid. A stomp here would crack nothing."]
+  fetch_cub(tab, 0, 2054)
+  for (cub, date) in [(2, "14 Feb"), (1, "18 Feb")] {
+    expect hint_of(tab).starts_with("The cub is safe.")
+    wait(pause)
+    tab.click("Rest")
+    expect becomes_true(15s, () => tab.has_text(css(".diary strong"), date))
+    wait(pause)
+    fetch_cub(tab, cub, 2054)
+  }
+
+  expect tab.texts(css("dialog h2")) == ["The rescue is won"]
+  expect tab.has_text(css("dialog"), "Everyone is home, with 3 hearts left. The cubs were out for")
 }
