@@ -1,8 +1,6 @@
 // A win, and the best that the browser keeps for each winter.
 import test_tabs { BrowserTab, css, role, wait }
-import ./helpers {
-  fetch_cub, has_dialog, hint_of, open_world, rest_until, standing, wait_for_game,
-}
+import ./helpers { fetch_cub, has_dialog, hint_of, open_world, rest_until, standing, wait_for_game }
 
 with test_tabs
 

@@ -5,8 +5,8 @@ import ../draw/camera { Camera, Rect }
 import ../draw/figure
 import ../game { Game }
 import ./helpers {
-  fetch_cub, has_dialog, hint_of, is_aiming, is_heavier, open_world, rest_until, standing,
-  tap, tap_pixel,
+  fetch_cub, has_dialog, hint_of, is_aiming, is_heavier, open_world, rest_until, standing, tap,
+  tap_pixel,
 }
 
 with test_tabs
